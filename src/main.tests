@@ -1,0 +1,91 @@
+// These tests run the real main on a simulated network and clock.
+import json
+import tasks
+import server/scenarios { checkpoint, send_sigterm, write_bytes }
+
+with scenarios
+
+// Version 2 breaks in the EU, and so, less badly, does every TV.
+const checkout = """
+  period,region,version,device,successes,failures
+  normal,eu,1,phone,9900,100
+  normal,eu,2,phone,9900,100
+  normal,us,1,phone,9900,100
+  normal,us,2,phone,9900,100
+  normal,eu,2,Smart TV,990,10
+  normal,us,1,Smart TV,1980,20
+  normal,eu,1,Smart TV,1980,20
+  troubled,eu,1,phone,9900,100
+  troubled,eu,2,phone,7000,3000
+  troubled,us,1,phone,9900,100
+  troubled,us,2,phone,9900,100
+  troubled,eu,2,Smart TV,650,350
+  troubled,us,1,Smart TV,1800,200
+  troubled,eu,1,Smart TV,1800,200
+  """
+
+fn with_server(scenario: fn()) {
+  scenarios.run(main, settings: ["--listen", "127.0.0.1:8090"], scenario)
+}
+
+// Sends lines on the named connection, which stays open, and returns the lines that come back.
+fn send(connection: Str, text: Str) -> List<Text> {
+  write_bytes(connection, "{text}\n", 1s).bytes().utf8_lossy().lines().map(line => Text(line))
+}
+
+// Like `send`, but gives just each event's call, its kind, and its code, labels or verdict.
+fn ask(connection: Str, text: Str) -> List<Text> { send(connection, text).map(line => gist(line)) }
+
+fn gist(line: Str) -> Text {
+  event = json.parse(line) catch _ { panic("not JSON: {line}") }
+  ["call", "event", "code"].filter_map(field => event.at(field).as_text()).join(" ")
+}
+
+fn upload_request(name: Str) -> Text { "u upload {name}\n{checkout}\n." }
+
+test "an upload is confirmed with its totals" {
+  with_server(() => {
+    expect send("a", upload_request("checkout")) == [
+      `{"event":"incident","call":"u","name":"checkout","total":{"normal":{"successes":44550,"failures":450},"troubled":{"successes":40950,"failures":4050}}}`,
+    ]
+  })
+}
+
+test "a refused upload is read to its end, and keeps nothing" {
+  with_server(() => {
+    expect ask("a", "u upload x\n{checkout}\nlater,eu,1,phone,1,1\n.") == ["u error bad_data"]
+    expect ask("a", upload_request("a/b")) == ["u error bad_request"]
+    expect ask("a", upload_request("x")) == ["u incident"]
+  })
+}
+
+test "when clients upload under one name at once, only one succeeds" {
+  with_server(() => {
+    replies = simulate(only: [], () => tasks.map_index(3, i => ask("{i}", upload_request("x"))[0]))
+    expect replies.sorted() == ["u error exists", "u error exists", "u incident"]
+  })
+}
+
+test "nothing runs after a line that isn't a request, or a quoted line break" {
+  with_server(() => {
+    (start, error) = each(
+      ("HELO there", "error bad_request"),
+      ("u upload y\nperiod,\"a\n.", "u error bad_data"),
+      ("u upload {"y".repeat(9_000)}", "error too_large"),
+    )
+
+    reply = write_bytes("a", "{start}\n{upload_request("x")}\n", 1s)
+    expect gist(reply.bytes().utf8_lossy()) == error and reply.is_closed()
+    expect ask("b", upload_request("x")) == ["u incident"]
+  })
+}
+
+test "a shutdown doesn't wait for an idle client" {
+  with_server(() => {
+    expect ask("a", upload_request("x")) == ["u incident"]
+    since = checkpoint()
+    send_sigterm()
+    expect since.exit_codes() == [0]
+    expect checkpoint().at - since.at < 1000
+  })
+}

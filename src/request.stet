@@ -1,0 +1,28 @@
+// Parses a request, which is a line of words: an id for the call, a verb, and its arguments.
+import shlex
+import ./refusal { refuse }
+
+// An incident's name, or a call's id.
+pub type Name = Text where is_name(it)
+
+pub type Verb = upload
+
+pub data Request { call: Name, verb: Verb, arguments: List<Text> }
+
+fn is_name(text: Str) -> Bool {
+  1 <= text.size <= 64
+    and text.bytes.all(c => c is 'a'..='z' | 'A'..='Z' | '0'..='9' | '-' | '_' | '.')
+}
+
+// Returns none if the line isn't a request of this protocol.
+pub fn parse(line: [u8]) -> Request? {
+  words = try shlex.split(try line.utf8())
+  [call, verb, ..] = words[..] else return none
+  Request { call: try Name.of(call), verb: try Verb.from_name(verb), arguments: copy words[2..] }
+}
+
+// Returns the first argument, which is always a name.
+pub fn Request.name(self) -> Name {
+  word = @arguments.first() else refuse(:bad_request, "{@verb.name} needs a name")
+  Name.of(word) else refuse(:bad_request, "a name is 1 to 64 letters, digits, -, _ or .")
+}

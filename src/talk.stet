@@ -1,0 +1,97 @@
+// Handles one connection.
+import cores
+import net
+import shared_state
+import tasks
+import server/config
+import server/listener
+import ./events { Event, Summary }
+import ./refusal { Refusal, refuse }
+import ./request { Request }
+import ./state { Shared }
+import ./upload
+
+const max_line_size = 8 << 10
+const max_upload_size = 64 << 20
+
+pub const options: listener.Options = listener.Options {
+  idle_timeout: 1h,  // An investigator stops to think.
+  read_timeout: 1m,
+  shutdown_timeout: 4s,
+  files_per_connection: 0,
+  memory_per_connection: 1 << 20,
+  limits: tasks.Limits { cpu: :per_slice(30s), memory: 2 << 30 },
+}
+
+// The start of the next request can't be found, so the connection has to end.
+data Lost { call: Text?, refusal: Refusal }
+
+pub fn handle_connection(edit connection: listener.Connection) {
+  serve(edit connection) catch Lost(lost) {
+    connection.send(events.encode(lost.call, :error(lost.refusal)))
+  }
+}
+
+fn serve(edit connection: listener.Connection) {
+  loop {
+    connection.mark_idle()
+    line = connection.read_line(max_line_size)
+    if line.trim().is_empty() { continue }
+
+    // The client may be speaking another protocol, so its later lines mustn't run.
+    asked = request.parse(line) else lose(none, :bad_request, "expected CALL VERB ARGUMENTS")
+    event = respond(edit connection, asked) catch Refusal(refusal) { Event.error(refusal) }
+    connection.send(events.encode(asked.call, event))
+  }
+}
+
+fn lose(call: Str?, code: refusal.Code, message: Str) -> never {
+  fail Lost { call, refusal: Refusal { code, message } }
+}
+
+fn respond(edit connection: listener.Connection, asked: Request) -> Event {
+  match asked.verb {
+    :upload => add_incident(asked, read_csv(edit connection, asked.call))
+  }
+}
+
+// Reads the lines of an upload, up to one that is just a period.
+fn read_csv(edit connection: listener.Connection, call: Str) -> List<u8> {
+  var bytes = List<u8>()
+  loop {
+    line = connection.read_line(max_line_size)
+    if line == "." { return bytes }
+
+    // Otherwise a quoted value could end the upload, and have its other lines run as requests.
+    if line.count(c => c == '"') % 2 == 1 {
+      lose(call, :bad_data, "line {bytes.count(c => c == '\n') + 1}: a quote isn't closed")
+    }
+
+    if bytes.size + line.size >= max_upload_size {
+      lose(call, :too_large, "an upload can be at most {max_upload_size} bytes")
+    }
+
+    bytes.extend(line)
+    bytes.push('\n')
+  }
+}
+
+fn add_incident(asked: Request, bytes: [u8]) -> Event {
+  name = asked.name()
+  if not config.has_memory_for_growth(4 * bytes.size) { refuse(:full, "memory is short") }
+  incident = cores.compute(() => Frozen.of(upload.parse(bytes)))
+    else refuse(:full, "the server is busy or stopping")
+  shared_state.change(Shared, (state, _) => state.add(name, incident))
+  :incident(Summary { name, total: incident.total })
+}
+
+// The listener calls this whenever a connection ends, unless handle_connection returned normally.
+pub fn send_goodbye(socket: net.Conn, reason: listener.EndReason) {
+  refusal = match reason {
+    :full => Refusal { code: :full, message: "the server is full" }
+    :too_long => Refusal { code: :too_large, message: "a line is over {max_line_size} bytes" }
+    :draining | :idle | :stopped(_) | :closed | :aborted => return
+  }
+
+  _ = Net.write(socket, events.encode(none, :error(refusal)))
+}

@@ -1,0 +1,118 @@
+// Reads an uploaded CSV file into cells. A cell is all the traffic that has one exact set of
+// attribute values, so rows that repeat those values are added together.
+import csv
+import ./counts { Counts, Periods }
+import ./refusal { refuse }
+
+pub const max_attributes = 12
+pub const max_cells = 250_000
+pub const max_label_size = 200
+
+// With this, a count still fits an Int in millionths, and a JSON reader's float exactly.
+pub const max_requests = 1_000_000_000_000
+
+// A column that labels requests. Its values are numbered in order of their first rows.
+pub data Attribute { name: Text, values: List<Text> = [], numbers: Map<Text, u32> = Map() }
+
+// The number of a cell's value for each attribute. The unused places are 0.
+pub type Values = [u32; max_attributes]
+
+pub data Upload { attributes: List<Attribute>, cells: Map<Values, Periods>, total: Periods }
+
+// Where each column is in a row.
+data Columns { period: Size, successes: Size, failures: Size, attributes: List<Size> }
+
+pub fn parse(bytes: [u8]) -> Upload {
+  text = bytes.utf8() else refuse(:bad_data, "the CSV isn't UTF-8")
+  read_rows(text) catch csv.ParseError(e) { refuse(:bad_data, "{e}") }
+}
+
+fn read_rows(text: Str) -> Upload {
+  var reader = csv.named_reader(text, ',')
+  columns = find_columns(reader.names)
+  attributes = columns.attributes.map(at => Attribute { name: reader.names[at] })
+  var upload = Upload { attributes, cells: Map(), total: Periods {} }
+  while reader.next() { upload.add_row(columns, reader.row, reader.line) }
+
+  if upload.total.normal.requests() == 0 or upload.total.troubled.requests() == 0 {
+    refuse(:bad_data, "both periods need some requests")
+  }
+
+  upload
+}
+
+fn find_columns(names: [Text]) -> Columns {
+  var attributes = List<Size>()
+  for at, name in names {
+    if name is "period" | "successes" | "failures" { continue }
+    if name.is_empty() or name.has('=') or not is_label(name) {
+      refuse(:bad_data, "column {at + 1} needs a name of 1 to {max_label_size} bytes, without =")
+    }
+
+    attributes.push(at)
+  }
+
+  if attributes.size > max_attributes {
+    refuse(:too_large, "there can be at most {max_attributes} attributes")
+  }
+
+  Columns {
+    period: find_column(names, "period"),
+    successes: find_column(names, "successes"),
+    failures: find_column(names, "failures"),
+    attributes,
+  }
+}
+
+fn find_column(names: [Text], wanted: Str) -> Size {
+  names.find_where(name => name == wanted) else refuse(:bad_data, "there's no {wanted} column")
+}
+
+fn is_label(text: Str) -> Bool {
+  text.size <= max_label_size and text.bytes.all(c => c >= ' ')
+}
+
+fn Upload.add_row(edit self, columns: Columns, row: [Text], line: Size) {
+  counts = Counts {
+    successes: parse_count(row[columns.successes], line),
+    failures: parse_count(row[columns.failures], line),
+  }
+
+  periods = match row[columns.period] {
+    "normal" => Periods { normal: counts }
+    "troubled" => Periods { troubled: counts }
+    else => refuse(:bad_data, "line {line}: the period has to be normal or troubled")
+  }
+
+  var values: Values = [0; max_attributes]
+  for at, column in columns.attributes { values[at] = @attributes[at].number(row[column], line) }
+
+  edit cell = @cells.get_or_insert(values, Periods {})
+  cell = cell.plus(periods)
+  @total = @total.plus(periods)
+  if @cells.size > max_cells {
+    refuse(:too_large, "line {line}: there are over {max_cells} combinations of values")
+  }
+
+  if @total.normal.requests() + @total.troubled.requests() > max_requests {
+    refuse(:too_large, "line {line}: there are over {max_requests} requests")
+  }
+}
+
+fn parse_count(text: Str, line: Size) -> Size {
+  if text.parse_digits(10) is some(count) and 0 <= count <= max_requests { return count }
+  refuse(:bad_data, "line {line}: a count has to be a whole number from 0 to {max_requests}")
+}
+
+// Returns the value's number, and gives it one if it's new.
+fn Attribute.number(edit self, value: Str, line: Size) -> u32 {
+  if @numbers.get(value) is some(number) { return number }
+  if not is_label(value) {
+    refuse(:bad_data, "line {line}: a value is over {max_label_size} bytes, or has a control code")
+  }
+
+  number = u32(@values.size)
+  @values.push(value)
+  @numbers[value] = number
+  number
+}
