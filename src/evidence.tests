@@ -1,0 +1,37 @@
+import ./counts { Counts }
+
+// Each pair is a number of failures, and the number of requests that they're among.
+fn cell(normal: (Int, Int), troubled: (Int, Int)) -> Tally {
+  counts = Periods {
+    normal: Counts { successes: normal.1 - normal.0, failures: normal.0 },
+    troubled: Counts { successes: troubled.1 - troubled.0, failures: troubled.0 },
+  }
+
+  Tally { counts, compared: compare(counts) }
+}
+
+const standard = Standard { min_size: 100, bar: 5 }
+
+expect cell((10, 1_000), (70, 2_000)).extra() == 50 * one_failure
+expect cell((1, 3), (1, 1)).extra() == 666_666
+expect cell((0, 1), (999_999_999_999, 999_999_999_999)).extra() == 999_999_999_999 * one_failure
+
+expect standard.judge(cell((1, 100), (20, 100))) == :worse
+expect standard.judge(cell((1, 100), (99, 99))) == :too_small
+expect standard.judge(cell((10, 1_000), (15, 1_000))) == :no_evidence
+expect standard.judge(cell((500, 1_000), (10, 1_000))) == :no_evidence
+
+test "one failure isn't evidence, however long the normal period went without any" {
+  expect standard.judge(cell((0, 1_000_000_000), (1, 100))) == :no_evidence
+}
+
+test "a shift toward fragile traffic is a change of mix" {
+  group = cell((90, 9_000), (10, 1_000)).plus(cell((200, 1_000), (1_800, 9_000)))
+  expect group.extra() == 0 and standard.judge(group) == :mix
+}
+
+test "a shift toward sturdy traffic doesn't hide that everything got worse" {
+  group = cell((10, 1_000), (450, 9_000)).plus(cell((1_800, 9_000), (400, 1_000)))
+  expect group.counts.troubled.failures < group.counts.normal.failures
+  expect standard.judge(group) == :worse
+}

@@ -1,0 +1,82 @@
+// An upload that's ready for questions.
+import ./counts { Periods }
+import ./evidence { Standard, Tally, rate_rose }
+import ./upload { Attribute, Upload, Values, max_attributes }
+
+// The most labels that a search may combine.
+pub const max_depth = 4
+
+// The most often that chance alone may get any group of an incident blamed.
+const false_alarm_rate = 0.05
+
+// An attribute and one of its values, by their numbers. A list of labels stands for the group of
+// requests that have them all, so an empty one stands for every request.
+pub data Label { attribute: AttributeNumber, value: u32 }
+pub type AttributeNumber = Int where 0 <= it < max_attributes
+
+pub type Cell { pub readonly values: Values, pub readonly tally: Tally }
+  claim if @tally.compared.extra > 0 { rate_rose(@tally.counts) }
+
+fn Cell.new(values: Values, counts: Periods) -> Cell {
+  Cell { values, tally: Tally { counts, compared: evidence.compare(counts) } }
+}
+
+pub fn Cell.has(self, labels: [Label]) -> Bool {
+  claim result == every label in labels { @values[label.attribute] == label.value }
+
+  labels.all(label => @values[label.attribute] == label.value)
+}
+
+pub type Incident {
+  pub readonly attributes: List<Attribute>,
+  pub readonly cells: List<Cell>,
+  pub readonly standard: Standard,
+}
+
+pub fn Incident.new(take data: Upload, min_size: Size) -> Incident {
+  var cells = List<Cell>()
+  for values, counts in data.cells { cells.push(Cell(values, counts)) }
+
+  // The more groups there are to try, the more a group has to stand out.
+  bar = (most_groups(data.attributes, cells.size) / false_alarm_rate).ln()
+  Incident { attributes: data.attributes, cells, standard: Standard { min_size, bar } }
+}
+
+// An upper limit on the number of groups that a search could try.
+fn most_groups(attributes: [Attribute], cell_count: Size, depth: Int = max_depth) -> F64 {
+  // Choosing some attributes divides the cells into no more groups than there are cells.
+  var choices: List<(Int, F64)> = [(0, 1)]
+  for attribute in attributes {
+    for (size, groups) in copy choices {
+      if size < depth {
+        choices.push((size + 1, min(groups * F64(attribute.values.size), F64(cell_count))))
+      }
+    }
+  }
+
+  choices.map(choice => choice.1).sum()
+}
+
+// Says that `tally` has exactly the totals of these cells.
+pub spec fn adds_up(tally: Tally, cells: [Cell]) -> Bool {
+  tally.counts.normal.successes == cells.sum(cell => cell.tally.counts.normal.successes)
+    and tally.counts.normal.failures == cells.sum(cell => cell.tally.counts.normal.failures)
+    and tally.counts.troubled.successes == cells.sum(cell => cell.tally.counts.troubled.successes)
+    and tally.counts.troubled.failures == cells.sum(cell => cell.tally.counts.troubled.failures)
+    and tally.compared.extra == cells.sum(cell => cell.tally.compared.extra)
+}
+
+// Adds up the cells that have these labels.
+pub fn tally_of(cells: [Cell], labels: [Label]) -> Tally {
+  claim adds_up(result, cells.filter(cell => cell.has(labels)))
+  claim if result.compared.extra > 0 {
+    any cell in cells { cell.has(labels) and rate_rose(cell.tally.counts) }
+  }
+
+  var tally = Tally {}
+  for cell in cells {
+    if cell.has(labels) { tally = tally.plus(cell.tally) }
+  }
+
+  tally
+}
