@@ -1,6 +1,7 @@
 // An upload that's ready for questions.
 import ./counts { Periods }
 import ./evidence { Standard, Tally, rate_rose }
+import ./refusal { refuse }
 import ./upload { Attribute, Upload, Values, max_attributes }
 
 // The most labels that a search may combine.
@@ -55,6 +56,32 @@ fn most_groups(attributes: [Attribute], cell_count: Size, depth: Int = max_depth
   }
 
   choices.map(choice => choice.1).sum()
+}
+
+// Reads words such as "region=eu". A misspelled one is refused, as it would match nothing.
+pub fn Incident.parse_labels(self, words: [Text]) -> List<Label> {
+  var labels = List<Label>()
+  for word in words {
+    (name, some(value)) = word.cut('=') else refuse(:bad_request, "a label is ATTRIBUTE=VALUE")
+    attribute = @attributes.find_where(it => it.name == name)
+      else refuse(:unknown, "there's no attribute called {name}")
+    number = @attributes[attribute].numbers.get(value) else refuse(:unknown, "no row has {word}")
+    if labels.any(label => label.attribute == attribute) {
+      refuse(:bad_request, "{name} is given twice")
+    }
+
+    labels.push(Label { attribute, value: number })
+  }
+
+  labels
+}
+
+// Returns each label's attribute and value by name, in the order of the columns.
+pub fn Incident.spell(self, labels: [Label]) -> Map<Text, Text> {
+  Map.of(labels.sorted_by(label => label.attribute), label => {
+    attribute = @attributes[label.attribute]
+    (attribute.name, attribute.values[Int(label.value)])
+  })
 }
 
 // Says that `tally` has exactly the totals of these cells.

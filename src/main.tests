@@ -33,12 +33,21 @@ fn send(connection: Str, text: Str) -> List<Text> {
   write_bytes(connection, "{text}\n", 1s).bytes().utf8_lossy().lines().map(line => Text(line))
 }
 
-// Like `send`, but gives just each event's call, its kind, and its code, labels or verdict.
+// Like `send`, but gives just each event's call, its kind, and any code, verdict and labels.
 fn ask(connection: Str, text: Str) -> List<Text> { send(connection, text).map(line => gist(line)) }
 
 fn gist(line: Str) -> Text {
   event = json.parse(line) catch _ { panic("not JSON: {line}") }
-  ["call", "event", "code"].filter_map(field => event.at(field).as_text()).join(" ")
+  var words = List<Text>()
+  for field in ["call", "event", "code", "verdict"] {
+    if event.at(field).as_text() is some(word) { words.push(word) }
+  }
+
+  for name in ["region", "version", "device"] {
+    if event.at("labels").at(name).as_text() is some(value) { words.push("{name}={value}") }
+  }
+
+  words.join(" ")
 }
 
 fn upload_request(name: Str) -> Text { "u upload {name}\n{checkout}\n." }
@@ -46,7 +55,7 @@ fn upload_request(name: Str) -> Text { "u upload {name}\n{checkout}\n." }
 test "an upload is confirmed with its totals" {
   with_server(() => {
     expect send("a", upload_request("checkout")) == [
-      `{"event":"incident","call":"u","name":"checkout","total":{"normal":{"successes":44550,"failures":450},"troubled":{"successes":40950,"failures":4050}}}`,
+      `{"event":"incident","call":"u","name":"checkout","min_size":100,"total":{"normal":{"successes":44550,"failures":450},"troubled":{"successes":40950,"failures":4050},"extra_failures":3600}}`,
     ]
   })
 }
@@ -77,6 +86,50 @@ test "nothing runs after a line that isn't a request, or a quoted line break" {
     reply = write_bytes("a", "{start}\n{upload_request("x")}\n", 1s)
     expect gist(reply.bytes().utf8_lossy()) == error and reply.is_closed()
     expect ask("b", upload_request("x")) == ["u incident"]
+  })
+}
+
+// Runs `scenario` on a server that has the incident `checkout`.
+fn with_checkout(scenario: fn()) {
+  with_server(() => {
+    expect ask("uploader", upload_request("checkout")) == ["u incident"]
+    scenario()
+  })
+}
+
+test "a guess gets its group's counts and a verdict" {
+  with_checkout(() => {
+    expect send("a", `g guess checkout "device=Smart TV" region=us`) == [
+      `{"event":"guess","call":"g","labels":{"region":"us","device":"Smart TV"},"verdict":"worse","matched":{"normal":{"successes":1980,"failures":20},"troubled":{"successes":1800,"failures":200},"extra_failures":180}}`,
+    ]
+    expect ask("a", "1 guess checkout region=us version=2\n2 guess checkout")
+      == ["1 guess no_evidence region=us version=2", "2 guess worse"]
+  })
+}
+
+test "the upload sets the minimum size, and a group of just that size can be blamed" {
+  with_server(() => {
+    (min_size, verdict) = each((5_000, "worse"), (5_001, "too_small"))
+    expect ask("a", upload_request("x min={min_size}")) == ["u incident"]
+    expect ask("a", "g guess x 'device=Smart TV'") == ["g guess {verdict} device=Smart TV"]
+  })
+}
+
+test "a mistake in a call is refused, and the connection stays open" {
+  with_checkout(() => {
+    for (words, code) in [
+      ("guess", "bad_request"),
+      ("guess cart", "unknown"),
+      ("guess checkout region", "bad_request"),
+      ("guess checkout area=eu", "unknown"),
+      ("guess checkout region=EU", "unknown"),
+      ("guess checkout region=eu region=us", "bad_request"),
+      ("upload x min=-1\n{checkout}\n.", "bad_request"),
+      ("upload x min=1 min=2\n{checkout}\n.", "bad_request"),
+      ("upload x max=1\n{checkout}\n.", "bad_request"),
+    ] {
+      expect ask("a", "c {words}") == ["c error {code}"]
+    }
   })
 }
 

@@ -5,7 +5,7 @@ import ./refusal { refuse }
 // An incident's name, or a call's id.
 pub type Name = Text where is_name(it)
 
-pub type Verb = upload
+pub type Verb = upload | guess
 
 pub data Request { call: Name, verb: Verb, arguments: List<Text> }
 
@@ -26,3 +26,20 @@ pub fn Request.name(self) -> Name {
   word = @arguments.first() else refuse(:bad_request, "{@verb.name} needs a name")
   Name.of(word) else refuse(:bad_request, "a name is 1 to 64 letters, digits, -, _ or .")
 }
+
+// Returns the arguments after the name.
+pub fn Request.rest(self) -> [Text] { @arguments[min(1, @arguments.size)..] }
+
+// Reads the arguments after the name as options, such as "min=100", with these keys.
+pub fn Request.options(self, keys: [Str]) -> Map<Text, Size> {
+  var options = Map<Text, Size>()
+  for word in @rest() {
+    (key, value) = word.cut('=')
+    if not keys.has(key) or options.has(key) { refuse(:bad_request, "unexpected {word}") }
+    options[key] = parse_size(value else "") else refuse(:bad_request, "{key} needs a whole number")
+  }
+
+  options
+}
+
+fn parse_size(text: Str) -> Size? { Size.of(try text.parse_digits(10)) }

@@ -1,15 +1,11 @@
 // Handles one connection.
-import cores
 import net
-import shared_state
 import tasks
-import server/config
 import server/listener
-import ./events { Event, Summary }
-import ./refusal { Refusal, refuse }
+import ./calls
+import ./events { Event }
+import ./refusal { Refusal }
 import ./request { Request }
-import ./state { Shared }
-import ./upload
 
 const max_line_size = 8 << 10
 const max_upload_size = 64 << 20
@@ -51,7 +47,8 @@ fn lose(call: Str?, code: refusal.Code, message: Str) -> never {
 
 fn respond(edit connection: listener.Connection, asked: Request) -> Event {
   match asked.verb {
-    :upload => add_incident(asked, read_csv(edit connection, asked.call))
+    :upload => calls.add_incident(asked, read_csv(edit connection, asked.call))
+    :guess => calls.guess(asked)
   }
 }
 
@@ -74,15 +71,6 @@ fn read_csv(edit connection: listener.Connection, call: Str) -> List<u8> {
     bytes.extend(line)
     bytes.push('\n')
   }
-}
-
-fn add_incident(asked: Request, bytes: [u8]) -> Event {
-  name = asked.name()
-  if not config.has_memory_for_growth(4 * bytes.size) { refuse(:full, "memory is short") }
-  incident = cores.compute(() => Frozen.of(upload.parse(bytes)))
-    else refuse(:full, "the server is busy or stopping")
-  shared_state.change(Shared, (state, _) => state.add(name, incident))
-  :incident(Summary { name, total: incident.total })
 }
 
 // The listener calls this whenever a connection ends, unless handle_connection returned normally.

@@ -1,0 +1,31 @@
+// The calls about incidents, each of which has one reply.
+import cores
+import shared_state
+import server/config
+import ./events { Event }
+import ./incident { Incident }
+import ./refusal { refuse }
+import ./request { Request }
+import ./state { Shared }
+import ./upload
+
+const default_min_size = 100
+
+pub fn add_incident(asked: Request, bytes: [u8]) -> Event {
+  name = asked.name()
+  min_size: Size = asked.options(["min"]).get("min") else default_min_size
+  if not config.has_memory_for_growth(4 * bytes.size) { refuse(:full, "memory is short") }
+  added = cores.compute(() => Frozen.of(Incident(upload.parse(bytes), min_size)))
+    else refuse(:full, "the server is busy or stopping")
+  shared_state.change(Shared, (state, _) => state.add(name, added))
+  events.summary(name, added)
+}
+
+pub fn find_incident(name: Str) -> Frozen<Incident> {
+  shared_state.read(Shared, state => state.get(name))
+}
+
+pub fn guess(asked: Request) -> Event {
+  about = find_incident(asked.name())
+  events.guess(about, about.parse_labels(asked.rest()))
+}
