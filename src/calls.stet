@@ -2,7 +2,7 @@
 import cores
 import shared_state
 import server/config
-import ./events { Event }
+import ./events { Event, Listing }
 import ./incident { Incident }
 import ./refusal { refuse }
 import ./request { Request }
@@ -19,6 +19,17 @@ pub fn add_incident(asked: Request, bytes: [u8]) -> Event {
     else refuse(:full, "the server is busy or stopping")
   shared_state.change(Shared, (state, _) => state.add(name, added))
   events.summary(name, added)
+}
+
+pub fn list_incidents(asked: Request) -> Event {
+  if not asked.arguments.is_empty() { refuse(:bad_request, "list takes no arguments") }
+  :incidents(Listing { names: shared_state.read(Shared, state => state.names()) })
+}
+
+pub fn drop_incident(asked: Request) -> Event {
+  name = asked.only_name()
+  shared_state.change(Shared, (state, _) => state.remove(name))
+  :ok
 }
 
 pub fn find_incident(name: Str) -> Frozen<Incident> {

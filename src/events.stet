@@ -6,10 +6,11 @@ import ./evidence { Tally, Verdict, one_failure }
 import ./incident { Incident, Label }
 import ./refusal { Refusal }
 
-pub type Event = incident(Summary) | guess(Guess) | error(Refusal)
+pub type Event = incident(Summary) | incidents(Listing) | guess(Guess) | ok | error(Refusal)
 Event is Json { tag = :member("event") }
 
 pub data Summary { name: Text, min_size: Size, total: Figures }
+pub data Listing { names: List<Text> }
 pub data Guess { labels: Map<Text, Text>, verdict: Verdict, matched: Figures }
 
 // The counts are exact, and the extra failures are an estimate.

@@ -115,9 +115,20 @@ test "the upload sets the minimum size, and a group of just that size can be bla
   })
 }
 
+test "incidents can be listed and dropped" {
+  with_checkout(() => {
+    expect ask("a", upload_request("cart")) == ["u incident"]
+    expect send("a", "l list") == [`{"event":"incidents","call":"l","names":["cart","checkout"]}`]
+    expect ask("b", "1 drop cart\n2 drop cart") == ["1 ok", "2 error unknown"]
+    expect ask("a", "g guess cart\n{upload_request("cart")}") == ["g error unknown", "u incident"]
+  })
+}
+
 test "a mistake in a call is refused, and the connection stays open" {
   with_checkout(() => {
     for (words, code) in [
+      ("list all", "bad_request"),
+      ("drop checkout now", "bad_request"),
       ("guess", "bad_request"),
       ("guess cart", "unknown"),
       ("guess checkout region", "bad_request"),

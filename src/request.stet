@@ -5,7 +5,7 @@ import ./refusal { refuse }
 // An incident's name, or a call's id.
 pub type Name = Text where is_name(it)
 
-pub type Verb = upload | guess
+pub type Verb = upload | list | drop | guess
 
 pub data Request { call: Name, verb: Verb, arguments: List<Text> }
 
@@ -29,6 +29,12 @@ pub fn Request.name(self) -> Name {
 
 // Returns the arguments after the name.
 pub fn Request.rest(self) -> [Text] { @arguments[min(1, @arguments.size)..] }
+
+// Returns the name, for a verb that takes nothing else.
+pub fn Request.only_name(self) -> Name {
+  if @arguments.size > 1 { refuse(:bad_request, "{@verb.name} takes only a name") }
+  @name()
+}
 
 // Reads the arguments after the name as options, such as "min=100", with these keys.
 pub fn Request.options(self, keys: [Str]) -> Map<Text, Size> {

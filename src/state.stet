@@ -22,3 +22,10 @@ pub fn State.add(edit self, name: Str, take added: Frozen<Incident>) {
 pub fn State.get(self, name: Str) -> Frozen<Incident> {
   @incidents.get(name) else refuse(:unknown, "there's no incident called {name}")
 }
+
+pub fn State.remove(edit self, name: Str) {
+  _ = @get(name)
+  @incidents.remove(name)
+}
+
+pub fn State.names(self) -> List<Text> { @incidents.keys().sorted() }

@@ -48,6 +48,8 @@ fn lose(call: Str?, code: refusal.Code, message: Str) -> never {
 fn respond(edit connection: listener.Connection, asked: Request) -> Event {
   match asked.verb {
     :upload => calls.add_incident(asked, read_csv(edit connection, asked.call))
+    :list => calls.list_incidents(asked)
+    :drop => calls.drop_incident(asked)
     :guess => calls.guess(asked)
   }
 }
