@@ -8,6 +8,11 @@ pub fn Counts.plus(self, other: Counts) -> Counts {
   Counts { successes: @successes + other.successes, failures: @failures + other.failures }
 }
 
+// Whether the failure rate is higher than the other's. It's false if either has no requests.
+pub fn Counts.fails_more_than(self, other: Counts) -> Bool {
+  i128(@failures) * other.requests() > i128(other.failures) * @requests()
+}
+
 // The same traffic, before the incident and during it.
 pub data Periods { normal: Counts = Counts {}, troubled: Counts = Counts {} }
 

@@ -14,15 +14,20 @@ pub data Listing { names: List<Text> }
 pub data Guess { labels: Map<Text, Text>, verdict: Verdict, matched: Figures }
 
 // The counts are exact, and the extra failures are an estimate.
-pub data Figures { normal: Counts, troubled: Counts, extra_failures: Int }
+pub data Figures { normal: Counts, troubled: Counts, extra_failures: Int, new_traffic: NewTraffic? }
+
+// The part of a group's troubled requests and extra failures that comes from new traffic.
+pub data NewTraffic { requests: Int, extra_failures: Int }
 
 fn figures(tally: Tally) -> Figures {
   claim result.normal == tally.counts.normal and result.troubled == tally.counts.troubled
 
+  new = NewTraffic { requests: tally.new.requests, extra_failures: whole_failures(tally.new.extra) }
   Figures {
     normal: tally.counts.normal,
     troubled: tally.counts.troubled,
     extra_failures: whole_failures(tally.extra()),
+    new_traffic: if new.requests > 0 { new } else { none },
   }
 }
 

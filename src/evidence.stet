@@ -2,13 +2,14 @@
 //
 // Each cell is compared only with itself in the normal period, and a group's evidence is the sum of
 // its cells'. So moving traffic from one cell to another adds nothing.
-import ./counts { Periods }
+import ./counts { Counts, Periods }
 
 // Extra failures are fractions, and are kept in millionths so that they add up exactly.
 pub const one_failure = 1_000_000
 
 pub data Evidence {
-  extra: Int = 0,  // Failures beyond those expected, in millionths. It may be negative.
+  requests: Int = 0,  // The troubled requests that it rests on.
+  extra: Int = 0,     // Failures beyond those expected, in millionths. It may be negative.
 
   // For telling the extra failures from chance: how far the failures are above what chance would
   // give on average, and how much that varies.
@@ -18,6 +19,7 @@ pub data Evidence {
 
 pub fn Evidence.plus(self, other: Evidence) -> Evidence {
   Evidence {
+    requests: @requests + other.requests,
     extra: @extra + other.extra,
     surplus: @surplus + other.surplus,
     variance: @variance + other.variance,
@@ -36,6 +38,16 @@ pub spec fn rate_rose(counts: Periods) -> Bool {
     > counts.normal.failures * (counts.troubled.successes + counts.troubled.failures)
 }
 
+// Returns how many more requests failed than would have at the baseline's rate, in millionths.
+fn extra_failures(troubled: Counts, baseline: Counts) -> Int {
+  require baseline.requests() > 0
+
+  // This rounds up, so that rounding never makes an extra failure.
+  scaled = i128(troubled.requests()) * baseline.failures * one_failure
+  expected = Int((scaled + baseline.requests() - 1) / baseline.requests())
+  troubled.failures * one_failure - expected
+}
+
 // Compares traffic with its own normal period.
 pub fn compare(counts: Periods) -> Evidence {
   claim if result.extra > 0 { rate_rose(counts) }
@@ -43,33 +55,58 @@ pub fn compare(counts: Periods) -> Evidence {
   Periods { normal, troubled } = counts
   if normal.requests() == 0 or troubled.requests() == 0 { return Evidence {} }
 
-  // This rounds up, so that rounding never makes an extra failure.
-  scaled = i128(troubled.requests()) * normal.failures * one_failure
-  expected = Int((scaled + normal.requests() - 1) / normal.requests())
-
   // These are the cell's terms in the Cochran-Mantel-Haenszel test.
   both = normal.plus(troubled)
   requests = F64(both.requests())
   rate = F64(both.failures) / requests
   Evidence {
-    extra: troubled.failures * one_failure - expected,
+    requests: troubled.requests(),
+    extra: extra_failures(troubled, normal),
     surplus: F64(troubled.failures) - F64(troubled.requests()) * rate,
     variance: F64(troubled.requests()) * F64(normal.requests()) * rate * (1 - rate)
       / (requests - 1),
   }
 }
 
+// Compares new traffic with its peers, or with the little that was seen of it if that failed more.
+pub fn compare_with_peers(counts: Periods, peers: Counts) -> Evidence {
+  require peers.requests() > 0
+  claim if result.extra > 0 { counts.normal == Counts {} or rate_rose(counts) }
+
+  Periods { normal, troubled } = counts
+  baseline = if normal.fails_more_than(peers) { normal } else { peers }
+
+  // A borrowed baseline is rough. So only failures beyond twice its rate are surprising, and it's
+  // given two more failures in case it was lucky.
+  generous_rate = min(2 * F64(baseline.failures + 2) / F64(baseline.requests()), 1)
+  allowed = F64(troubled.requests()) * generous_rate
+  Evidence {
+    requests: troubled.requests(),
+    extra: extra_failures(troubled, baseline),
+    surplus: F64(troubled.failures) - allowed,
+    variance: allowed,
+  }
+}
+
 // All that's known about a cell, or a group of them.
-pub data Tally { counts: Periods = Periods {}, compared: Evidence = Evidence {} }
+pub data Tally {
+  counts: Periods = Periods {},
+  compared: Evidence = Evidence {},  // From traffic that's compared with its own normal period.
+  new: Evidence = Evidence {},       // From traffic that's compared with its peers.
+}
 
 pub fn Tally.plus(self, other: Tally) -> Tally {
-  Tally { counts: @counts.plus(other.counts), compared: @compared.plus(other.compared) }
+  Tally {
+    counts: @counts.plus(other.counts),
+    compared: @compared.plus(other.compared),
+    new: @new.plus(other.new),
+  }
 }
 
 // A group's size is its requests in the troubled period.
 pub fn Tally.size(self) -> Int { @counts.troubled.requests() }
 
-pub fn Tally.extra(self) -> Int { @compared.extra }
+pub fn Tally.extra(self) -> Int { @compared.extra + @new.extra }
 
 // What it takes to be blamed.
 pub data Standard { min_size: Size, bar: F64 }
@@ -77,6 +114,7 @@ pub data Standard { min_size: Size, bar: F64 }
 pub type Verdict =
   | too_small    // The group is below the minimum size.
   | worse        // The same kinds of request fail more than they did.
+  | new          // Its new traffic fails far more than similar traffic did.
   | mix          // Its failure rate rose, but mostly because its traffic changed.
   | no_evidence  // Any rise could be chance.
 
@@ -85,9 +123,11 @@ pub fn Standard.judge(self, tally: Tally) -> Verdict {
 
   claim (result is :too_small) == (size < @min_size)
   claim if result is :worse { tally.compared.extra > 0 }
+  claim if result is :new { tally.new.extra > 0 }
 
   if tally.size() < @min_size { return :too_small }
   if tally.compared.is_clear(@bar) { return :worse }
+  if tally.new.is_clear(@bar) { return :new }
 
   apparent = compare(tally.counts)
   if apparent.is_clear(@bar) and tally.extra() < apparent.extra / 2 { :mix } else { :no_evidence }

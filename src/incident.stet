@@ -1,6 +1,7 @@
 // An upload that's ready for questions.
-import ./counts { Periods }
+import ./counts { Counts, Periods }
 import ./evidence { Standard, Tally, rate_rose }
+import ./peers
 import ./refusal { refuse }
 import ./upload { Attribute, Upload, Values, max_attributes }
 
@@ -17,9 +18,18 @@ pub type AttributeNumber = Int where 0 <= it < max_attributes
 
 pub type Cell { pub readonly values: Values, pub readonly tally: Tally }
   claim if @tally.compared.extra > 0 { rate_rose(@tally.counts) }
+  claim if @tally.new.extra > 0 {
+    @tally.counts.normal == Counts {} or rate_rose(@tally.counts)
+  }
 
-fn Cell.new(values: Values, counts: Periods) -> Cell {
-  Cell { values, tally: Tally { counts, compared: evidence.compare(counts) } }
+// Only a cell of new traffic has `its_peers`.
+fn Cell.new(values: Values, counts: Periods, its_peers: Counts?) -> Cell {
+  tally = match its_peers {
+    none => Tally { counts, compared: evidence.compare(counts) }
+    some(baseline) => Tally { counts, new: evidence.compare_with_peers(counts, baseline) }
+  }
+
+  Cell { values, tally }
 }
 
 pub fn Cell.has(self, labels: [Label]) -> Bool {
@@ -35,8 +45,9 @@ pub type Incident {
 }
 
 pub fn Incident.new(take data: Upload, min_size: Size) -> Incident {
+  baselines = peers.for_new_cells(data)
   var cells = List<Cell>()
-  for values, counts in data.cells { cells.push(Cell(values, counts)) }
+  for values, counts in data.cells { cells.push(Cell(values, counts, baselines.get(values))) }
 
   // The more groups there are to try, the more a group has to stand out.
   bar = (most_groups(data.attributes, cells.size) / false_alarm_rate).ln()
@@ -91,6 +102,7 @@ pub spec fn adds_up(tally: Tally, cells: [Cell]) -> Bool {
     and tally.counts.troubled.successes == cells.sum(cell => cell.tally.counts.troubled.successes)
     and tally.counts.troubled.failures == cells.sum(cell => cell.tally.counts.troubled.failures)
     and tally.compared.extra == cells.sum(cell => cell.tally.compared.extra)
+    and tally.new.extra == cells.sum(cell => cell.tally.new.extra)
 }
 
 // Adds up the cells that have these labels.

@@ -115,6 +115,15 @@ test "the upload sets the minimum size, and a group of just that size can be bla
   })
 }
 
+test "new traffic is shown apart" {
+  with_server(() => {
+    expect ask("a", "u upload x\n{checkout}\ntroubled,us,3,phone,500,500\n.") == ["u incident"]
+    expect ask("a", "g guess x version=3") == ["g guess new version=3"]
+    expect send("a", "g guess x region=us")[0]
+      .ends_with(`"extra_failures":670,"new_traffic":{"requests":1000,"extra_failures":490}}}`)
+  })
+}
+
 test "incidents can be listed and dropped" {
   with_checkout(() => {
     expect ask("a", upload_request("cart")) == ["u incident"]
