@@ -118,6 +118,8 @@ pub type Verdict =
   | mix          // Its failure rate rose, but mostly because its traffic changed.
   | no_evidence  // Any rise could be chance.
 
+pub fn Verdict.blames(self) -> Bool { self is :worse | :new }
+
 pub fn Standard.judge(self, tally: Tally) -> Verdict {
   spec size = tally.counts.troubled.successes + tally.counts.troubled.failures
 

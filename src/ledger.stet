@@ -1,0 +1,149 @@
+// Records what each of a search's cells has been put down to. A search can propose any group, but
+// only this module can make a Finding of it, and it counts the cells for itself.
+import ./evidence { Tally, Verdict, rate_rose }
+import ./incident { Cell, Incident, Label, adds_up }
+
+pub type Finding {
+  pub readonly labels: List<Label>,
+  pub readonly verdict: Verdict,
+  pub readonly matched: Tally,   // Everything that has the labels.
+  pub readonly credited: Tally,  // The part of that which no earlier entry took.
+}
+
+pub type Reason = finding | excluded
+
+// An entry takes the cells that have its labels and are still open.
+pub data Entry { reason: Reason, labels: List<Label>, tally: Tally }
+
+spec fn is_taken(cell: Cell, entries: [Entry]) -> Bool {
+  any entry in entries { cell.has(entry.labels) }
+}
+
+// The cells that a new entry with these labels would take.
+spec fn share(cells: [Cell], entries: [Entry], labels: [Label]) -> [Cell] {
+  cells.filter(cell => cell.has(labels) and not is_taken(cell, entries))
+}
+
+spec fn failures_in(cells: [Cell]) -> Int { cells.sum(cell => cell.tally.counts.troubled.failures) }
+
+proof fn taking_splits_what_is_open(cells: [Cell], entries: [Entry], entry: Entry) {
+  claim failures_in(share(cells, entries, []))
+    == failures_in(share(cells, entries, entry.labels))
+      + failures_in(share(cells, entries + [entry], []))
+
+  if cells.last() is some(last) {
+    taking_splits_what_is_open(cells[..cells.size - 1], entries, entry)
+    prove is_taken(last, entries + [entry]) == (is_taken(last, entries) or last.has(entry.labels))
+  }
+}
+
+pub type Ledger {
+  pub readonly about: Frozen<Incident>,
+  pub readonly entries: List<Entry>,
+  pub readonly is_open: List<Bool>,  // For each cell.
+}
+  claim @is_open.size == @about.cells.size
+    and every at, cell in @about.cells { @is_open[at] == not is_taken(cell, @entries) }
+
+  // **No double credit.** Each failure is in one entry, or is still open.
+  claim @entries.sum(entry => entry.tally.counts.troubled.failures)
+      + failures_in(share(@about.cells, @entries, []))
+    == failures_in(@about.cells)
+
+pub fn Ledger.new(take about: Frozen<Incident>) -> Ledger {
+  claim result.entries.is_empty() and identical(result.about, about)
+
+  Ledger { is_open: List.filled(about.cells.size, true), about, entries: [] }
+}
+
+// Adds up the open cells that have these labels.
+pub fn Ledger.open_tally(self, labels: [Label]) -> Tally {
+  claim adds_up(result, share(@about.cells, @entries, labels))
+  claim if result.compared.extra > 0 {
+    any cell in @about.cells {
+      cell.has(labels) and not is_taken(cell, @entries) and rate_rose(cell.tally.counts)
+    }
+  }
+
+  var tally = Tally {}
+  for at, cell in @about.cells {
+    invariant adds_up(tally, share(@about.cells[..at], @entries, labels))
+
+    if @is_open[at] and cell.has(labels) { tally = tally.plus(cell.tally) }
+  }
+
+  tally
+}
+
+// Takes a group's open cells, and returns their tally.
+fn Ledger.enter(edit self, reason: Reason, labels: [Label]) -> Tally {
+  claim identical(result, (old self).open_tally(labels))
+  claim identical(@entries, old @entries + [Entry { reason, labels, tally: result }])
+  claim identical(@about, old @about)
+
+  tally = @open_tally(labels)
+  proof taking_splits_what_is_open(@about.cells, @entries, Entry { reason, labels, tally })
+  for at, cell in @about.cells {
+    if cell.has(labels) { @is_open[at] = false }
+  }
+
+  @entries.push(Entry { reason, labels, tally })
+  tally
+}
+
+// Credits a group with its open cells. Returns none if they don't deserve the blame, as when the
+// group only restates an earlier finding.
+pub fn Ledger.blame(edit self, labels: [Label]) -> Finding? {
+  spec cells = old @about.cells
+  spec credited = share(cells, old @entries, labels)
+
+  claim (result is not none) == (old @about).standard.judge((old self).open_tally(labels)).blames()
+  claim if result is none { identical(self, old self) }
+  claim identical(@about, old @about)
+  claim if result is some(found) {
+    // **Exact counts,** which leave out whatever was found or excluded before.
+    found.labels == labels
+      and adds_up(found.matched, cells.filter(cell => cell.has(labels)))
+      and adds_up(found.credited, credited)
+      and identical(
+        @entries,
+        old @entries + [Entry { reason: :finding, labels, tally: found.credited }],
+      )
+  }
+
+  // **Minimum size.**
+  claim if result is not none {
+    credited.sum(cell => cell.tally.counts.troubled.successes) + failures_in(credited)
+      >= @about.standard.min_size
+  }
+
+  // **Not the mix.** Some exact kind of request in the group really fails more than it did.
+  claim if result is some(found) and found.verdict is :worse {
+    any cell in cells {
+      cell.has(labels) and not is_taken(cell, old @entries) and rate_rose(cell.tally.counts)
+    }
+  }
+
+  verdict = @about.standard.judge(@open_tally(labels))
+  if not verdict.blames() { return none }
+  matched = incident.tally_of(@about.cells, labels)
+  Finding { labels, verdict, matched, credited: @enter(:finding, labels) }
+}
+
+// Keeps a known cause's cells from all later findings, and returns the tally of those still open.
+pub fn Ledger.exclude(edit self, labels: [Label]) -> Tally {
+  claim adds_up(result, share(old @about.cells, old @entries, labels))
+  claim identical(@entries, old @entries + [Entry { reason: :excluded, labels, tally: result }])
+  claim identical(@about, old @about)
+
+  @enter(:excluded, labels)
+}
+
+pub fn Ledger.total(self, reason: Reason) -> Tally {
+  var tally = Tally {}
+  for entry in @entries {
+    if entry.reason == reason { tally = tally.plus(entry.tally) }
+  }
+
+  tally
+}

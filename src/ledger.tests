@@ -1,0 +1,37 @@
+import ./samples
+
+const eu = Label { attribute: 0, value: 0 }
+const second = Label { attribute: 1, value: 1 }
+
+fn two_causes() -> Ledger {
+  Ledger(samples.from_rows("region,version", [
+    "eu,1 10/1000 300/1000",
+    "eu,2 10/1000 400/1000",
+    "us,1 10/1000 10/1000",
+    "us,2 10/1000 200/1000",
+  ]))
+}
+
+test "where two findings overlap, the first gets the credit" {
+  var ledger = two_causes()
+  expect ledger.blame([eu])?.credited.counts.troubled.failures == 700
+
+  found = ledger.blame([second]) else panic("version 2 failed outside the EU too")
+  expect found.matched.counts.troubled.failures == 600
+  expect found.credited.counts.troubled.failures == 200
+  expect ledger.total(:finding).counts.troubled.failures == 900
+  expect ledger.open_tally([]).counts.troubled.failures == 10
+}
+
+test "a group that restates earlier findings isn't blamed" {
+  var ledger = two_causes()
+  expect ledger.blame([eu]) is not none and ledger.blame([second]) is not none
+  expect ledger.blame(each([eu], [eu, second], [])) is none
+}
+
+test "an exclusion takes only what's open, and leaves nothing to blame" {
+  var ledger = two_causes()
+  _ = ledger.blame([eu])
+  expect ledger.exclude([second]).counts.troubled.failures == 200
+  expect ledger.blame([second]) is none
+}
