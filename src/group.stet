@@ -1,0 +1,68 @@
+// A group of open cells, as a search sees it.
+import ./evidence { Tally }
+import ./incident { AttributeNumber, Cell, Label }
+import ./ledger { Ledger }
+
+// Each label costs a group 1% of its score, so that a detail has to earn its place.
+const label_discount = 0.99
+
+pub type Group {
+  pub readonly labels: List<Label>,
+  pub readonly members: List<u32> = [],  // Positions among the incident's cells, in order.
+  pub readonly tally: Tally = Tally {},
+  cell_scores: F64 = 0,
+}
+
+// The group of all open cells.
+pub fn Group.new(book: Ledger) -> Group {
+  var group = Group { labels: [] }
+  for at, cell in book.about.cells {
+    if book.is_open[at] { group.add(u32(at), cell) }
+  }
+
+  group
+}
+
+fn Group.add(edit self, at: u32, cell: Cell) {
+  @members.push(at)
+  @tally = @tally.plus(cell.tally)
+  @cell_scores += fit(cell.tally)
+}
+
+// Divides the group into a slice for each value of an attribute.
+pub fn Group.split(self, cells: [Cell], attribute: AttributeNumber) -> List<Group> {
+  var slices = List<Group>(), positions = Map<u32, Size>()
+  for at in @members {
+    cell = cells[Int(at)]
+    value = cell.values[attribute]
+    position = positions.get_or_insert(value, slices.size)
+    if position == slices.size {
+      slices.push(Group { labels: @labels + [Label { attribute, value }] })
+    }
+
+    slices[position].add(at, cell)
+  }
+
+  slices
+}
+
+// The extra failures, without letting new traffic and the rest cancel each other out.
+pub fn harm(tally: Tally) -> F64 {
+  F64(max(tally.compared.extra, 0) + max(tally.new.extra, 0)) / F64(evidence.one_failure)
+}
+
+// The extra failures for each request.
+pub fn severity(tally: Tally) -> F64 {
+  if tally.size() == 0 { 0 } else { harm(tally) / F64(tally.size()) }
+}
+
+// How much of the spike is explained by saying that these requests all got worse alike, in the
+// sense of least squares. Leaving out requests that were hit lowers it, and so does taking in
+// ones that weren't.
+fn fit(tally: Tally) -> F64 { harm(tally) * severity(tally) }
+
+pub fn Group.score(self) -> F64 { fit(@tally) * label_discount.powi(@labels.size) }
+
+// No group with more labels can score above this. By the Cauchy-Schwarz inequality, cells never fit
+// better together than they do apart.
+pub fn Group.ceiling(self) -> F64 { @cell_scores * label_discount.powi(@labels.size + 1) }

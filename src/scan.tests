@@ -1,0 +1,60 @@
+import ./evidence { Tally }
+import ./incident { Label }
+import ./ledger { Ledger }
+import ./samples { Traffic }
+
+fn best_group(about: Frozen<Incident>, depth: Size, budget: Size = 1) -> Group? {
+  var scan = Scan(about, Group(Ledger(about)), depth)
+  while not scan.is_finished() { scan.advance(about, budget) }
+  scan.best
+}
+
+fn best_labels(rows: [Str], depth: Size = 2) -> List<Text>? {
+  about = samples.from_rows("region,version", rows)
+  about.spell((try best_group(about, depth)).labels).values()
+}
+
+test "the best group is as wide as the outage, and no wider" {
+  one_cell = ["eu,1 1/100 50/100", "eu,2 1/100 1/100", "us,1 2/200 2/200"]
+  expect best_labels(one_cell) == ["eu", "1"]
+  expect best_labels(one_cell, depth: 1) == ["eu"]
+  expect best_labels(["eu,1 1/100 50/100", "eu,2 1/100 45/100", "us,1 1/100 1/100"]) == ["eu"]
+  expect best_labels(["eu,1 1/100 50/100", "eu,2 1/100 45/100", "us,1 1/100 55/100"]) == []
+  expect best_labels(["eu,1 1/100 2/100", "us,1 1/100 1/100"]) is none
+}
+
+// Every combination of labels, including those that match nothing.
+fn all_combinations(about: Incident) -> List<List<Label>> {
+  var combinations: List<List<Label>> = [[]]
+  for attribute, column in about.attributes {
+    for labels in copy combinations {
+      for value in 0..column.values.size {
+        combinations.push(labels + [Label { attribute, value: u32(value) }])
+      }
+    }
+  }
+
+  combinations
+}
+
+fn plain_score(tally: Tally, label_count: Int) -> F64 {
+  extra = F64(max(tally.compared.extra, 0) + max(tally.new.extra, 0)) / 1e6
+  extra * extra / F64(tally.size()) * (0.99).powi(label_count)
+}
+
+type Depth = Int where 1 <= it <= 4
+
+test "pruning never loses the best group" (traffic: List<Traffic>, depth: Depth, min_size: u8) {
+  about = samples.from_traffic(traffic, Int(min_size) * 10)
+  var best: F64 = 0
+  for labels in all_combinations(about) {
+    tally = incident.tally_of(about.cells, labels)
+    if labels.size <= depth and about.standard.judge(tally).blames() {
+      best = max(best, plain_score(tally, labels.size))
+    }
+  }
+
+  found = best_group(about, depth)
+  expect ((found?.score() else 0) - best).abs() <= best * 1e-12
+  expect (found?.labels.size else 0) <= depth
+}
