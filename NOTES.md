@@ -3,7 +3,8 @@
 ## Open questions
 SPEC.md is a short brief, so these were decided here.
 - **Can traffic that the normal period never saw be blamed?** A new version can't have got worse,
-  yet it's a common cause. It's reported as `new`, and never as `worse`.
+  yet it's a common cause. It's reported as `new`, and never as `worse`. The price is that
+  traffic which was always fragile, but too rare to show it, is also reported as `new` if it surges.
 - **What does a group's size count?** Its requests in the troubled period. For a finding, only those
   that it's credited with.
 - **Should uploads outlive the server, or be private?** The brief asks for neither, so they're kept

@@ -1,0 +1,109 @@
+import random
+import ./counts { Counts, Periods }
+import ./samples { Load, Traffic }
+
+fn run(edit search: Search) -> List<Finding> {
+  var findings = List<Finding>()
+  loop {
+    match search.step(1) {
+      :working => {}
+      :found(found) => findings.push(found)
+      :finished => return findings
+    }
+  }
+}
+
+fn findings_in(about: Frozen<Incident>, depth: Size = 3) -> List<Finding> {
+  var search = Search(about, depth)
+  run(edit search)
+}
+
+// Describes each finding by its verdict and its values.
+fn explain(attributes: Str, rows: [Str], depth: Size = 3) -> List<Text> {
+  about = samples.from_rows(attributes, rows)
+  findings_in(about, depth).map(found => {
+    "{found.verdict.name} {about.spell(found.labels).values().join(",")}"
+  })
+}
+
+test "two causes that overlap are two findings, and their overlap isn't a third" {
+  expect explain("region,version", [
+    "eu,1 20/2000 620/2000",
+    "eu,2 10/1000 510/1000",
+    "us,1 40/4000 40/4000",
+    "us,2 20/2000 420/2000",
+  ]) == ["worse eu", "worse 2"]
+}
+
+fn Traffic.has(self, labels: Map<Text, Text>) -> Bool {
+  labels.all((name, value) => @values[name.to_int() else panic("a number")].name == value)
+}
+
+fn plain_counts(traffic: [Traffic]) -> Periods {
+  Periods {
+    normal: add_loads(traffic.map(it => it.normal)),
+    troubled: add_loads(traffic.map(it => it.troubled)),
+  }
+}
+
+fn add_loads(loads: [Load]) -> Counts {
+  failures = loads.sum(load => load.failures())
+  Counts { successes: loads.sum(load => load.requests()) - failures, failures }
+}
+
+test "findings match the uploaded rows, share none, and are large enough" (
+  traffic: List<Traffic>,
+  min_size: u8,
+) {
+  about = samples.from_traffic(traffic, Int(min_size) * 10)
+  rows = [samples.quiet] + traffic
+  var left = copy rows
+  for found in findings_in(about) {
+    labels = about.spell(found.labels)
+    expect found.matched.counts == plain_counts(rows.filter(row => row.has(labels)))
+    expect found.credited.counts == plain_counts(left.filter(row => row.has(labels)))
+    expect found.credited.counts.troubled.requests() >= Int(min_size) * 10
+    left.retain(row => not row.has(labels))
+  }
+}
+
+test "no change of mix gives a finding" (traffic: List<Traffic>) {
+  // Each kind of request keeps one failure rate, and has at least some normal traffic.
+  var shifted = List<Traffic>(), seen = Set.of([samples.quiet.values.map(it => it.name).join("")])
+  for row in traffic {
+    if not seen.add(row.values.map(it => it.name).join("")) { continue }
+    normal = Load { ..row.normal, hundreds: max(row.normal.hundreds, 1) }
+    shifted.push(Traffic {
+      ..row,
+      normal,
+      troubled: Load { ..normal, hundreds: row.troubled.hundreds },
+    })
+  }
+
+  expect findings_in(samples.from_traffic(shifted, 0), 4).is_empty()
+}
+
+fn draw(edit rng: random.Rng, rate: F64, most_requests: Int) -> Text {
+  requests = rng.below(most_requests)
+  var failures = 0
+  for _ in 0..requests {
+    if rng.chance(rate) { failures += 1 }
+  }
+
+  "{failures}/{requests}"
+}
+
+test "a change of mix is never called worse, with failures drawn at random" {
+  var rng = random.new(each(0..100)), rows = List<Text>()
+  for cell in 0..125 {
+    rate = 0.2 * rng.float().powi(4)
+    values = "{cell % 5},{cell / 5 % 5},{cell / 25}"
+    rows.push("{values} {draw(edit rng, rate, 400)} {draw(edit rng, rate, 400)}")
+  }
+
+  // A fragile cell that the normal period barely saw can't be told from broken new traffic.
+  about = samples.from_rows("a,b,c", rows.map(row => row[..]))
+  for found in findings_in(about) {
+    expect found.verdict == :new and found.credited.new.requests > 0
+  }
+}
