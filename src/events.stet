@@ -4,14 +4,36 @@ import json { Json }
 import ./counts { Counts }
 import ./evidence { Tally, Verdict, one_failure }
 import ./incident { Incident, Label }
+import ./ledger { Finding, Ledger }
 import ./refusal { Refusal }
 
-pub type Event = incident(Summary) | incidents(Listing) | guess(Guess) | ok | error(Refusal)
+pub type Event =
+  | incident(Summary)
+  | incidents(Listing)
+  | guess(Guess)
+  | started
+  | working
+  | finding(Found)
+  | done(Account)
+  | ok
+  | error(Refusal)
+
 Event is Json { tag = :member("event") }
 
 pub data Summary { name: Text, min_size: Size, total: Figures }
 pub data Listing { names: List<Text> }
 pub data Guess { labels: Map<Text, Text>, verdict: Verdict, matched: Figures }
+
+pub data Found {
+  rank: Size,
+  labels: Map<Text, Text>,
+  verdict: Verdict,
+  matched: Figures,
+  credited: Figures,
+}
+
+// Where all of an incident's requests ended up.
+pub data Account { findings: Size, explained: Figures, excluded: Figures, unexplained: Figures }
 
 // The counts are exact, and the extra failures are an estimate.
 pub data Figures { normal: Counts, troubled: Counts, extra_failures: Int, new_traffic: NewTraffic? }
@@ -19,8 +41,12 @@ pub data Figures { normal: Counts, troubled: Counts, extra_failures: Int, new_tr
 // The part of a group's troubled requests and extra failures that comes from new traffic.
 pub data NewTraffic { requests: Int, extra_failures: Int }
 
+spec fn shows(shown: Figures, tally: Tally) -> Bool {
+  shown.normal == tally.counts.normal and shown.troubled == tally.counts.troubled
+}
+
 fn figures(tally: Tally) -> Figures {
-  claim result.normal == tally.counts.normal and result.troubled == tally.counts.troubled
+  claim shows(result, tally)
 
   new = NewTraffic { requests: tally.new.requests, extra_failures: whole_failures(tally.new.extra) }
   Figures {
@@ -42,6 +68,31 @@ pub fn guess(about: Incident, labels: [Label]) -> Event {
   tally = incident.tally_of(about.cells, labels)
   verdict = about.standard.judge(tally)
   :guess(Guess { labels: about.spell(labels), verdict, matched: figures(tally) })
+}
+
+// `found` is the ledger's latest finding.
+pub fn finding(book: Ledger, found: Finding) -> Event {
+  claim result is :finding(shown)
+    and shown.verdict == found.verdict
+    and shows(shown.matched, found.matched)
+    and shows(shown.credited, found.credited)
+
+  :finding(Found {
+    rank: book.finding_count(),
+    labels: book.about.spell(found.labels),
+    verdict: found.verdict,
+    matched: figures(found.matched),
+    credited: figures(found.credited),
+  })
+}
+
+pub fn done(book: Ledger) -> Event {
+  :done(Account {
+    findings: book.finding_count(),
+    explained: figures(book.total(:finding)),
+    excluded: figures(book.total(:excluded)),
+    unexplained: figures(book.open_tally([])),
+  })
 }
 
 data Line is Json { call: Text?, event: Flat<Event> }

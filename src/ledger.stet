@@ -147,3 +147,5 @@ pub fn Ledger.total(self, reason: Reason) -> Tally {
 
   tally
 }
+
+pub fn Ledger.finding_count(self) -> Size { @entries.count(entry => entry.reason is :finding) }

@@ -138,6 +138,9 @@ test "a mistake in a call is refused, and the connection stays open" {
     for (words, code) in [
       ("list all", "bad_request"),
       ("drop checkout now", "bad_request"),
+      ("search cart", "unknown"),
+      ("search checkout depth=0", "bad_request"),
+      ("search checkout depth=5", "bad_request"),
       ("guess", "bad_request"),
       ("guess cart", "unknown"),
       ("guess checkout region", "bad_request"),
@@ -150,6 +153,42 @@ test "a mistake in a call is refused, and the connection stays open" {
     ] {
       expect ask("a", "c {words}") == ["c error {code}"]
     }
+  })
+}
+
+test "a search streams its findings, and then accounts for every request" {
+  with_checkout(() => {
+    expect send("a", "s search checkout") == [
+      `{"event":"started","call":"s"}`,
+      `{"event":"finding","call":"s","rank":1,"labels":{"region":"eu","version":"2"},"verdict":"worse","matched":{"normal":{"successes":10890,"failures":110},"troubled":{"successes":7650,"failures":3350},"extra_failures":3240},"credited":{"normal":{"successes":10890,"failures":110},"troubled":{"successes":7650,"failures":3350},"extra_failures":3240}}`,
+      `{"event":"finding","call":"s","rank":2,"labels":{"device":"Smart TV"},"verdict":"worse","matched":{"normal":{"successes":4950,"failures":50},"troubled":{"successes":4250,"failures":750},"extra_failures":700},"credited":{"normal":{"successes":3960,"failures":40},"troubled":{"successes":3600,"failures":400},"extra_failures":360}}`,
+      `{"event":"done","call":"s","findings":2,"explained":{"normal":{"successes":14850,"failures":150},"troubled":{"successes":11250,"failures":3750},"extra_failures":3600},"excluded":{"normal":{"successes":0,"failures":0},"troubled":{"successes":0,"failures":0},"extra_failures":0},"unexplained":{"normal":{"successes":29700,"failures":300},"troubled":{"successes":29700,"failures":300},"extra_failures":0}}`,
+    ]
+  })
+}
+
+test "searches take turns, and neither holds up a guess or minds a drop" {
+  with_checkout(() => {
+    requests = "s search checkout\nt search checkout\ng guess checkout\nd drop checkout"
+    expect ask("a", requests) == [
+      "s started",
+      "t started",
+      "g guess worse",
+      "d ok",
+      "s finding worse region=eu version=2",
+      "t finding worse region=eu version=2",
+      "s finding worse device=Smart TV",
+      "t finding worse device=Smart TV",
+      "s done",
+      "t done",
+    ]
+  })
+}
+
+test "half a request doesn't hold up a search" {
+  with_checkout(() => {
+    expect write_bytes("a", "s search checkout\ng gue", 1s).bytes().contains(`"done"`)
+    expect ask("a", "ss checkout") == ["g guess worse"]
   })
 }
 

@@ -1,4 +1,5 @@
-// Handles one connection.
+// Handles one connection. It answers each request as it arrives, and searches while none is
+// waiting.
 import net
 import tasks
 import server/listener
@@ -6,6 +7,7 @@ import ./calls
 import ./events { Event }
 import ./refusal { Refusal }
 import ./request { Request }
+import ./session { Session }
 
 const max_line_size = 8 << 10
 const max_upload_size = 64 << 20
@@ -29,15 +31,40 @@ pub fn handle_connection(edit connection: listener.Connection) {
 }
 
 fn serve(edit connection: listener.Connection) {
+  var searches = Session()
   loop {
     connection.mark_idle()
+    if searches.has_work() and not has_request(edit connection) {
+      work(edit connection, edit searches)
+      continue
+    }
+
     line = connection.read_line(max_line_size)
     if line.trim().is_empty() { continue }
 
     // The client may be speaking another protocol, so its later lines mustn't run.
     asked = request.parse(line) else lose(none, :bad_request, "expected CALL VERB ARGUMENTS")
-    event = respond(edit connection, asked) catch Refusal(refusal) { Event.error(refusal) }
+    event = respond(edit connection, edit searches, asked) catch Refusal(refusal) {
+      Event.error(refusal)
+    }
+
     connection.send(events.encode(asked.call, event))
+  }
+}
+
+const never_woken = tasks.Notify.new()
+
+// Doesn't wait. A client that has closed its sending side still gets the rest of its findings.
+fn has_request(edit connection: listener.Connection) -> Bool {
+  _ = connection.wait_for(never_woken, 0s, () => false)
+  connection.buffered().has('\n') or connection.buffered_size() > max_line_size + 1
+}
+
+fn work(edit connection: listener.Connection, edit searches: Session) {
+  connection.flush()
+  if not tasks.yield_now() or listener.is_draining() { fail listener.EndReason.draining }
+  if searches.step(Clock.monotonic()) is some((call, event)) {
+    connection.send(events.encode(call, event))
   }
 }
 
@@ -45,12 +72,13 @@ fn lose(call: Str?, code: refusal.Code, message: Str) -> never {
   fail Lost { call, refusal: Refusal { code, message } }
 }
 
-fn respond(edit connection: listener.Connection, asked: Request) -> Event {
+fn respond(edit connection: listener.Connection, edit searches: Session, asked: Request) -> Event {
   match asked.verb {
     :upload => calls.add_incident(asked, read_csv(edit connection, asked.call))
     :list => calls.list_incidents(asked)
     :drop => calls.drop_incident(asked)
     :guess => calls.guess(asked)
+    :search => searches.start(asked, calls.find_incident(asked.name()), Clock.monotonic())
   }
 }
 
