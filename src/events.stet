@@ -14,7 +14,9 @@ pub type Event =
   | started
   | working
   | finding(Found)
+  | paused
   | done(Account)
+  | canceled(Account)
   | ok
   | error(Refusal)
 
@@ -86,13 +88,13 @@ pub fn finding(book: Ledger, found: Finding) -> Event {
   })
 }
 
-pub fn done(book: Ledger) -> Event {
-  :done(Account {
+pub fn account(book: Ledger) -> Account {
+  Account {
     findings: book.finding_count(),
     explained: figures(book.total(:finding)),
     excluded: figures(book.total(:excluded)),
     unexplained: figures(book.open_tally([])),
-  })
+  }
 }
 
 data Line is Json { call: Text?, event: Flat<Event> }

@@ -1,7 +1,7 @@
 // These tests run the real main on a simulated network and clock.
 import json
 import tasks
-import server/scenarios { checkpoint, send_sigterm, write_bytes }
+import server/scenarios { checkpoint, send_sigterm, wait, write_bytes }
 
 with scenarios
 
@@ -141,6 +141,8 @@ test "a mistake in a call is refused, and the connection stays open" {
       ("search cart", "unknown"),
       ("search checkout depth=0", "bad_request"),
       ("search checkout depth=5", "bad_request"),
+      ("more nothing", "unknown"),
+      ("cancel nothing", "unknown"),
       ("guess", "bad_request"),
       ("guess cart", "unknown"),
       ("guess checkout region", "bad_request"),
@@ -189,6 +191,26 @@ test "half a request doesn't hold up a search" {
   with_checkout(() => {
     expect write_bytes("a", "s search checkout\ng gue", 1s).bytes().contains(`"done"`)
     expect ask("a", "ss checkout") == ["g guess worse"]
+  })
+}
+
+test "a search can pause after some findings, and go on" {
+  with_checkout(() => {
+    expect ask("a", "s search checkout pause=0") == ["s started", "s paused"]
+    expect ask("a", "m more s pause=1")
+      == ["m ok", "s finding worse region=eu version=2", "s paused"]
+    wait(30m)
+    expect ask("b", "m more s") == ["m error unknown"]
+    expect ask("a", "m more s") == ["m ok", "s finding worse device=Smart TV", "s done"]
+    expect ask("a", "m more s") == ["m error unknown"]
+  })
+}
+
+test "a canceled search sends nothing more" {
+  with_checkout(() => {
+    expect ask("a", "s search checkout\nc cancel s") == ["s started", "c canceled"]
+    expect ask("a", "s search checkout pause=1").size == 3
+    expect send("a", "c cancel s")[0].starts_with(`{"event":"canceled","call":"c","findings":1,`)
   })
 }
 

@@ -5,7 +5,7 @@ pub type Code =
   | bad_data     // The uploaded CSV is wrong.
   | too_large    // A line or an upload is over a limit.
   | exists       // That name is in use.
-  | unknown      // There's no such incident, attribute or value.
+  | unknown      // There's no such incident, search, attribute or value.
   | full         // The server has no room.
 
 pub data Refusal { code: Code, message: Text }
