@@ -14,6 +14,7 @@ pub type Event =
   | started
   | working
   | finding(Found)
+  | excluded(Exclusion)
   | paused
   | done(Account)
   | canceled(Account)
@@ -33,6 +34,9 @@ pub data Found {
   matched: Figures,
   credited: Figures,
 }
+
+// `removed` leaves out what earlier findings and exclusions took.
+pub data Exclusion { labels: Map<Text, Text>, removed: Figures }
 
 // Where all of an incident's requests ended up.
 pub data Account { findings: Size, explained: Figures, excluded: Figures, unexplained: Figures }
@@ -86,6 +90,10 @@ pub fn finding(book: Ledger, found: Finding) -> Event {
     matched: figures(found.matched),
     credited: figures(found.credited),
   })
+}
+
+pub fn exclusion(about: Incident, labels: [Label], removed: Tally) -> Event {
+  :excluded(Exclusion { labels: about.spell(labels), removed: figures(removed) })
 }
 
 pub fn account(book: Ledger) -> Account {

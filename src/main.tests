@@ -206,6 +206,27 @@ test "a search can pause after some findings, and go on" {
   })
 }
 
+test "an exclusion applies to the rest of its own search" {
+  with_checkout(() => {
+    expect ask("a", "s search checkout\nx exclude s region=eu\nt search checkout pause=1") == [
+      "s started",
+      "x excluded region=eu",
+      "t started",
+      "s finding worse device=Smart TV",
+      "t finding worse region=eu version=2",
+      "t paused",
+      "s done",
+    ]
+
+    // The first finding keeps the TVs that it was credited with.
+    expect send("a", "x exclude t 'device=Smart TV'") == [
+      `{"event":"excluded","call":"x","labels":{"device":"Smart TV"},"removed":{"normal":{"successes":3960,"failures":40},"troubled":{"successes":3600,"failures":400},"extra_failures":360}}`,
+    ]
+    expect ask("a", "x exclude t\ny exclude t region=mars\nm more t")
+      == ["x error bad_request", "y error unknown", "m ok", "t done"]
+  })
+}
+
 test "a canceled search sends nothing more" {
   with_checkout(() => {
     expect ask("a", "s search checkout\nc cancel s") == ["s started", "c canceled"]

@@ -5,7 +5,7 @@ import ./refusal { refuse }
 // An incident's name, or a call's id.
 pub type Name = Text where is_name(it)
 
-pub type Verb = upload | list | drop | guess | search | more | cancel
+pub type Verb = upload | list | drop | guess | search | exclude | more | cancel
 
 pub data Request { call: Name, verb: Verb, arguments: List<Text> }
 

@@ -1,13 +1,20 @@
 // One search. It scans for the best group, credits that with its failures, and scans what's left,
 // until nothing there can be blamed.
+import ./evidence { Tally }
 import ./group { Group }
-import ./incident { Incident }
+import ./incident { Incident, Label }
 import ./ledger { Finding, Ledger }
 import ./scan { Scan }
 
 type Stage = starting | scanning(Scan)
 
 pub type Search { pub readonly book: Ledger, depth: Size, stage: Stage = :starting }
+  // A search never forgets a finding or an exclusion.
+  claim every method {
+    identical(@book.about, old @book.about)
+      and @book.entries.size >= (old @book.entries).size
+      and identical(@book.entries[..(old @book.entries).size], old @book.entries[..])
+  }
 
 pub type Progress = working | found(Finding) | finished
 
@@ -30,4 +37,12 @@ pub fn Search.step(edit self, budget: Size) -> Progress {
   }
 
   :working
+}
+
+// Keeps a known cause out of all later findings, and returns what that took from the search.
+pub fn Search.exclude(edit self, labels: [Label]) -> Tally {
+  claim @book.entries.last() is some(entry) and entry.labels == labels
+
+  @stage = :starting  // The work so far counted the cells that are being excluded.
+  @book.exclude(labels)
 }

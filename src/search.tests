@@ -67,6 +67,25 @@ test "findings match the uploaded rows, share none, and are large enough" (
   }
 }
 
+test "an exclusion at any step is as good as one just after the last finding" (
+  traffic: List<Traffic>,
+  steps: u8,
+) {
+  about = samples.from_traffic(traffic, 100)
+  cause = about.parse_labels(["1=a"])
+  var interrupted = Search(about, 3), patient = Search(about, 3)
+  for _ in 0..Int(steps) % 40 {
+    if interrupted.step(1) is :found(_) { patient = copy interrupted }
+  }
+
+  expect interrupted.exclude(cause) == patient.exclude(cause)
+  later = run(edit interrupted)
+  expect later == run(edit patient)
+
+  outside = traffic.filter(row => row.values[1] != :a)
+  expect later.sum(found => found.credited.size()) <= outside.sum(row => row.troubled.requests())
+}
+
 test "no change of mix gives a finding" (traffic: List<Traffic>) {
   // Each kind of request keeps one failure rate, and has at least some normal traffic.
   var shifted = List<Traffic>(), seen = Set.of([samples.quiet.values.map(it => it.name).join("")])

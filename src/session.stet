@@ -58,6 +58,14 @@ pub fn Session.more(edit self, asked: Request, now: MonotonicTime) -> Event {
   :ok
 }
 
+pub fn Session.exclude(edit self, asked: Request) -> Event {
+  edit search = @searches[@position(asked.name())].search
+  labels = search.book.about.parse_labels(asked.rest())
+  if labels.is_empty() { refuse(:bad_request, "exclude needs at least one label") }
+  removed = search.exclude(labels)
+  events.exclusion(search.book.about, labels, removed)
+}
+
 pub fn Session.cancel(edit self, asked: Request) -> Event {
   running = @searches.remove(@position(asked.only_name()))
   :canceled(events.account(running.search.book))

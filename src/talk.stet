@@ -79,6 +79,7 @@ fn respond(edit connection: listener.Connection, edit searches: Session, asked: 
     :drop => calls.drop_incident(asked)
     :guess => calls.guess(asked)
     :search => searches.start(asked, calls.find_incident(asked.name()), Clock.monotonic())
+    :exclude => searches.exclude(asked)
     :more => searches.more(asked, Clock.monotonic())
     :cancel => searches.cancel(asked)
   }
