@@ -1,12 +1,13 @@
-// One search. It scans for the best group, credits that with its failures, and scans what's left,
-// until nothing there can be blamed.
+// One search. It scans for the best group, reviews it, credits it with its failures, and scans
+// what's left, until nothing there can be blamed.
 import ./evidence { Tally }
 import ./group { Group }
 import ./incident { Incident, Label }
 import ./ledger { Finding, Ledger }
+import ./review
 import ./scan { Scan }
 
-type Stage = starting | scanning(Scan)
+type Stage = starting | scanning(Scan) | reviewing(Group)
 
 pub type Search { pub readonly book: Ledger, depth: Size, stage: Stage = :starting }
   // A search never forgets a finding or an exclusion.
@@ -28,11 +29,15 @@ pub fn Search.step(edit self, budget: Size) -> Progress {
     :starting => @stage = :scanning(Scan(@book.about, Group(@book), @depth))
     :scanning(scan) => {
       scan.advance(@book.about, budget)
-      if not scan.is_finished() { return :working }
-      best = scan.best else return :finished
-      found = @book.blame(best.labels) else panic("the ledger judges a group as the scan does")
-      @stage = :starting
-      return :found(found)
+      if scan.is_finished() { @stage = :reviewing(scan.best else return :finished) }
+    }
+    :reviewing(best) => match review.advise(@book.about, best, @depth) {
+      :narrow_to(slice) => @stage = :reviewing(slice)
+      :blame => {
+        found = @book.blame(best.labels) else panic("the ledger judges a group as the scan does")
+        @stage = :starting
+        return :found(found)
+      }
     }
   }
 

@@ -35,6 +35,38 @@ test "two causes that overlap are two findings, and their overlap isn't a third"
   ]) == ["worse eu", "worse 2"]
 }
 
+test "regions that were spared aren't swept into one wide finding" {
+  expect explain("region", ["eu 10/1000 310/1000", "us 10/1000 300/1000", "ap 10/1000 10/1000"])
+    == ["worse eu", "worse us"]
+}
+
+test "nor is a combination that two causes both missed" {
+  expect explain("region,version", [
+    "eu,1 10/1000 310/1000",
+    "eu,2 10/1000 310/1000",
+    "us,1 10/1000 10/1000",
+    "us,2 10/1000 300/1000",
+  ]) == ["worse eu", "worse 2"]
+}
+
+test "an outage that hit everything is one finding, even if it varies or misses a sliver" {
+  expect explain("region", [
+    "eu 100/10000 3000/10000",
+    "us 100/10000 2000/10000",
+    "ap 100/10000 2500/10000",
+    "aq 5/500 5/500",
+  ]) == ["worse "]
+}
+
+test "a version that has wholly replaced another is named" {
+  expect explain("region,version", [
+    "eu,1 10/1000 0/0",
+    "eu,2 0/0 300/1000",
+    "us,1 10/1000 0/0",
+    "us,2 0/0 300/1000",
+  ]) == ["new 2"]
+}
+
 fn Traffic.has(self, labels: Map<Text, Text>) -> Bool {
   labels.all((name, value) => @values[name.to_int() else panic("a number")].name == value)
 }
