@@ -39,7 +39,13 @@ pub data Found {
 pub data Exclusion { labels: Map<Text, Text>, removed: Figures }
 
 // Where all of an incident's requests ended up.
-pub data Account { findings: Size, explained: Figures, excluded: Figures, unexplained: Figures }
+pub data Account {
+  findings: Size,
+  explained: Figures,
+  excluded: Figures,
+  too_small: Figures,
+  unexplained: Figures,
+}
 
 // The counts are exact, and the extra failures are an estimate.
 pub data Figures { normal: Counts, troubled: Counts, extra_failures: Int, new_traffic: NewTraffic? }
@@ -101,6 +107,7 @@ pub fn account(book: Ledger) -> Account {
     findings: book.finding_count(),
     explained: figures(book.total(:finding)),
     excluded: figures(book.total(:excluded)),
+    too_small: figures(book.total(:too_small)),
     unexplained: figures(book.open_tally([])),
   }
 }

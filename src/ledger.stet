@@ -10,7 +10,7 @@ pub type Finding {
   pub readonly credited: Tally,  // The part of that which no earlier entry took.
 }
 
-pub type Reason = finding | excluded
+pub type Reason = finding | excluded | too_small
 
 // An entry takes the cells that have its labels and are still open.
 pub data Entry { reason: Reason, labels: List<Label>, tally: Tally }
@@ -138,6 +138,9 @@ pub fn Ledger.exclude(edit self, labels: [Label]) -> Tally {
 
   @enter(:excluded, labels)
 }
+
+// Keeps a small group's failures from being credited to a larger one.
+pub fn Ledger.set_aside(edit self, labels: [Label]) { _ = @enter(:too_small, labels) }
 
 pub fn Ledger.total(self, reason: Reason) -> Tally {
   var tally = Tally {}

@@ -164,7 +164,7 @@ test "a search streams its findings, and then accounts for every request" {
       `{"event":"started","call":"s"}`,
       `{"event":"finding","call":"s","rank":1,"labels":{"region":"eu","version":"2"},"verdict":"worse","matched":{"normal":{"successes":10890,"failures":110},"troubled":{"successes":7650,"failures":3350},"extra_failures":3240},"credited":{"normal":{"successes":10890,"failures":110},"troubled":{"successes":7650,"failures":3350},"extra_failures":3240}}`,
       `{"event":"finding","call":"s","rank":2,"labels":{"device":"Smart TV"},"verdict":"worse","matched":{"normal":{"successes":4950,"failures":50},"troubled":{"successes":4250,"failures":750},"extra_failures":700},"credited":{"normal":{"successes":3960,"failures":40},"troubled":{"successes":3600,"failures":400},"extra_failures":360}}`,
-      `{"event":"done","call":"s","findings":2,"explained":{"normal":{"successes":14850,"failures":150},"troubled":{"successes":11250,"failures":3750},"extra_failures":3600},"excluded":{"normal":{"successes":0,"failures":0},"troubled":{"successes":0,"failures":0},"extra_failures":0},"unexplained":{"normal":{"successes":29700,"failures":300},"troubled":{"successes":29700,"failures":300},"extra_failures":0}}`,
+      `{"event":"done","call":"s","findings":2,"explained":{"normal":{"successes":14850,"failures":150},"troubled":{"successes":11250,"failures":3750},"extra_failures":3600},"excluded":{"normal":{"successes":0,"failures":0},"troubled":{"successes":0,"failures":0},"extra_failures":0},"too_small":{"normal":{"successes":0,"failures":0},"troubled":{"successes":0,"failures":0},"extra_failures":0},"unexplained":{"normal":{"successes":29700,"failures":300},"troubled":{"successes":29700,"failures":300},"extra_failures":0}}`,
     ]
   })
 }

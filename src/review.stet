@@ -1,5 +1,7 @@
 // Takes a second look at the best group before it's blamed. A score rewards a group for covering
-// several causes at once, so two broken regions out of three would be reported as "everything".
+// several causes at once, so two broken regions out of three would be reported as "everything". And
+// a spike in a group that's too small to blame would be pinned on whatever larger group is around
+// it.
 import ./evidence { Tally }
 import ./group { Group, harm, severity }
 import ./incident { Incident }
@@ -7,14 +9,36 @@ import ./incident { Incident }
 // A share of a group's traffic or harm that's worth a finding's notice.
 const sizable = 0.1
 
-pub type Advice = blame | narrow_to(Group)
+pub type Advice = blame | narrow_to(Group) | set_aside(Group)
 
 pub fn advise(about: Incident, best: Group, depth: Size) -> Advice {
-  if best.labels.size >= depth { return :blame }
   splits = List.filled_by(about.attributes.size, attribute => best.split(about.cells, attribute))
+  if small_culprit(about, best, splits) is some(slice) { return :set_aside(slice) }
+  if best.labels.size >= depth { return :blame }
   if without_bystanders(about, best, splits) is some(slice) { return :narrow_to(slice) }
   if naming_what_is_new(about, best, splits) is some(slice) { return :narrow_to(slice) }
   :blame
+}
+
+// Returns a slice below the minimum size, if that took nearly all the harm and the rest was spared.
+fn small_culprit(about: Incident, whole: Group, splits: [List<Group>]) -> Group? {
+  for slices in splits {
+    suspect = slices.find_max_by(slice => harm(slice.tally)) else continue
+    small = slices[suspect].tally
+    if about.standard.judge(small) is not :too_small { continue }
+    if harm(small) < (1 - 2 * sizable) * harm(whole.tally) { continue }
+
+    var rest = Tally {}
+    for at, slice in slices {
+      if at != suspect { rest = rest.plus(slice.tally) }
+    }
+
+    if was_spared(rest, severity(small)) and not about.standard.judge(rest).blames() {
+      return slices[suspect]
+    }
+  }
+
+  none
 }
 
 // If a sizable part of the group was spared, returns its best slice that was hit.

@@ -33,6 +33,10 @@ pub fn Search.step(edit self, budget: Size) -> Progress {
     }
     :reviewing(best) => match review.advise(@book.about, best, @depth) {
       :narrow_to(slice) => @stage = :reviewing(slice)
+      :set_aside(slice) => {
+        @book.set_aside(slice.labels)
+        @stage = :starting
+      }
       :blame => {
         found = @book.blame(best.labels) else panic("the ledger judges a group as the scan does")
         @stage = :starting

@@ -67,6 +67,26 @@ test "a version that has wholly replaced another is named" {
   ]) == ["new 2"]
 }
 
+test "a spike in a group that's too small is pinned on nobody" {
+  about = samples.from_rows("region,device", [
+    "eu,fridge 0/99 99/99",
+    "eu,phone 10/1000 10/1000",
+    "us,phone 10/1000 10/1000",
+  ])
+
+  var search = Search(about, 3)
+  expect run(edit search).is_empty()
+  expect search.book.total(:too_small).counts.troubled.failures == 99
+}
+
+test "small groups that were hit together are blamed together" {
+  expect explain("region,device", [
+    "eu,fridge 0/99 99/99",
+    "eu,watch 0/10 10/10",
+    "us,phone 10/1000 10/1000",
+  ]) == ["worse eu"]
+}
+
 fn Traffic.has(self, labels: Map<Text, Text>) -> Bool {
   labels.all((name, value) => @values[name.to_int() else panic("a number")].name == value)
 }
@@ -89,14 +109,22 @@ test "findings match the uploaded rows, share none, and are large enough" (
 ) {
   about = samples.from_traffic(traffic, Int(min_size) * 10)
   rows = [samples.quiet] + traffic
-  var left = copy rows
-  for found in findings_in(about) {
-    labels = about.spell(found.labels)
-    expect found.matched.counts == plain_counts(rows.filter(row => row.has(labels)))
-    expect found.credited.counts == plain_counts(left.filter(row => row.has(labels)))
-    expect found.credited.counts.troubled.requests() >= Int(min_size) * 10
+  var left = copy rows, search = Search(about, 3)
+  var findings = run(edit search)
+  for entry in search.book.entries {
+    labels = about.spell(entry.labels)
+    taken = plain_counts(left.filter(row => row.has(labels)))
     left.retain(row => not row.has(labels))
+    expect (entry.reason is :too_small) == (taken.troubled.requests() < Int(min_size) * 10)
+    if entry.reason is :too_small { continue }
+
+    found = findings.remove(0)
+    expect found.labels == entry.labels and found.labels.size <= 3
+    expect found.matched.counts == plain_counts(rows.filter(row => row.has(labels)))
+    expect found.credited.counts == taken
   }
+
+  expect findings.is_empty() and search.book.open_tally([]).counts == plain_counts(left)
 }
 
 test "an exclusion at any step is as good as one just after the last finding" (
