@@ -15,6 +15,7 @@ const max_upload_size = 64 << 20
 pub const options: listener.Options = listener.Options {
   idle_timeout: 1h,  // An investigator stops to think.
   read_timeout: 1m,
+  request_read_timeout: 10m,
   shutdown_timeout: 4s,
   files_per_connection: 0,
   memory_per_connection: 1 << 20,
