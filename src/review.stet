@@ -8,55 +8,73 @@ import ./incident { Incident }
 
 // A share of a group's traffic or harm that's worth a finding's notice.
 const sizable = 0.1
+const nearly_all = 0.8
 
 pub type Advice = blame | narrow_to(Group) | set_aside(Group)
 
-pub fn advise(about: Incident, best: Group, depth: Size) -> Advice {
-  splits = List.filled_by(about.attributes.size, attribute => best.split(about.cells, attribute))
-  if small_culprit(about, best, splits) is some(slice) { return :set_aside(slice) }
-  if best.labels.size >= depth { return :blame }
-  if without_bystanders(about, best, splits) is some(slice) { return :narrow_to(slice) }
-  if naming_what_is_new(about, best, splits) is some(slice) { return :narrow_to(slice) }
-  :blame
+// The lists hold slices that the group might be narrowed to.
+pub type Review {
+  pub readonly best: Group,
+  next_attribute: Size = 0,
+  harder_hit: List<Group> = [],
+  apart_from_spared: List<Group> = [],
+  newcomers: List<Group> = [],
 }
 
-// Returns a slice below the minimum size, if that took nearly all the harm and the rest was spared.
-fn small_culprit(about: Incident, whole: Group, splits: [List<Group>]) -> Group? {
-  for slices in splits {
-    suspect = slices.find_max_by(slice => harm(slice.tally)) else continue
-    small = slices[suspect].tally
-    if about.standard.judge(small) is not :too_small { continue }
-    if harm(small) < (1 - 2 * sizable) * harm(whole.tally) { continue }
+pub fn Review.new(take best: Group) -> Review { Review { best } }
 
-    var rest = Tally {}
-    for at, slice in slices {
-      if at != suspect { rest = rest.plus(slice.tally) }
-    }
+// Looks at one more attribute, since a split can have a slice for each cell. Returns none until it
+// has decided.
+pub fn Review.advance(edit self, about: Incident, depth: Size) -> Advice? {
+  if @next_attribute == about.attributes.size { return @decide(about, depth) }
+  slices = @best.split(about.cells, @next_attribute)
+  @next_attribute += 1
+  if small_culprit(about, @best, slices) is some(slice) { return :set_aside(slice) }
 
-    if was_spared(rest, severity(small)) and not about.standard.judge(rest).blames() {
-      return slices[suspect]
-    }
-  }
-
+  whole = @best.tally
+  hit = slices.filter(slice => is_harder_hit(about, slice.tally, whole))
+  if spares_many(slices.map(it => it.tally), whole) { @apart_from_spared.extend(hit) }
+  @harder_hit.append(hit)
+  @newcomers.append(slices.filter(slice => is_what_is_new(about, slice.tally, whole)))
   none
 }
 
-// If a sizable part of the group was spared, returns its best slice that was hit.
-fn without_bystanders(about: Incident, whole: Group, splits: [List<Group>]) -> Group? {
-  // It's best to split by an attribute that sets the spared part apart.
-  var choices = splits.filter(slices => spares_many(slices.map(it => it.tally), whole.tally))
-  if choices.is_empty() {
-    cells = whole.members.map(at => about.cells[Int(at)].tally)
-    if spares_many(cells, whole.tally) { choices = copy splits }
+fn Review.decide(self, about: Incident, depth: Size) -> Advice {
+  if @best.labels.size >= depth { return :blame }
+
+  // It's best to narrow by an attribute that sets the spared traffic apart.
+  cells = @best.members.map(at => about.cells[Int(at)].tally)
+  choices = if not @apart_from_spared.is_empty() {
+    @apart_from_spared
+  } else if not @harder_hit.is_empty() and spares_many(cells, @best.tally) {
+    @harder_hit
+  } else {
+    @newcomers
   }
 
-  hit = choices.flatten().filter(slice => {
-    harm(slice.tally) >= sizable * harm(whole.tally)
-      and severity(slice.tally) >= (1 + sizable) * severity(whole.tally)
-      and about.standard.judge(slice.tally).blames()
-  })
+  :narrow_to(choices.max_by(slice => slice.score()) else return :blame)
+}
 
-  hit.max_by(slice => slice.score())
+// Returns a slice below the minimum size, if that took nearly all the harm and the rest was spared.
+fn small_culprit(about: Incident, whole: Group, slices: [Group]) -> Group? {
+  suspect = try slices.find_max_by(slice => harm(slice.tally))
+  small = slices[suspect].tally
+  if about.standard.judge(small) is not :too_small { return none }
+  if harm(small) < nearly_all * harm(whole.tally) { return none }
+
+  var rest = Tally {}
+  for at, slice in slices {
+    if at != suspect { rest = rest.plus(slice.tally) }
+  }
+
+  is_alone = was_spared(rest, severity(small)) and not about.standard.judge(rest).blames()
+  if is_alone { slices[suspect] } else { none }
+}
+
+fn is_harder_hit(about: Incident, slice: Tally, whole: Tally) -> Bool {
+  harm(slice) >= sizable * harm(whole)
+    and severity(slice) >= (1 + sizable) * severity(whole)
+    and about.standard.judge(slice).blames()
 }
 
 fn spares_many(parts: [Tally], whole: Tally) -> Bool {
@@ -75,16 +93,9 @@ fn was_spared(part: Tally, by_severity: F64) -> Bool {
 
 // Once a version has replaced the last one, naming it doesn't change a group's troubled requests or
 // its score. But it's what is new about them.
-fn naming_what_is_new(about: Incident, whole: Group, splits: [List<Group>]) -> Group? {
-  if about.standard.judge(whole.tally) is not :new { return none }
-  for slices in splits {
-    for slice in slices {
-      was_rare = F64(slice.tally.counts.normal.requests())
-        < sizable * F64(whole.tally.counts.normal.requests())
-      has_it_all = slice.tally.new.requests == whole.tally.new.requests
-      if was_rare and has_it_all and about.standard.judge(slice.tally) is :new { return slice }
-    }
-  }
-
-  none
+fn is_what_is_new(about: Incident, slice: Tally, whole: Tally) -> Bool {
+  slice.new.requests == whole.new.requests
+    and F64(slice.counts.normal.requests()) < sizable * F64(whole.counts.normal.requests())
+    and about.standard.judge(whole) is :new
+    and about.standard.judge(slice) is :new
 }

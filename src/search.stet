@@ -4,10 +4,10 @@ import ./evidence { Tally }
 import ./group { Group }
 import ./incident { Incident, Label }
 import ./ledger { Finding, Ledger }
-import ./review
+import ./review { Review }
 import ./scan { Scan }
 
-type Stage = starting | scanning(Scan) | reviewing(Group)
+type Stage = starting | scanning(Scan) | reviewing(Review)
 
 pub type Search { pub readonly book: Ledger, depth: Size, stage: Stage = :starting }
   // A search never forgets a finding or an exclusion.
@@ -29,16 +29,17 @@ pub fn Search.step(edit self, budget: Size) -> Progress {
     :starting => @stage = :scanning(Scan(@book.about, Group(@book), @depth))
     :scanning(scan) => {
       scan.advance(@book.about, budget)
-      if scan.is_finished() { @stage = :reviewing(scan.best else return :finished) }
+      if scan.is_finished() { @stage = :reviewing(Review(scan.best else return :finished)) }
     }
-    :reviewing(best) => match review.advise(@book.about, best, @depth) {
-      :narrow_to(slice) => @stage = :reviewing(slice)
+    :reviewing(look) => match (look.advance(@book.about, @depth) else return :working) {
+      :narrow_to(slice) => @stage = :reviewing(Review(slice))
       :set_aside(slice) => {
         @book.set_aside(slice.labels)
         @stage = :starting
       }
       :blame => {
-        found = @book.blame(best.labels) else panic("the ledger judges a group as the scan does")
+        found =
+          @book.blame(look.best.labels) else panic("the ledger judges a group as the scan does")
         @stage = :starting
         return :found(found)
       }

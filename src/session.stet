@@ -9,7 +9,7 @@ import ./search { Search }
 const max_searches = 16
 const default_depth = 3
 
-// A step visits about this many cells, which takes a millisecond or two.
+// A step ends once it has visited this many cells, which takes a millisecond or two.
 const step_budget = 50_000
 
 // A busy search says so this often. That write is also how a client that has gone is noticed.
