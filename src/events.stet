@@ -2,7 +2,7 @@
 import format { Flat }
 import json { Json }
 import ./counts { Counts }
-import ./evidence { Tally, Verdict, one_failure }
+import ./evidence { Tally, Verdict, one_failure, rate_rose }
 import ./incident { Incident, Label }
 import ./ledger { Finding, Ledger }
 import ./refusal { Refusal }
@@ -77,6 +77,22 @@ pub fn summary(name: Str, about: Incident) -> Event {
 }
 
 pub fn guess(about: Incident, labels: [Label]) -> Event {
+  spec members = about.cells.filter(cell => cell.has(labels))
+
+  // A guess is held to the same rules as a finding.
+  claim result is :guess(shown)
+    and shown.matched.normal.successes == members.sum(it => it.tally.counts.normal.successes)
+    and shown.matched.normal.failures == members.sum(it => it.tally.counts.normal.failures)
+    and shown.matched.troubled.successes == members.sum(it => it.tally.counts.troubled.successes)
+    and shown.matched.troubled.failures == members.sum(it => it.tally.counts.troubled.failures)
+  claim if result is :guess(shown) and shown.verdict is :worse | :new {
+    shown.matched.troubled.successes + shown.matched.troubled.failures >= about.standard.min_size
+  }
+
+  claim if result is :guess(shown) and shown.verdict is :worse {
+    any cell in about.cells { cell.has(labels) and rate_rose(cell.tally.counts) }
+  }
+
   tally = incident.tally_of(about.cells, labels)
   verdict = about.standard.judge(tally)
   :guess(Guess { labels: about.spell(labels), verdict, matched: figures(tally) })
