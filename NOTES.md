@@ -17,3 +17,26 @@ SPEC.md is a short brief, so these were decided here.
 4. A group below the minimum size is never blamed.
 5. Once my exclusion is confirmed, no later finding is credited with any of its requests.
 6. A search in progress never keeps me from testing a guess.
+
+## Other rules
+- Findings come best first, by extra failures squared over troubled requests, less 1% for each label.
+  Narrowing, described next, can put one out of that order.
+- A group is narrowed to a slice that was hit if a tenth of its traffic was clearly spared. So an
+  outage that missed less than that is reported as one wide finding.
+- If nearly all of a group's harm is in one slice below the minimum size, neither is blamed. The
+  slice is counted under `too_small`, and isn't named. A guess at the larger group can still be `worse`.
+- Chance alone gets a search to call some group `worse` under one time in twenty, and in
+  practice far less. More attributes and values make the test stricter, for guesses too.
+- A cell is new traffic if it had under 100 normal requests, and has over ten times as many now.
+- New traffic is compared with the most fragile of its nearest peers, so its extra failures tend to
+  be understated, and can be negative. It has to fail over twice as often as they did to be blamed.
+- A guess looks at the whole incident, whatever a search has found or excluded.
+- An exclusion doesn't take back a finding that was already sent.
+- Labels match exactly, and one that no row has is refused. A value may be empty.
+- An upload never replaces an incident, and needs some requests in each period.
+- Names and call ids are 1 to 64 letters, digits, `-`, `_` or `.`. Blank lines are skipped.
+- A connection is closed after a line that isn't a request or is too long, a CSV line with an open
+  quote, or an upload of too many bytes. It's also closed after an idle hour, after a minute's silence
+  or ten minutes in all within a request, or if it uses 2 GiB.
+- A connection's searches wait while it uploads, and end when it does. A client that only closes its
+  sending side still gets their findings.

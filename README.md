@@ -1,3 +1,87 @@
 # What the Failures Shared
 
 A TCP server that finds the combinations of request attributes that explain an error spike.
+Upload counts of successes and failures for a normal and a troubled period. A search then streams its
+findings, while you test guesses and exclude known causes on the same connection.
+
+    stet build
+    tmp/main --listen 127.0.0.1:7000
+
+In another terminal, with bash (or type the same lines into `nc`):
+
+    exec 3<>/dev/tcp/127.0.0.1/7000
+    { echo 'u upload checkout'; cat example/checkout.csv; echo .
+      echo 's search checkout'; echo 'g guess checkout region=ap'; } >&3
+    sed '/"event":"done"/q' <&3
+
+The search finds that version 2 broke in the EU, and then that Smart TVs broke too. The guess gets
+the verdict `mix`: the failure rate in `ap` rose from 3% to 14%, but only because its kiosks, which
+always failed a lot, got busier. Here is the second finding, spread over several lines. It isn't
+credited with the TVs that the first one took.
+
+    {"event":"finding","call":"s","rank":2,"labels":{"device":"Smart TV"},"verdict":"worse",
+     "matched":{"normal":{"successes":4950,"failures":50},
+                "troubled":{"successes":4250,"failures":750},"extra_failures":700},
+     "credited":{"normal":{"successes":3960,"failures":40},
+                 "troubled":{"successes":3600,"failures":400},"extra_failures":360}}
+
+Incidents are kept in memory, and there's no sign-in or TLS, so listen only where you trust everyone.
+
+## The protocol
+A request is a line of words: an id that you choose for the call, a verb, and its arguments. Quote
+words as in a shell, as in `'device=Smart TV'`. Each event is a line of JSON, with its kind in
+`event` and the id in `call`. Every request gets one reply, in order, and a search's later events
+arrive between those. A LABEL is `attribute=value`, and a SEARCH is the id of a `search` call on
+this connection.
+
+| Verb and arguments | Reply | What it does |
+|-|-|-|
+| `upload NAME [min=100]` | `incident` | Reads CSV, up to a line that is just `.`. `min` is the fewest troubled requests that a group needs to be blamed. |
+| `list` | `incidents` | Lists the incidents' names. |
+| `drop NAME` | `ok` | Removes an incident. Searches that have begun carry on. |
+| `guess NAME [LABEL…]` | `guess` | Counts and judges the requests that have all these labels. |
+| `search NAME [depth=3] [pause=N]` | `started` | Streams each `finding`, of at most `depth` labels, and then `done`. It sends `working` after each quiet second, and `paused` after N findings. |
+| `exclude SEARCH LABEL…` | `excluded` | Keeps these requests out of all the credit that follows this reply. |
+| `more SEARCH [pause=N]` | `ok` | Lets a paused search go on. |
+| `cancel SEARCH` | `canceled` | Ends a search, which sends nothing more. |
+
+A small search ends in an instant, so to steer one, give it `pause=0` or `pause=1`.
+
+The CSV has a header, with the columns `period` (`normal` or `troubled`), `successes` and `failures`.
+Each other column is an attribute. Rows with the same values are added up, into what's called a cell.
+
+A refused call gets an `error`, with a `message` and a `code`: `bad_request`, `bad_data`,
+`too_large`, `unknown`, `exists` or `full`. The limits are 64 MiB, 12 attributes, 250,000 cells and
+10^12 requests in an upload, 200 bytes in a value, 8 KiB in a line, a depth of 4, 16 searches on a
+connection, and 1,000 incidents. At the largest size, a search takes up to a few seconds for each
+finding, and a guess during it takes milliseconds. All searches share one core.
+
+## Reading the answers
+Successes and failures are exact. `extra_failures` is an estimate, of how many more requests failed
+than would have if each cell had kept its own normal rate. So a shift of traffic between cells adds
+none. A shift within a cell, by some attribute that you didn't upload, can't be seen.
+
+| Verdict | Meaning |
+|-|-|
+| `worse` | The same kinds of request fail more than they did, by more than chance. |
+| `new` | Traffic that the normal period barely saw, such as a new version, fails far more than similar traffic did. `new_traffic` shows its part of the figures. |
+| `mix` | The failure rate rose, but mostly because the traffic changed. |
+| `no_evidence` | Any rise could be chance. |
+| `too_small` | The group is below the minimum size. |
+
+A finding is `worse` or `new`. Its `matched` has all requests with its labels, and its `credited`
+only those that nothing earlier took, so add up `credited` in a postmortem. It's judged by those
+alone, which is what drops a restatement. One with no labels means "everything else". `done` and
+`canceled` divide all requests into `explained`, `excluded`, `too_small` and `unexplained`.
+
+## What's proved
+- The counts in a finding or a guess are exactly the sums of the cells that they cover.
+- A finding is credited with no cell that an earlier finding or exclusion took, and a search never
+  forgets one of those. So no failure is credited twice.
+- A group is called `worse` only if the failure rate really rose in at least one of its cells. For a
+  finding, that's a cell that it's credited with.
+- A group below the minimum size is never called `worse` or `new`.
+
+The rest is only tested. That includes reading the CSV into cells, turning labels into names and
+back, the JSON, the totals in `done`, the estimates, telling a rise from chance, that a search finds
+the real causes, and how a connection orders its calls.
