@@ -43,7 +43,7 @@ fn gist(line: Str) -> Text {
     if event.at(field).as_text() is some(word) { words.push(word) }
   }
 
-  for name in ["region", "version", "device"] {
+  for name in ["region", "version", "device", "endpoint", "host"] {
     if event.at("labels").at(name).as_text() is some(value) { words.push("{name}={value}") }
   }
 
@@ -242,5 +242,92 @@ test "a shutdown doesn't wait for an idle client" {
     send_sigterm()
     expect since.exit_codes() == [0]
     expect checkpoint().at - since.at < 1000
+  })
+}
+
+// Returns the rows for each of five endpoints on each of five hosts.
+fn grid(rows: fn(Int, Int) -> Text) -> Text {
+  var text = ""
+  for e in 1..=5 {
+    for h in 1..=5 { text.add(rows(e, h)) }
+  }
+
+  text
+}
+
+// `labels` are those before the endpoint, and `counts` are successes and failures.
+fn grid_rows(period: Str, labels: Str, counts: Str) -> Text {
+  grid((e, h) => "{period},{labels},e{e},h{h},{counts}\n")
+}
+
+fn steady(labels: Str) -> Text {
+  grid_rows("normal", labels, "990,10") + grid_rows("troubled", labels, "990,10")
+}
+
+// Kiosks failed 20% of 250 normal requests, at ten to a cell, and got twenty times busier.
+fn kiosks(troubled: Str = "160,40") -> Text {
+  grid((e, h) => "normal,kiosk,e{e},h{h},{10 - (e + h) % 5},{(e + h) % 5}\n")
+    + grid_rows("troubled", "kiosk", troubled)
+}
+
+// The same, but five of the cells have no normal row.
+fn kiosks_with_gaps(labels: Str = "kiosk", troubled: Str = "160,40") -> Text {
+  grid((e, h) => if e == h { "" } else { "normal,{labels},e{e},h{h},8,2\n" })
+    + grid_rows("troubled", labels, troubled)
+}
+
+fn fragile_in_one_region(troubled: Str = "160,40") -> Text {
+  steady("ap,phone")
+    + kiosks_with_gaps("ap,kiosk", troubled)
+    + steady("eu,phone")
+    + steady("eu,kiosk")
+}
+
+// Uploads the incident `x`, and returns the reply. `attributes` are those before the endpoint.
+fn upload_grid(rows: Str, attributes: Str = "device") -> Text {
+  send("a", "u upload x\nperiod,{attributes},endpoint,host,successes,failures\n{rows}.")[0]
+}
+
+// Searches `x`, checks that there's just one finding, and returns it from its credit on.
+fn credit_for_only(finding: Str) -> Text {
+  lines = send("a", "s search x")
+  expect lines.map(line => gist(line)) == ["s started", "s finding {finding}", "s done"]
+  lines[1].cut_text(`"credited":`).1 else panic("a finding has a credit")
+}
+
+test "kiosks that only got busier aren't blamed" {
+  with_server(() => {
+    _ = upload_grid(steady("phone") + each(kiosks(), kiosks_with_gaps()))
+    expect ask("a", "s search x") == ["s started", "s done"]
+    expect ask("a", "1 guess x device=kiosk\n2 guess x device=kiosk endpoint=e1 host=h4") == [
+      "1 guess no_evidence device=kiosk",
+      "2 guess no_evidence device=kiosk endpoint=e1 host=h4",
+    ]
+  })
+}
+
+test "nor are busier kiosks that were fragile in only one region" {
+  with_server(() => {
+    _ = upload_grid(fragile_in_one_region(), "region,device")
+    expect ask("a", "s search x") == ["s started", "s done"]
+  })
+}
+
+test "a new device is blamed, and the busier kiosks beside it aren't" {
+  with_server(() => {
+    _ = upload_grid(steady("phone") + kiosks() + grid_rows("troubled", "watch", "100,100"))
+    expect credit_for_only("new device=watch").starts_with(
+      `{"normal":{"successes":0,"failures":0},"troubled":{"successes":2500,"failures":2500},`
+    )
+  })
+}
+
+test "so is a new host" {
+  with_server(() => {
+    new_host = [1, 2, 3, 4, 5].map(e => "troubled,phone,e{e},h6,700,300\n").join("")
+    _ = upload_grid(steady("phone") + kiosks() + new_host)
+    expect credit_for_only("new host=h6").starts_with(
+      `{"normal":{"successes":0,"failures":0},"troubled":{"successes":3500,"failures":1500},`
+    )
   })
 }
