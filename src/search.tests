@@ -1,6 +1,7 @@
 import random
 import ./counts { Counts, Periods }
 import ./samples { Load, Traffic }
+import ./surges
 
 fn run(edit search: Search) -> List<Finding> {
   var findings = List<Finding>()
@@ -185,4 +186,16 @@ test "a change of mix is never called worse, with failures drawn at random" {
   for found in findings_in(about) {
     expect found.verdict == :new and found.credited.new.requests > 0
   }
+}
+
+test "a surge of well-known traffic is blamed no more than one time in twenty" {
+  set_time_limit(120s)
+  var blamed = List<Int>()
+  for seed in 0..60 {
+    surge = surges.draw(seed)
+    guess = surge.about.standard.judge(incident.tally_of(surge.about.cells, surge.group))
+    if guess.blames() or not findings_in(surge.about, 4).is_empty() { blamed.push(seed) }
+  }
+
+  expect blamed.size <= 3
 }
