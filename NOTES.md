@@ -1,15 +1,5 @@
 # Notes
 
-## Open questions
-SPEC.md is a short brief, so these were decided here.
-- **Can traffic that the normal period never saw be blamed?** A new version can't have got worse,
-  yet it's a common cause. It's reported as `new`, and never as `worse`. The price is that
-  traffic which was always fragile, but too rare to show it, is also reported as `new` if it surges.
-- **What does a group's size count?** Its requests in the troubled period. For a finding, only those
-  that it's credited with.
-- **Should uploads outlive the server, or be private?** The brief asks for neither, so they're kept
-  in memory, and anyone who can connect can use or drop any of them.
-
 ## What must always hold
 1. The counts that I'm shown are exactly those in my upload.
 2. No failure is credited to two findings.
@@ -17,6 +7,9 @@ SPEC.md is a short brief, so these were decided here.
 4. A group below the minimum size is never blamed.
 5. Once my exclusion is confirmed, no later finding is credited with any of its requests.
 6. A search in progress never keeps me from testing a guess.
+7. A change of mix among traffic that the normal period knew well gets no group blamed, as `worse` or
+   as `new`, more than one time in twenty. Traffic is known well if a group of one or two labels around
+   it had at least 100 normal requests that already failed about that often.
 
 ## Other rules
 - Findings come best first, by extra failures squared over troubled requests, less 1% for each label.
@@ -27,8 +20,9 @@ SPEC.md is a short brief, so these were decided here.
   slice is counted under `too_small`, and isn't named. A guess at the larger group can still be `worse`.
 - Chance alone gets a search to call some group `worse` under one time in twenty, and in
   practice far less. More attributes and values make the test stricter, for guesses too.
-- A cell is new traffic if it had under 100 normal requests, and has over ten times as many now.
-- New traffic is compared with the most fragile of its nearest peers, so its extra failures tend to
+- A group's size is its troubled requests. For a finding, only those that it's credited with count.
+- A cell is thin if it had under 100 normal requests, and has over ten times as many now.
+- A thin cell is compared with the most fragile of its peers, so its extra failures tend to
   be understated, and can be negative. It has to fail over twice as often as they did to be blamed.
 - A guess looks at the whole incident, whatever a search has found or excluded.
 - An exclusion doesn't take back a finding that was already sent.

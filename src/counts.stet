@@ -4,6 +4,9 @@ pub data Counts { successes: Size = 0, failures: Size = 0 }
 
 pub fn Counts.requests(self) -> Int { @successes + @failures }
 
+// Fewer requests than this say little about a failure rate.
+pub fn Counts.is_enough(self) -> Bool { @requests() >= 100 }
+
 pub fn Counts.plus(self, other: Counts) -> Counts {
   Counts { successes: @successes + other.successes, failures: @failures + other.failures }
 }

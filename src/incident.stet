@@ -22,7 +22,7 @@ pub type Cell { pub readonly values: Values, pub readonly tally: Tally }
     @tally.counts.normal == Counts {} or rate_rose(@tally.counts)
   }
 
-// Only a cell of new traffic has `its_peers`.
+// Only a thin cell has `its_peers`.
 fn Cell.new(values: Values, counts: Periods, its_peers: Counts?) -> Cell {
   tally = match its_peers {
     none => Tally { counts, compared: evidence.compare(counts) }
@@ -45,9 +45,9 @@ pub type Incident {
 }
 
 pub fn Incident.new(take data: Upload, min_size: Size) -> Incident {
-  baselines = peers.for_new_cells(data)
+  baselines = peers.for_thin_cells(data)
   var cells = List<Cell>()
-  for values, counts in data.cells { cells.push(Cell(values, counts, baselines.get(values))) }
+  for values, counts in data.cells { cells.push(Cell(values, counts, baselines[cells.size])) }
 
   // The more groups there are to try, the more a group has to stand out.
   bar = (most_groups(data.attributes, cells.size) / false_alarm_rate).ln()

@@ -1,65 +1,58 @@
-// Finds a baseline for new traffic, which the normal period has too little of to compare with.
+// Finds a baseline for each thin cell, which the normal period has too little of to compare with.
+//
+// A cell's peers are the groups around it that the normal period knew well: those that share one of
+// its labels, or two, or all but one.
 import ./counts { Counts, Periods }
-import ./upload { Upload, Values, max_attributes }
+import ./division { Division }
+import ./upload { Upload }
 
-// Fewer normal requests than this say little about a failure rate.
-const enough_requests = 100
-
-// A thin normal period still serves for a troubled one that's no more than this many times larger.
+// A few normal requests still serve for a troubled period that's no more than this many times
+// larger.
 const max_growth = 10
 
-fn is_new(counts: Periods) -> Bool {
-  normal = counts.normal.requests()
-  normal < enough_requests and counts.troubled.requests() > max_growth * normal
+fn is_thin(counts: Periods) -> Bool {
+  not counts.normal.is_enough()
+    and counts.troubled.requests() > max_growth * counts.normal.requests()
 }
 
-// Returns the normal traffic that each new cell should be compared with. That's the nearest there's
-// enough of: traffic that differs in one attribute, or that shares one, or else all of it. Among
-// equals it's the most fragile, so that new traffic gets the benefit of the doubt.
-pub fn for_new_cells(data: Upload) -> Map<Values, Counts> {
-  var waiting = List<Values>(), found = Map<Values, Counts>()
-  for values, counts in data.cells {
-    if is_new(counts) { waiting.push(values) }
+// Returns the normal traffic of each thin cell's most fragile peers, so that it gets the benefit of
+// the doubt. One with no peers gets all of the normal traffic. The cells are in the upload's order.
+pub fn for_thin_cells(data: Upload) -> List<Counts?> {
+  cells = data.cells.values()
+  var found = List<Counts?>.filled(cells.size, none)
+  if not cells.any(is_thin) { return found }
+
+  for level in attribute_choices(data.attributes.size) {
+    for attributes in level { offer(edit found, cells, Division(data, attributes)) }
   }
 
-  for at in 0..data.attributes.size { offer(edit found, data, waiting, it => without(it, at)) }
+  for at, counts in cells {
+    if is_thin(counts) and found[at] is none { found[at] = data.total.normal }
+  }
 
-  waiting.retain(values => not found.has(values))
-  for at in 0..data.attributes.size { offer(edit found, data, waiting, it => only(it, at)) }
-
-  for values in waiting { _ = found.get_or_insert(values, data.total.normal) }
   found
 }
 
-// Pools the normal traffic by `key`, and gives each waiting cell its pool if that's more fragile.
-fn offer(
-  edit found: Map<Values, Counts>,
-  data: Upload,
-  waiting: [Values],
-  key: fn(Values) -> Values,
-) {
-  if waiting.is_empty() { return }
-  var pools = Map.of(waiting, values => (key(values), Counts {}))
-  for values, counts in data.cells {
-    if edit pools.get(key(values)) is some(pool) { pool = pool.plus(counts.normal) }
+// The attributes that peers may share, in levels from the widest groups to the narrowest.
+fn attribute_choices(count: Size) -> List<List<List<Int>>> {
+  all = List.filled_by(count, at => at)
+  var ones = List<List<Int>>(), twos = List<List<Int>>(), all_but_one = List<List<Int>>()
+  for first in all {
+    ones.push([first])
+    for second in first + 1..count { twos.push([first, second]) }
+    if count > 3 { all_but_one.push(all.filter(at => at != first)) }
   }
 
-  for values in waiting {
-    pool = pools.get(key(values)) else panic("each waiting cell has a pool")
-    if pool.requests() < enough_requests { continue }
-    edit best = found.get_or_insert(values, pool)
-    if pool.fails_more_than(best) { best = pool }
+  [ones, twos, all_but_one]
+}
+
+// Gives each thin cell its group in this division, if that's well known and more fragile.
+fn offer(edit found: [Counts?], cells: [Periods], groups: Division) {
+  totals = groups.totals(cells)
+  for at, counts in cells {
+    group = totals[Int(groups.group_of[at])].normal
+    if not is_thin(counts) or not group.is_enough() { continue }
+    if found[at] is some(best) and not group.fails_more_than(best) { continue }
+    found[at] = group
   }
-}
-
-fn without(values: Values, attribute: Int) -> Values {
-  var rest = values
-  rest[attribute] = 0
-  rest
-}
-
-fn only(values: Values, attribute: Int) -> Values {
-  var one: Values = [0; max_attributes]
-  one[attribute] = values[attribute]
-  one
 }
