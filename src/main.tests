@@ -331,3 +331,29 @@ test "so is a new host" {
     )
   })
 }
+
+fn extra_failures_in(text: Str) -> Int {
+  after = text.cut_text(`"extra_failures":`).1 else panic("no figures in {text}")
+  after.split_in(ascii_set(",}")).first()?.to_int() else panic("no number in {text}")
+}
+
+test "kiosks that only got busier have no extra failures" {
+  with_server(() => {
+    reply = upload_grid(kiosks())
+    expect reply.contains(
+      `{"normal":{"successes":200,"failures":50},"troubled":{"successes":4000,"failures":1000},`
+    )
+    expect extra_failures_in(reply).abs() <= 50
+    expect ask("a", "s search x") == ["s started", "s done"]
+  })
+}
+
+test "nor have those whose cells lack a normal row" {
+  with_server(() => {
+    (rows, attributes) = each(
+      (steady("phone") + kiosks_with_gaps(), "device"),
+      (fragile_in_one_region(), "region,device"),
+    )
+    expect extra_failures_in(upload_grid(rows, attributes)).abs() <= 50
+  })
+}
