@@ -1,4 +1,5 @@
 import ./samples
+import ./surges
 
 test "a group's tally has the cells with all of its labels" {
   sample = samples.from_rows("region,version", [
@@ -14,4 +15,29 @@ test "a group's tally has the cells with all of its labels" {
 
   // There's everything, two groups for each attribute, and one for each cell.
   expect most_groups(sample.attributes, sample.cells.size) == 8
+}
+
+// How much the extra failures vary by chance, when both periods are drawn at this rate.
+fn chance_variance(counts: Periods, rate: F64) -> F64 {
+  troubled = F64(counts.troubled.requests())
+  troubled * rate * (1 - rate) * (1 + troubled / F64(counts.normal.requests()))
+}
+
+test "a surge's extra failures lean neither high nor low, in its group or outside it" {
+  set_time_limit(120s)
+  is_inside = each(true, false)
+  var sum: F64 = 0, sum_variance: F64 = 0
+  for seed in 0..60 {
+    surge = surges.draw(seed)
+    tally = tally_of(surge.about.cells.filter(cell => cell.has(surge.group) == is_inside), [])
+    extra = F64(tally.extra()) / F64(evidence.one_failure)
+    variance =
+      chance_variance(tally.counts, if is_inside { surge.usual_rate } else { surge.other_rate })
+
+    expect extra.abs() <= 5 * variance.sqrt()
+    sum += extra
+    sum_variance += variance
+  }
+
+  expect sum.abs() <= 3 * sum_variance.sqrt()
 }

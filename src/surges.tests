@@ -10,6 +10,7 @@ pub data Surge {
   about: Frozen<Incident>,
   group: List<Label>,
   usual_rate: F64,  // The group's true failure rate in the normal period.
+  other_rate: F64,  // That of all other traffic, in both periods.
 }
 
 // The group has the value 0 for each attribute in `marks`.
@@ -34,7 +35,7 @@ pub fn draw(seed: Int, outage: F64? = none) -> Surge {
     + shape.rows(edit rng, "troubled", false, 4_000, other_rate)
 
   about = Frozen.of(Incident(upload.parse(text), 100))
-  Surge { group: about.parse_labels(marks.map(at => "{at}=0")), about, usual_rate }
+  Surge { group: about.parse_labels(marks.map(at => "{at}=0")), about, usual_rate, other_rate }
 }
 
 // Draws requests one by one, from inside the group or from outside it.
