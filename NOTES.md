@@ -22,8 +22,9 @@
   practice far less. More attributes and values make the test stricter, for guesses too.
 - A group's size is its troubled requests. For a finding, only those that it's credited with count.
 - A cell is thin if it had under 100 normal requests, and has over ten times as many now.
-- A thin cell is compared with the most fragile of its peers, so its extra failures tend to
-  be understated, and can be negative. It has to fail over twice as often as they did to be blamed.
+- A thin cell has to fail over twice as often as the most fragile of its peers did to be blamed.
+- A thin cell's extra failures are measured from a rate that's fitted to all of its peers, so they
+  lean neither high nor low. It keeps its own rate only if that was clearly above all of theirs.
 - A guess looks at the whole incident, whatever a search has found or excluded.
 - An exclusion doesn't take back a finding that was already sent.
 - Labels match exactly, and one that no row has is refused. A value may be empty.

@@ -4,6 +4,8 @@ pub data Counts { successes: Size = 0, failures: Size = 0 }
 
 pub fn Counts.requests(self) -> Int { @successes + @failures }
 
+pub fn Counts.failure_rate(self) -> F64 { F64(@failures) / F64(@requests()) }
+
 // Fewer requests than this say little about a failure rate.
 pub fn Counts.is_enough(self) -> Bool { @requests() >= 100 }
 

@@ -2,7 +2,7 @@
 import format { Flat }
 import json { Json }
 import ./counts { Counts }
-import ./evidence { Tally, Verdict, one_failure, rate_rose }
+import ./evidence { Estimate, Tally, Verdict, one_failure, rate_rose }
 import ./incident { Incident, Label }
 import ./ledger { Finding, Ledger }
 import ./refusal { Refusal }
@@ -59,17 +59,27 @@ spec fn shows(shown: Figures, tally: Tally) -> Bool {
 
 fn figures(tally: Tally) -> Figures {
   claim shows(result, tally)
+  claim -result.troubled.successes <= result.extra_failures <= result.troubled.failures
 
-  new = NewTraffic { requests: tally.new.requests, extra_failures: whole_failures(tally.new.extra) }
+  Estimate { new: new_extra, new_traffic, .. } = tally.estimate
+  new = NewTraffic {
+    requests: new_traffic.requests(),
+    extra_failures: whole_failures(new_extra, new_traffic),
+  }
+
   Figures {
     normal: tally.counts.normal,
     troubled: tally.counts.troubled,
-    extra_failures: whole_failures(tally.extra()),
+    extra_failures: whole_failures(tally.extra(), tally.counts.troubled),
     new_traffic: if new.requests > 0 { new } else { none },
   }
 }
 
-fn whole_failures(millionths: Int) -> Int { (millionths + one_failure / 2).floor_div(one_failure) }
+// A small group's estimate can be more than is possible. It's limited only here, since limiting
+// each cell's would make their sum lean.
+fn whole_failures(millionths: Int, among: Counts) -> Int {
+  (millionths + one_failure / 2).floor_div(one_failure).clamp(-among.successes, among.failures)
+}
 
 pub fn summary(name: Str, about: Incident) -> Event {
   total = figures(incident.tally_of(about.cells, []))

@@ -7,9 +7,11 @@ import ./counts { Counts, Periods }
 // Extra failures are fractions, and are kept in millionths so that they add up exactly.
 pub const one_failure = 1_000_000
 
+// The most often that chance alone may get any group of an incident blamed.
+pub const false_alarm_rate = 0.05
+
 pub data Evidence {
-  requests: Int = 0,  // The troubled requests that it rests on.
-  extra: Int = 0,     // Failures beyond those expected, in millionths. It may be negative.
+  extra: Int = 0,  // Failures beyond those expected, in millionths. It may be negative.
 
   // For telling the extra failures from chance: how far the failures are above what chance would
   // give on average, and how much that varies.
@@ -19,7 +21,6 @@ pub data Evidence {
 
 pub fn Evidence.plus(self, other: Evidence) -> Evidence {
   Evidence {
-    requests: @requests + other.requests,
     extra: @extra + other.extra,
     surplus: @surplus + other.surplus,
     variance: @variance + other.variance,
@@ -48,6 +49,13 @@ fn extra_failures(troubled: Counts, baseline: Counts) -> Int {
   troubled.failures * one_failure - expected
 }
 
+// The same, at an estimated rate. A rate that's far out of range means nothing, and is cut short so
+// that sums fit.
+pub fn extra_at_rate(troubled: Counts, rate: F64) -> Int {
+  expected = F64(troubled.requests() * one_failure) * rate.clamp(-1, 2)
+  troubled.failures * one_failure - (expected.round().to_int() else panic("a rate is a number"))
+}
+
 // Compares traffic with its own normal period.
 pub fn compare(counts: Periods) -> Evidence {
   claim if result.extra > 0 { rate_rose(counts) }
@@ -60,7 +68,6 @@ pub fn compare(counts: Periods) -> Evidence {
   requests = F64(both.requests())
   rate = F64(both.failures) / requests
   Evidence {
-    requests: troubled.requests(),
     extra: extra_failures(troubled, normal),
     surplus: F64(troubled.failures) - F64(troubled.requests()) * rate,
     variance: F64(troubled.requests()) * F64(normal.requests()) * rate * (1 - rate)
@@ -81,10 +88,25 @@ pub fn compare_with_peers(counts: Periods, peers: Counts) -> Evidence {
   generous_rate = min(2 * F64(baseline.failures + 2) / F64(baseline.requests()), 1)
   allowed = F64(troubled.requests()) * generous_rate
   Evidence {
-    requests: troubled.requests(),
     extra: extra_failures(troubled, baseline),
     surplus: F64(troubled.failures) - allowed,
     variance: allowed,
+  }
+}
+
+// The extra failures that are reported and ranked, in millionths. Those in a thin cell's Evidence
+// won't do, since they lean low on purpose.
+pub data Estimate {
+  known: Int = 0,
+  new: Int = 0,
+  new_traffic: Counts = Counts {},  // The troubled requests that `new` comes from.
+}
+
+fn Estimate.plus(self, other: Estimate) -> Estimate {
+  Estimate {
+    known: @known + other.known,
+    new: @new + other.new,
+    new_traffic: @new_traffic.plus(other.new_traffic),
   }
 }
 
@@ -93,6 +115,7 @@ pub data Tally {
   counts: Periods = Periods {},
   compared: Evidence = Evidence {},  // From traffic that's compared with its own normal period.
   new: Evidence = Evidence {},       // From traffic that's compared with its peers.
+  estimate: Estimate = Estimate {},
 }
 
 pub fn Tally.plus(self, other: Tally) -> Tally {
@@ -100,13 +123,14 @@ pub fn Tally.plus(self, other: Tally) -> Tally {
     counts: @counts.plus(other.counts),
     compared: @compared.plus(other.compared),
     new: @new.plus(other.new),
+    estimate: @estimate.plus(other.estimate),
   }
 }
 
 // A group's size is its requests in the troubled period.
 pub fn Tally.size(self) -> Int { @counts.troubled.requests() }
 
-pub fn Tally.extra(self) -> Int { @compared.extra + @new.extra }
+pub fn Tally.extra(self) -> Int { @estimate.known + @estimate.new }
 
 // What it takes to be blamed.
 pub data Standard { min_size: Size, bar: F64 }

@@ -7,7 +7,8 @@ fn cell(normal: (Int, Int), troubled: (Int, Int)) -> Tally {
     troubled: Counts { successes: troubled.1 - troubled.0, failures: troubled.0 },
   }
 
-  Tally { counts, compared: compare(counts) }
+  compared = compare(counts)
+  Tally { counts, compared, estimate: Estimate { known: compared.extra } }
 }
 
 const standard = Standard { min_size: 100, bar: 5 }

@@ -48,7 +48,7 @@ pub fn Group.split(self, cells: [Cell], attribute: AttributeNumber) -> List<Grou
 
 // The extra failures, without letting new traffic and the rest cancel each other out.
 pub fn harm(tally: Tally) -> F64 {
-  F64(max(tally.compared.extra, 0) + max(tally.new.extra, 0)) / F64(evidence.one_failure)
+  F64(max(tally.estimate.known, 0) + max(tally.estimate.new, 0)) / F64(evidence.one_failure)
 }
 
 // The extra failures for each request.

@@ -1,15 +1,12 @@
 // An upload that's ready for questions.
 import ./counts { Counts, Periods }
-import ./evidence { Standard, Tally, rate_rose }
-import ./peers
+import ./evidence { Estimate, Standard, Tally, false_alarm_rate, rate_rose }
+import ./peers { Baseline }
 import ./refusal { refuse }
 import ./upload { Attribute, Upload, Values, max_attributes }
 
 // The most labels that a search may combine.
 pub const max_depth = 4
-
-// The most often that chance alone may get any group of an incident blamed.
-const false_alarm_rate = 0.05
 
 // An attribute and one of its values, by their numbers. A list of labels stands for the group of
 // requests that have them all, so an empty one stands for every request.
@@ -22,11 +19,16 @@ pub type Cell { pub readonly values: Values, pub readonly tally: Tally }
     @tally.counts.normal == Counts {} or rate_rose(@tally.counts)
   }
 
-// Only a thin cell has `its_peers`.
-fn Cell.new(values: Values, counts: Periods, its_peers: Counts?) -> Cell {
-  tally = match its_peers {
-    none => Tally { counts, compared: evidence.compare(counts) }
-    some(baseline) => Tally { counts, new: evidence.compare_with_peers(counts, baseline) }
+// Only a thin cell has a `baseline`.
+fn Cell.new(values: Values, counts: Periods, baseline: Baseline?) -> Cell {
+  compared = evidence.compare(counts)
+  tally = match baseline {
+    none => Tally { counts, compared, estimate: Estimate { known: compared.extra } }
+    some(thin) => {
+      new = evidence.compare_with_peers(counts, thin.most_fragile)
+      extra = evidence.extra_at_rate(counts.troubled, thin.usual_rate)
+      Tally { counts, new, estimate: Estimate { new: extra, new_traffic: counts.troubled } }
+    }
   }
 
   Cell { values, tally }

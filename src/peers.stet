@@ -4,7 +4,9 @@
 // its labels, or two, or all but one.
 import ./counts { Counts, Periods }
 import ./division { Division }
+import ./evidence
 import ./upload { Upload }
+import ./usual
 
 // A few normal requests still serve for a troubled period that's no more than this many times
 // larger.
@@ -15,22 +17,42 @@ fn is_thin(counts: Periods) -> Bool {
     and counts.troubled.requests() > max_growth * counts.normal.requests()
 }
 
-// Returns the normal traffic of each thin cell's most fragile peers, so that it gets the benefit of
-// the doubt. One with no peers gets all of the normal traffic. The cells are in the upload's order.
-pub fn for_thin_cells(data: Upload) -> List<Counts?> {
+pub data Baseline {
+  most_fragile: Counts,  // For blame, which gives the cell the benefit of the doubt.
+  usual_rate: F64,       // For the extra failures, which mustn't.
+}
+
+// Returns a baseline for each cell that's thin, in the upload's order.
+pub fn for_thin_cells(data: Upload) -> List<Baseline?> {
   cells = data.cells.values()
-  var found = List<Counts?>.filled(cells.size, none)
-  if not cells.any(is_thin) { return found }
+  thin_count = cells.count(is_thin)
+  if thin_count == 0 { return List.filled(cells.size, none) }
 
+  var fragile = List<Counts?>.filled(cells.size, none)
+  var rates = List.filled(cells.size, data.total.normal.failure_rate())
   for level in attribute_choices(data.attributes.size) {
-    for attributes in level { offer(edit found, cells, Division(data, attributes)) }
+    divisions = level.map(attributes => Division(data, attributes))
+    for groups in divisions { offer(edit fragile, cells, groups) }
+    usual.fit(edit rates, cells, divisions)
   }
 
-  for at, counts in cells {
-    if is_thin(counts) and found[at] is none { found[at] = data.total.normal }
-  }
+  bar = (F64(thin_count) / evidence.false_alarm_rate).ln()
+  List.filled_by(cells.size, at => {
+    if not is_thin(cells[at]) { return none }
+    own = cells[at].normal
+    most_fragile = fragile[at] else data.total.normal
+    usual_rate = if stands_out(own, most_fragile, bar) { own.failure_rate() } else { rates[at] }
+    Baseline { most_fragile, usual_rate }
+  })
+}
 
-  found
+// Whether a few requests failed too often to be like these peers. By Chernoff's bound, chance
+// passes this test with a probability under e^-bar. The peers get one more failure, in case they
+// had none.
+fn stands_out(own: Counts, peers: Counts, bar: F64) -> Bool {
+  failures = F64(own.failures)
+  expected = F64(own.requests()) * F64(peers.failures + 1) / F64(peers.requests())
+  failures > expected and failures * (failures / expected).ln() - failures + expected >= bar
 }
 
 // The attributes that peers may share, in levels from the widest groups to the narrowest.

@@ -45,3 +45,30 @@ test "a hundred peers without a failure don't make 1% alarming" {
   sample = samples.from_rows("version", ["1 0/100 0/0", "2 0/0 10000/1000000"])
   expect judge(sample, ["version=2"]).0 == :no_evidence
 }
+
+test "a device's usual rate goes with it to another host, in either order of the columns" {
+  is_host_first = each(true, false)
+  rows = [
+    ("h1", "kiosk", "40/200 40/200"),
+    ("h1", "phone", "2/200 2/200"),
+    ("h2", "phone", "100/10000 100/10000"),
+    (each("h2", "h3"), "kiosk", "0/0 2000/10000"),
+  ].map(((host, device, shares)) => {
+    if is_host_first { "{host},{device} {shares}" } else { "{device},{host} {shares}" }
+  })
+
+  (verdict, extra) = judge(samples.from_rows("first,second", rows.map(row => row[..])), [])
+  expect verdict == :mix and extra.abs() <= 20
+}
+
+test "a new version isn't blamed for traffic that took three labels to be fragile" {
+  var rows: List<Text> = ["0,0,0,2 0/0 2000/10000"]
+  for cell in 0..27 {
+    share = if cell == 0 { "200/1000" } else { "10/1000" }
+    rows.push("{cell % 3},{cell / 3 % 3},{cell / 9},1 {share} {share}")
+  }
+
+  sample = samples.from_rows("a,b,c,version", rows.map(row => row[..]))
+  (verdict, extra) = judge(sample, ["version=2"])
+  expect verdict == :no_evidence and extra.abs() <= 20
+}

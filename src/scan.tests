@@ -38,7 +38,7 @@ fn all_combinations(about: Incident) -> List<List<Label>> {
 }
 
 fn plain_score(tally: Tally, label_count: Int) -> F64 {
-  extra = F64(max(tally.compared.extra, 0) + max(tally.new.extra, 0)) / 1e6
+  extra = F64(max(tally.estimate.known, 0) + max(tally.estimate.new, 0)) / 1e6
   extra * extra / F64(tally.size()) * (0.99).powi(label_count)
 }
 
