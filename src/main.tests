@@ -357,3 +357,30 @@ test "nor have those whose cells lack a normal row" {
     expect extra_failures_in(upload_grid(rows, attributes)).abs() <= 50
   })
 }
+
+test "kiosks that really broke are one finding, and got worse" {
+  with_server(() => {
+    _ = upload_grid(steady("phone") + kiosks(troubled: "80,120"))
+    expect ask("a", "g guess x device=kiosk") == ["g guess worse device=kiosk"]
+
+    credit = credit_for_only("worse device=kiosk")
+    expect credit.starts_with(
+      `{"normal":{"successes":200,"failures":50},"troubled":{"successes":2000,"failures":3000},`
+    )
+    expect 1_950 <= extra_failures_in(credit) <= 2_050
+    expect not credit.contains("new_traffic")
+  })
+}
+
+test "so are those with gaps in their normal rows, or in one region, or on one endpoint" {
+  with_server(() => {
+    one_endpoint = grid((e, h) => if e == 1 { "troubled,kiosk,e1,h{h},0,200\n" } else { "" })
+    (rows, attributes, labels) = each(
+      (steady("phone") + kiosks_with_gaps(troubled: "80,120"), "device", "device=kiosk"),
+      (fragile_in_one_region(troubled: "80,120"), "region,device", "region=ap device=kiosk"),
+      (steady("phone") + kiosks() + one_endpoint, "device", "device=kiosk endpoint=e1"),
+    )
+    _ = upload_grid(rows, attributes)
+    _ = credit_for_only("worse {labels}")
+  })
+}
