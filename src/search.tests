@@ -199,3 +199,16 @@ test "a surge of well-known traffic is blamed no more than one time in twenty" {
 
   expect blamed.size <= 3
 }
+
+test "an outage in a surge of well-known traffic is one finding, with just its labels" {
+  set_time_limit(120s)
+  surge = surges.draw(each(0..60), outage: 0.65)
+  findings = findings_in(surge.about)
+  expect findings.map(found => found.labels) == [surge.group]
+
+  // It takes some of the same cells in both periods to show that it got worse.
+  matched = surge.about.cells.filter(cell => cell.has(surge.group) and cell.tally.size() > 0)
+  if incident.tally_of(matched, []).counts.normal.requests() >= 50 {
+    expect findings[0].verdict == :worse
+  }
+}
