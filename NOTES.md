@@ -22,7 +22,9 @@
   practice far less. More attributes and values make the test stricter, for guesses too.
 - A group's size is its troubled requests. For a finding, only those that it's credited with count.
 - A cell is thin if it had under 100 normal requests, and has over ten times as many now.
-- A thin cell has to fail over twice as often as the most fragile of its peers did to be blamed.
+- A thin cell is `new_traffic` if it had no normal requests, or grew over ten times as much as each of
+  its peers. Any other is still compared with its own normal period, as well as with its peers.
+- To be blamed by its peers, a thin cell has to fail at over twice the odds of the most fragile one.
 - A thin cell's extra failures are measured from a rate that's fitted to all of its peers, so they
   lean neither high nor low. It keeps its own rate only if that was clearly above all of theirs.
 - A guess looks at the whole incident, whatever a search has found or excluded.

@@ -1,7 +1,9 @@
 // Measures how many more requests failed than should have, and judges whether a group is to blame.
 //
-// Each cell is compared only with itself in the normal period, and a group's evidence is the sum of
-// its cells'. So moving traffic from one cell to another adds nothing.
+// Each cell is compared with itself in the normal period, and a group's evidence is the sum of its
+// cells'. So moving traffic from one cell to another adds nothing. A thin cell is also compared
+// with its peers, but that alone never shows that it got worse: it may always have differed from
+// them.
 import ./counts { Counts, Periods }
 
 // Extra failures are fractions, and are kept in millionths so that they add up exactly.
@@ -75,7 +77,7 @@ pub fn compare(counts: Periods) -> Evidence {
   }
 }
 
-// Compares new traffic with its peers, or with the little that was seen of it if that failed more.
+// Compares a thin cell with its peers, or with the little that was seen of it if that failed more.
 pub fn compare_with_peers(counts: Periods, peers: Counts) -> Evidence {
   require peers.requests() > 0
   claim if result.extra > 0 { counts.normal == Counts {} or rate_rose(counts) }
@@ -83,10 +85,10 @@ pub fn compare_with_peers(counts: Periods, peers: Counts) -> Evidence {
   Periods { normal, troubled } = counts
   baseline = if normal.fails_more_than(peers) { normal } else { peers }
 
-  // A borrowed baseline is rough. So only failures beyond twice its rate are surprising, and it's
-  // given two more failures in case it was lucky.
-  generous_rate = min(2 * F64(baseline.failures + 2) / F64(baseline.requests()), 1)
-  allowed = F64(troubled.requests()) * generous_rate
+  // A borrowed baseline is rough. So only failures beyond twice its odds are surprising, and it's
+  // given two more failures in case it was lucky. Twice its rate could leave no room for an outage.
+  generous = Counts { ..baseline, failures: 2 * (baseline.failures + 2) }
+  allowed = F64(troubled.requests()) * generous.failure_rate()
   Evidence {
     extra: extra_failures(troubled, baseline),
     surplus: F64(troubled.failures) - allowed,
@@ -113,8 +115,8 @@ fn Estimate.plus(self, other: Estimate) -> Estimate {
 // All that's known about a cell, or a group of them.
 pub data Tally {
   counts: Periods = Periods {},
-  compared: Evidence = Evidence {},  // From traffic that's compared with its own normal period.
-  new: Evidence = Evidence {},       // From traffic that's compared with its peers.
+  compared: Evidence = Evidence {},  // From known traffic, compared with its own normal period.
+  new: Evidence = Evidence {},       // From thin cells, compared with their peers.
   estimate: Estimate = Estimate {},
 }
 
@@ -138,7 +140,7 @@ pub data Standard { min_size: Size, bar: F64 }
 pub type Verdict =
   | too_small    // The group is below the minimum size.
   | worse        // The same kinds of request fail more than they did.
-  | new          // Its new traffic fails far more than similar traffic did.
+  | new          // Its thin cells fail far more than similar traffic did.
   | mix          // Its failure rate rose, but mostly because its traffic changed.
   | no_evidence  // Any rise could be chance.
 
@@ -153,7 +155,12 @@ pub fn Standard.judge(self, tally: Tally) -> Verdict {
 
   if tally.size() < @min_size { return :too_small }
   if tally.compared.is_clear(@bar) { return :worse }
-  if tally.new.is_clear(@bar) { return :new }
+  if tally.new.is_clear(@bar) {
+    // Its peers have picked this group out from all the others, so its own past only has to agree.
+    is_confirmed =
+      tally.counts.normal.is_enough() and tally.compared.is_clear(-false_alarm_rate.ln())
+    return if is_confirmed { :worse } else { :new }
+  }
 
   apparent = compare(tally.counts)
   if apparent.is_clear(@bar) and tally.extra() < apparent.extra / 2 { :mix } else { :no_evidence }

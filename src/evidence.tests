@@ -36,3 +36,12 @@ test "a shift toward sturdy traffic doesn't hide that everything got worse" {
   expect group.counts.troubled.failures < group.counts.normal.failures
   expect standard.judge(group) == :worse
 }
+
+test "a rise that its peers show needs less from a group's own past, if it has enough of one" {
+  (normal, verdict) = each((100, Verdict.worse), (99, Verdict.new))
+  own = cell((1, normal), (1_000, 10_000))
+  expect standard.judge(own) == :no_evidence
+
+  new = compare_with_peers(own.counts, Counts { successes: 9_900, failures: 100 })
+  expect standard.judge(Tally { ..own, new }) == verdict
+}

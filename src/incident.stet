@@ -27,7 +27,11 @@ fn Cell.new(values: Values, counts: Periods, baseline: Baseline?) -> Cell {
     some(thin) => {
       new = evidence.compare_with_peers(counts, thin.most_fragile)
       extra = evidence.extra_at_rate(counts.troubled, thin.usual_rate)
-      Tally { counts, new, estimate: Estimate { new: extra, new_traffic: counts.troubled } }
+      if thin.is_new {
+        Tally { counts, new, estimate: Estimate { new: extra, new_traffic: counts.troubled } }
+      } else {
+        Tally { counts, compared, new, estimate: Estimate { known: extra } }
+      }
     }
   }
 

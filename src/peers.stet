@@ -20,6 +20,20 @@ fn is_thin(counts: Periods) -> Bool {
 pub data Baseline {
   most_fragile: Counts,  // For blame, which gives the cell the benefit of the doubt.
   usual_rate: F64,       // For the extra failures, which mustn't.
+
+  // It had no normal requests, or it far outgrew all its peers, as a new version does after a
+  // trial. Otherwise it's thin only because the traffic around it got busier.
+  is_new: Bool,
+}
+
+// The extremes among a cell's peers so far.
+data Peers { most_fragile: Counts? = none, most_growth: F64 = 1 }
+
+fn Peers.add(edit self, group: Periods) {
+  growth = F64(group.troubled.requests()) / F64(group.normal.requests())
+  @most_growth = max(@most_growth, growth)
+  if @most_fragile is some(best) and not group.normal.fails_more_than(best) { return }
+  @most_fragile = group.normal
 }
 
 // Returns a baseline for each cell that's thin, in the upload's order.
@@ -28,21 +42,22 @@ pub fn for_thin_cells(data: Upload) -> List<Baseline?> {
   thin_count = cells.count(is_thin)
   if thin_count == 0 { return List.filled(cells.size, none) }
 
-  var fragile = List<Counts?>.filled(cells.size, none)
+  var peers = List.filled(cells.size, Peers {})
   var rates = List.filled(cells.size, data.total.normal.failure_rate())
   for level in attribute_choices(data.attributes.size) {
     divisions = level.map(attributes => Division(data, attributes))
-    for groups in divisions { offer(edit fragile, cells, groups) }
+    for groups in divisions { offer(edit peers, cells, groups) }
     usual.fit(edit rates, cells, divisions)
   }
 
   bar = (F64(thin_count) / evidence.false_alarm_rate).ln()
   List.filled_by(cells.size, at => {
     if not is_thin(cells[at]) { return none }
-    own = cells[at].normal
-    most_fragile = fragile[at] else data.total.normal
+    Periods { normal: own, troubled } = cells[at]
+    most_fragile = peers[at].most_fragile else data.total.normal
     usual_rate = if stands_out(own, most_fragile, bar) { own.failure_rate() } else { rates[at] }
-    Baseline { most_fragile, usual_rate }
+    is_new = F64(troubled.requests()) > F64(max_growth * own.requests()) * peers[at].most_growth
+    Baseline { most_fragile, usual_rate, is_new }
   })
 }
 
@@ -68,13 +83,11 @@ fn attribute_choices(count: Size) -> List<List<List<Int>>> {
   [ones, twos, all_but_one]
 }
 
-// Gives each thin cell its group in this division, if that's well known and more fragile.
-fn offer(edit found: [Counts?], cells: [Periods], groups: Division) {
+// Gives each thin cell its group in this division, if that's well known.
+fn offer(edit peers: [Peers], cells: [Periods], groups: Division) {
   totals = groups.totals(cells)
   for at, counts in cells {
-    group = totals[Int(groups.group_of[at])].normal
-    if not is_thin(counts) or not group.is_enough() { continue }
-    if found[at] is some(best) and not group.fails_more_than(best) { continue }
-    found[at] = group
+    group = totals[Int(groups.group_of[at])]
+    if is_thin(counts) and group.normal.is_enough() { peers[at].add(group) }
   }
 }

@@ -8,7 +8,7 @@ fn judge(sample: Incident, words: [Text]) -> (Verdict, Int) {
 }
 
 test "a broken new version is new and not worse, even if a few requests had tried it" {
-  canary = each("0/0", "0/5")
+  canary = each("0/0", "0/5", "0/99")
   sample = samples.from_rows("version", ["1 100/10000 50/5000", "2 {canary} 1000/5000"])
   expect judge(sample, ["version=2"]) == (:new, 950)
   expect judge(sample, ["version=1"]) == (:no_evidence, 0)
@@ -71,4 +71,15 @@ test "a new version isn't blamed for traffic that took three labels to be fragil
   sample = samples.from_rows("a,b,c,version", rows.map(row => row[..]))
   (verdict, extra) = judge(sample, ["version=2"])
   expect verdict == :no_evidence and extra.abs() <= 20
+}
+
+test "a rare cell that may always have been fragile never makes a group worse" {
+  sample = samples.from_rows("region,device", [
+    "eu,phone 100/10000 100/10000",
+    "eu,tv 0/{each(0, 5)} 1000/5000",
+    "us,phone 100/10000 100/10000",
+    "us,tv 100/10000 1000/100000",
+  ])
+  expect judge(sample, ["region=eu", "device=tv"]).0 == :new
+  expect judge(sample, ["region=eu"]).0 == :new
 }

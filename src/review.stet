@@ -94,7 +94,8 @@ fn was_spared(part: Tally, by_severity: F64) -> Bool {
 // Once a version has replaced the last one, naming it doesn't change a group's troubled requests or
 // its score. But it's what is new about them.
 fn is_what_is_new(about: Incident, slice: Tally, whole: Tally) -> Bool {
-  slice.estimate.new_traffic == whole.estimate.new_traffic
+  slice.estimate.new_traffic.requests() > 0
+    and slice.estimate.new_traffic == whole.estimate.new_traffic
     and F64(slice.counts.normal.requests()) < sizable * F64(whole.counts.normal.requests())
     and about.standard.judge(whole) is :new
     and about.standard.judge(slice) is :new
