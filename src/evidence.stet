@@ -77,6 +77,12 @@ pub fn compare(counts: Periods) -> Evidence {
   }
 }
 
+// A borrowed baseline is rough. So only failures beyond twice its odds are surprising, and it's
+// given two more failures in case it was lucky. Twice its rate could leave no room for an outage.
+pub fn generous_rate(baseline: Counts) -> F64 {
+  Counts { ..baseline, failures: 2 * (baseline.failures + 2) }.failure_rate()
+}
+
 // Compares a thin cell with its peers, or with the little that was seen of it if that failed more.
 pub fn compare_with_peers(counts: Periods, peers: Counts) -> Evidence {
   require peers.requests() > 0
@@ -84,11 +90,7 @@ pub fn compare_with_peers(counts: Periods, peers: Counts) -> Evidence {
 
   Periods { normal, troubled } = counts
   baseline = if normal.fails_more_than(peers) { normal } else { peers }
-
-  // A borrowed baseline is rough. So only failures beyond twice its odds are surprising, and it's
-  // given two more failures in case it was lucky. Twice its rate could leave no room for an outage.
-  generous = Counts { ..baseline, failures: 2 * (baseline.failures + 2) }
-  allowed = F64(troubled.requests()) * generous.failure_rate()
+  allowed = F64(troubled.requests()) * generous_rate(baseline)
   Evidence {
     extra: extra_failures(troubled, baseline),
     surplus: F64(troubled.failures) - allowed,

@@ -32,8 +32,13 @@ data Peers { most_fragile: Counts? = none, most_growth: F64 = 1 }
 fn Peers.add(edit self, group: Periods) {
   growth = F64(group.troubled.requests()) / F64(group.normal.requests())
   @most_growth = max(@most_growth, growth)
-  if @most_fragile is some(best) and not group.normal.fails_more_than(best) { return }
+  if @most_fragile is some(best) and fragility(best) >= fragility(group.normal) { return }
   @most_fragile = group.normal
+}
+
+// A small group may be more fragile than it looked, but one that never failed excuses nothing.
+fn fragility(normal: Counts) -> F64 {
+  if normal.failures == 0 { 0 } else { evidence.generous_rate(normal) }
 }
 
 // Returns a baseline for each cell that's thin, in the upload's order.

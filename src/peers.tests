@@ -83,3 +83,22 @@ test "a rare cell that may always have been fragile never makes a group worse" {
   expect judge(sample, ["region=eu", "device=tv"]).0 == :new
   expect judge(sample, ["region=eu"]).0 == :new
 }
+
+test "a small group that was lucky isn't passed over for a large one that failed a little more" {
+  sample = samples.from_rows("device,host", [
+    "phone,h1 1000/100000 1000/100000",
+    "kiosk,h1 0/55 3000/100000",
+    "kiosk,h2 1/55 0/0",
+  ])
+  expect not judge(sample, ["device=kiosk"]).0.blames()
+}
+
+test "but a small group that never failed is no excuse" {
+  sample = samples.from_rows("device,version", [
+    "phone,1 100/100000 0/0",
+    "tv,1 0/100 0/0",
+    "tv,2 0/0 3000/100000",
+    "phone,2 0/0 3000/100000",
+  ])
+  expect judge(sample, ["version=2"]).0 == :new
+}
