@@ -111,6 +111,31 @@ def answers_calls_during_a_search(cells):
     check_counts(client.next()["unexplained"], still_open)
 
 
+def thin_out(cells):
+    """Leaves each cell up to two normal requests, and keeps only the first cause."""
+    rng, thin = random.Random(2), {}
+    for values, (_, troubled) in cells.items():
+        usual, before, during = 1 + values[0], rng.randrange(3), sum(troubled) // 100
+        failed = sum(rng.randrange(100) < usual for _ in range(before))
+        broken = usual + (CAUSES[0][1] if has(values, CAUSES[0][0]) else 0)
+        thin[values] = ((before - failed, failed), (during * (100 - broken), during * broken))
+    return thin
+
+
+def finds_a_cause_when_every_cell_is_thin(cells):
+    thin, client = thin_out(cells), Client()
+    still_open = dict(thin)
+    check_counts(client.ask(f"u upload thin\n{make_csv(thin)}\n.")["total"], thin)
+    assert client.ask("s search thin depth=2")["event"] == "started"
+    check_finding(client.next(), CAUSES[0][0], thin, still_open)
+    rest = client.next()["unexplained"]
+    check_counts(rest, still_open)
+
+    # The normal period has some 6,000 failures, so chance moves this estimate by over 1%.
+    assert abs(rest["extra_failures"]) < 0.05 * rest["troubled"]["failures"], rest
+    assert client.ask("d drop thin")["event"] == "ok"
+
+
 def refuses_anything_larger(csv):
     one_more_cell = f"normal,{'x,' * len(NAMES)}1,1"
     assert Client().ask(f"u upload more\n{csv}\n{one_more_cell}\n.")["code"] == "too_large"
@@ -139,6 +164,7 @@ def main():
         check_counts(Client().ask(f"u upload big\n{csv}\n.")["total"], cells)
         finds_every_cause_for_a_client_that_has_stopped_sending(cells)
         answers_calls_during_a_search(cells)
+        finds_a_cause_when_every_cell_is_thin(cells)
         refuses_anything_larger(csv)
         stops_while_busy(server)
     finally:
