@@ -1,5 +1,10 @@
 # Notes
 
+## Open questions
+- **Should an outage of well-known traffic be `worse` when almost none of its cells have requests in
+  both periods?** It's blamed as the right group, but as `new`. Only its peers show the rise, and they
+  would show the same if rare traffic that was always fragile had surged, so `worse` could break rule 3.
+
 ## What must always hold
 1. The counts that I'm shown are exactly those in my upload.
 2. No failure is credited to two findings.
@@ -21,12 +26,14 @@
 - Chance alone gets a search to call some group `worse` under one time in twenty, and in
   practice far less. More attributes and values make the test stricter, for guesses too.
 - A group's size is its troubled requests. For a finding, only those that it's credited with count.
-- A cell is thin if it had under 100 normal requests, and has over ten times as many now.
 - A thin cell is `new_traffic` if it had no normal requests, or grew over ten times as much as each of
-  its peers. Any other is still compared with its own normal period, as well as with its peers.
-- To be blamed by its peers, a thin cell has to fail at over twice the odds of the most fragile one.
-- A thin cell's extra failures are measured from a rate that's fitted to all of its peers, so they
-  lean neither high nor low. It keeps its own rate only if that was clearly above all of theirs.
+  its peers. Only the other cells can show that a group got `worse`.
+- A group that its peers show to be failing is `worse` if it had 100 normal requests, and its own past
+  agrees by a test that chance passes under one time in twenty. Otherwise it's `new`, even if none of
+  it is `new_traffic`, unless its own past is proof enough alone.
+- A thin cell with no peers is compared with all normal traffic. Its extra failures are measured from
+  its own rate only if that was clearly above its most fragile peers'.
+- A group's extra failures are never shown as more than its failures, or less than minus its successes.
 - A guess looks at the whole incident, whatever a search has found or excluded.
 - An exclusion doesn't take back a finding that was already sent.
 - Labels match exactly, and one that no row has is refused. A value may be empty.

@@ -53,18 +53,18 @@ Each other column is an attribute. Rows with the same values are added up, into 
 A refused call gets an `error`, with a `message` and a `code`: `bad_request`, `bad_data`,
 `too_large`, `unknown`, `exists` or `full`. The limits are 64 MiB, 12 attributes, 250,000 cells and
 10^12 requests in an upload, 200 bytes in a value, 8 KiB in a line, a depth of 4, 16 searches on a
-connection, and 1,000 incidents. At the largest size, a search takes up to a few seconds for each
-finding, and a guess during it takes milliseconds. All searches share one core.
+connection, and 1,000 incidents. At the largest size, an upload takes up to several seconds, as does
+each finding of a search, and a guess during it takes milliseconds. All searches share one core.
 
 ## Reading the answers
 Successes and failures are exact. `extra_failures` is an estimate, of how many more requests failed
-than would have if each cell had kept its own normal rate. So a shift of traffic between cells adds
-none. A shift within a cell, by some attribute that you didn't upload, can't be seen.
+than would have if each cell had kept its normal rate. So a shift of traffic between cells adds none
+on average. A shift within a cell, by some attribute that you didn't upload, can't be seen.
 
 | Verdict | Meaning |
 |-|-|
 | `worse` | The same kinds of request fail more than they did, by more than chance. |
-| `new` | Traffic that the normal period barely saw, such as a new version, fails far more than similar traffic did. `new_traffic` shows its part of the figures. |
+| `new` | Traffic that the normal period barely saw, such as a new version, fails far more than similar traffic did. `new_traffic` shows the part of the figures from cells that appeared, or far outgrew the traffic around them. |
 | `mix` | The failure rate rose, but mostly because the traffic changed. |
 | `no_evidence` | Any rise could be chance. |
 | `too_small` | The group is below the minimum size. |
@@ -73,6 +73,22 @@ A finding is `worse` or `new`. Its `matched` has all requests with its labels, a
 only those that nothing earlier took, so add up `credited` in a postmortem. It's judged by those
 alone, which is what drops a restatement. One with no labels means "everything else". `done` and
 `canceled` divide all requests into `explained`, `excluded`, `too_small` and `unexplained`.
+
+### When cells are thin
+A cell is thin if it had under 100 normal requests, and has over ten times as many now. Its normal
+rate is then estimated from its peers. Those are the groups around it that had at least 100 normal
+requests, and that share one of its labels, or two, or all but one. So busier traffic isn't blamed
+for failing as one of those groups always did, and if it really fails far more, it's blamed as a
+group.
+
+Where the normal period saw too little to settle it, the rule is that **a thin cell is taken to be
+like its peers, but only its own past can show that it got worse.** That has these limits:
+- Traffic that was always more fragile than all its peers, but too rare to show it, can be blamed as
+  `new` if it surges.
+- A real outage is `new`, and not `worse`, if too few of its cells have requests in both periods.
+  Leaving out an attribute with many values helps.
+- Such an outage is missed unless it fails at over twice the odds of its most fragile peers. Peers
+  with few failures get more room than that: one failure in 100 allows nearly 6%.
 
 ## What's proved
 - The counts in a finding or a guess are exactly the sums of the cells that they cover.
@@ -83,5 +99,6 @@ alone, which is what drops a restatement. One with no labels means "everything e
 - A group below the minimum size is never called `worse` or `new`.
 
 The rest is only tested. That includes reading the CSV into cells, turning labels into names and
-back, the JSON, the totals in `done`, the estimates, telling a rise from chance, that a search finds
-the real causes, and how a connection orders its calls.
+back, the JSON, the totals in `done`, the estimates, telling a rise from chance, that busier traffic
+isn't blamed for its thin cells, that a search finds the real causes, and how a connection orders its
+calls.
