@@ -1,3 +1,5 @@
+import random
+import ./mixes
 import ./samples
 import ./surges
 
@@ -40,4 +42,18 @@ test "a surge's extra failures lean neither high nor low, in its group or outsid
   }
 
   expect sum.abs() <= 3 * sum_variance.sqrt()
+}
+
+test "nor do those of any other change of mix" {
+  set_time_limit(120s)
+  changes = mixes.each_kind()
+  var extras = List<F64>()
+  for seed in 0..30 {
+    var rng = random.new(seed)
+    mix = mixes.well_known(edit rng, changes)
+    extras.push(F64(tally_of(mix.draw(edit rng).cells, []).extra()))
+  }
+
+  // The sum is within three standard deviations of 0, as measured from the draws themselves.
+  expect extras.sum().abs() <= 3 * extras.map(extra => extra * extra).sum().sqrt()
 }

@@ -1,5 +1,6 @@
 import random
 import ./counts { Counts, Periods }
+import ./mixes { Stream }
 import ./samples { Load, Traffic }
 import ./surges
 
@@ -211,4 +212,41 @@ test "an outage in a surge of well-known traffic is one finding, with just its l
   if incident.tally_of(matched, []).counts.normal.requests() >= 50 {
     expect findings[0].verdict == :worse
   }
+}
+
+fn guess(about: Incident, labels: [Label]) -> evidence.Verdict {
+  about.standard.judge(incident.tally_of(about.cells, labels))
+}
+
+test "any change of mix among well-known traffic is blamed no more than one time in twenty" {
+  set_time_limit(120s)
+  changes = mixes.each_kind()
+  var blamed = List<Int>()
+  for seed in 0..20 {
+    var rng = random.new(seed)
+    mix = mixes.well_known(edit rng, changes)
+    about = mix.draw(edit rng)
+    is_guessed = mix.fragile.any(group => guess(about, group.labels(about)).blames())
+    if is_guessed or not findings_in(about, 4).is_empty() { blamed.push(seed) }
+  }
+
+  expect blamed.size <= 1
+}
+
+test "an outage is one finding, whatever the mix does" {
+  set_time_limit(120s)
+  var rng = random.new(each(0..10))
+  var mix = mixes.well_known(edit rng, mixes.each_kind())
+  for edit group in mix.fragile { group.rate = min(group.rate, 0.25) }
+  edit broken = mix.fragile[0]
+  broken.troubled = max(broken.troubled, 300)  // Fewer, in thin cells, may not stand out.
+  outage = Stream { ..broken, rate: 0.9 }
+  about = mix.draw(edit rng, [outage])
+  labels = outage.labels(about)
+  expect guess(about, labels).blames()
+
+  // A finding may leave out a label, if the outage missed under a tenth of the wider group.
+  findings = findings_in(about)
+  expect findings.size == 1 and findings[0].labels.all(label => labels.has(label))
+  expect 10 * incident.tally_of(about.cells, labels).size() > 9 * findings[0].credited.size()
 }

@@ -1,0 +1,99 @@
+// Drawn changes of mix. Each cell has one failure rate for both periods, and only the volumes of
+// some fragile groups change. Unlike in surges.tests, those can be several, can overlap, and can
+// shrink.
+import random
+import ./counts { Counts }
+import ./incident { Incident, Label }
+import ./upload
+
+// `marks` has the group's value for some of the attributes. `normal` and `troubled` are requests.
+pub data Stream { marks: Map<Int, Int>, rate: F64, normal: Int, troubled: Int }
+
+// `background` has no marks. A cell fails at the highest rate of the streams that it's in.
+pub data Mix { value_counts: List<Int>, background: Stream, fragile: List<Stream> }
+
+// How many times busier a group gets.
+pub table Change | least: F64 | most: F64 {
+  fall           | 0.05       | 1
+  rise           | 1          | 10
+  surge          | 10         | 40
+}
+
+// One, two and three fragile groups, whose volumes fall, rise a little or surge.
+pub fn each_kind() -> List<Change> {
+  each(
+    [Change.fall],
+    [Change.rise],
+    [Change.fall, :rise],
+    [Change.rise, :rise],
+    [Change.surge, :fall],
+    [Change.surge, :surge],
+    [Change.rise, :surge, :fall],
+  )
+}
+
+// Has a fragile group for each change. The normal period knew each well: it has one or two labels,
+// and at least 100 normal requests.
+pub fn well_known(edit rng: random.Rng, changes: [Change]) -> Mix {
+  value_counts = List.filled_by(rng.between(3, 7), _ => rng.between(2, 12))
+  attributes = List.filled_by(value_counts.size, at => at)
+  var fragile = List<Stream>()
+  for change in changes {
+    marked = rng.sample(attributes, rng.between(1, 2))
+    marks = Map.of(marked, at => (at, rng.below(value_counts[at])))
+    normal = rng.between(100, if rng.chance(0.5) { 150 } else { 1_000 })
+    growth = change.least + (change.most - change.least) * rng.float()
+    troubled = (F64(normal) * growth).to_int() else panic("a small number")
+    fragile.push(Stream { marks, rate: 0.03 + 0.5 * rng.float(), normal, troubled })
+  }
+
+  troubled = rng.between(400, 8_000)
+  background = Stream { marks: Map(), rate: 0.02 * rng.float(), normal: 4_000, troubled }
+  Mix { value_counts, background, fragile }
+}
+
+// Draws the requests one by one. `outage` raises some rates, in the troubled period alone.
+pub fn Mix.draw(self, edit rng: random.Rng, outage: [Stream] = []) -> Frozen<Incident> {
+  names = List.filled_by(@value_counts.size, at => "{at}").join(",")
+  streams = [@background] + @fragile
+  text = "period,{names},successes,failures\n"
+    + rows(edit rng, "normal", @spread(edit rng, it => it.normal), streams)
+    + rows(edit rng, "troubled", @spread(edit rng, it => it.troubled), streams + outage)
+  Frozen.of(Incident(upload.parse(text), 100))
+}
+
+// Returns how many requests each cell got.
+fn Mix.spread(self, edit rng: random.Rng, volume: fn(Stream) -> Int) -> Map<List<Int>, Int> {
+  var cells = Map<List<Int>, Int>()
+  for stream in [@background] + @fragile {
+    for _ in 0..volume(stream) {
+      var values = @value_counts.map(count => rng.below(count))
+      for at, value in stream.marks { values[at] = value }
+      cells.increment(values)
+    }
+  }
+
+  cells
+}
+
+fn rows(edit rng: random.Rng, period: Str, cells: Map<List<Int>, Int>, streams: [Stream]) -> Text {
+  var text = ""
+  for values, requests in cells {
+    var rate: F64 = 0, drawn = Counts {}
+    for stream in streams {
+      if stream.marks.all((at, value) => values[at] == value) { rate = max(rate, stream.rate) }
+    }
+
+    for _ in 0..requests {
+      if rng.chance(rate) { drawn.failures += 1 } else { drawn.successes += 1 }
+    }
+
+    text.add("{period},{values.map(it => "{it}").join(",")},{drawn.successes},{drawn.failures}\n")
+  }
+
+  text
+}
+
+pub fn Stream.labels(self, about: Incident) -> List<Label> {
+  about.parse_labels(@marks.map((at, value) => "{at}={value}").sorted())
+}
