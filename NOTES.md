@@ -31,6 +31,8 @@
 - A group that its peers show to be failing is `worse` if it had 100 normal requests, and its own past
   agrees by a test that chance passes under one time in twenty. Otherwise it's `new`, even if none of
   it is `new_traffic`, unless its own past is proof enough alone.
+- That easier test is off for a whole upload if its peers mislead: if the thin cells that fail more
+  than their peers allow clearly did so in the normal period too.
 - A thin cell with no peers is compared with all normal traffic. Its extra failures are measured from
   its own rate only if that was clearly above its most fragile peers'.
 - A group's extra failures are never shown as more than its failures, or less than minus its successes.

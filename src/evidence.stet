@@ -12,6 +12,9 @@ pub const one_failure = 1_000_000
 // The most often that chance alone may get any group of an incident blamed.
 pub const false_alarm_rate = 0.05
 
+// The bar for a test that's made just once.
+pub const single_test_bar = -false_alarm_rate.ln()
+
 pub data Evidence {
   extra: Int = 0,  // Failures beyond those expected, in millionths. It may be negative.
 
@@ -89,11 +92,17 @@ pub fn compare_with_peers(counts: Periods, peers: Counts) -> Evidence {
   claim if result.extra > 0 { counts.normal == Counts {} or rate_rose(counts) }
 
   Periods { normal, troubled } = counts
-  baseline = if normal.fails_more_than(peers) { normal } else { peers }
-  allowed = F64(troubled.requests()) * generous_rate(baseline)
+  compare_with_rate(troubled, if normal.fails_more_than(peers) { normal } else { peers })
+}
+
+// Compares some requests with a borrowed baseline.
+pub fn compare_with_rate(seen: Counts, baseline: Counts) -> Evidence {
+  require baseline.requests() > 0
+
+  allowed = F64(seen.requests()) * generous_rate(baseline)
   Evidence {
-    extra: extra_failures(troubled, baseline),
-    surplus: F64(troubled.failures) - allowed,
+    extra: extra_failures(seen, baseline),
+    surplus: F64(seen.failures) - allowed,
     variance: allowed,
   }
 }
@@ -137,7 +146,7 @@ pub fn Tally.size(self) -> Int { @counts.troubled.requests() }
 pub fn Tally.extra(self) -> Int { @estimate.known + @estimate.new }
 
 // What it takes to be blamed.
-pub data Standard { min_size: Size, bar: F64 }
+pub data Standard { min_size: Size, bar: F64, trusts_peers: Bool }
 
 pub type Verdict =
   | too_small    // The group is below the minimum size.
@@ -159,8 +168,9 @@ pub fn Standard.judge(self, tally: Tally) -> Verdict {
   if tally.compared.is_clear(@bar) { return :worse }
   if tally.new.is_clear(@bar) {
     // Its peers have picked this group out from all the others, so its own past only has to agree.
+    // But misleading peers pick out hundreds of groups, and some of those would agree by chance.
     is_confirmed =
-      tally.counts.normal.is_enough() and tally.compared.is_clear(-false_alarm_rate.ln())
+      @trusts_peers and tally.counts.normal.is_enough() and tally.compared.is_clear(single_test_bar)
     return if is_confirmed { :worse } else { :new }
   }
 

@@ -11,7 +11,7 @@ fn cell(normal: (Int, Int), troubled: (Int, Int)) -> Tally {
   Tally { counts, compared, estimate: Estimate { known: compared.extra } }
 }
 
-const standard = Standard { min_size: 100, bar: 5 }
+const standard = Standard { min_size: 100, bar: 5, trusts_peers: true }
 
 expect cell((10, 1_000), (70, 2_000)).extra() == 50 * one_failure
 expect cell((1, 3), (1, 1)).extra() == 666_666
@@ -44,4 +44,5 @@ test "a rise that its peers show needs less from a group's own past, if it has e
 
   new = compare_with_peers(own.counts, Counts { successes: 9_900, failures: 100 })
   expect standard.judge(Tally { ..own, new }) == verdict
+  expect Standard { ..standard, trusts_peers: false }.judge(Tally { ..own, new }) == :new
 }

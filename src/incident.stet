@@ -57,7 +57,8 @@ pub fn Incident.new(take data: Upload, min_size: Size) -> Incident {
 
   // The more groups there are to try, the more a group has to stand out.
   bar = (most_groups(data.attributes, cells.size) / false_alarm_rate).ln()
-  Incident { attributes: data.attributes, cells, standard: Standard { min_size, bar } }
+  standard = Standard { min_size, bar, trusts_peers: not peers.are_misleading(data, baselines) }
+  Incident { attributes: data.attributes, cells, standard }
 }
 
 // An upper limit on the number of groups that a search could try.

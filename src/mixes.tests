@@ -9,7 +9,8 @@ import ./upload
 // `marks` has the group's value for some of the attributes. `normal` and `troubled` are requests.
 pub data Stream { marks: Map<Int, Int>, rate: F64, normal: Int, troubled: Int }
 
-// `background` has no marks. A cell fails at the highest rate of the streams that it's in.
+// `background` has no marks, and keeps out of the fragile groups. A cell fails at the highest rate
+// of the streams that it's in.
 pub data Mix { value_counts: List<Int>, background: Stream, fragile: List<Stream> }
 
 // How many times busier a group gets.
@@ -52,6 +53,18 @@ pub fn well_known(edit rng: random.Rng, changes: [Change]) -> Mix {
   Mix { value_counts, background, fragile }
 }
 
+// Has up to nine groups that take three labels to be fragile, so that no group of one or two labels
+// shows how often they fail. Each has 600 normal requests, in `width` squared cells.
+pub fn hidden(count: Int, width: Int, growth: Int) -> Mix {
+  fragile = List.filled_by(count, at => {
+    marks = Map.of_pairs([(0, at % 3), (1, at / 3), (2, (at + at / 3) % 3)])
+    Stream { marks, rate: 0.3, normal: 600, troubled: 600 * growth }
+  })
+
+  background = Stream { marks: Map(), rate: 0.01, normal: 60_000, troubled: 60_000 }
+  Mix { value_counts: [3, 3, 3, width, width], background, fragile }
+}
+
 // Draws the requests one by one. `outage` raises some rates, in the troubled period alone.
 pub fn Mix.draw(self, edit rng: random.Rng, outage: [Stream] = []) -> Frozen<Incident> {
   names = List.filled_by(@value_counts.size, at => "{at}").join(",")
@@ -69,7 +82,8 @@ fn Mix.spread(self, edit rng: random.Rng, volume: fn(Stream) -> Int) -> Map<List
     for _ in 0..volume(stream) {
       var values = @value_counts.map(count => rng.below(count))
       for at, value in stream.marks { values[at] = value }
-      cells.increment(values)
+      is_stray = stream.marks.is_empty() and @fragile.any(group => group.has(values))
+      if not is_stray { cells.increment(values) }
     }
   }
 
@@ -81,7 +95,7 @@ fn rows(edit rng: random.Rng, period: Str, cells: Map<List<Int>, Int>, streams: 
   for values, requests in cells {
     var rate: F64 = 0, drawn = Counts {}
     for stream in streams {
-      if stream.marks.all((at, value) => values[at] == value) { rate = max(rate, stream.rate) }
+      if stream.has(values) { rate = max(rate, stream.rate) }
     }
 
     for _ in 0..requests {
@@ -93,6 +107,8 @@ fn rows(edit rng: random.Rng, period: Str, cells: Map<List<Int>, Int>, streams: 
 
   text
 }
+
+fn Stream.has(self, values: [Int]) -> Bool { @marks.all((at, value) => values[at] == value) }
 
 pub fn Stream.labels(self, about: Incident) -> List<Label> {
   about.parse_labels(@marks.map((at, value) => "{at}={value}").sorted())

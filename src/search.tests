@@ -250,3 +250,25 @@ test "an outage is one finding, whatever the mix does" {
   expect findings.size == 1 and findings[0].labels.all(label => labels.has(label))
   expect 10 * incident.tally_of(about.cells, labels).size() > 9 * findings[0].credited.size()
 }
+
+// These searches go on for a hundred findings or more. The first few are the likeliest to have been
+// lucky in the normal period.
+fn first_verdicts(about: Frozen<Incident>) -> List<evidence.Verdict> {
+  var search = Search(about, 2), verdicts = List<evidence.Verdict>()
+  while verdicts.size < 5 {
+    match search.step(1_000_000) {
+      :working => {}
+      :found(found) => verdicts.push(found.verdict)
+      :finished => break
+    }
+  }
+
+  verdicts
+}
+
+test "a surge of traffic that took three labels to be fragile is never called worse" {
+  set_time_limit(120s)
+  var rng = random.new(each(0..20))
+  about = mixes.hidden(count: 9, width: 24, growth: 30).draw(edit rng)
+  expect not first_verdicts(about).has(:worse)
+}
