@@ -4,6 +4,9 @@
 - **Should an outage of well-known traffic be `worse` when almost none of its cells have requests in
   both periods?** It's blamed as the right group, but as `new`. Only its peers show the rise, and they
   would show the same if rare traffic that was always fragile had surged, so `worse` could break rule 3.
+- **Should rule 7 cover groups of three labels?** Today one that was always fragile can be blamed as
+  `new` with no change at all, if its cells are thin (README.md, "When cells are thin"). Making them
+  peers would mend that, but twelve attributes would then have 310 sets of peers to work out, not 90.
 
 ## What must always hold
 1. The counts that I'm shown are exactly those in my upload.

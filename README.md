@@ -83,12 +83,21 @@ group.
 
 Where the normal period saw too little to settle it, the rule is that **a thin cell is taken to be
 like its peers, but only its own past can show that it got worse.** That has these limits:
-- Traffic that was always more fragile than all its peers, but too rare to show it, can be blamed as
-  `new` if it surges.
+- Traffic that always failed at over twice the odds of all its peers can be blamed as `new` when its
+  cells are thin, **however many normal requests it had in all.** That takes in traffic that was too
+  rare to be a peer itself. With five attributes or more, it also takes in traffic that needs three
+  labels to pick it out, since such a group isn't a peer.
+  - One such group failed 30% of 900 normal requests, in 240 cells, and got 30 times busier at the
+    same rate. Searches blamed it, or a part of it, in from a third to three quarters of drawn uploads.
+  - It needn't get busier, since a cell with no normal requests is always thin. Spread over 2,000
+    cells, the same group was blamed every time, with no change at all.
+  - So before you quote a `new` finding, compare its own rates in the two periods, and guess at the
+    groups around it. Uploading just four attributes makes each group of three labels a peer.
 - A real outage is `new`, and not `worse`, if too few of its cells have requests in both periods.
   Leaving out an attribute with many values helps.
 - Such an outage is missed unless it fails at over twice the odds of its most fragile peers. Peers
-  with few failures get more room than that: one failure in 100 allows nearly 6%.
+  with few failures get more room than that: one failure in 100 allows nearly 6%. Thin cells and the
+  rest are tested apart, so an outage of a hundred requests or so can be missed if it has some of each.
 
 ## What's proved
 - The counts in a finding or a guess are exactly the sums of the cells that they cover.

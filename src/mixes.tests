@@ -54,15 +54,15 @@ pub fn well_known(edit rng: random.Rng, changes: [Change]) -> Mix {
 }
 
 // Has up to nine groups that take three labels to be fragile, so that no group of one or two labels
-// shows how often they fail. Each has 600 normal requests, in `width` squared cells.
-pub fn hidden(count: Int, width: Int, growth: Int) -> Mix {
+// shows how often they fail. `spread` has the number of values for each of the other attributes.
+pub fn hidden(count: Int, spread: [Int], normal: Int, growth: Int) -> Mix {
   fragile = List.filled_by(count, at => {
     marks = Map.of_pairs([(0, at % 3), (1, at / 3), (2, (at + at / 3) % 3)])
-    Stream { marks, rate: 0.3, normal: 600, troubled: 600 * growth }
+    Stream { marks, rate: 0.3, normal, troubled: normal * growth }
   })
 
   background = Stream { marks: Map(), rate: 0.01, normal: 60_000, troubled: 60_000 }
-  Mix { value_counts: [3, 3, 3, width, width], background, fragile }
+  Mix { value_counts: [3, 3, 3] + spread, background, fragile }
 }
 
 // Draws the requests one by one. `outage` raises some rates, in the troubled period alone.

@@ -266,9 +266,20 @@ fn first_verdicts(about: Frozen<Incident>) -> List<evidence.Verdict> {
   verdicts
 }
 
-test "a surge of traffic that took three labels to be fragile is never called worse" {
+test "traffic that took three labels to be fragile is never called worse, if only its volume changed" {
   set_time_limit(120s)
   var rng = random.new(each(0..20))
-  about = mixes.hidden(count: 9, width: 24, growth: 30).draw(edit rng)
-  expect not first_verdicts(about).has(:worse)
+  mix = each(
+    mixes.hidden(count: 9, spread: [24, 24], normal: 600, growth: 30),
+    mixes.hidden(count: 1, spread: [12, 20], normal: 900, growth: 30),
+    mixes.hidden(count: 1, spread: [40, 50], normal: 900, growth: 1),
+  )
+  expect not first_verdicts(mix.draw(edit rng)).has(:worse)
+}
+
+test "it isn't blamed at all in an upload of four attributes" {
+  set_time_limit(120s)
+  var rng = random.new(each(0..10))
+  mix = mixes.hidden(count: 1, spread: [240], normal: 900, growth: each(1, 30))
+  expect findings_in(mix.draw(edit rng), 4).is_empty()
 }
