@@ -24,3 +24,17 @@ pub data Periods { normal: Counts = Counts {}, troubled: Counts = Counts {} }
 pub fn Periods.plus(self, other: Periods) -> Periods {
   Periods { normal: @normal.plus(other.normal), troubled: @troubled.plus(other.troubled) }
 }
+
+// Names one of the four exact counts, so that a claim can be about them all.
+pub type Measure = normal_successes | normal_failures | troubled_successes | troubled_failures
+
+pub spec fn Measure.of(self, normal: Counts, troubled: Counts) -> Int {
+  match self {
+    :normal_successes => normal.successes
+    :normal_failures => normal.failures
+    :troubled_successes => troubled.successes
+    :troubled_failures => troubled.failures
+  }
+}
+
+pub spec fn Periods.count(self, measure: Measure) -> Int { measure.of(@normal, @troubled) }

@@ -1,10 +1,10 @@
 // What the server sends. Each event is one line of JSON, and names the call that it belongs to.
 import format { Flat }
 import json { Json }
-import ./counts { Counts }
+import ./counts { Counts, Measure }
 import ./evidence { Estimate, Tally, Verdict, one_failure, rate_rose }
-import ./incident { Incident, Label }
-import ./ledger { Finding, Ledger }
+import ./incident { Incident, Label, count_in }
+import ./ledger { Finding, Ledger, share, taken_as }
 import ./refusal { Refusal }
 
 pub type Event =
@@ -53,6 +53,8 @@ pub data Figures { normal: Counts, troubled: Counts, extra_failures: Int, new_tr
 // The part of a group's troubled requests and extra failures that comes from new traffic.
 pub data NewTraffic { requests: Int, extra_failures: Int }
 
+pub spec fn Figures.count(self, measure: Measure) -> Int { measure.of(@normal, @troubled) }
+
 spec fn shows(shown: Figures, tally: Tally) -> Bool {
   shown.normal == tally.counts.normal and shown.troubled == tally.counts.troubled
 }
@@ -91,10 +93,7 @@ pub fn guess(about: Incident, labels: [Label]) -> Event {
 
   // A guess is held to the same rules as a finding.
   claim result is :guess(shown)
-    and shown.matched.normal.successes == members.sum(it => it.tally.counts.normal.successes)
-    and shown.matched.normal.failures == members.sum(it => it.tally.counts.normal.failures)
-    and shown.matched.troubled.successes == members.sum(it => it.tally.counts.troubled.successes)
-    and shown.matched.troubled.failures == members.sum(it => it.tally.counts.troubled.failures)
+    and every measure: Measure { shown.matched.count(measure) == count_in(members, measure) }
   claim if result is :guess(shown) and shown.verdict is :worse | :new {
     shown.matched.troubled.successes + shown.matched.troubled.failures >= about.standard.min_size
   }
@@ -129,6 +128,24 @@ pub fn exclusion(about: Incident, labels: [Label], removed: Tally) -> Event {
 }
 
 pub fn account(book: Ledger) -> Account {
+  claim result.findings == book.entries.count(entry => entry.reason is :finding)
+  claim every measure: Measure {
+    result.explained.count(measure) == taken_as(book.entries, :finding, measure)
+      and result.excluded.count(measure) == taken_as(book.entries, :excluded, measure)
+      and result.too_small.count(measure) == taken_as(book.entries, :too_small, measure)
+      and result.unexplained.count(measure)
+        == count_in(share(book.about.cells, book.entries, []), measure)
+  }
+
+  // **No request is lost or counted twice.**
+  claim every measure: Measure {
+    result.explained.count(measure)
+        + result.excluded.count(measure)
+        + result.too_small.count(measure)
+        + result.unexplained.count(measure)
+      == count_in(book.about.cells, measure)
+  }
+
   Account {
     findings: book.finding_count(),
     explained: figures(book.total(:finding)),

@@ -1,5 +1,5 @@
 // An upload that's ready for questions.
-import ./counts { Counts, Periods }
+import ./counts { Counts, Measure, Periods }
 import ./evidence { Estimate, Standard, Tally, false_alarm_rate, rate_rose }
 import ./peers { Baseline }
 import ./refusal { refuse }
@@ -102,12 +102,13 @@ pub fn Incident.spell(self, labels: [Label]) -> Map<Text, Text> {
   })
 }
 
+pub spec fn count_in(cells: [Cell], measure: Measure) -> Int {
+  cells.sum(cell => cell.tally.counts.count(measure))
+}
+
 // Says that `tally` has exactly the totals of these cells.
 pub spec fn adds_up(tally: Tally, cells: [Cell]) -> Bool {
-  tally.counts.normal.successes == cells.sum(cell => cell.tally.counts.normal.successes)
-    and tally.counts.normal.failures == cells.sum(cell => cell.tally.counts.normal.failures)
-    and tally.counts.troubled.successes == cells.sum(cell => cell.tally.counts.troubled.successes)
-    and tally.counts.troubled.failures == cells.sum(cell => cell.tally.counts.troubled.failures)
+  (every measure: Measure { tally.counts.count(measure) == count_in(cells, measure) })
     and tally.compared.extra == cells.sum(cell => cell.tally.compared.extra)
     and tally.new.extra == cells.sum(cell => cell.tally.new.extra)
 }
@@ -120,7 +121,9 @@ pub fn tally_of(cells: [Cell], labels: [Label]) -> Tally {
   }
 
   var tally = Tally {}
-  for cell in cells {
+  for at, cell in cells {
+    invariant adds_up(tally, cells[..at].filter(it => it.has(labels)))
+
     if cell.has(labels) { tally = tally.plus(cell.tally) }
   }
 

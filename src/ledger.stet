@@ -1,7 +1,8 @@
 // Records what each of a search's cells has been put down to. A search can propose any group, but
 // only this module can make a Finding of it, and it counts the cells for itself.
+import ./counts { Measure }
 import ./evidence { Tally, Verdict, rate_rose }
-import ./incident { Cell, Incident, Label, adds_up }
+import ./incident { Cell, Incident, Label, adds_up, count_in }
 
 pub type Finding {
   pub readonly labels: List<Label>,
@@ -15,26 +16,42 @@ pub type Reason = finding | excluded | too_small
 // An entry takes the cells that have its labels and are still open.
 pub data Entry { reason: Reason, labels: List<Label>, tally: Tally }
 
-spec fn is_taken(cell: Cell, entries: [Entry]) -> Bool {
+pub spec fn is_taken(cell: Cell, entries: [Entry]) -> Bool {
   any entry in entries { cell.has(entry.labels) }
 }
 
 // The cells that a new entry with these labels would take.
-spec fn share(cells: [Cell], entries: [Entry], labels: [Label]) -> [Cell] {
+pub spec fn share(cells: [Cell], entries: [Entry], labels: [Label]) -> [Cell] {
   cells.filter(cell => cell.has(labels) and not is_taken(cell, entries))
 }
 
-spec fn failures_in(cells: [Cell]) -> Int { cells.sum(cell => cell.tally.counts.troubled.failures) }
+// What the entries with this reason took.
+pub spec fn taken_as(entries: [Entry], reason: Reason, measure: Measure) -> Int {
+  entries.sum(entry => if entry.reason == reason { entry.tally.counts.count(measure) } else { 0 })
+}
 
-proof fn taking_splits_what_is_open(cells: [Cell], entries: [Entry], entry: Entry) {
-  claim failures_in(share(cells, entries, []))
-    == failures_in(share(cells, entries, entry.labels))
-      + failures_in(share(cells, entries + [entry], []))
+proof fn taking_splits_what_is_open(
+  cells: [Cell],
+  entries: [Entry],
+  entry: Entry,
+  measure: Measure,
+) {
+  claim count_in(share(cells, entries, []), measure)
+    == count_in(share(cells, entries, entry.labels), measure)
+      + count_in(share(cells, entries + [entry], []), measure)
 
   if cells.last() is some(last) {
-    taking_splits_what_is_open(cells[..cells.size - 1], entries, entry)
+    taking_splits_what_is_open(cells[..cells.size - 1], entries, entry, measure)
     prove is_taken(last, entries + [entry]) == (is_taken(last, entries) or last.has(entry.labels))
   }
+}
+
+spec fn is_balanced(cells: [Cell], entries: [Entry], measure: Measure) -> Bool {
+  taken_as(entries, :finding, measure)
+      + taken_as(entries, :excluded, measure)
+      + taken_as(entries, :too_small, measure)
+      + count_in(share(cells, entries, []), measure)
+    == count_in(cells, measure)
 }
 
 pub type Ledger {
@@ -45,10 +62,8 @@ pub type Ledger {
   claim @is_open.size == @about.cells.size
     and every at, cell in @about.cells { @is_open[at] == not is_taken(cell, @entries) }
 
-  // **No double credit.** Each failure is in one entry, or is still open.
-  claim @entries.sum(entry => entry.tally.counts.troubled.failures)
-      + failures_in(share(@about.cells, @entries, []))
-    == failures_in(@about.cells)
+  // **No double credit.** Each request is in one entry, or is still open.
+  claim every measure: Measure { is_balanced(@about.cells, @entries, measure) }
 
 pub fn Ledger.new(take about: Frozen<Incident>) -> Ledger {
   claim result.entries.is_empty() and identical(result.about, about)
@@ -82,7 +97,11 @@ fn Ledger.enter(edit self, reason: Reason, labels: [Label]) -> Tally {
   claim identical(@about, old @about)
 
   tally = @open_tally(labels)
-  proof taking_splits_what_is_open(@about.cells, @entries, Entry { reason, labels, tally })
+  spec entry = Entry { reason, labels, tally }
+  prove every measure: Measure { is_balanced(@about.cells, @entries + [entry], measure) } by {
+    taking_splits_what_is_open(@about.cells, @entries, entry, measure)
+  }
+
   for at, cell in @about.cells {
     if cell.has(labels) { @is_open[at] = false }
   }
@@ -113,7 +132,7 @@ pub fn Ledger.blame(edit self, labels: [Label]) -> Finding? {
 
   // **Minimum size.**
   claim if result is not none {
-    credited.sum(cell => cell.tally.counts.troubled.successes) + failures_in(credited)
+    count_in(credited, :troubled_successes) + count_in(credited, :troubled_failures)
       >= @about.standard.min_size
   }
 
@@ -140,9 +159,22 @@ pub fn Ledger.exclude(edit self, labels: [Label]) -> Tally {
 }
 
 // Keeps a small group's failures from being credited to a larger one.
-pub fn Ledger.set_aside(edit self, labels: [Label]) { _ = @enter(:too_small, labels) }
+pub fn Ledger.set_aside(edit self, labels: [Label]) {
+  require @open_tally(labels).size() < @about.standard.min_size
+
+  spec tally = (old self).open_tally(labels)
+
+  claim identical(@entries, old @entries + [Entry { reason: :too_small, labels, tally }])
+  claim identical(@about, old @about)
+
+  _ = @enter(:too_small, labels)
+}
 
 pub fn Ledger.total(self, reason: Reason) -> Tally {
+  claim every measure: Measure {
+    result.counts.count(measure) == taken_as(@entries, reason, measure)
+  }
+
   var tally = Tally {}
   for entry in @entries {
     if entry.reason == reason { tally = tally.plus(entry.tally) }

@@ -35,3 +35,12 @@ test "an exclusion takes only what's open, and leaves nothing to blame" {
   expect ledger.exclude([second]).counts.troubled.failures == 200
   expect ledger.blame([second]) is none
 }
+
+test "a small group that's set aside isn't credited to the larger one around it" {
+  var ledger =
+    Ledger(samples.from_rows("region,version", ["eu,1 10/1000 300/1000", "eu,2 1/99 90/99"]))
+
+  ledger.set_aside([second])
+  expect ledger.total(:too_small).counts.troubled.failures == 90
+  expect ledger.blame([eu])?.credited.counts.troubled.failures == 300
+}
