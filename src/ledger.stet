@@ -65,6 +65,13 @@ pub type Ledger {
   // **No double credit.** Each request is in one entry, or is still open.
   claim every measure: Measure { is_balanced(@about.cells, @entries, measure) }
 
+// Says that this is `before`, with perhaps some more entries.
+pub spec fn Ledger.follows(self, before: Ledger) -> Bool {
+  identical(@about, before.about)
+    and @entries.size >= before.entries.size
+    and identical(@entries[..before.entries.size], before.entries[..])
+}
+
 pub fn Ledger.new(take about: Frozen<Incident>) -> Ledger {
   claim result.entries.is_empty() and identical(result.about, about)
 
@@ -110,38 +117,37 @@ fn Ledger.enter(edit self, reason: Reason, labels: [Label]) -> Tally {
   tally
 }
 
+// Says that `found` is the one new entry, and that it keeps the rules.
+pub spec fn records(book: Ledger, before: Ledger, found: Finding) -> Bool {
+  entry = Entry { reason: :finding, labels: found.labels, tally: found.credited }
+  cells = before.about.cells
+  credited = share(cells, before.entries, found.labels)
+
+  identical(book.about, before.about)
+    and identical(book.entries, before.entries + [entry])
+    // **Exact counts,** which leave out whatever was found or excluded before.
+    and adds_up(found.matched, cells.filter(cell => cell.has(found.labels)))
+    and adds_up(found.credited, credited)
+    // **Minimum size.**
+    and count_in(credited, :troubled_successes) + count_in(credited, :troubled_failures)
+      >= before.about.standard.min_size
+    and found.verdict is :worse | :new
+    // **Not the mix.** Some exact kind of request in the group really fails more than it did.
+    and if found.verdict is :worse {
+      any cell in cells {
+        cell.has(found.labels)
+          and not is_taken(cell, before.entries)
+          and rate_rose(cell.tally.counts)
+      }
+    }
+}
+
 // Credits a group with its open cells. Returns none if they don't deserve the blame, as when the
 // group only restates an earlier finding.
 pub fn Ledger.blame(edit self, labels: [Label]) -> Finding? {
-  spec cells = old @about.cells
-  spec credited = share(cells, old @entries, labels)
-
   claim (result is not none) == (old @about).standard.judge((old self).open_tally(labels)).blames()
   claim if result is none { identical(self, old self) }
-  claim identical(@about, old @about)
-  claim if result is some(found) {
-    // **Exact counts,** which leave out whatever was found or excluded before.
-    found.labels == labels
-      and adds_up(found.matched, cells.filter(cell => cell.has(labels)))
-      and adds_up(found.credited, credited)
-      and identical(
-        @entries,
-        old @entries + [Entry { reason: :finding, labels, tally: found.credited }],
-      )
-  }
-
-  // **Minimum size.**
-  claim if result is not none {
-    count_in(credited, :troubled_successes) + count_in(credited, :troubled_failures)
-      >= @about.standard.min_size
-  }
-
-  // **Not the mix.** Some exact kind of request in the group really fails more than it did.
-  claim if result is some(found) and found.verdict is :worse {
-    any cell in cells {
-      cell.has(labels) and not is_taken(cell, old @entries) and rate_rose(cell.tally.counts)
-    }
-  }
+  claim if result is some(found) { found.labels == labels and records(self, old self, found) }
 
   verdict = @about.standard.judge(@open_tally(labels))
   if not verdict.blames() { return none }

@@ -2,8 +2,8 @@
 // what's left, until nothing there can be blamed.
 import ./evidence { Tally }
 import ./group { Group }
-import ./incident { Incident, Label }
-import ./ledger { Finding, Ledger }
+import ./incident { Incident, Label, adds_up }
+import ./ledger { Entry, Finding, Ledger, records, share }
 import ./review { Review }
 import ./scan { Scan }
 
@@ -11,20 +11,25 @@ type Stage = starting | scanning(Scan) | reviewing(Review)
 
 pub type Search { pub readonly book: Ledger, depth: Size, stage: Stage = :starting }
   // A search never forgets a finding or an exclusion.
-  claim every method {
-    identical(@book.about, old @book.about)
-      and @book.entries.size >= (old @book.entries).size
-      and identical(@book.entries[..(old @book.entries).size], old @book.entries[..])
-  }
+  claim every method { @book.follows(old @book) }
 
 pub type Progress = working | found(Finding) | finished
 
 pub fn Search.new(take about: Frozen<Incident>, depth: Size) -> Search {
+  claim result.book.entries.is_empty() and identical(result.book.about, about)
+
   Search { book: Ledger(about), depth }
 }
 
 // Does a little more. `budget` is roughly the number of cells to visit.
 pub fn Search.step(edit self, budget: Size) -> Progress {
+  // The findings that are returned are exactly those that the ledger has.
+  claim if result is :found(found) {
+    records(@book, old @book, found)
+  } else {
+    @book.entries[(old @book.entries).size..].all(entry => entry.reason is :too_small)
+  }
+
   match edit @stage {
     :starting => @stage = :scanning(Scan(@book.about, Group(@book), @depth))
     :scanning(scan) => {
@@ -51,7 +56,11 @@ pub fn Search.step(edit self, budget: Size) -> Progress {
 
 // Keeps a known cause out of all later findings, and returns what that took from the search.
 pub fn Search.exclude(edit self, labels: [Label]) -> Tally {
-  claim @book.entries.last() is some(entry) and entry.labels == labels
+  claim identical(
+    @book.entries,
+    old @book.entries + [Entry { reason: :excluded, labels, tally: result }],
+  )
+  claim adds_up(result, share(@book.about.cells, old @book.entries, labels))
 
   @stage = :starting  // The work so far counted the cells that are being excluded.
   @book.exclude(labels)
