@@ -55,7 +55,7 @@ pub data NewTraffic { requests: Int, extra_failures: Int }
 
 pub spec fn Figures.count(self, measure: Measure) -> Int { measure.of(@normal, @troubled) }
 
-spec fn shows(shown: Figures, tally: Tally) -> Bool {
+pub spec fn shows(shown: Figures, tally: Tally) -> Bool {
   shown.normal == tally.counts.normal and shown.troubled == tally.counts.troubled
 }
 
@@ -107,12 +107,15 @@ pub fn guess(about: Incident, labels: [Label]) -> Event {
   :guess(Guess { labels: about.spell(labels), verdict, matched: figures(tally) })
 }
 
-// `found` is the ledger's latest finding.
-pub fn finding(book: Ledger, found: Finding) -> Event {
-  claim result is :finding(shown)
-    and shown.verdict == found.verdict
+pub spec fn reports(shown: Found, found: Finding) -> Bool {
+  shown.verdict == found.verdict
     and shows(shown.matched, found.matched)
     and shows(shown.credited, found.credited)
+}
+
+// `found` is the ledger's latest finding.
+pub fn finding(book: Ledger, found: Finding) -> Event {
+  claim result is :finding(shown) and reports(shown, found)
 
   :finding(Found {
     rank: book.finding_count(),
@@ -127,24 +130,25 @@ pub fn exclusion(about: Incident, labels: [Label], removed: Tally) -> Event {
   :excluded(Exclusion { labels: about.spell(labels), removed: figures(removed) })
 }
 
-pub fn account(book: Ledger) -> Account {
-  claim result.findings == book.entries.count(entry => entry.reason is :finding)
-  claim every measure: Measure {
-    result.explained.count(measure) == taken_as(book.entries, :finding, measure)
-      and result.excluded.count(measure) == taken_as(book.entries, :excluded, measure)
-      and result.too_small.count(measure) == taken_as(book.entries, :too_small, measure)
-      and result.unexplained.count(measure)
-        == count_in(share(book.about.cells, book.entries, []), measure)
-  }
+pub spec fn accounts_for(shown: Account, book: Ledger) -> Bool {
+  shown.findings == book.entries.count(entry => entry.reason is :finding)
+    and every measure: Measure {
+      explained = shown.explained.count(measure)
+      excluded = shown.excluded.count(measure)
+      too_small = shown.too_small.count(measure)
+      unexplained = shown.unexplained.count(measure)
 
-  // **No request is lost or counted twice.**
-  claim every measure: Measure {
-    result.explained.count(measure)
-        + result.excluded.count(measure)
-        + result.too_small.count(measure)
-        + result.unexplained.count(measure)
-      == count_in(book.about.cells, measure)
-  }
+      explained == taken_as(book.entries, :finding, measure)
+        and excluded == taken_as(book.entries, :excluded, measure)
+        and too_small == taken_as(book.entries, :too_small, measure)
+        and unexplained == count_in(share(book.about.cells, book.entries, []), measure)
+        // **No request is lost or counted twice.**
+        and explained + excluded + too_small + unexplained == count_in(book.about.cells, measure)
+    }
+}
+
+pub fn account(book: Ledger) -> Account {
+  claim accounts_for(result, book)
 
   Account {
     findings: book.finding_count(),

@@ -72,6 +72,12 @@ pub spec fn Ledger.follows(self, before: Ledger) -> Bool {
     and identical(@entries[..before.entries.size], before.entries[..])
 }
 
+// Says that nothing was found or excluded since `before`.
+pub spec fn only_sets_aside(book: Ledger, before: Ledger) -> Bool {
+  book.follows(before)
+    and every at in before.entries.size..book.entries.size { book.entries[at].reason is :too_small }
+}
+
 pub fn Ledger.new(take about: Frozen<Incident>) -> Ledger {
   claim result.entries.is_empty() and identical(result.about, about)
 

@@ -23,11 +23,13 @@ pub fn Search.new(take about: Frozen<Incident>, depth: Size) -> Search {
 
 // Does a little more. `budget` is roughly the number of cells to visit.
 pub fn Search.step(edit self, budget: Size) -> Progress {
+  claim if result is :finished { identical(@book, old @book) }
+
   // The findings that are returned are exactly those that the ledger has.
   claim if result is :found(found) {
     records(@book, old @book, found)
   } else {
-    @book.entries[(old @book.entries).size..].all(entry => entry.reason is :too_small)
+    ledger.only_sets_aside(@book, old @book)
   }
 
   match edit @stage {

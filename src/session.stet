@@ -1,7 +1,8 @@
 // One connection's searches. They take turns, a short step at a time, and calls are answered
 // between steps. So a call never meets a search that's partway through a change.
-import ./events { Event }
+import ./events { Event, accounts_for, reports, shows }
 import ./incident { Incident, max_depth }
+import ./ledger { Finding, Ledger, records }
 import ./refusal { refuse }
 import ./request { Request }
 import ./search { Search }
@@ -21,6 +22,16 @@ data Running { call: Text, search: Search, pace: Pace, last_event: MonotonicTime
 
 // The search whose turn is next comes first.
 pub type Session { searches: List<Running> = [] }
+  claim @searches.all_distinct(it => it.call)
+
+  // While a search is in progress, no call or step takes back its findings or exclusions.
+  claim every method {
+    every was in old @searches {
+      every now in @searches {
+        if now.call == was.call { now.search.book.follows(was.search.book) }
+      }
+    }
+  }
 
 pub fn Session.new() -> Session { Session {} }
 
@@ -30,6 +41,13 @@ pub fn Session.start(
   take about: Frozen<Incident>,
   now: MonotonicTime,
 ) -> Event {
+  claim if succeeds {
+    @searches.last() is some(added)
+      and added.call == asked.call
+      and identical(added.search.book.about, about)
+      and added.search.book.entries.is_empty()
+  }
+
   options = asked.options(["depth", "pause"])
   depth: Size = options.get("depth") else default_depth
   if not 1 <= depth <= max_depth {
@@ -59,6 +77,25 @@ pub fn Session.more(edit self, asked: Request, now: MonotonicTime) -> Event {
 }
 
 pub fn Session.exclude(edit self, asked: Request) -> Event {
+  // **A confirmed exclusion** is the latest entry of the search that was named.
+  claim if succeeds {
+    any running in @searches {
+      book = running.search.book
+
+      running.call == asked.name()
+        and book.entries.last() is some(entry)
+        and entry.reason is :excluded
+        and entry.labels == book.about.parse_labels(asked.rest())
+        and result is :excluded(shown)
+        and shows(shown.removed, entry.tally)
+    }
+  }
+
+  // It changes no other search, and a refused one changes none.
+  claim @searches.size == (old @searches).size and every at, was in old @searches {
+    if fails or was.call != asked.name() { identical(@searches[at], was) }
+  }
+
   edit search = @searches[@position(asked.name())].search
   labels = search.book.about.parse_labels(asked.rest())
   if labels.is_empty() { refuse(:bad_request, "exclude needs at least one label") }
@@ -67,6 +104,14 @@ pub fn Session.exclude(edit self, asked: Request) -> Event {
 }
 
 pub fn Session.cancel(edit self, asked: Request) -> Event {
+  claim if succeeds {
+    result is :canceled(shown)
+      and (any was in old @searches {
+        was.call == asked.name() and accounts_for(shown, was.search.book)
+      })
+      and every running in @searches { running.call != asked.name() }
+  }
+
   running = @searches.remove(@position(asked.only_name()))
   :canceled(events.account(running.search.book))
 }
@@ -81,6 +126,20 @@ pub fn Session.has_work(self) -> Bool { @searches.any(it => it.pace is not :paus
 
 // Gives the next search its turn, and returns its call and its event if it has one.
 pub fn Session.step(edit self, now: MonotonicTime) -> (Text, Event)? {
+  // An event comes from the search whose call it names, which goes on unless it's done.
+  claim if result is some((call, event)) {
+    any was in old @searches {
+      was.call == call
+        and if event is :done(_) {
+          tells(event, was.search.book, was.search.book)
+        } else {
+          any running in @searches {
+            running.call == call and tells(event, running.search.book, was.search.book)
+          }
+        }
+    }
+  }
+
   var running = @searches.remove(try @searches.find_where(it => it.pace is not :paused))
   event = running.step(now)
   call = running.call
@@ -88,7 +147,21 @@ pub fn Session.step(edit self, now: MonotonicTime) -> (Text, Event)? {
   (call, try event)
 }
 
+// Says that `event` is true to a step that took a ledger from `before` to `book`.
+spec fn tells(event: Event?, book: Ledger, before: Ledger) -> Bool {
+  match event {
+    some(:finding(shown)) => any found: Finding {
+      records(book, before, found) and reports(shown, found)
+    }
+    some(:done(shown)) => identical(book, before) and accounts_for(shown, book)
+    else => ledger.only_sets_aside(book, before)
+  }
+}
+
 fn Running.step(edit self, now: MonotonicTime) -> Event? {
+  claim @call == old @call and @search.book.follows(old @search.book)
+  claim tells(result, @search.book, old @search.book)
+
   if @pace is :findings_left(0) {
     @pace = :paused
     return :paused
