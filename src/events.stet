@@ -84,6 +84,16 @@ fn whole_failures(millionths: Int, among: Counts) -> Int {
 }
 
 pub fn summary(name: Str, about: Incident) -> Event {
+  claim result is :incident(shown) and every measure: Measure {
+    shown.total.count(measure) == about.rows.sum(row => row.count(measure))
+  }
+
+  prove every measure: Measure {
+    count_in(about.cells, measure) == about.rows.sum(row => row.count(measure))
+  } by {
+    incident.counts_are_the_rows(about.cells, about.rows, _ => true, measure)
+  }
+
   total = figures(incident.tally_of(about.cells, []))
   :incident(Summary { name, min_size: about.standard.min_size, total })
 }

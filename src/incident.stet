@@ -3,6 +3,7 @@ import ./counts { Counts, Measure, Periods }
 import ./evidence { Estimate, Standard, Tally, false_alarm_rate, rate_rose }
 import ./peers { Baseline }
 import ./refusal { refuse }
+import ./rows { Row, count_for }
 import ./upload { Attribute, Upload, Values, max_attributes }
 
 // The most labels that a search may combine.
@@ -21,6 +22,8 @@ pub type Cell { pub readonly values: Values, pub readonly tally: Tally }
 
 // Only a thin cell has a `baseline`.
 fn Cell.new(values: Values, counts: Periods, baseline: Baseline?) -> Cell {
+  claim result.values == values and result.tally.counts == counts
+
   compared = evidence.compare(counts)
   tally = match baseline {
     none => Tally { counts, compared, estimate: Estimate { known: compared.extra } }
@@ -48,17 +51,42 @@ pub type Incident {
   pub readonly attributes: List<Attribute>,
   pub readonly cells: List<Cell>,
   pub readonly standard: Standard,
+  pub readonly rows: ProofOnly<List<Row>>,
+}
+  claim holds_rows(@cells, @rows)
+
+// Says that each row is in just one cell, and that each cell has the total of its rows.
+pub spec fn holds_rows(cells: [Cell], rows: [Row]) -> Bool {
+  cells.all_distinct(cell => cell.values)
+    and (every row in rows {
+      any cell in cells { cell.values == row.values }
+    })
+    and every cell in cells {
+      every measure: Measure {
+        cell.tally.counts.count(measure) == count_for(rows, cell.values, measure)
+      }
+    }
 }
 
 pub fn Incident.new(take data: Upload, min_size: Size) -> Incident {
+  claim identical(result.rows, data.rows) and result.standard.min_size == min_size
+
   baselines = peers.for_thin_cells(data)
   var cells = List<Cell>()
-  for values, counts in data.cells { cells.push(Cell(values, counts, baselines[cells.size])) }
+  spec entries = data.cells.entry_list()
+  for values, counts in data.cells {
+    invariant cells.size + _rest.size() == entries.size
+    invariant every at, cell in cells {
+      cell.values == entries[at].key and cell.tally.counts == entries[at].value
+    }
+
+    cells.push(Cell(values, counts, baselines[cells.size]))
+  }
 
   // The more groups there are to try, the more a group has to stand out.
   bar = (most_groups(data.attributes, cells.size) / false_alarm_rate).ln()
   standard = Standard { min_size, bar, trusts_peers: not peers.are_misleading(data, baselines) }
-  Incident { attributes: data.attributes, cells, standard }
+  Incident { attributes: data.attributes, cells, standard, rows: data.rows }
 }
 
 // An upper limit on the number of groups that a search could try.
@@ -104,6 +132,46 @@ pub fn Incident.spell(self, labels: [Label]) -> Map<Text, Text> {
 
 pub spec fn count_in(cells: [Cell], measure: Measure) -> Int {
   cells.sum(cell => cell.tally.counts.count(measure))
+}
+
+// So any choice of cells has the same counts as the rows that were added to them.
+pub proof fn counts_are_the_rows(
+  cells: [Cell],
+  rows: [Row],
+  is_chosen: fn(Values) -> Bool,
+  measure: Measure,
+) {
+  require holds_rows(cells, rows)
+
+  claim count_in(cells.filter(cell => is_chosen(cell.values)), measure)
+    == rows.sum(row => if is_chosen(row.values) { row.count(measure) } else { 0 })
+
+  regroup(cells, rows, is_chosen, measure)
+  filter_sum(cells, cell => is_chosen(cell.values), cell => cell.tally.counts.count(measure))
+}
+
+proof fn regroup(cells: [Cell], rows: [Row], is_chosen: fn(Values) -> Bool, measure: Measure) {
+  require cells.all_distinct(cell => cell.values)
+  require every row in rows {
+    any cell in cells { cell.values == row.values }
+  }
+
+  claim cells.sum(cell => if is_chosen(cell.values) {
+    count_for(rows, cell.values, measure)
+  } else {
+    0
+  }) == rows.sum(row => if is_chosen(row.values) { row.count(measure) } else { 0 })
+
+  if rows.last() is some(row) and cells.find_where(cell => cell.values == row.values) is some(at) {
+    earlier = rows[..rows.size - 1]
+    regroup(cells, earlier, is_chosen, measure)
+    sum_differs_at(
+      cells,
+      at,
+      cell => if is_chosen(cell.values) { count_for(rows, cell.values, measure) } else { 0 },
+      cell => if is_chosen(cell.values) { count_for(earlier, cell.values, measure) } else { 0 },
+    )
+  }
 }
 
 // Says that `tally` has exactly the totals of these cells.

@@ -1,8 +1,9 @@
 // Reads an uploaded CSV file into cells. A cell is all the traffic that has one exact set of
 // attribute values, so rows that repeat those values are added together.
 import csv
-import ./counts { Counts, Periods }
+import ./counts { Counts, Measure, Periods }
 import ./refusal { refuse }
+import ./rows { Row, count_for }
 
 pub const max_attributes = 12
 pub const max_cells = 250_000
@@ -17,10 +18,33 @@ pub data Attribute { name: Text, values: List<Text> = [], numbers: Map<Text, u32
 // The number of a cell's value for each attribute. The unused places are 0.
 pub type Values = [u32; max_attributes]
 
-pub data Upload { attributes: List<Attribute>, cells: Map<Values, Periods>, total: Periods }
+pub type Upload {
+  columns: Columns,
+  pub readonly attributes: List<Attribute>,
+  pub readonly cells: Map<Values, Periods> = Map(),
+  pub readonly total: Periods = Periods {},
+  pub readonly rows: ProofOnly<List<Row>> = proof_only([]),
+}
+  // **Exact counts.** Each row is in a cell, and a cell has the total of its rows.
+  claim every row in @rows { @cells.has(row.values) }
+  claim every values: Values {
+    every measure: Measure {
+      count_for(@rows, values, measure)
+        == if @cells.get(values) is some(cell) { cell.count(measure) } else { 0 }
+    }
+  }
 
 // Where each column is in a row.
-data Columns { period: Size, successes: Size, failures: Size, attributes: List<Size> }
+type Columns {
+  names: List<Text>,
+  period: Size,
+  successes: Size,
+  failures: Size,
+  attributes: List<Size>,
+}
+  claim @names.find_where(it => it == "period") == @period
+    and @names.find_where(it => it == "successes") == @successes
+    and @names.find_where(it => it == "failures") == @failures
 
 pub fn parse(bytes: [u8]) -> Upload {
   text = bytes.utf8() else refuse(:bad_data, "the CSV isn't UTF-8")
@@ -31,8 +55,8 @@ fn read_rows(text: Str) -> Upload {
   var reader = csv.named_reader(text, ',')
   columns = find_columns(reader.names)
   attributes = columns.attributes.map(at => Attribute { name: reader.names[at] })
-  var upload = Upload { attributes, cells: Map(), total: Periods {} }
-  while reader.next() { upload.add_row(columns, reader.row, reader.line) }
+  var upload = Upload { columns, attributes }
+  upload.add_rows(edit reader)
 
   if upload.total.normal.requests() == 0 or upload.total.troubled.requests() == 0 {
     refuse(:bad_data, "both periods need some requests")
@@ -57,6 +81,7 @@ fn find_columns(names: [Text]) -> Columns {
   }
 
   Columns {
+    names,
     period: find_column(names, "period"),
     successes: find_column(names, "successes"),
     failures: find_column(names, "failures"),
@@ -72,24 +97,46 @@ fn is_label(text: Str) -> Bool {
   text.size <= max_label_size and text.bytes.all(c => c >= ' ')
 }
 
-fn Upload.add_row(edit self, columns: Columns, row: [Text], line: Size) {
-  counts = Counts {
-    successes: parse_count(row[columns.successes], line),
-    failures: parse_count(row[columns.failures], line),
+fn Upload.add_rows(edit self, edit reader: csv.Reader) {
+  // No row is skipped or added twice. The reader's last call finds the end.
+  claim if succeeds {
+    @rows.size == (old @rows).size + csv.Reader.next.calls.size - 1
+      and last csv.Reader.next returned false
   }
 
-  periods = match row[columns.period] {
+  while reader.next() {
+    invariant @rows.size == (old @rows).size + csv.Reader.next.calls.size
+
+    @add_row(reader.row, reader.line)
+  }
+}
+
+fn Upload.add_row(edit self, row: [Text], line: Size) {
+  claim if succeeds {
+    @rows.last() is some(added)
+      and added.header == @columns.names
+      and added.fields == row
+      and identical(@rows, old @rows + [added])
+  }
+
+  counts = Counts {
+    successes: parse_count(row[@columns.successes], line),
+    failures: parse_count(row[@columns.failures], line),
+  }
+
+  periods = match row[@columns.period] {
     "normal" => Periods { normal: counts }
     "troubled" => Periods { troubled: counts }
     else => refuse(:bad_data, "line {line}: the period has to be normal or troubled")
   }
 
   var values: Values = [0; max_attributes]
-  for at, column in columns.attributes { values[at] = @attributes[at].number(row[column], line) }
+  for at, column in @columns.attributes { values[at] = @attributes[at].number(row[column], line) }
 
   edit cell = @cells.get_or_insert(values, Periods {})
   cell = cell.plus(periods)
   @total = @total.plus(periods)
+  @rows = proof_only(@rows + [Row { header: @columns.names, fields: row, values }])
   if @cells.size > max_cells {
     refuse(:too_large, "line {line}: there are over {max_cells} combinations of values")
   }
