@@ -41,8 +41,12 @@ fn Cell.new(values: Values, counts: Periods, baseline: Baseline?) -> Cell {
   Cell { values, tally }
 }
 
+pub spec fn has_labels(values: Values, labels: [Label]) -> Bool {
+  every label in labels { values[label.attribute] == label.value }
+}
+
 pub fn Cell.has(self, labels: [Label]) -> Bool {
-  claim result == every label in labels { @values[label.attribute] == label.value }
+  claim result == has_labels(@values, labels)
 
   labels.all(label => @values[label.attribute] == label.value)
 }
@@ -54,6 +58,8 @@ pub type Incident {
   pub readonly rows: ProofOnly<List<Row>>,
 }
   claim holds_rows(@cells, @rows)
+  claim @attributes.all_distinct(attribute => attribute.name)
+  claim every row in @rows { row.is_numbered_by(@attributes) }
 
 // Says that each row is in just one cell, and that each cell has the total of its rows.
 pub spec fn holds_rows(cells: [Cell], rows: [Row]) -> Bool {
@@ -104,8 +110,52 @@ fn most_groups(attributes: [Attribute], cell_count: Size, depth: Int = max_depth
   choices.map(choice => choice.1).sum()
 }
 
+// Says that a label stands for this name and value.
+spec fn Incident.means(self, label: Label, name: [u8], value: [u8]) -> Bool {
+  @attributes.get(label.attribute) is some(attribute)
+    and attribute.name == name
+    and attribute.values.get(Int(label.value)) is some(text)
+    and text == value
+}
+
+// Says that `shown` has just these labels, by name.
+pub spec fn Incident.spells(self, shown: Map<Text, Text>, labels: [Label]) -> Bool {
+  (every label in labels {
+    any name, value in shown { @means(label, name, value) }
+  })
+    and every name, value in shown {
+      any label in labels { @means(label, name, value) }
+    }
+}
+
+// Says that no attribute is given two values.
+pub spec fn is_consistent(labels: [Label]) -> Bool {
+  every one in labels {
+    every other in labels {
+      if one.attribute == other.attribute { one == other }
+    }
+  }
+}
+
+pub proof fn names_pick_the_same_rows(
+  about: Incident,
+  shown: Map<Text, Text>,
+  labels: [Label],
+  row: Row,
+) {
+  require about.spells(shown, labels), row.is_numbered_by(about.attributes)
+
+  claim row.has(shown) == has_labels(row.values, labels)
+}
+
 // Reads words such as "region=eu". A misspelled one is refused, as it would match nothing.
 pub fn Incident.parse_labels(self, words: [Text]) -> List<Label> {
+  claim if succeeds {
+    is_consistent(result) and result.size == words.size and every at, word in words {
+      word.cut('=') is (name, some(value)) and @means(result[at], name, value)
+    }
+  }
+
   var labels = List<Label>()
   for word in words {
     (name, some(value)) = word.cut('=') else refuse(:bad_request, "a label is ATTRIBUTE=VALUE")
@@ -124,10 +174,18 @@ pub fn Incident.parse_labels(self, words: [Text]) -> List<Label> {
 
 // Returns each label's attribute and value by name, in the order of the columns.
 pub fn Incident.spell(self, labels: [Label]) -> Map<Text, Text> {
-  Map.of(labels.sorted_by(label => label.attribute), label => {
+  claim if is_consistent(labels) { @spells(result, labels) }
+
+  var shown = Map<Text, Text>()
+  sorted = labels.sorted_by(label => label.attribute)
+  for at, label in sorted {
+    invariant if is_consistent(sorted) { @spells(shown, sorted[..at]) }
+
     attribute = @attributes[label.attribute]
-    (attribute.name, attribute.values[Int(label.value)])
-  })
+    shown[attribute.name] = attribute.values[Int(label.value)]
+  }
+
+  shown
 }
 
 pub spec fn count_in(cells: [Cell], measure: Measure) -> Int {

@@ -1,13 +1,25 @@
 // What the uploaded rows say, in the investigator's own words. Only claims use this module: the
 // program keeps cells, and not rows.
 import ./counts { Measure }
-import ./upload { Values }
+import ./upload { Attribute, Values, max_attributes }
 
 // A line of the CSV, and the header above it. `values` names the cell that it was added to.
 pub spec data Row { header: List<Text>, fields: List<Text>, values: Values }
 
 pub spec fn Row.field(self, name: Str) -> Text? {
   @fields.get(try @header.find_where(it => it == name))
+}
+
+pub spec fn Row.has(self, labels: Map<Text, Text>) -> Bool {
+  every name, value in labels { @field(name) == value }
+}
+
+// Says that the numbers in `values` stand for this row's own fields.
+pub spec fn Row.is_numbered_by(self, attributes: [Attribute]) -> Bool {
+  attributes.size <= max_attributes and every at, attribute in attributes {
+    @values[at] < attribute.values.size
+      and @field(attribute.name) == attribute.values[Int(@values[at])]
+  }
 }
 
 pub spec fn Row.count(self, measure: Measure) -> Int {

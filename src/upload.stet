@@ -13,7 +13,13 @@ pub const max_label_size = 200
 pub const max_requests = 1_000_000_000_000
 
 // A column that labels requests. Its values are numbered in order of their first rows.
-pub data Attribute { name: Text, values: List<Text> = [], numbers: Map<Text, u32> = Map() }
+pub type Attribute {
+  pub readonly name: Text,
+  pub readonly values: List<Text> = [],
+  pub readonly numbers: Map<Text, u32> = Map(),
+}
+  claim every number, value in @values { @numbers.get(value) is some(it) and it == number }
+  claim every value, number in @numbers { number < @values.size and @values[Int(number)] == value }
 
 // The number of a cell's value for each attribute. The unused places are 0.
 pub type Values = [u32; max_attributes]
@@ -25,6 +31,11 @@ pub type Upload {
   pub readonly total: Periods = Periods {},
   pub readonly rows: ProofOnly<List<Row>> = proof_only([]),
 }
+  claim @attributes.size == @columns.attributes.size
+    and every at, column in @columns.attributes { @attributes[at].name == @columns.names[column] }
+  claim @attributes.all_distinct(attribute => attribute.name)
+  claim every row in @rows { row.is_numbered_by(@attributes) }
+
   // **Exact counts.** Each row is in a cell, and a cell has the total of its rows.
   claim every row in @rows { @cells.has(row.values) }
   claim every values: Values {
@@ -45,6 +56,10 @@ type Columns {
   claim @names.find_where(it => it == "period") == @period
     and @names.find_where(it => it == "successes") == @successes
     and @names.find_where(it => it == "failures") == @failures
+  claim @attributes.size <= max_attributes and @attributes.all_distinct(column => column)
+  claim every column in @attributes {
+    column < @names.size and @names.find_where(it => it == @names[column]) == column
+  }
 
 pub fn parse(bytes: [u8]) -> Upload {
   text = bytes.utf8() else refuse(:bad_data, "the CSV isn't UTF-8")
@@ -54,7 +69,7 @@ pub fn parse(bytes: [u8]) -> Upload {
 fn read_rows(text: Str) -> Upload {
   var reader = csv.named_reader(text, ',')
   columns = find_columns(reader.names)
-  attributes = columns.attributes.map(at => Attribute { name: reader.names[at] })
+  attributes = columns.attributes.map(at => Attribute { name: columns.names[at] })
   var upload = Upload { columns, attributes }
   upload.add_rows(edit reader)
 
@@ -68,11 +83,17 @@ fn read_rows(text: Str) -> Upload {
 fn find_columns(names: [Text]) -> Columns {
   var attributes = List<Size>()
   for at, name in names {
+    invariant attributes.all_distinct(column => column)
+    invariant every column in attributes {
+      column < at and names.find_where(it => it == names[column]) == column
+    }
+
     if name is "period" | "successes" | "failures" { continue }
     if name.is_empty() or name.has('=') or not is_label(name) {
       refuse(:bad_data, "column {at + 1} needs a name of 1 to {max_label_size} bytes, without =")
     }
 
+    if find_column(names, name) != at { panic("the reader refuses a repeated name") }
     attributes.push(at)
   }
 
@@ -130,9 +151,7 @@ fn Upload.add_row(edit self, row: [Text], line: Size) {
     else => refuse(:bad_data, "line {line}: the period has to be normal or troubled")
   }
 
-  var values: Values = [0; max_attributes]
-  for at, column in @columns.attributes { values[at] = @attributes[at].number(row[column], line) }
-
+  values = number_values(edit @attributes, @columns.attributes, row, line)
   edit cell = @cells.get_or_insert(values, Periods {})
   cell = cell.plus(periods)
   @total = @total.plus(periods)
@@ -146,6 +165,35 @@ fn Upload.add_row(edit self, row: [Text], line: Size) {
   }
 }
 
+// Says that these are the same attributes, and that no number has changed its meaning.
+spec fn extends(attributes: [Attribute], before: [Attribute]) -> Bool {
+  attributes.size == before.size and every at, was in before {
+    attributes[at].name == was.name and was.values.is_prefix_of(attributes[at].values)
+  }
+}
+
+fn number_values(edit attributes: [Attribute], columns: [Size], row: [Text], line: Size) -> Values {
+  claim extends(attributes, old attributes)
+  claim if succeeds {
+    every at, column in columns {
+      attributes[at].values.get(Int(result[at])) == row.get(column) and column < row.size
+    }
+  }
+
+  var values: Values = [0; max_attributes]
+  for at, column in columns {
+    invariant extends(attributes, old attributes) and at <= attributes.size and at <= max_attributes
+    invariant every done in 0..at {
+      attributes[done].values.get(Int(values[done])) == row.get(columns[done])
+        and columns[done] < row.size
+    }
+
+    values[at] = attributes[at].number(row[column], line)
+  }
+
+  values
+}
+
 fn parse_count(text: Str, line: Size) -> Size {
   if text.parse_digits(10) is some(count) and 0 <= count <= max_requests { return count }
   refuse(:bad_data, "line {line}: a count has to be a whole number from 0 to {max_requests}")
@@ -153,6 +201,9 @@ fn parse_count(text: Str, line: Size) -> Size {
 
 // Returns the value's number, and gives it one if it's new.
 fn Attribute.number(edit self, value: Str, line: Size) -> u32 {
+  claim @name == old @name and (old @values).is_prefix_of(@values)
+  claim if succeeds { result < @values.size and @values[Int(result)] == value }
+
   if @numbers.get(value) is some(number) { return number }
   if not is_label(value) {
     refuse(:bad_data, "line {line}: a value is over {max_label_size} bytes, or has a control code")
