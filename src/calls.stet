@@ -37,6 +37,15 @@ pub fn find_incident(name: Str) -> Frozen<Incident> {
 }
 
 pub fn guess(asked: Request) -> Event {
+  claim if succeeds {
+    any find_incident(name) returned about {
+      name == asked.name()
+        and result is :guess(shown)
+        and about.spells(shown.labels, about.parse_labels(asked.rest()))
+        and events.matches_rows(shown.matched, about, shown.labels, [])
+    }
+  }
+
   about = find_incident(asked.name())
   events.guess(about, about.parse_labels(asked.rest()))
 }

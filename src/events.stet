@@ -3,8 +3,10 @@ import format { Flat }
 import json { Json }
 import ./counts { Counts, Measure }
 import ./evidence { Estimate, Tally, Verdict, one_failure, rate_rose }
-import ./incident { Incident, Label, count_in }
-import ./ledger { Finding, Ledger, share, taken_as }
+import ./incident { Incident, Label, count_in, is_consistent }
+import ./ledger {
+  Entry, Finding, Ledger, a_share_is_its_rows, count_rows, records, share, taken_as,
+}
 import ./refusal { Refusal }
 
 pub type Event =
@@ -59,6 +61,19 @@ pub spec fn shows(shown: Figures, tally: Tally) -> Bool {
   shown.normal == tally.counts.normal and shown.troubled == tally.counts.troubled
 }
 
+// **Exact counts.** Says that these are the totals of the uploaded rows that have the labels shown,
+// leaving out those that the `earlier` entries took.
+pub spec fn matches_rows(
+  shown: Figures,
+  about: Incident,
+  labels: Map<Text, Text>,
+  earlier: [Entry],
+) -> Bool {
+  every measure: Measure {
+    shown.count(measure) == count_rows(about, labels, earlier, measure)
+  }
+}
+
 fn figures(tally: Tally) -> Figures {
   claim shows(result, tally)
   claim -result.troubled.successes <= result.extra_failures <= result.troubled.failures
@@ -88,22 +103,18 @@ pub fn summary(name: Str, about: Incident) -> Event {
     shown.total.count(measure) == about.rows.sum(row => row.count(measure))
   }
 
-  prove every measure: Measure {
-    count_in(about.cells, measure) == about.rows.sum(row => row.count(measure))
-  } by {
-    incident.counts_are_the_rows(about.cells, about.rows, _ => true, measure)
-  }
-
+  proof incident.cells_hold_every_row(about)
   total = figures(incident.tally_of(about.cells, []))
   :incident(Summary { name, min_size: about.standard.min_size, total })
 }
 
 pub fn guess(about: Incident, labels: [Label]) -> Event {
-  spec members = about.cells.filter(cell => cell.has(labels))
+  proved require is_consistent(labels)
 
   // A guess is held to the same rules as a finding.
   claim result is :guess(shown)
-    and every measure: Measure { shown.matched.count(measure) == count_in(members, measure) }
+    and about.spells(shown.labels, labels)
+    and matches_rows(shown.matched, about, shown.labels, [])
   claim if result is :guess(shown) and shown.verdict is :worse | :new {
     shown.matched.troubled.successes + shown.matched.troubled.failures >= about.standard.min_size
   }
@@ -114,22 +125,46 @@ pub fn guess(about: Incident, labels: [Label]) -> Event {
 
   tally = incident.tally_of(about.cells, labels)
   verdict = about.standard.judge(tally)
-  :guess(Guess { labels: about.spell(labels), verdict, matched: figures(tally) })
+  names = about.spell(labels)
+  proof a_share_is_its_rows(about, names, [], labels)
+  :guess(Guess { labels: names, verdict, matched: figures(tally) })
 }
 
-pub spec fn reports(shown: Found, found: Finding) -> Bool {
-  shown.verdict == found.verdict
-    and shows(shown.matched, found.matched)
+// Says that `shown` is true to a finding that came after the entries in `before`.
+pub spec fn reports(shown: Found, found: Finding, before: Ledger) -> Bool {
+  before.about.spells(shown.labels, found.labels)
+    and shown.rank == before.entries.count(entry => entry.reason is :finding) + 1
+    and shown.verdict == found.verdict
     and shows(shown.credited, found.credited)
+    and matches_rows(shown.matched, before.about, shown.labels, [])
+    and matches_rows(shown.credited, before.about, shown.labels, before.entries)
 }
 
 // `found` is the ledger's latest finding.
-pub fn finding(book: Ledger, found: Finding) -> Event {
-  claim result is :finding(shown) and reports(shown, found)
+pub fn finding(book: Ledger, found: Finding, before: ProofOnly<Ledger>) -> Event {
+  proved require records(book, before, found)
+
+  claim result is :finding(shown) and reports(shown, found, before)
+
+  names = book.about.spell(found.labels)
+  spec about = before.about
+  proof a_share_is_its_rows(about, names, [], found.labels)
+  proof a_share_is_its_rows(about, names, before.entries, found.labels)
+  prove identical(
+    share(about.cells, [], found.labels),
+    about.cells.filter(cell => cell.has(found.labels)),
+  )
+  prove every measure: Measure {
+    found.matched.counts.count(measure) == count_rows(about, names, [], measure)
+  }
+
+  prove every measure: Measure {
+    found.credited.counts.count(measure) == count_rows(about, names, before.entries, measure)
+  }
 
   :finding(Found {
     rank: book.finding_count(),
-    labels: book.about.spell(found.labels),
+    labels: names,
     verdict: found.verdict,
     matched: figures(found.matched),
     credited: figures(found.credited),
@@ -137,6 +172,12 @@ pub fn finding(book: Ledger, found: Finding) -> Event {
 }
 
 pub fn exclusion(about: Incident, labels: [Label], removed: Tally) -> Event {
+  proved require is_consistent(labels)
+
+  claim result is :excluded(shown)
+    and about.spells(shown.labels, labels)
+    and shows(shown.removed, removed)
+
   :excluded(Exclusion { labels: about.spell(labels), removed: figures(removed) })
 }
 
@@ -153,13 +194,15 @@ pub spec fn accounts_for(shown: Account, book: Ledger) -> Bool {
         and too_small == taken_as(book.entries, :too_small, measure)
         and unexplained == count_in(share(book.about.cells, book.entries, []), measure)
         // **No request is lost or counted twice.**
-        and explained + excluded + too_small + unexplained == count_in(book.about.cells, measure)
+        and explained + excluded + too_small + unexplained
+          == book.about.rows.sum(row => row.count(measure))
     }
 }
 
 pub fn account(book: Ledger) -> Account {
   claim accounts_for(result, book)
 
+  proof incident.cells_hold_every_row(book.about)
   Account {
     findings: book.finding_count(),
     explained: figures(book.total(:finding)),

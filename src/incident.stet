@@ -208,6 +208,14 @@ pub proof fn counts_are_the_rows(
   filter_sum(cells, cell => is_chosen(cell.values), cell => cell.tally.counts.count(measure))
 }
 
+pub proof fn cells_hold_every_row(about: Incident) {
+  claim every measure: Measure {
+    count_in(about.cells, measure) == about.rows.sum(row => row.count(measure))
+  } by {
+    counts_are_the_rows(about.cells, about.rows, _ => true, measure)
+  }
+}
+
 proof fn regroup(cells: [Cell], rows: [Row], is_chosen: fn(Values) -> Bool, measure: Measure) {
   require cells.all_distinct(cell => cell.values)
   require every row in rows {

@@ -2,7 +2,7 @@
 // only this module can make a Finding of it, and it counts the cells for itself.
 import ./counts { Measure }
 import ./evidence { Tally, Verdict, rate_rose }
-import ./incident { Cell, Incident, Label, adds_up, count_in }
+import ./incident { Cell, Incident, Label, adds_up, count_in, has_labels, is_consistent }
 
 pub type Finding {
   pub readonly labels: List<Label>,
@@ -23,6 +23,48 @@ pub spec fn is_taken(cell: Cell, entries: [Entry]) -> Bool {
 // The cells that a new entry with these labels would take.
 pub spec fn share(cells: [Cell], entries: [Entry], labels: [Label]) -> [Cell] {
   cells.filter(cell => cell.has(labels) and not is_taken(cell, entries))
+}
+
+// The total of the uploaded rows that have these labels, by name, and that no entry took.
+pub spec fn count_rows(
+  about: Incident,
+  shown: Map<Text, Text>,
+  entries: [Entry],
+  measure: Measure,
+) -> Int {
+  about.rows.sum(row => {
+    if row.has(shown) and not any entry in entries { has_labels(row.values, entry.labels) } {
+      row.count(measure)
+    } else {
+      0
+    }
+  })
+}
+
+pub proof fn a_share_is_its_rows(
+  about: Incident,
+  shown: Map<Text, Text>,
+  entries: [Entry],
+  labels: [Label],
+) {
+  require about.spells(shown, labels)
+
+  claim every measure: Measure {
+    count_in(share(about.cells, entries, labels), measure)
+      == count_rows(about, shown, entries, measure)
+  } by {
+    prove every row in about.rows { row.has(shown) == has_labels(row.values, labels) } by {
+      incident.names_pick_the_same_rows(about, shown, labels, row)
+    }
+
+    incident.counts_are_the_rows(
+      about.cells,
+      about.rows,
+      values => has_labels(values, labels)
+        and not any entry in entries { has_labels(values, entry.labels) },
+      measure,
+    )
+  }
 }
 
 // What the entries with this reason took.
@@ -131,6 +173,7 @@ pub spec fn records(book: Ledger, before: Ledger, found: Finding) -> Bool {
 
   identical(book.about, before.about)
     and identical(book.entries, before.entries + [entry])
+    and is_consistent(found.labels)
     // **Exact counts,** which leave out whatever was found or excluded before.
     and adds_up(found.matched, cells.filter(cell => cell.has(found.labels)))
     and adds_up(found.credited, credited)

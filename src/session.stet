@@ -1,6 +1,6 @@
 // One connection's searches. They take turns, a short step at a time, and calls are answered
 // between steps. So a call never meets a search that's partway through a change.
-import ./events { Event, accounts_for, reports, shows }
+import ./events { Event, accounts_for, matches_rows, reports, shows }
 import ./incident { Incident, max_depth }
 import ./ledger { Finding, Ledger, records }
 import ./refusal { refuse }
@@ -87,7 +87,14 @@ pub fn Session.exclude(edit self, asked: Request) -> Event {
         and entry.reason is :excluded
         and entry.labels == book.about.parse_labels(asked.rest())
         and result is :excluded(shown)
+        and book.about.spells(shown.labels, entry.labels)
         and shows(shown.removed, entry.tally)
+        and matches_rows(
+          shown.removed,
+          book.about,
+          shown.labels,
+          book.entries[..book.entries.size - 1],
+        )
     }
   }
 
@@ -99,6 +106,13 @@ pub fn Session.exclude(edit self, asked: Request) -> Event {
   edit search = @searches[@position(asked.name())].search
   labels = search.book.about.parse_labels(asked.rest())
   if labels.is_empty() { refuse(:bad_request, "exclude needs at least one label") }
+  spec earlier = search.book.entries
+  proof ledger.a_share_is_its_rows(
+    search.book.about,
+    search.book.about.spell(labels),
+    earlier,
+    labels,
+  )
   removed = search.exclude(labels)
   events.exclusion(search.book.about, labels, removed)
 }
@@ -151,7 +165,7 @@ pub fn Session.step(edit self, now: MonotonicTime) -> (Text, Event)? {
 spec fn tells(event: Event?, book: Ledger, before: Ledger) -> Bool {
   match event {
     some(:finding(shown)) => any found: Finding {
-      records(book, before, found) and reports(shown, found)
+      records(book, before, found) and reports(shown, found, before)
     }
     some(:done(shown)) => identical(book, before) and accounts_for(shown, book)
     else => ledger.only_sets_aside(book, before)
@@ -167,12 +181,13 @@ fn Running.step(edit self, now: MonotonicTime) -> Event? {
     return :paused
   }
 
+  spec before = @search.book
   event = match @search.step(step_budget) {
     :working if now - @last_event < heartbeat => return none
     :working => Event.working
     :found(found) => {
       if @pace is :findings_left(count) { @pace = :findings_left(count - 1) }
-      events.finding(@search.book, found)
+      events.finding(@search.book, found, proof_only(before))
     }
     :finished => Event.done(events.account(@search.book))
   }
