@@ -6,23 +6,32 @@
 // them.
 import ./counts { Counts, Periods }
 
-// Extra failures are fractions, and are kept in millionths so that they add up exactly.
+// Evidence has fractions of a failure, which are kept in millionths so that they add up exactly.
 pub const one_failure = 1_000_000
 
 // The most often that chance alone may get any group of an incident blamed.
 pub const false_alarm_rate = 0.05
 
-// The bar for a test that's made just once.
-pub const single_test_bar = -false_alarm_rate.ln()
+// How clear evidence has to be, in millionths. The least is ln 20, for a test that's made just
+// once.
+pub type Bar = Int where it >= single_test_bar
+pub const single_test_bar = 2_995_732
+
+// The more groups there are to try, the more a group has to stand out.
+pub fn bar_for(groups: F64) -> Bar {
+  (1e6 * (groups / false_alarm_rate).ln()).ceil().to_int() else panic("a bar is a number")
+}
 
 pub data Evidence {
   extra: Int = 0,  // Failures beyond those expected, in millionths. It may be negative.
 
   // For telling the extra failures from chance: how far the failures are above what chance would
   // give on average, and how much that varies.
-  surplus: F64 = 0,
-  variance: F64 = 0,
+  surplus: Int = 0,
+  variance: Variance = 0,
 }
+
+pub type Variance = Int where it >= 0
 
 pub fn Evidence.plus(self, other: Evidence) -> Evidence {
   Evidence {
@@ -34,8 +43,11 @@ pub fn Evidence.plus(self, other: Evidence) -> Evidence {
 
 // By Bernstein's inequality, chance passes this test with a probability under e^-bar. Unlike a
 // z-score, that holds for a handful of failures too.
-pub fn Evidence.is_clear(self, bar: F64) -> Bool {
-  @extra > 0 and @surplus > 0 and @surplus * @surplus >= 2 * bar * (@variance + @surplus / 3)
+pub fn Evidence.is_clear(self, bar: Bar) -> Bool {
+  surplus = i128(@surplus)
+  @extra > 0
+    and surplus > 0
+    and 3 * surplus * surplus >= 2 * i128(bar) * (3 * i128(@variance) + surplus)
 }
 
 // Whether a larger share of the requests failed in the troubled period.
@@ -48,10 +60,19 @@ pub spec fn rate_rose(counts: Periods) -> Bool {
 fn extra_failures(troubled: Counts, baseline: Counts) -> Int {
   require baseline.requests() > 0
 
-  // This rounds up, so that rounding never makes an extra failure.
-  scaled = i128(troubled.requests()) * baseline.failures * one_failure
-  expected = Int((scaled + baseline.requests() - 1) / baseline.requests())
-  troubled.failures * one_failure - expected
+  troubled.failures * one_failure - expected_failures(troubled, baseline)
+}
+
+fn expected_failures(seen: Counts, baseline: Counts) -> Int {
+  scale(seen.requests() * one_failure, baseline.failures, baseline.requests())
+}
+
+// Returns `amount` times `part` over `whole`. It rounds up, so that rounding never adds to the
+// blame.
+fn scale(amount: Int, part: Int, whole: Int) -> Int {
+  require amount >= 0, part >= 0, whole > 0
+
+  Int((i128(amount) * part + whole - 1) / whole)
 }
 
 // The same, at an estimated rate. A rate that's far out of range means nothing, and is cut short so
@@ -70,20 +91,19 @@ pub fn compare(counts: Periods) -> Evidence {
 
   // These are the cell's terms in the Cochran-Mantel-Haenszel test.
   both = normal.plus(troubled)
-  requests = F64(both.requests())
-  rate = F64(both.failures) / requests
+  expected = expected_failures(troubled, both)
+  binomial = scale(expected, both.successes, both.requests())
   Evidence {
     extra: extra_failures(troubled, normal),
-    surplus: F64(troubled.failures) - F64(troubled.requests()) * rate,
-    variance: F64(troubled.requests()) * F64(normal.requests()) * rate * (1 - rate)
-      / (requests - 1),
+    surplus: troubled.failures * one_failure - expected,
+    variance: scale(binomial, normal.requests(), both.requests() - 1),
   }
 }
 
 // A borrowed baseline is rough. So only failures beyond twice its odds are surprising, and it's
 // given two more failures in case it was lucky. Twice its rate could leave no room for an outage.
-pub fn generous_rate(baseline: Counts) -> F64 {
-  Counts { ..baseline, failures: 2 * (baseline.failures + 2) }.failure_rate()
+pub fn generous(baseline: Counts) -> Counts {
+  Counts { ..baseline, failures: 2 * (baseline.failures + 2) }
 }
 
 // Compares a thin cell with its peers, or with the little that was seen of it if that failed more.
@@ -99,10 +119,10 @@ pub fn compare_with_peers(counts: Periods, peers: Counts) -> Evidence {
 pub fn compare_with_rate(seen: Counts, baseline: Counts) -> Evidence {
   require baseline.requests() > 0
 
-  allowed = F64(seen.requests()) * generous_rate(baseline)
+  allowed = expected_failures(seen, generous(baseline))
   Evidence {
     extra: extra_failures(seen, baseline),
-    surplus: F64(seen.failures) - allowed,
+    surplus: seen.failures * one_failure - allowed,
     variance: allowed,
   }
 }
@@ -131,13 +151,12 @@ pub data Tally {
   estimate: Estimate = Estimate {},
 }
 
-pub fn Tally.plus(self, other: Tally) -> Tally {
-  Tally {
-    counts: @counts.plus(other.counts),
-    compared: @compared.plus(other.compared),
-    new: @new.plus(other.new),
-    estimate: @estimate.plus(other.estimate),
-  }
+// A search spends much of its time here, and adding in place is faster than making a new Tally.
+pub fn Tally.add(edit self, other: Tally) {
+  @counts = @counts.plus(other.counts)
+  @compared = @compared.plus(other.compared)
+  @new = @new.plus(other.new)
+  @estimate = @estimate.plus(other.estimate)
 }
 
 // A group's size is its requests in the troubled period.
@@ -146,7 +165,7 @@ pub fn Tally.size(self) -> Int { @counts.troubled.requests() }
 pub fn Tally.extra(self) -> Int { @estimate.known + @estimate.new }
 
 // What it takes to be blamed.
-pub data Standard { min_size: Size, bar: F64, trusts_peers: Bool }
+pub data Standard { min_size: Size, bar: Bar, trusts_peers: Bool }
 
 pub type Verdict =
   | too_small    // The group is below the minimum size.

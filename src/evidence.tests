@@ -11,7 +11,30 @@ fn cell(normal: (Int, Int), troubled: (Int, Int)) -> Tally {
   Tally { counts, compared, estimate: Estimate { known: compared.extra } }
 }
 
-const standard = Standard { min_size: 100, bar: 5, trusts_peers: true }
+fn Tally.plus(self, other: Tally) -> Tally {
+  var sum = self
+  sum.add(other)
+  sum
+}
+
+const standard = Standard { min_size: 100, bar: 5_000_000, trusts_peers: true }
+
+expect bar_for(1) == single_test_bar + 1 and bar_for(1_000) == 9_903_488
+
+// Of 30 requests, 6 failed. Chance would put 4 of those in the troubled 20, with a variance of
+// 32/29.
+expect cell((1, 10), (5, 20)).compared
+  == Evidence { extra: 3_000_000, surplus: 1_000_000, variance: 1_103_449 }
+
+test "the largest counts don't overflow" {
+  half = 500_000_000_000
+  expect standard.judge(cell((0, half), (half, half))) == :worse
+  expect standard.judge(cell((half / 2, half), (half / 2, half))) == :no_evidence
+
+  counts = Periods { troubled: Counts { failures: 2 * half - 1 } }
+  new = compare_with_peers(counts, Counts { successes: 1 })
+  expect standard.judge(Tally { counts, new }) == :new
+}
 
 expect cell((10, 1_000), (70, 2_000)).extra() == 50 * one_failure
 expect cell((1, 3), (1, 1)).extra() == 666_666

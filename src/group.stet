@@ -25,7 +25,7 @@ pub fn Group.new(book: Ledger) -> Group {
 
 fn Group.add(edit self, at: u32, cell: Cell) {
   @members.push(at)
-  @tally = @tally.plus(cell.tally)
+  @tally.add(cell.tally)
   @cell_scores += fit(cell.tally)
 }
 

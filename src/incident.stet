@@ -1,6 +1,6 @@
 // An upload that's ready for questions.
 import ./counts { Counts, Measure, Periods }
-import ./evidence { Estimate, Standard, Tally, false_alarm_rate, rate_rose }
+import ./evidence { Estimate, Standard, Tally, rate_rose }
 import ./peers { Baseline }
 import ./refusal { refuse }
 import ./rows { Row, count_for }
@@ -89,8 +89,7 @@ pub fn Incident.new(take data: Upload, min_size: Size) -> Incident {
     cells.push(Cell(values, counts, baselines[cells.size]))
   }
 
-  // The more groups there are to try, the more a group has to stand out.
-  bar = (most_groups(data.attributes, cells.size) / false_alarm_rate).ln()
+  bar = evidence.bar_for(most_groups(data.attributes, cells.size))
   standard = Standard { min_size, bar, trusts_peers: not peers.are_misleading(data, baselines) }
   Incident { attributes: data.attributes, cells, standard, rows: data.rows }
 }
@@ -258,7 +257,7 @@ pub fn tally_of(cells: [Cell], labels: [Label]) -> Tally {
   for at, cell in cells {
     invariant adds_up(tally, cells[..at].filter(it => it.has(labels)))
 
-    if cell.has(labels) { tally = tally.plus(cell.tally) }
+    if cell.has(labels) { tally.add(cell.tally) }
   }
 
   tally

@@ -139,7 +139,7 @@ pub fn Ledger.open_tally(self, labels: [Label]) -> Tally {
   for at, cell in @about.cells {
     invariant adds_up(tally, share(@about.cells[..at], @entries, labels))
 
-    if @is_open[at] and cell.has(labels) { tally = tally.plus(cell.tally) }
+    if @is_open[at] and cell.has(labels) { tally.add(cell.tally) }
   }
 
   tally
@@ -232,7 +232,7 @@ pub fn Ledger.total(self, reason: Reason) -> Tally {
 
   var tally = Tally {}
   for entry in @entries {
-    if entry.reason == reason { tally = tally.plus(entry.tally) }
+    if entry.reason == reason { tally.add(entry.tally) }
   }
 
   tally

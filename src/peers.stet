@@ -32,13 +32,14 @@ data Peers { most_fragile: Counts? = none, most_growth: F64 = 1 }
 fn Peers.add(edit self, group: Periods) {
   growth = F64(group.troubled.requests()) / F64(group.normal.requests())
   @most_growth = max(@most_growth, growth)
-  if @most_fragile is some(best) and fragility(best) >= fragility(group.normal) { return }
+  if @most_fragile is some(best) and not is_more_fragile(group.normal, best) { return }
   @most_fragile = group.normal
 }
 
 // A small group may be more fragile than it looked, but one that never failed excuses nothing.
-fn fragility(normal: Counts) -> F64 {
-  if normal.failures == 0 { 0 } else { evidence.generous_rate(normal) }
+fn is_more_fragile(group: Counts, other: Counts) -> Bool {
+  group.failures > 0
+    and (other.failures == 0 or evidence.generous(group).fails_more_than(evidence.generous(other)))
 }
 
 // Returns a baseline for each cell that's thin, in the upload's order.
@@ -81,7 +82,7 @@ pub fn are_misleading(data: Upload, baselines: [Baseline?]) -> Bool {
   var past = Evidence {}
   for at, counts in data.cells.values() {
     peers = baselines[at]?.most_fragile else continue
-    if evidence.compare_with_rate(counts.troubled, peers).surplus >= 1 {
+    if evidence.compare_with_rate(counts.troubled, peers).surplus >= evidence.one_failure {
       past = past.plus(evidence.compare_with_rate(counts.normal, peers))
     }
   }

@@ -64,7 +64,7 @@ fn small_culprit(about: Incident, whole: Group, slices: [Group]) -> Group? {
 
   var rest = Tally {}
   for at, slice in slices {
-    if at != suspect { rest = rest.plus(slice.tally) }
+    if at != suspect { rest.add(slice.tally) }
   }
 
   is_alone = was_spared(rest, severity(small)) and not about.standard.judge(rest).blames()

@@ -41,6 +41,7 @@ pub fn Search.step(edit self, budget: Size) -> Progress {
     :reviewing(look) => match (look.advance(@book.about, @depth) else return :working) {
       :narrow_to(slice) => @stage = :reviewing(Review(slice))
       :set_aside(slice) => {
+        // allow(slow-guard): the next scan visits every cell too.
         @book.set_aside(slice.labels)
         @stage = :starting
       }
