@@ -123,6 +123,9 @@ pub fn guess(about: Incident, labels: [Label]) -> Event {
     any cell in about.cells { cell.has(labels) and rate_rose(cell.tally.counts) }
   }
 
+  claim result is :guess(shown)
+    and incident.bear_out(about.cells.filter(cell => cell.has(labels)), shown.verdict)
+
   tally = incident.tally_of(about.cells, labels)
   verdict = about.standard.judge(tally)
   names = about.spell(labels)

@@ -41,9 +41,17 @@ pub fn Evidence.plus(self, other: Evidence) -> Evidence {
   }
 }
 
+// Says that chance would give this surplus under one time in twenty. It takes about two failures,
+// and over 2.4 standard deviations. 5.99 is twice ln 20.
+pub spec fn is_beyond_chance(surplus: Int, variance: Int) -> Bool {
+  surplus > 0 and 3 * surplus * surplus >= 5_990_000 * (3 * variance + surplus)
+}
+
 // By Bernstein's inequality, chance passes this test with a probability under e^-bar. Unlike a
 // z-score, that holds for a handful of failures too.
 pub fn Evidence.is_clear(self, bar: Bar) -> Bool {
+  claim if result { @extra > 0 and is_beyond_chance(@surplus, @variance) }
+
   surplus = i128(@surplus)
   @extra > 0
     and surplus > 0
@@ -71,8 +79,19 @@ fn expected_failures(seen: Counts, baseline: Counts) -> Int {
 // blame.
 fn scale(amount: Int, part: Int, whole: Int) -> Int {
   require amount >= 0, part >= 0, whole > 0
+  claim 0 <= result and amount * part <= result * whole < amount * part + whole
 
   Int((i128(amount) * part + whole - 1) / whole)
+}
+
+// If a >= top / bottom, and b >= a * part / whole, then b >= (top / bottom) * (part / whole).
+proof fn scaling_chains(top: Int, a: Int, bottom: Int, b: Int, part: Int, whole: Int) {
+  require part >= 0, bottom >= 0, a * bottom >= top, b * whole >= a * part
+
+  claim b * whole * bottom >= top * part
+
+  prove b * whole * bottom >= a * part * bottom
+  prove a * bottom * part >= top * part
 }
 
 // The same, at an estimated rate. A rate that's far out of range means nothing, and is cut short so
@@ -82,9 +101,25 @@ pub fn extra_at_rate(troubled: Counts, rate: F64) -> Int {
   troubled.failures * one_failure - (expected.round().to_int() else panic("a rate is a number"))
 }
 
+// If a cell's rate didn't change, its failures fall into the two periods at random, whatever their
+// volumes. This says that `found` overstates neither how far the troubled period is above its share
+// of them, nor how sure that is. The formulas are the hypergeometric mean and variance.
+pub spec fn is_from_own_past(found: Evidence, counts: Periods) -> Bool {
+  normal = counts.normal.successes + counts.normal.failures
+  troubled = counts.troubled.successes + counts.troubled.failures
+  failures = counts.normal.failures + counts.troubled.failures
+  all = normal + troubled
+
+  found.surplus * all <= 1_000_000 * (counts.troubled.failures * all - troubled * failures)
+    and found.variance * all * all * (all - 1)
+      >= 1_000_000 * troubled * failures * (all - failures) * normal
+    and if normal == 0 or troubled == 0 { found == Evidence {} }
+}
+
 // Compares traffic with its own normal period.
 pub fn compare(counts: Periods) -> Evidence {
   claim if result.extra > 0 { rate_rose(counts) }
+  claim is_from_own_past(result, counts)
 
   Periods { normal, troubled } = counts
   if normal.requests() == 0 or troubled.requests() == 0 { return Evidence {} }
@@ -93,10 +128,22 @@ pub fn compare(counts: Periods) -> Evidence {
   both = normal.plus(troubled)
   expected = expected_failures(troubled, both)
   binomial = scale(expected, both.successes, both.requests())
+  variance = scale(binomial, normal.requests(), both.requests() - 1)
+  spec all = both.requests()
+  spec start = troubled.requests() * one_failure * both.failures
+  proof scaling_chains(start, expected, all, binomial, both.successes, all)
+  proof scaling_chains(
+    start * both.successes,
+    binomial,
+    all * all,
+    variance,
+    normal.requests(),
+    all - 1,
+  )
   Evidence {
     extra: extra_failures(troubled, normal),
     surplus: troubled.failures * one_failure - expected,
-    variance: scale(binomial, normal.requests(), both.requests() - 1),
+    variance,
   }
 }
 
@@ -182,6 +229,11 @@ pub fn Standard.judge(self, tally: Tally) -> Verdict {
   claim (result is :too_small) == (size < @min_size)
   claim if result is :worse { tally.compared.extra > 0 }
   claim if result is :new { tally.new.extra > 0 }
+  claim if result is :worse {
+    is_beyond_chance(tally.compared.surplus, tally.compared.variance)
+  }
+
+  claim if result is :new { is_beyond_chance(tally.new.surplus, tally.new.variance) }
 
   if tally.size() < @min_size { return :too_small }
   if tally.compared.is_clear(@bar) { return :worse }

@@ -1,7 +1,7 @@
 // An upload that's ready for questions.
 import ./counts { Counts, Measure, Periods }
-import ./evidence { Estimate, Standard, Tally, rate_rose }
-import ./peers { Baseline }
+import ./evidence { Estimate, Evidence, Standard, Tally, Verdict, is_beyond_chance, rate_rose }
+import ./peers { Baseline, has_thin_past }
 import ./refusal { refuse }
 import ./rows { Row, count_for }
 import ./upload { Attribute, Upload, Values, max_attributes }
@@ -20,8 +20,13 @@ pub type Cell { pub readonly values: Values, pub readonly tally: Tally }
     @tally.counts.normal == Counts {} or rate_rose(@tally.counts)
   }
 
-// Only a thin cell has a `baseline`.
+  // Every cell but a thin one is compared with its own past, and with nothing else.
+  claim evidence.is_from_own_past(@tally.compared, @tally.counts)
+    or (has_thin_past(@tally.counts) and @tally.compared == Evidence {})
+  claim has_thin_past(@tally.counts) or @tally.new == Evidence {}
+
 fn Cell.new(values: Values, counts: Periods, baseline: Baseline?) -> Cell {
+  proved require (baseline is not none) == has_thin_past(counts)
   claim result.values == values and result.tally.counts == counts
 
   compared = evidence.compare(counts)
@@ -243,7 +248,26 @@ proof fn regroup(cells: [Cell], rows: [Row], is_chosen: fn(Values) -> Bool, meas
 pub spec fn adds_up(tally: Tally, cells: [Cell]) -> Bool {
   (every measure: Measure { tally.counts.count(measure) == count_in(cells, measure) })
     and tally.compared.extra == cells.sum(cell => cell.tally.compared.extra)
+    and tally.compared.surplus == cells.sum(cell => cell.tally.compared.surplus)
+    and tally.compared.variance == cells.sum(cell => cell.tally.compared.variance)
     and tally.new.extra == cells.sum(cell => cell.tally.new.extra)
+    and tally.new.surplus == cells.sum(cell => cell.tally.new.surplus)
+    and tally.new.variance == cells.sum(cell => cell.tally.new.variance)
+}
+
+// **Not the mix.** Says that these cells, taken together, give the evidence that a verdict needs.
+pub spec fn bear_out(cells: [Cell], verdict: Verdict) -> Bool {
+  match verdict {
+    :worse => is_beyond_chance(
+      cells.sum(cell => cell.tally.compared.surplus),
+      cells.sum(cell => cell.tally.compared.variance),
+    )
+    :new => is_beyond_chance(
+      cells.sum(cell => cell.tally.new.surplus),
+      cells.sum(cell => cell.tally.new.variance),
+    )
+    :too_small | :mix | :no_evidence => true
+  }
 }
 
 // Adds up the cells that have these labels.

@@ -139,6 +139,12 @@ pub fn Ledger.open_tally(self, labels: [Label]) -> Tally {
   for at, cell in @about.cells {
     invariant adds_up(tally, share(@about.cells[..at], @entries, labels))
 
+    // This step makes the proof much quicker.
+    spec done = share(@about.cells[..at], @entries, labels)
+    prove identical(
+      share(@about.cells[..at + 1], @entries, labels),
+      if @is_open[at] and cell.has(labels) { done + [cell] } else { done },
+    )
     if @is_open[at] and cell.has(labels) { tally.add(cell.tally) }
   }
 
@@ -181,6 +187,7 @@ pub spec fn records(book: Ledger, before: Ledger, found: Finding) -> Bool {
     and count_in(credited, :troubled_successes) + count_in(credited, :troubled_failures)
       >= before.about.standard.min_size
     and found.verdict is :worse | :new
+    and incident.bear_out(credited, found.verdict)
     // **Not the mix.** Some exact kind of request in the group really fails more than it did.
     and if found.verdict is :worse {
       any cell in cells {

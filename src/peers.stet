@@ -12,7 +12,15 @@ import ./usual
 // larger.
 const max_growth = 10
 
+// The rule as README.md gives it.
+pub spec fn has_thin_past(counts: Periods) -> Bool {
+  normal = counts.normal.successes + counts.normal.failures
+  normal < 100 and counts.troubled.successes + counts.troubled.failures > 10 * normal
+}
+
 fn is_thin(counts: Periods) -> Bool {
+  claim result == has_thin_past(counts)
+
   not counts.normal.is_enough()
     and counts.troubled.requests() > max_growth * counts.normal.requests()
 }
@@ -44,6 +52,10 @@ fn is_more_fragile(group: Counts, other: Counts) -> Bool {
 
 // Returns a baseline for each cell that's thin, in the upload's order.
 pub fn for_thin_cells(data: Upload) -> List<Baseline?> {
+  claim result.size == data.cells.size and every at, counts in data.cells.values() {
+    (result[at] is not none) == has_thin_past(counts)
+  }
+
   cells = data.cells.values()
   thin_count = cells.count(is_thin)
   if thin_count == 0 { return List.filled(cells.size, none) }
