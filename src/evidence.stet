@@ -153,6 +153,32 @@ pub fn generous(baseline: Counts) -> Counts {
   Counts { ..baseline, failures: 2 * (baseline.failures + 2) }
 }
 
+// Says that a baseline is well known, and is given at least the room that this other group would
+// be.
+pub spec fn covers(baseline: Counts, successes: Int, failures: Int) -> Bool {
+  baseline.successes + baseline.failures >= 100
+    and (failures == 0
+      or baseline.failures > 0
+        and (baseline.failures + 2) * successes >= (failures + 2) * baseline.successes)
+}
+
+pub proof fn covering_is_transitive(a: Counts, b: Counts, successes: Int, failures: Int) {
+  require successes >= 0,
+    failures >= 0,
+    covers(a, b.successes, b.failures),
+    covers(b, successes, failures)
+
+  claim covers(a, successes, failures)
+
+  if failures > 0 {
+    prove (a.failures + 2) * ((b.failures + 2) * successes)
+      >= (a.failures + 2) * ((failures + 2) * b.successes)
+    prove (failures + 2) * ((a.failures + 2) * b.successes)
+      >= (failures + 2) * ((b.failures + 2) * a.successes)
+    prove (b.failures + 2) * ((a.failures + 2) * successes - (failures + 2) * a.successes) >= 0
+  }
+}
+
 // Compares a thin cell with its peers, or with the little that was seen of it if that failed more.
 pub fn compare_with_peers(counts: Periods, peers: Counts) -> Evidence {
   require peers.requests() > 0

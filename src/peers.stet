@@ -2,10 +2,10 @@
 //
 // A cell's peers are the groups around it that the normal period knew well: those that share one of
 // its labels, or two, or all but one.
-import ./counts { Counts, Periods }
-import ./division { Division }
-import ./evidence { Evidence }
-import ./upload { Upload }
+import ./counts { Counts, Measure, Periods }
+import ./division { Division, count_around }
+import ./evidence { Evidence, covers }
+import ./upload { Upload, Values }
 import ./usual
 
 // A few normal requests still serve for a troubled period that's no more than this many times
@@ -35,9 +35,77 @@ pub data Baseline {
 }
 
 // The extremes among a cell's peers so far.
-data Peers { most_fragile: Counts? = none, most_growth: F64 = 1 }
+type Peers { most_fragile: Counts? = none, most_growth: F64 = 1 }
+  claim if @most_fragile is some(best) { best.is_enough() }
+
+spec fn Peers.cover(self, successes: Int, failures: Int) -> Bool {
+  successes + failures < 100 or @most_fragile is some(best) and covers(best, successes, failures)
+}
+
+spec fn Peers.improve_on(self, before: Peers) -> Bool {
+  if before.most_fragile is some(was) { @cover(was.successes, was.failures) }
+}
+
+proof fn cover_is_kept(peers: Peers, before: Peers, successes: Int, failures: Int) {
+  require successes >= 0, failures >= 0, peers.improve_on(before), before.cover(successes, failures)
+
+  claim peers.cover(successes, failures)
+
+  if successes + failures >= 100
+      and peers.most_fragile is some(best)
+      and before.most_fragile is some(was) {
+    evidence.covering_is_transitive(best, was, successes, failures)
+  }
+}
+
+// Says that each thin cell's peers take in its group for these attributes.
+spec fn have_met(peers: [Peers], cells: [MapEntry<Values, Periods>], attributes: [Int]) -> Bool {
+  peers.size == cells.size and every at, cell in cells {
+    if has_thin_past(cell.value) {
+      peers[at].cover(
+        count_around(cells, cell.key, attributes, :normal_successes),
+        count_around(cells, cell.key, attributes, :normal_failures),
+      )
+    }
+  }
+}
+
+spec fn all_improve(peers: [Peers], before: [Peers]) -> Bool {
+  peers.size == before.size and every at, was in before { peers[at].improve_on(was) }
+}
+
+proof fn meetings_are_kept(
+  peers: [Peers],
+  before: [Peers],
+  cells: [MapEntry<Values, Periods>],
+  attributes: [Int],
+) {
+  require all_improve(peers, before), have_met(before, cells, attributes)
+
+  claim have_met(peers, cells, attributes)
+
+  prove every at, cell in cells {
+    if has_thin_past(cell.value) {
+      peers[at].cover(
+        count_around(cells, cell.key, attributes, :normal_successes),
+        count_around(cells, cell.key, attributes, :normal_failures),
+      )
+    }
+  } by {
+    cover_is_kept(
+      peers[at],
+      before[at],
+      count_around(cells, cell.key, attributes, :normal_successes),
+      count_around(cells, cell.key, attributes, :normal_failures),
+    )
+  }
+}
 
 fn Peers.add(edit self, group: Periods) {
+  proved require group.normal.is_enough()
+
+  claim @improve_on(old self) and @cover(group.normal.successes, group.normal.failures)
+
   growth = F64(group.troubled.requests()) / F64(group.normal.requests())
   @most_growth = max(@most_growth, growth)
   if @most_fragile is some(best) and not is_more_fragile(group.normal, best) { return }
@@ -56,15 +124,44 @@ pub fn for_thin_cells(data: Upload) -> List<Baseline?> {
     (result[at] is not none) == has_thin_past(counts)
   }
 
+  // A baseline is at least as fragile as every well-known group of one or two labels around its
+  // cell.
+  spec entries = data.cells.entry_list()
+  claim every attributes: List<Int> {
+    every at, cell in entries {
+      if is_one_or_two(attributes, data.attributes.size) and result[at] is some(baseline) {
+        successes = count_around(entries, cell.key, attributes, :normal_successes)
+        failures = count_around(entries, cell.key, attributes, :normal_failures)
+        successes + failures < 100 or covers(baseline.most_fragile, successes, failures)
+      }
+    }
+  }
+
   cells = data.cells.values()
   thin_count = cells.count(is_thin)
   if thin_count == 0 { return List.filled(cells.size, none) }
 
   var peers = List.filled(cells.size, Peers {})
   var rates = List.filled(cells.size, data.total.normal.failure_rate())
-  for level in attribute_choices(data.attributes.size) {
+  levels = attribute_choices(data.attributes.size)
+  for done, level in levels {
+    invariant peers.size == cells.size
+    invariant every earlier in 0..done {
+      every attributes in levels[earlier] { have_met(peers, entries, attributes) }
+    }
+
     divisions = level.map(attributes => Division(data, attributes))
-    for groups in divisions { offer(edit peers, cells, groups) }
+    for at, groups in divisions {
+      invariant peers.size == cells.size
+      invariant every earlier in 0..done {
+        every attributes in levels[earlier] { have_met(peers, entries, attributes) }
+      }
+
+      invariant every earlier in 0..at { have_met(peers, entries, level[earlier]) }
+
+      offer(edit peers, cells, groups, proof_only(entries), proof_only(level[at]))
+    }
+
     usual.fit(edit rates, cells, divisions)
   }
 
@@ -102,24 +199,97 @@ pub fn are_misleading(data: Upload, baselines: [Baseline?]) -> Bool {
   past.is_clear(evidence.single_test_bar)
 }
 
+pub spec fn is_one_or_two(attributes: [Int], count: Int) -> Bool {
+  match attributes {
+    [first] => 0 <= first < count
+    [first, second] => 0 <= first < second < count
+    else => false
+  }
+}
+
 // The attributes that peers may share, in levels from the widest groups to the narrowest.
 fn attribute_choices(count: Size) -> List<List<List<Int>>> {
+  claim result.size == 3 and every attributes: List<Int> {
+    if is_one_or_two(attributes, count) { result[attributes.size - 1].has(attributes) }
+  }
+
   all = List.filled_by(count, at => at)
   var ones = List<List<Int>>(), twos = List<List<Int>>(), all_but_one = List<List<Int>>()
-  for first in all {
+  for first in 0..count {
+    invariant every a in 0..first {
+      ones.has([a]) and every b in a + 1..count { twos.has([a, b]) }
+    }
+
     ones.push([first])
-    for second in first + 1..count { twos.push([first, second]) }
+    for second in first + 1..count {
+      invariant every a in 0..first {
+        every b in a + 1..count { twos.has([a, b]) }
+      }
+
+      invariant every b in first + 1..second { twos.has([first, b]) }
+
+      twos.push([first, second])
+    }
+
     if count > 3 { all_but_one.push(all.filter(at => at != first)) }
+  }
+
+  prove every attributes: List<Int> {
+    if is_one_or_two(attributes, count) {
+      if attributes.size == 1 {
+        attributes == [attributes[0]] and ones.has([attributes[0]])
+      } else {
+        attributes == [attributes[0], attributes[1]] and twos.has([attributes[0], attributes[1]])
+      }
+    }
   }
 
   [ones, twos, all_but_one]
 }
 
 // Gives each thin cell its group in this division, if that's well known.
-fn offer(edit peers: [Peers], cells: [Periods], groups: Division) {
+fn offer(
+  edit peers: [Peers],
+  cells: [Periods],
+  groups: Division,
+  entries: ProofOnly<List<MapEntry<Values, Periods>>>,
+  attributes: ProofOnly<List<Int>>,
+) {
+  proved require groups.divides(entries, attributes) and peers.size == cells.size
+  proved require cells.size == entries.size
+    and every at, entry in entries { cells[at] == entry.value }
+
+  claim have_met(peers, entries, attributes)
+  claim every other: List<Int> {
+    if have_met(old peers, entries, other) { have_met(peers, entries, other) }
+  } by {
+    meetings_are_kept(peers, old peers, entries, other)
+  }
+
   totals = groups.totals(cells)
   for at, counts in cells {
+    invariant all_improve(peers, old peers)
+    invariant every later in at..cells.size { identical(peers[later], (old peers)[later]) }
+    invariant every done in 0..at {
+      if has_thin_past(cells[done]) {
+        peers[done].cover(
+          count_around(entries, entries[done].key, attributes, :normal_successes),
+          count_around(entries, entries[done].key, attributes, :normal_failures),
+        )
+      }
+    }
+
     group = totals[Int(groups.group_of[at])]
+    prove every measure: Measure {
+      group.count(measure) == count_around(entries, entries[at].key, attributes, measure)
+    } by {
+      division.a_group_is_around_its_cells(
+        groups, entries, cells, attributes, at, cells.size, measure,
+      )
+    }
+
+    prove group.count(:normal_successes) == group.normal.successes
+      and group.count(:normal_failures) == group.normal.failures
     if is_thin(counts) and group.normal.is_enough() { peers[at].add(group) }
   }
 }
