@@ -179,18 +179,60 @@ pub proof fn covering_is_transitive(a: Counts, b: Counts, successes: Int, failur
   }
 }
 
+// Says that `allowed`, in millionths, is at least what these requests would fail at twice the odds
+// of `failures` to `successes`.
+pub spec fn allows_twice(allowed: Int, seen: Counts, successes: Int, failures: Int) -> Bool {
+  allowed * (successes + 2 * failures)
+    >= 1_000_000 * (seen.successes + seen.failures) * 2 * failures
+}
+
+pub proof fn lower_odds_are_allowed(
+  allowed: Int,
+  seen: Counts,
+  baseline: Counts,
+  successes: Int,
+  failures: Int,
+) {
+  require allowed >= 0, successes >= 0, failures >= 0
+  require allows_twice(allowed, seen, baseline.successes, baseline.failures + 2)
+  require (baseline.failures + 2) * successes >= failures * baseline.successes
+
+  claim allows_twice(allowed, seen, successes, failures)
+
+  rest = 1_000_000 * (seen.successes + seen.failures) - allowed
+  prove allowed * ((baseline.failures + 2) * successes) >= allowed * (failures * baseline.successes)
+  prove failures * (allowed * baseline.successes) >= failures * (2 * (baseline.failures + 2) * rest)
+  prove (baseline.failures + 2) * (allowed * successes - 2 * failures * rest) >= 0
+}
+
 // Compares a thin cell with its peers, or with the little that was seen of it if that failed more.
 pub fn compare_with_peers(counts: Periods, peers: Counts) -> Evidence {
   require peers.requests() > 0
   claim if result.extra > 0 { counts.normal == Counts {} or rate_rose(counts) }
+  claim result.surplus == 1_000_000 * counts.troubled.failures - result.variance
+  claim if not counts.normal.is_enough() and peers.is_enough() {
+    allows_twice(result.variance, counts.troubled, peers.successes, peers.failures + 2)
+  }
 
   Periods { normal, troubled } = counts
-  compare_with_rate(troubled, if normal.fails_more_than(peers) { normal } else { peers })
+  if not normal.fails_more_than(peers) { return compare_with_rate(troubled, peers) }
+
+  found = compare_with_rate(troubled, normal)
+  prove if not normal.is_enough() and peers.is_enough() {
+    allows_twice(found.variance, troubled, peers.successes, peers.failures + 2)
+  } by {
+    prove normal.failures * peers.successes > peers.failures * normal.successes
+    prove normal.successes <= peers.successes
+    lower_odds_are_allowed(found.variance, troubled, normal, peers.successes, peers.failures + 2)
+  }
+
+  found
 }
 
 // Compares some requests with a borrowed baseline.
 pub fn compare_with_rate(seen: Counts, baseline: Counts) -> Evidence {
   require baseline.requests() > 0
+  claim allows_twice(result.variance, seen, baseline.successes, baseline.failures + 2)
 
   allowed = expected_failures(seen, generous(baseline))
   Evidence {

@@ -1,7 +1,10 @@
 // An upload that's ready for questions.
 import ./counts { Counts, Measure, Periods }
-import ./evidence { Estimate, Evidence, Standard, Tally, Verdict, is_beyond_chance, rate_rose }
-import ./peers { Baseline, has_thin_past }
+import ./division { agree }
+import ./evidence {
+  Estimate, Evidence, Standard, Tally, Verdict, allows_twice, is_beyond_chance, rate_rose,
+}
+import ./peers { Baseline, has_thin_past, is_one_or_two }
 import ./refusal { refuse }
 import ./rows { Row, count_for }
 import ./upload { Attribute, Upload, Values, max_attributes }
@@ -23,11 +26,22 @@ pub type Cell { pub readonly values: Values, pub readonly tally: Tally }
   // Every cell but a thin one is compared with its own past, and with nothing else.
   claim evidence.is_from_own_past(@tally.compared, @tally.counts)
     or (has_thin_past(@tally.counts) and @tally.compared == Evidence {})
-  claim has_thin_past(@tally.counts) or @tally.new == Evidence {}
+  claim if has_thin_past(@tally.counts) {
+    @tally.new.surplus == 1_000_000 * @tally.counts.troubled.failures - @tally.new.variance
+  } else {
+    @tally.new == Evidence {}
+  }
+
+spec fn Cell.is_judged_by(self, peers: Counts) -> Bool {
+  if peers.successes + peers.failures >= 100 {
+    allows_twice(@tally.new.variance, @tally.counts.troubled, peers.successes, peers.failures + 2)
+  }
+}
 
 fn Cell.new(values: Values, counts: Periods, baseline: Baseline?) -> Cell {
   proved require (baseline is not none) == has_thin_past(counts)
   claim result.values == values and result.tally.counts == counts
+  claim if baseline is some(thin) { result.is_judged_by(thin.most_fragile) }
 
   compared = evidence.compare(counts)
   tally = match baseline {
@@ -66,6 +80,76 @@ pub type Incident {
   claim @attributes.all_distinct(attribute => attribute.name)
   claim every row in @rows { row.is_numbered_by(@attributes) }
 
+  // **Well-known traffic.** A thin cell is allowed twice the odds of each group of one or two
+  // labels around it that had 100 normal requests.
+  claim every common: List<Int> {
+    every cell in @cells {
+      if is_one_or_two(common, @attributes.size) and has_thin_past(cell.tally.counts) {
+        is_allowed_for(cell, around(@cells, cell, common))
+      }
+    }
+  }
+
+// The cells that have the same values as this one for the `common` attributes.
+pub spec fn around(cells: [Cell], cell: Cell, common: [Int]) -> [Cell] {
+  cells.filter(other => agree(other.values, cell.values, common))
+}
+
+spec fn is_allowed_for(cell: Cell, group: [Cell]) -> Bool {
+  successes = count_in(group, :normal_successes)
+  failures = count_in(group, :normal_failures)
+  successes + failures < 100
+    or allows_twice(cell.tally.new.variance, cell.tally.counts.troubled, successes, failures)
+}
+
+spec fn are_made_from(cells: [Cell], entries: [MapEntry<Values, Periods>]) -> Bool {
+  cells.size == entries.size and every at, cell in cells {
+    cell.values == entries[at].key and cell.tally.counts == entries[at].value
+  }
+}
+
+proof fn groups_are_kept(
+  cells: [Cell],
+  entries: [MapEntry<Values, Periods>],
+  cell: Cell,
+  common: [Int],
+  measure: Measure,
+) {
+  require are_made_from(cells, entries)
+
+  claim count_in(around(cells, cell, common), measure)
+    == division.count_around(entries, cell.values, common, measure)
+  claim count_in(around(cells, cell, common), measure) >= 0
+
+  if cells.size > 0 {
+    groups_are_kept(cells[..cells.size - 1], entries[..cells.size - 1], cell, common, measure)
+  }
+}
+
+proof fn baselines_allow_for_groups(
+  cells: [Cell],
+  entries: [MapEntry<Values, Periods>],
+  cell: Cell,
+  baseline: Counts,
+  common: [Int],
+) {
+  spec successes = division.count_around(entries, cell.values, common, :normal_successes)
+  spec failures = division.count_around(entries, cell.values, common, :normal_failures)
+
+  require are_made_from(cells, entries), cell.is_judged_by(baseline)
+  require successes + failures < 100 or evidence.covers(baseline, successes, failures)
+
+  claim is_allowed_for(cell, around(cells, cell, common))
+
+  groups_are_kept(cells, entries, cell, common, :normal_successes)
+  groups_are_kept(cells, entries, cell, common, :normal_failures)
+  if successes + failures >= 100 {
+    evidence.lower_odds_are_allowed(
+      cell.tally.new.variance, cell.tally.counts.troubled, baseline, successes, failures,
+    )
+  }
+}
+
 // Says that each row is in just one cell, and that each cell has the total of its rows.
 pub spec fn holds_rows(cells: [Cell], rows: [Row]) -> Bool {
   cells.all_distinct(cell => cell.values)
@@ -88,10 +172,24 @@ pub fn Incident.new(take data: Upload, min_size: Size) -> Incident {
   for values, counts in data.cells {
     invariant cells.size + _rest.size() == entries.size
     invariant every at, cell in cells {
-      cell.values == entries[at].key and cell.tally.counts == entries[at].value
+      cell.values == entries[at].key
+        and cell.tally.counts == entries[at].value
+        and if baselines[at] is some(thin) { cell.is_judged_by(thin.most_fragile) }
     }
 
     cells.push(Cell(values, counts, baselines[cells.size]))
+  }
+
+  prove every common: List<Int> {
+    every at, cell in cells {
+      if is_one_or_two(common, data.attributes.size) and baselines[at] is not none {
+        is_allowed_for(cell, around(cells, cell, common))
+      }
+    }
+  } by {
+    if baselines[at] is some(thin) {
+      baselines_allow_for_groups(cells, entries, cell, thin.most_fragile, common)
+    }
   }
 
   bar = evidence.bar_for(most_groups(data.attributes, cells.size))
@@ -268,6 +366,52 @@ pub spec fn bear_out(cells: [Cell], verdict: Verdict) -> Bool {
     )
     :too_small | :mix | :no_evidence => true
   }
+}
+
+// Says that a cell fails at no more than twice the odds that this well-known group always did.
+pub spec fn fails_like(cell: Cell, group: [Cell]) -> Bool {
+  successes = count_in(group, :normal_successes)
+  failures = count_in(group, :normal_failures)
+  now = cell.tally.counts.troubled
+  successes + failures >= 100 and now.failures * successes <= 2 * failures * now.successes
+}
+
+// **Busier traffic isn't new.** Volume plays no part, so no change of mix alone can break this.
+pub proof fn well_known_traffic_is_never_new(about: Incident, group: [Cell]) {
+  require every cell in group { about.cells.has(cell) }
+  require every cell in group {
+    not has_thin_past(cell.tally.counts) or any common: List<Int> {
+      is_one_or_two(common, about.attributes.size)
+        and fails_like(cell, around(about.cells, cell, common))
+    }
+  }
+
+  claim not bear_out(group, :new)
+
+  prove every cell in group {
+    every common: List<Int> {
+      if has_thin_past(cell.tally.counts)
+          and is_one_or_two(common, about.attributes.size)
+          and fails_like(cell, around(about.cells, cell, common)) {
+        cell.tally.new.surplus <= 0
+      }
+    }
+  } by {
+    has_no_surplus(cell, around(about.cells, cell, common))
+  }
+
+  prove every cell in group { cell.tally.new.surplus <= 0 }
+}
+
+proof fn has_no_surplus(cell: Cell, group: [Cell]) {
+  require has_thin_past(cell.tally.counts), is_allowed_for(cell, group), fails_like(cell, group)
+
+  claim cell.tally.new.surplus <= 0
+
+  successes = count_in(group, :normal_successes)
+  failures = count_in(group, :normal_failures)
+  prove failures >= 0
+  prove cell.tally.new.surplus * (successes + 2 * failures) <= 0
 }
 
 // Adds up the cells that have these labels.
