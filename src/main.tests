@@ -1,7 +1,9 @@
 // These tests run the real main on a simulated network and clock.
-import json
+import json { Json }
 import tasks
 import server/scenarios { checkpoint, send_sigterm, wait, write_bytes }
+import ./counts { Periods }
+import ./samples { Traffic, Value }
 
 with scenarios
 
@@ -382,5 +384,146 @@ test "so are those with gaps in their normal rows, or in one region, or on one e
     )
     _ = upload_grid(rows, attributes)
     _ = credit_for_only("worse {labels}")
+  })
+}
+
+// The rest of this file checks every reply to generated calls against a plain list of the rows. It
+// covers what the proofs leave out: the CSV, the words of a request, the JSON and the order of
+// calls.
+
+type Which = s | t
+type Column = Int where 0 <= it < 4
+type Call = guess(Column, Value) | exclude(Which, Column, Value) | more(Which) | cancel(Which)
+type Calls = List<Call> where it.size <= 12
+
+fn Call.line(self) -> Text {
+  match self {
+    :guess(column, value) => "guess x {column}={value.name}"
+    :exclude(which, column, value) => "exclude {which.name} {column}={value.name}"
+    :more(which) => "more {which.name} pause=1"
+    :cancel(which) => "cancel {which.name}"
+  }
+}
+
+data Outcomes is Json { successes: Int, failures: Int }
+data Shown is Json { normal: Outcomes, troubled: Outcomes }
+
+fn expect_counts(event: json.Doc, field: Str, rows: [Traffic]) {
+  Periods { normal, troubled } = samples.plain_counts(rows)
+  expect json.decode<Shown>(event.at(field).json()) == Shown {
+    normal: Outcomes { successes: normal.successes, failures: normal.failures },
+    troubled: Outcomes { successes: troubled.successes, failures: troubled.failures },
+  }
+}
+
+fn labels_in(event: json.Doc) -> Map<Text, Text> {
+  json.decode<Map<Text, Text>>(event.at("labels").json())
+}
+
+// Where the rows stand in one search.
+data Model { open: List<Traffic>, explained: List<Traffic> = [], excluded: List<Traffic> = [] }
+
+fn Model.remove(edit self, labels: Map<Text, Text>) -> List<Traffic> {
+  removed = @open.filter(row => row.has(labels))
+  @open.retain(row => not row.has(labels))
+  removed
+}
+
+// Every generated group has 100 troubled requests or none, so nothing is set aside as too small.
+fn Model.expect_account(self, event: json.Doc) {
+  expect_counts(event, "explained", @explained)
+  expect_counts(event, "excluded", @excluded)
+  expect_counts(event, "too_small", [])
+  expect_counts(event, "unexplained", @open)
+}
+
+fn expect_reply(event: json.Doc, call: Call, rows: [Traffic], edit models: Map<Text, Model>) {
+  kind = event.at("event").as_text()
+  match call {
+    :guess(column, value) => {
+      labels = Map.of_pairs([("{column}", Text(value.name))])
+      expect kind == "guess" and labels_in(event) == labels
+      expect_counts(event, "matched", rows.filter(row => row.has(labels)))
+    }
+    :exclude(which, _, _) | :more(which) | :cancel(which) if not models.has(which.name) => {
+      expect event.at("code").as_text() == "unknown"
+    }
+    :exclude(which, column, value) => {
+      labels = Map.of_pairs([("{column}", Text(value.name))])
+      expect kind == "excluded" and labels_in(event) == labels
+      removed = models[which.name].remove(labels)
+      expect_counts(event, "removed", removed)
+      models[which.name].excluded.append(removed)
+    }
+    :more(_) => expect kind == "ok"
+    :cancel(which) => {
+      expect kind == "canceled"
+      models[which.name].expect_account(event)
+      _ = models.swap_remove(which.name)
+    }
+  }
+}
+
+fn expect_progress(event: json.Doc, search: Str, rows: [Traffic], edit models: Map<Text, Model>) {
+  expect models.has(search)
+  match event.at("event").as_text() else "" {
+    "finding" => {
+      labels = labels_in(event)
+      credited = models[search].remove(labels)
+      expect_counts(event, "matched", rows.filter(row => row.has(labels)))
+      expect_counts(event, "credited", credited)
+      expect samples.plain_counts(credited).troubled.requests() >= 100
+      models[search].explained.append(credited)
+    }
+    "done" => {
+      models[search].expect_account(event)
+      _ = models.swap_remove(search)
+    }
+    else => expect event.at("event").as_text() is some("started" | "paused")
+  }
+}
+
+test "two searches, steered by any calls, agree with a plain list of the rows" (
+  traffic: List<Traffic>,
+  calls: Calls,
+  is_pipelined: Bool,
+) {
+  // These give every label a row, and the searches something to find.
+  rows = traffic + Value.all.map(value => Traffic {
+    ..samples.quiet,
+    values: [value; 4],
+    troubled: samples.Load { hundreds: 2, percent_failing: 40 * Int(value) },
+  })
+
+  var requests: List<Text> = ["s search x pause=0", "t search x pause=1"]
+  for at, call in calls { requests.push("{at} {call.line()}") }
+  with_server(() => {
+    expect ask("a", "u upload x\n{samples.csv_of_traffic(rows)}.") == ["u incident"]
+    lines = if is_pipelined {
+      send("a", requests.join("\n"))
+    } else {
+      requests.flat_map(request => send("a", request))
+    }
+
+    var models = Map.of(Which.all, which => (Text(which.name), Model { open: rows })), answered = 0
+    for line in lines {
+      event = json.parse(line)
+      id = event.at("call").as_text() else panic("no call in {line}")
+      if id == "{answered}" {
+        expect_reply(event, calls[answered], rows, edit models)
+        answered += 1
+      } else {
+        expect_progress(event, id, rows, edit models)
+      }
+    }
+
+    // Each search that's left runs to its end.
+    for search in models.keys() {
+      for line in send("a", "m more {search}")[1..] {
+        expect_progress(json.parse(line), search, rows, edit models)
+      }
+    }
+
+    expect answered == calls.size and models.is_empty()
   })
 }

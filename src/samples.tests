@@ -1,9 +1,14 @@
 // Incidents for tests.
+import ./counts { Counts, Periods }
 import ./incident { Incident }
 import ./upload
 
 // Each row is a cell's values, and then its normal and troubled periods as failures/requests.
 pub fn from_rows(attributes: Str, rows: [Str], min_size: Size = 100) -> Frozen<Incident> {
+  Frozen.of(Incident(upload.parse(csv_of(attributes, rows)), min_size))
+}
+
+fn csv_of(attributes: Str, rows: [Str]) -> Text {
   var text = "period,{attributes},successes,failures\n"
   for row in rows {
     [values, normal, troubled] = row.words().list() else panic("a row has three words")
@@ -13,7 +18,7 @@ pub fn from_rows(attributes: Str, rows: [Str], min_size: Size = 100) -> Frozen<I
     }
   }
 
-  Frozen.of(Incident(upload.parse(text), min_size))
+  text
 }
 
 // A cell of a small generated incident, in which few values make for many overlaps.
@@ -34,11 +39,31 @@ pub const quiet = Traffic {
   troubled: Load { hundreds: 1, percent_failing: 0 },
 }
 
-// The attributes are called 0 to 3.
 pub fn from_traffic(traffic: [Traffic], min_size: Size) -> Frozen<Incident> {
-  rows = ([quiet] + traffic).map(it => {
+  Frozen.of(Incident(upload.parse(csv_of_traffic([quiet] + traffic)), min_size))
+}
+
+// The attributes are called 0 to 3.
+pub fn csv_of_traffic(traffic: [Traffic]) -> Text {
+  rows = traffic.map(it => {
     "{it.values.map(value => value.name).join(",")} {it.normal.share()} {it.troubled.share()}"
   })
 
-  from_rows("0,1,2,3", rows.map(row => row[..]), min_size)
+  csv_of("0,1,2,3", rows.map(row => row[..]))
+}
+
+pub fn Traffic.has(self, labels: Map<Text, Text>) -> Bool {
+  labels.all((name, value) => @values[name.to_int() else panic("a number")].name == value)
+}
+
+pub fn plain_counts(traffic: [Traffic]) -> Periods {
+  Periods {
+    normal: add_loads(traffic.map(it => it.normal)),
+    troubled: add_loads(traffic.map(it => it.troubled)),
+  }
+}
+
+fn add_loads(loads: [Load]) -> Counts {
+  failures = loads.sum(load => load.failures())
+  Counts { successes: loads.sum(load => load.requests()) - failures, failures }
 }

@@ -1,7 +1,6 @@
 import random
-import ./counts { Counts, Periods }
 import ./mixes { Stream }
-import ./samples { Load, Traffic }
+import ./samples { Load, Traffic, plain_counts }
 import ./surges
 
 fn run(edit search: Search) -> List<Finding> {
@@ -87,22 +86,6 @@ test "small groups that were hit together are blamed together" {
     "eu,watch 0/10 10/10",
     "us,phone 10/1000 10/1000",
   ]) == ["worse eu"]
-}
-
-fn Traffic.has(self, labels: Map<Text, Text>) -> Bool {
-  labels.all((name, value) => @values[name.to_int() else panic("a number")].name == value)
-}
-
-fn plain_counts(traffic: [Traffic]) -> Periods {
-  Periods {
-    normal: add_loads(traffic.map(it => it.normal)),
-    troubled: add_loads(traffic.map(it => it.troubled)),
-  }
-}
-
-fn add_loads(loads: [Load]) -> Counts {
-  failures = loads.sum(load => load.failures())
-  Counts { successes: loads.sum(load => load.requests()) - failures, failures }
 }
 
 test "findings match the uploaded rows, share none, and are large enough" (
