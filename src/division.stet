@@ -1,4 +1,6 @@
 // Divides an upload's cells into groups, by their values for some of the attributes.
+part proofs/division
+
 import ./counts { Measure, Periods }
 import ./upload { Upload, Values, max_attributes }
 
@@ -34,18 +36,6 @@ fn key_of(values: Values, attributes: [Int]) -> Values {
   var key: Values = [0; max_attributes]
   for at in attributes { key[at] = values[at] }
   key
-}
-
-spec fn is_key(key: Values, values: Values, attributes: [Int]) -> Bool {
-  every at in 0..max_attributes {
-    key[at] == if attributes.has(at) { values[at] } else { 0 }
-  }
-}
-
-proof fn keys_agree(a: Values, b: Values, one: Values, other: Values, attributes: [Int]) {
-  require is_key(a, one, attributes), is_key(b, other, attributes)
-
-  claim (a == b) == agree(one, other, attributes)
 }
 
 pub fn Division.new(data: Upload, attributes: [Int]) -> Division {
@@ -86,27 +76,6 @@ pub spec fn Division.count(self, cells: [Periods], group: Int, measure: Measure)
   last = cells.last() else return 0
   is_member = @group_of.get(cells.size - 1) is some(number) and number == group
   @count(cells[..cells.size - 1], group, measure) + if is_member { last.count(measure) } else { 0 }
-}
-
-pub proof fn a_group_is_around_its_cells(
-  groups: Division,
-  cells: [MapEntry<Values, Periods>],
-  counts: [Periods],
-  attributes: [Int],
-  at: Int,
-  done: Int,
-  measure: Measure,
-) {
-  require groups.divides(cells, attributes), 0 <= at < cells.size, 0 <= done <= cells.size
-  require counts.size == cells.size, every i, cell in cells { counts[i] == cell.value }
-  decreases done
-
-  claim groups.count(counts[..done], Int(groups.group_of[at]), measure)
-    == count_around(cells[..done], cells[at].key, attributes, measure)
-
-  if done > 0 {
-    a_group_is_around_its_cells(groups, cells, counts, attributes, at, done - 1, measure)
-  }
 }
 
 // Adds up the cells of each group.

@@ -4,6 +4,8 @@
 // cells'. So moving traffic from one cell to another adds nothing. A thin cell is also compared
 // with its peers, but that alone never shows that it got worse: it may always have differed from
 // them.
+part proofs/evidence
+
 import ./counts { Counts, Periods }
 
 // Evidence has fractions of a failure, which are kept in millionths so that they add up exactly.
@@ -84,16 +86,6 @@ fn scale(amount: Int, part: Int, whole: Int) -> Int {
   Int((i128(amount) * part + whole - 1) / whole)
 }
 
-// If a >= top / bottom, and b >= a * part / whole, then b >= (top / bottom) * (part / whole).
-proof fn scaling_chains(top: Int, a: Int, bottom: Int, b: Int, part: Int, whole: Int) {
-  require part >= 0, bottom >= 0, a * bottom >= top, b * whole >= a * part
-
-  claim b * whole * bottom >= top * part
-
-  prove b * whole * bottom >= a * part * bottom
-  prove a * bottom * part >= top * part
-}
-
 // The same, at an estimated rate. A rate that's far out of range means nothing, and is cut short so
 // that sums fit.
 pub fn extra_at_rate(troubled: Counts, rate: F64) -> Int {
@@ -162,47 +154,11 @@ pub spec fn covers(baseline: Counts, successes: Int, failures: Int) -> Bool {
         and (baseline.failures + 2) * successes >= (failures + 2) * baseline.successes)
 }
 
-pub proof fn covering_is_transitive(a: Counts, b: Counts, successes: Int, failures: Int) {
-  require successes >= 0,
-    failures >= 0,
-    covers(a, b.successes, b.failures),
-    covers(b, successes, failures)
-
-  claim covers(a, successes, failures)
-
-  if failures > 0 {
-    prove (a.failures + 2) * ((b.failures + 2) * successes)
-      >= (a.failures + 2) * ((failures + 2) * b.successes)
-    prove (failures + 2) * ((a.failures + 2) * b.successes)
-      >= (failures + 2) * ((b.failures + 2) * a.successes)
-    prove (b.failures + 2) * ((a.failures + 2) * successes - (failures + 2) * a.successes) >= 0
-  }
-}
-
 // Says that `allowed`, in millionths, is at least what these requests would fail at twice the odds
 // of `failures` to `successes`.
 pub spec fn allows_twice(allowed: Int, seen: Counts, successes: Int, failures: Int) -> Bool {
   allowed * (successes + 2 * failures)
     >= 1_000_000 * (seen.successes + seen.failures) * 2 * failures
-}
-
-pub proof fn lower_odds_are_allowed(
-  allowed: Int,
-  seen: Counts,
-  baseline: Counts,
-  successes: Int,
-  failures: Int,
-) {
-  require allowed >= 0, successes >= 0, failures >= 0
-  require allows_twice(allowed, seen, baseline.successes, baseline.failures + 2)
-  require (baseline.failures + 2) * successes >= failures * baseline.successes
-
-  claim allows_twice(allowed, seen, successes, failures)
-
-  rest = 1_000_000 * (seen.successes + seen.failures) - allowed
-  prove allowed * ((baseline.failures + 2) * successes) >= allowed * (failures * baseline.successes)
-  prove failures * (allowed * baseline.successes) >= failures * (2 * (baseline.failures + 2) * rest)
-  prove (baseline.failures + 2) * (allowed * successes - 2 * failures * rest) >= 0
 }
 
 // Compares a thin cell with its peers, or with the little that was seen of it if that failed more.

@@ -1,5 +1,7 @@
 // Records what each of a search's cells has been put down to. A search can propose any group, but
 // only this module can make a Finding of it, and it counts the cells for itself.
+part proofs/ledger
+
 import ./counts { Measure }
 import ./evidence { Tally, Verdict, rate_rose }
 import ./incident { Cell, Incident, Label, adds_up, count_in, has_labels, is_consistent }
@@ -41,51 +43,9 @@ pub spec fn count_rows(
   })
 }
 
-pub proof fn a_share_is_its_rows(
-  about: Incident,
-  shown: Map<Text, Text>,
-  entries: [Entry],
-  labels: [Label],
-) {
-  require about.spells(shown, labels)
-
-  claim every measure: Measure {
-    count_in(share(about.cells, entries, labels), measure)
-      == count_rows(about, shown, entries, measure)
-  } by {
-    prove every row in about.rows { row.has(shown) == has_labels(row.values, labels) } by {
-      incident.names_pick_the_same_rows(about, shown, labels, row)
-    }
-
-    incident.counts_are_the_rows(
-      about.cells,
-      about.rows,
-      values => has_labels(values, labels)
-        and not any entry in entries { has_labels(values, entry.labels) },
-      measure,
-    )
-  }
-}
-
 // What the entries with this reason took.
 pub spec fn taken_as(entries: [Entry], reason: Reason, measure: Measure) -> Int {
   entries.sum(entry => if entry.reason == reason { entry.tally.counts.count(measure) } else { 0 })
-}
-
-proof fn taking_splits_what_is_open(
-  cells: [Cell],
-  entries: [Entry],
-  entry: Entry,
-  measure: Measure,
-) {
-  claim count_in(share(cells, entries, []), measure)
-    == count_in(share(cells, entries, entry.labels), measure)
-      + count_in(share(cells, entries + [entry], []), measure)
-
-  if cells.last() is some(last) {
-    taking_splits_what_is_open(cells[..cells.size - 1], entries, entry, measure)
-    prove is_taken(last, entries + [entry]) == (is_taken(last, entries) or last.has(entry.labels))
-  }
 }
 
 spec fn is_balanced(cells: [Cell], entries: [Entry], measure: Measure) -> Bool {

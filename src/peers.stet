@@ -2,6 +2,8 @@
 //
 // A cell's peers are the groups around it that the normal period knew well: those that share one of
 // its labels, or two, or all but one.
+part proofs/peers
+
 import ./counts { Counts, Measure, Periods }
 import ./division { Division, count_around }
 import ./evidence { Evidence, covers }
@@ -37,69 +39,6 @@ pub data Baseline {
 // The extremes among a cell's peers so far.
 type Peers { most_fragile: Counts? = none, most_growth: F64 = 1 }
   claim if @most_fragile is some(best) { best.is_enough() }
-
-spec fn Peers.cover(self, successes: Int, failures: Int) -> Bool {
-  successes + failures < 100 or @most_fragile is some(best) and covers(best, successes, failures)
-}
-
-spec fn Peers.improve_on(self, before: Peers) -> Bool {
-  if before.most_fragile is some(was) { @cover(was.successes, was.failures) }
-}
-
-proof fn cover_is_kept(peers: Peers, before: Peers, successes: Int, failures: Int) {
-  require successes >= 0, failures >= 0, peers.improve_on(before), before.cover(successes, failures)
-
-  claim peers.cover(successes, failures)
-
-  if successes + failures >= 100
-      and peers.most_fragile is some(best)
-      and before.most_fragile is some(was) {
-    evidence.covering_is_transitive(best, was, successes, failures)
-  }
-}
-
-// Says that each thin cell's peers take in its group for these attributes.
-spec fn have_met(peers: [Peers], cells: [MapEntry<Values, Periods>], attributes: [Int]) -> Bool {
-  peers.size == cells.size and every at, cell in cells {
-    if has_thin_past(cell.value) {
-      peers[at].cover(
-        count_around(cells, cell.key, attributes, :normal_successes),
-        count_around(cells, cell.key, attributes, :normal_failures),
-      )
-    }
-  }
-}
-
-spec fn all_improve(peers: [Peers], before: [Peers]) -> Bool {
-  peers.size == before.size and every at, was in before { peers[at].improve_on(was) }
-}
-
-proof fn meetings_are_kept(
-  peers: [Peers],
-  before: [Peers],
-  cells: [MapEntry<Values, Periods>],
-  attributes: [Int],
-) {
-  require all_improve(peers, before), have_met(before, cells, attributes)
-
-  claim have_met(peers, cells, attributes)
-
-  prove every at, cell in cells {
-    if has_thin_past(cell.value) {
-      peers[at].cover(
-        count_around(cells, cell.key, attributes, :normal_successes),
-        count_around(cells, cell.key, attributes, :normal_failures),
-      )
-    }
-  } by {
-    cover_is_kept(
-      peers[at],
-      before[at],
-      count_around(cells, cell.key, attributes, :normal_successes),
-      count_around(cells, cell.key, attributes, :normal_failures),
-    )
-  }
-}
 
 fn Peers.add(edit self, group: Periods) {
   proved require group.normal.is_enough()
