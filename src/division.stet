@@ -86,10 +86,6 @@ pub fn Division.totals(self, cells: [Periods]) -> List<Periods> {
 
   var totals = List.filled(@group_count, Periods {})
   for at, counts in cells {
-    invariant every group, total in totals {
-      every measure: Measure { total.count(measure) == @count(cells[..at], group, measure) }
-    }
-
     edit total = totals[Int(@group_of[at])]
     total = total.plus(counts)
   }

@@ -177,8 +177,6 @@ pub fn compare_with_peers(counts: Periods, peers: Counts) -> Evidence {
   prove if not normal.is_enough() and peers.is_enough() {
     allows_twice(found.variance, troubled, peers.successes, peers.failures + 2)
   } by {
-    prove normal.failures * peers.successes > peers.failures * normal.successes
-    prove normal.successes <= peers.successes
     lower_odds_are_allowed(found.variance, troubled, normal, peers.successes, peers.failures + 2)
   }
 

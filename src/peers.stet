@@ -84,14 +84,8 @@ pub fn for_thin_cells(data: Upload) -> List<Baseline?> {
   var rates = List.filled(cells.size, data.total.normal.failure_rate())
   levels = attribute_choices(data.attributes.size)
   for done, level in levels {
-    invariant peers.size == cells.size
-    invariant every earlier in 0..done {
-      every attributes in levels[earlier] { have_met(peers, entries, attributes) }
-    }
-
     divisions = level.map(attributes => Division(data, attributes))
     for at, groups in divisions {
-      invariant peers.size == cells.size
       invariant every earlier in 0..done {
         every attributes in levels[earlier] { have_met(peers, entries, attributes) }
       }
@@ -207,17 +201,6 @@ fn offer(
 
   totals = groups.totals(cells)
   for at, counts in cells {
-    invariant all_improve(peers, old peers)
-    invariant every later in at..cells.size { identical(peers[later], (old peers)[later]) }
-    invariant every done in 0..at {
-      if has_thin_past(cells[done]) {
-        peers[done].cover(
-          count_around(entries, entries[done].key, attributes, :normal_successes),
-          count_around(entries, entries[done].key, attributes, :normal_failures),
-        )
-      }
-    }
-
     group = totals[Int(groups.group_of[at])]
     prove every measure: Measure {
       group.count(measure) == count_around(entries, entries[at].key, attributes, measure)
@@ -227,8 +210,6 @@ fn offer(
       )
     }
 
-    prove group.count(:normal_successes) == group.normal.successes
-      and group.count(:normal_failures) == group.normal.failures
     if is_thin(counts) and group.normal.is_enough() { peers[at].add(group) }
   }
 }

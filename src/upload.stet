@@ -181,15 +181,7 @@ fn number_values(edit attributes: [Attribute], columns: [Size], row: [Text], lin
   }
 
   var values: Values = [0; max_attributes]
-  for at, column in columns {
-    invariant extends(attributes, old attributes) and at <= attributes.size and at <= max_attributes
-    invariant every done in 0..at {
-      attributes[done].values.get(Int(values[done])) == row.get(columns[done])
-        and columns[done] < row.size
-    }
-
-    values[at] = attributes[at].number(row[column], line)
-  }
+  for at, column in columns { values[at] = attributes[at].number(row[column], line) }
 
   values
 }

@@ -49,11 +49,6 @@ proof fn baselines_allow_for_groups(
 
   groups_are_kept(cells, entries, cell, common, :normal_successes)
   groups_are_kept(cells, entries, cell, common, :normal_failures)
-  if successes + failures >= 100 {
-    evidence.lower_odds_are_allowed(
-      cell.tally.new.variance, cell.tally.counts.troubled, baseline, successes, failures,
-    )
-  }
 }
 
 pub proof fn names_pick_the_same_rows(
@@ -80,7 +75,6 @@ pub proof fn counts_are_the_rows(
     == rows.sum(row => if is_chosen(row.values) { row.count(measure) } else { 0 })
 
   regroup(cells, rows, is_chosen, measure)
-  filter_sum(cells, cell => is_chosen(cell.values), cell => cell.tally.counts.count(measure))
 }
 
 pub proof fn cells_hold_every_row(about: Incident) {
@@ -119,9 +113,4 @@ proof fn has_no_surplus(cell: Cell, group: [Cell]) {
   require has_thin_past(cell.tally.counts), is_allowed_for(cell, group), fails_like(cell, group)
 
   claim cell.tally.new.surplus <= 0
-
-  successes = count_in(group, :normal_successes)
-  failures = count_in(group, :normal_failures)
-  prove failures >= 0
-  prove cell.tally.new.surplus * (successes + 2 * failures) <= 0
 }

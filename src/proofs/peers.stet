@@ -9,18 +9,6 @@ spec fn Peers.improve_on(self, before: Peers) -> Bool {
   if before.most_fragile is some(was) { @cover(was.successes, was.failures) }
 }
 
-proof fn cover_is_kept(peers: Peers, before: Peers, successes: Int, failures: Int) {
-  require successes >= 0, failures >= 0, peers.improve_on(before), before.cover(successes, failures)
-
-  claim peers.cover(successes, failures)
-
-  if successes + failures >= 100
-      and peers.most_fragile is some(best)
-      and before.most_fragile is some(was) {
-    evidence.covering_is_transitive(best, was, successes, failures)
-  }
-}
-
 // Says that each thin cell's peers take in its group for these attributes.
 spec fn have_met(peers: [Peers], cells: [MapEntry<Values, Periods>], attributes: [Int]) -> Bool {
   peers.size == cells.size and every at, cell in cells {
@@ -46,20 +34,4 @@ proof fn meetings_are_kept(
   require all_improve(peers, before), have_met(before, cells, attributes)
 
   claim have_met(peers, cells, attributes)
-
-  prove every at, cell in cells {
-    if has_thin_past(cell.value) {
-      peers[at].cover(
-        count_around(cells, cell.key, attributes, :normal_successes),
-        count_around(cells, cell.key, attributes, :normal_failures),
-      )
-    }
-  } by {
-    cover_is_kept(
-      peers[at],
-      before[at],
-      count_around(cells, cell.key, attributes, :normal_successes),
-      count_around(cells, cell.key, attributes, :normal_failures),
-    )
-  }
 }
