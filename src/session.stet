@@ -154,6 +154,13 @@ pub fn Session.step(edit self, now: MonotonicTime) -> (Text, Event)? {
     }
   }
 
+  // Every other search goes on, and has found nothing that it hasn't told.
+  claim every was in old @searches {
+    (result is some((call, _)) and call == was.call) or any running in @searches {
+      running.call == was.call and ledger.only_sets_aside(running.search.book, was.search.book)
+    }
+  }
+
   var running = @searches.remove(try @searches.find_where(it => it.pace is not :paused))
   event = running.step(now)
   call = running.call
