@@ -7,6 +7,10 @@
 - **Should rule 7 cover groups of three labels?** Today one that was always fragile can be blamed as
   `new` with no change at all, if its cells are thin (README.md, "When cells are thin"). Making them
   peers would mend that, but twelve attributes would then have 310 sets of peers to work out, not 90.
+- **Should `worse` always need the strict test?** A group that its peers pick out gets an easier one
+  (see "Other rules"), which is off where peers are seen to mislead. That kept rule 3 on every drawn
+  upload, but it's no guarantee. Dropping the easier test would give one, and turn more outages into
+  `new`.
 
 ## What must always hold
 1. The counts that I'm shown are exactly those in my upload.

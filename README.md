@@ -88,26 +88,60 @@ like its peers, but only its own past can show that it got worse.** That has the
   rare to be a peer itself. With five attributes or more, it also takes in traffic that needs three
   labels to pick it out, since such a group isn't a peer.
   - One such group failed 30% of 900 normal requests, in 240 cells, and got 30 times busier at the
-    same rate. Searches blamed it, or a part of it, in from a third to three quarters of drawn uploads.
+    same rate. A third to three quarters of such drawn uploads got `new` findings.
   - It needn't get busier, since a cell with no normal requests is always thin. Spread over 2,000
-    cells, the same group was blamed every time, with no change at all.
+    cells, the same group got them every time, with no change at all.
   - So before you quote a `new` finding, compare its own rates in the two periods, and guess at the
     groups around it. Uploading just four attributes makes each group of three labels a peer.
 - A real outage is `new`, and not `worse`, if too few of its cells have requests in both periods.
-  Leaving out an attribute with many values helps.
+  Leaving out an attribute with many values helps. It needs more such cells if the upload also has
+  fragile traffic of the kind above.
 - Such an outage is missed unless it fails at over twice the odds of its most fragile peers. Peers
   with few failures get more room than that: one failure in 100 allows nearly 6%. Thin cells and the
   rest are tested apart, so an outage of a hundred requests or so can be missed if it has some of each.
 
 ## What's proved
-- The counts in a finding or a guess are exactly the sums of the cells that they cover.
-- A finding is credited with no cell that an earlier finding or exclusion took, and a search never
-  forgets one of those. So no failure is credited twice.
-- A group is called `worse` only if the failure rate really rose in at least one of its cells. For a
-  finding, that's a cell that it's credited with.
-- A group below the minimum size is never called `worse` or `new`.
+These hold for every upload, and every answer that's given. They start from the rows that the CSV
+reader gives and the words of a call, and they end at an event, before it's written as JSON.
 
-The rest is only tested. That includes reading the CSV into cells, turning labels into names and
-back, the JSON, the totals in `done`, the estimates, telling a rise from chance, that busier traffic
-isn't blamed for its thin cells, that a search finds the real causes, and how a connection orders its
-calls.
+**Counts**
+- The successes and failures in a guess, in a finding's `matched` and in an upload's total are exactly
+  the sums of the uploaded rows that have the labels shown. A guess shows the labels that you gave.
+- A finding's `credited` and an exclusion's `removed` are those same sums, without the rows that the
+  search had already credited, excluded or set aside. A search in progress never forgets one of those.
+  So no failure is credited twice.
+- The four parts of `done` and `canceled` add up to the upload, in each of the four counts. `explained`
+  is the sum of `credited` over the findings that the search gave, and `excluded` that of `removed`.
+
+**Exclusions**
+- A confirmed exclusion goes to the search that you named, with the labels that you gave, and no later
+  finding of that search is credited with a row that has them. No other search changes, and a refused
+  exclusion changes none.
+
+**Blame.** A finding is judged by the cells that it's credited with, and a guess by all that it matches.
+- A group below the minimum size is never called `worse` or `new`.
+- A group is `worse` only if its cells, each compared with its own normal period, together have clearly
+  more failures than an unchanged rate would give them. The margin is at least about two failures, and
+  over 2.4 standard deviations. Only a thin cell can be left out of the sum. A group whose cells all
+  kept or lowered their rates is never `worse`, whatever their volumes did.
+- A group is `new` only if its thin cells together exceed what they're allowed, by that same margin.
+  Each is allowed at least twice the odds of every group of one or two labels around it that had 100
+  normal requests. So a group is never `new` if each of its thin cells is within that.
+
+That margin is the one for testing a single group. A search tries many, and **that luck gets one
+blamed under one time in twenty is only tested,** on drawn uploads. They have up to three fragile
+groups, whose volumes fall to as little as a twentieth or rise up to forty times.
+
+### Checked at run time
+A group that's set aside as `too_small` is below the minimum size, and no two attributes have the same
+name. If either were false, the server would end that connection and not give a wrong answer.
+
+### Only tested
+- Splitting the CSV into fields and a request into words, reading `min`, finding an incident by its
+  name, passing each verb to its handler, and the JSON. A test checks every reply to generated calls
+  against a plain list of the rows.
+- That valid calls are accepted, and that a search finds the real causes and ends. A server that
+  blamed nobody would keep the rules on blame.
+- `extra_failures`, `new_traffic` and so which thin cells are left out of `worse`, the peers that share
+  all but one label, and the choice between `mix` and `no_evidence`.
+- That a guess is answered during a search, and how a connection orders its replies and events.

@@ -265,7 +265,8 @@ pub spec fn fails_like(cell: Cell, group: [Cell]) -> Bool {
   successes + failures >= 100 and now.failures * successes <= 2 * failures * now.successes
 }
 
-// **Busier traffic isn't new.** Volume plays no part, so no change of mix alone can break this.
+// **Busier traffic isn't new,** however much busier it got, if its thin cells each fail like a
+// well-known group. A cell that fails more than that by luck is left to the test of chance.
 pub proof fn well_known_traffic_is_never_new(about: Incident, group: [Cell]) {
   require every cell in group { about.cells.has(cell) }
   require every cell in group {
