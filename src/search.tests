@@ -149,6 +149,10 @@ test "no change of mix gives a finding" (traffic: List<Traffic>) {
 
 fn draw(edit rng: random.Rng, rate: F64, most_requests: Int) -> Text {
   requests = rng.below(most_requests)
+  draw_share(edit rng, rate, requests)
+}
+
+fn draw_share(edit rng: random.Rng, rate: F64, requests: Int) -> Text {
   var failures = 0
   for _ in 0..requests {
     if rng.chance(rate) { failures += 1 }
@@ -265,4 +269,33 @@ test "it isn't blamed at all in an upload of four attributes" {
   var rng = random.new(each(0..10))
   mix = mixes.hidden(count: 1, spread: [240], normal: 900, growth: each(1, 30))
   expect findings_in(mix.draw(edit rng), 4).is_empty()
+}
+
+// No rate changes, but about thirty fragile cells get their first requests in the troubled period.
+fn with_unseen_cells(edit rng: random.Rng) -> Frozen<Incident> {
+  var rows = List<Text>()
+  for cell in 0..4_096 {
+    shares = if rng.below(4_096) < 30 {
+      "0/0 {draw_share(edit rng, 0.6, 1_000)}"
+    } else {
+      "{draw_share(edit rng, 0.1, 200)} {draw_share(edit rng, 0.1, 200)}"
+    }
+
+    rows.push("{cell % 8},{cell / 8 % 8},{cell / 64 % 8},{cell / 512} {shares}")
+  }
+
+  samples.from_rows("a,b,c,d", rows.map(row => row[..]))
+}
+
+test "fragile traffic that turns up gets its neighbors called worse no more than one time in twenty" {
+  set_time_limit(120s)
+  var blamed = List<Int>()
+  for seed in 0..60 {
+    var rng = random.new(seed)
+    findings = findings_in(with_unseen_cells(edit rng))
+    expect not findings.is_empty()
+    if findings.any(found => found.verdict is :worse) { blamed.push(seed) }
+  }
+
+  expect blamed.size <= 3
 }
