@@ -124,7 +124,11 @@ pub fn guess(about: Incident, labels: [Label]) -> Event {
   }
 
   claim result is :guess(shown)
-    and incident.bear_out(about.cells.filter(cell => cell.has(labels)), shown.verdict)
+    and incident.bear_out(
+      about.cells.filter(cell => cell.has(labels)),
+      shown.verdict,
+      about.standard.bar,
+    )
 
   tally = incident.tally_of(about.cells, labels)
   verdict = about.standard.judge(tally)

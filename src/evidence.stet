@@ -43,16 +43,19 @@ pub fn Evidence.plus(self, other: Evidence) -> Evidence {
   }
 }
 
-// Says that chance would give this surplus under one time in twenty. It takes about two failures,
-// and over 2.4 standard deviations. 5.99 is twice ln 20.
-pub spec fn is_beyond_chance(surplus: Int, variance: Int) -> Bool {
-  surplus > 0 and 3 * surplus * surplus >= 5_990_000 * (3 * variance + surplus)
+// Says that chance would give this surplus with a probability under e^-bar, and under one time in
+// twenty whatever the bar. That takes about two failures, and over 2.4 standard deviations. 5.99 is
+// twice ln 20.
+pub spec fn is_beyond_chance(surplus: Int, variance: Int, bar: Int) -> Bool {
+  surplus > 0
+    and 3 * surplus * surplus >= 5_990_000 * (3 * variance + surplus)
+    and 3 * surplus * surplus >= 2 * bar * (3 * variance + surplus)
 }
 
 // By Bernstein's inequality, chance passes this test with a probability under e^-bar. Unlike a
 // z-score, that holds for a handful of failures too.
 pub fn Evidence.is_clear(self, bar: Bar) -> Bool {
-  claim if result { @extra > 0 and is_beyond_chance(@surplus, @variance) }
+  claim if result { @extra > 0 and is_beyond_chance(@surplus, @variance, bar) }
 
   surplus = i128(@surplus)
   @extra > 0
@@ -252,10 +255,12 @@ pub fn Standard.judge(self, tally: Tally) -> Verdict {
   claim if result is :worse { tally.compared.extra > 0 }
   claim if result is :new { tally.new.extra > 0 }
   claim if result is :worse {
-    is_beyond_chance(tally.compared.surplus, tally.compared.variance)
+    is_beyond_chance(tally.compared.surplus, tally.compared.variance, @bar)
   }
 
-  claim if result is :new { is_beyond_chance(tally.new.surplus, tally.new.variance) }
+  claim if result is :new {
+    is_beyond_chance(tally.new.surplus, tally.new.variance, @bar)
+  }
 
   if tally.size() < @min_size { return :too_small }
   if tally.compared.is_clear(@bar) { return :worse }

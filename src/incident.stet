@@ -243,15 +243,17 @@ pub spec fn adds_up(tally: Tally, cells: [Cell]) -> Bool {
 }
 
 // **Not the mix.** Says that these cells, taken together, give the evidence that a verdict needs.
-pub spec fn bear_out(cells: [Cell], verdict: Verdict) -> Bool {
+pub spec fn bear_out(cells: [Cell], verdict: Verdict, bar: Int) -> Bool {
   match verdict {
     :worse => is_beyond_chance(
       cells.sum(cell => cell.tally.compared.surplus),
       cells.sum(cell => cell.tally.compared.variance),
+      bar,
     )
     :new => is_beyond_chance(
       cells.sum(cell => cell.tally.new.surplus),
       cells.sum(cell => cell.tally.new.variance),
+      bar,
     )
     :too_small | :mix | :no_evidence => true
   }
@@ -276,7 +278,7 @@ pub proof fn well_known_traffic_is_never_new(about: Incident, group: [Cell]) {
     }
   }
 
-  claim not bear_out(group, :new)
+  claim not bear_out(group, :new, about.standard.bar)
 
   prove every cell in group {
     every common: List<Int> {

@@ -58,3 +58,9 @@ test "pruning never loses the best group" (traffic: List<Traffic>, depth: Depth,
   expect ((found?.score() else 0) - best).abs() <= best * 1e-12
   expect (found?.labels.size else 0) <= depth
 }
+
+test "an incident's bar allows for every group that a scan could try" (traffic: List<Traffic>) {
+  about = samples.from_traffic(traffic, 0)
+  groups = all_combinations(about).count(labels => about.cells.any(cell => cell.has(labels)))
+  expect F64(groups) * (-F64(about.standard.bar) / 1e6).exp() <= 0.05
+}
