@@ -7,10 +7,6 @@
 - **Should rule 7 cover groups of three labels?** Today one that was always fragile can be blamed as
   `new` with no change at all, if its cells are thin (README.md, "When cells are thin"). Making them
   peers would mend that, but twelve attributes would then have 310 sets of peers to work out, not 90.
-- **Should `worse` always need the strict test?** A group that its peers pick out gets an easier one
-  (see "Other rules"), which is off where peers are seen to mislead. That kept rule 3 on every drawn
-  upload, but it's no guarantee. Dropping the easier test would give one, and turn more outages into
-  `new`.
 
 ## What must always hold
 1. The counts that I'm shown are exactly those in my upload.
@@ -35,11 +31,8 @@
 - A group's size is its troubled requests. For a finding, only those that it's credited with count.
 - A thin cell is `new_traffic` if it had no normal requests, or grew over ten times as much as each of
   its peers. Only the other cells can show that a group got `worse`.
-- A group that its peers show to be failing is `worse` if it had 100 normal requests, and its own past
-  agrees by a test that chance passes under one time in twenty. Otherwise it's `new`, even if none of
-  it is `new_traffic`, unless its own past is proof enough alone.
-- That easier test is off for a whole upload if its peers mislead: if the thin cells that fail more
-  than their peers allow clearly did so in the normal period too.
+- A group that its peers show to be failing is `new`, even if none of it is `new_traffic`, unless its
+  own past is proof enough alone.
 - A thin cell with no peers is compared with all normal traffic. Its extra failures are measured from
   its own rate only if that was clearly above its most fragile peers'.
 - A group's extra failures are never shown as more than its failures, or less than minus its successes.

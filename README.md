@@ -94,8 +94,8 @@ like its peers, but only its own past can show that it got worse.** That has the
   - So before you quote a `new` finding, compare its own rates in the two periods, and guess at the
     groups around it. Uploading just four attributes makes each group of three labels a peer.
 - A real outage is `new`, and not `worse`, if too few of its cells have requests in both periods.
-  Leaving out an attribute with many values helps. It needs more such cells if the upload also has
-  fragile traffic of the kind above.
+  A rise from 15% to 65% needs them to have had a hundred normal requests or so. Leaving out an
+  attribute with many values helps.
 - Such an outage is missed unless it fails at over twice the odds of its most fragile peers. Peers
   with few failures get more room than that: one failure in 100 allows nearly 6%. Thin cells and the
   rest are tested apart, so an outage of a hundred requests or so can be missed if it has some of each.
@@ -128,9 +128,10 @@ reader gives and the words of a call, and they end at an event, before it's writ
   Each is allowed at least twice the odds of every group of one or two labels around it that had 100
   normal requests. So a group is never `new` if each of its thin cells is within that.
 
-That margin is the one for testing a single group. A search tries many, and **that luck gets one
-blamed under one time in twenty is only tested,** on drawn uploads. They have up to three fragile
-groups, whose volumes fall to as little as a twentieth or rise up to forty times.
+A search tries many groups, so each upload has a wider margin of its own, and all blame is proved to
+clear that too. Working it out, and so **that luck gets a group blamed under one time in twenty, is
+only tested,** on drawn uploads. They have up to three fragile groups, whose volumes fall to as little
+as a twentieth or rise up to forty times, or dozens of fragile cells that the normal period never saw.
 
 ### Checked at run time
 A group that's set aside as `too_small` is below the minimum size, and no two attributes have the same

@@ -17,7 +17,7 @@ pub const false_alarm_rate = 0.05
 // How clear evidence has to be, in millionths. The least is ln 20, for a test that's made just
 // once.
 pub type Bar = Int where it >= single_test_bar
-pub const single_test_bar = 2_995_732
+const single_test_bar = 2_995_732
 
 // The more groups there are to try, the more a group has to stand out.
 pub fn bar_for(groups: F64) -> Bar {
@@ -187,7 +187,7 @@ pub fn compare_with_peers(counts: Periods, peers: Counts) -> Evidence {
 }
 
 // Compares some requests with a borrowed baseline.
-pub fn compare_with_rate(seen: Counts, baseline: Counts) -> Evidence {
+fn compare_with_rate(seen: Counts, baseline: Counts) -> Evidence {
   require baseline.requests() > 0
   claim allows_twice(result.variance, seen, baseline.successes, baseline.failures + 2)
 
@@ -237,7 +237,7 @@ pub fn Tally.size(self) -> Int { @counts.troubled.requests() }
 pub fn Tally.extra(self) -> Int { @estimate.known + @estimate.new }
 
 // What it takes to be blamed.
-pub data Standard { min_size: Size, bar: Bar, trusts_peers: Bool }
+pub data Standard { min_size: Size, bar: Bar }
 
 pub type Verdict =
   | too_small    // The group is below the minimum size.
@@ -264,13 +264,7 @@ pub fn Standard.judge(self, tally: Tally) -> Verdict {
 
   if tally.size() < @min_size { return :too_small }
   if tally.compared.is_clear(@bar) { return :worse }
-  if tally.new.is_clear(@bar) {
-    // Its peers have picked this group out from all the others, so its own past only has to agree.
-    // But misleading peers pick out hundreds of groups, and some of those would agree by chance.
-    is_confirmed =
-      @trusts_peers and tally.counts.normal.is_enough() and tally.compared.is_clear(single_test_bar)
-    return if is_confirmed { :worse } else { :new }
-  }
+  if tally.new.is_clear(@bar) { return :new }
 
   apparent = compare(tally.counts)
   if apparent.is_clear(@bar) and tally.extra() < apparent.extra / 2 { :mix } else { :no_evidence }

@@ -17,7 +17,7 @@ fn Tally.plus(self, other: Tally) -> Tally {
   sum
 }
 
-const standard = Standard { min_size: 100, bar: 5_000_000, trusts_peers: true }
+const standard = Standard { min_size: 100, bar: 5_000_000 }
 
 expect bar_for(1) == single_test_bar + 1 and bar_for(1_000) == 9_903_488
 
@@ -60,12 +60,11 @@ test "a shift toward sturdy traffic doesn't hide that everything got worse" {
   expect standard.judge(group) == :worse
 }
 
-test "a rise that its peers show needs less from a group's own past, if it has enough of one" {
-  (normal, verdict) = each((100, Verdict.worse), (99, Verdict.new))
-  own = cell((1, normal), (1_000, 10_000))
+test "a rise that its peers show is new, unless the group's own past is proof enough alone" {
+  own = cell((1, each(99, 100)), (1_000, 10_000))
   expect standard.judge(own) == :no_evidence
 
   new = compare_with_peers(own.counts, Counts { successes: 9_900, failures: 100 })
-  expect standard.judge(Tally { ..own, new }) == verdict
-  expect Standard { ..standard, trusts_peers: false }.judge(Tally { ..own, new }) == :new
+  expect standard.judge(Tally { ..own, new }) == :new
+  expect standard.judge(Tally { ..cell((2, 200), (1_000, 10_000)), new }) == :worse
 }

@@ -141,7 +141,7 @@ pub fn Incident.new(take data: Upload, min_size: Size) -> Incident {
   }
 
   bar = evidence.bar_for(most_groups(data.attributes, cells.size))
-  standard = Standard { min_size, bar, trusts_peers: not peers.are_misleading(data, baselines) }
+  standard = Standard { min_size, bar }
   Incident { attributes: data.attributes, cells, standard, rows: data.rows }
 }
 

@@ -6,7 +6,7 @@ part proofs/peers
 
 import ./counts { Counts, Measure, Periods }
 import ./division { Division, count_around }
-import ./evidence { Evidence, covers }
+import ./evidence { covers }
 import ./upload { Upload, Values }
 import ./usual
 
@@ -116,20 +116,6 @@ fn stands_out(own: Counts, peers: Counts, bar: F64) -> Bool {
   failures = F64(own.failures)
   expected = F64(own.requests()) * F64(peers.failures + 1) / F64(peers.requests())
   failures > expected and failures * (failures / expected).ln() - failures + expected >= bar
-}
-
-// Whether the thin cells that now fail more than their peers allow already did in the normal
-// period. Then the peers are picking out fragile traffic that they can't see, and not an outage.
-pub fn are_misleading(data: Upload, baselines: [Baseline?]) -> Bool {
-  var past = Evidence {}
-  for at, counts in data.cells.values() {
-    peers = baselines[at]?.most_fragile else continue
-    if evidence.compare_with_rate(counts.troubled, peers).surplus >= evidence.one_failure {
-      past = past.plus(evidence.compare_with_rate(counts.normal, peers))
-    }
-  }
-
-  past.is_clear(evidence.single_test_bar)
 }
 
 pub spec fn is_one_or_two(attributes: [Int], count: Int) -> Bool {

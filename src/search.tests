@@ -196,7 +196,7 @@ test "an outage in a surge of well-known traffic is one finding, with just its l
 
   // It takes some of the same cells in both periods to show that it got worse.
   matched = surge.about.cells.filter(cell => cell.has(surge.group) and cell.tally.size() > 0)
-  if incident.tally_of(matched, []).counts.normal.requests() >= 50 {
+  if incident.tally_of(matched, []).counts.normal.requests() >= 130 {
     expect findings[0].verdict == :worse
   }
 }
