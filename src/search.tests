@@ -50,6 +50,21 @@ test "nor is a combination that two causes both missed" {
   ]) == ["worse eu", "worse 2"]
 }
 
+test "eleven broken hosts in a hundred are named, just as ten are" {
+  broken = each(10, 11)
+  rows = List.filled_by(100, host => "{host} 10/1000 {if host < broken { 510 } else { 10 }}/1000")
+  expect explain("host", rows.map(row => row[..])) == List.filled_by(broken, it => "worse {it}")
+}
+
+test "so are the pairs of versions that can't talk to each other" {
+  expect explain("client,server", [
+    "1,1 10/1000 10/1000",
+    "1,2 10/1000 510/1000",
+    "2,1 10/1000 510/1000",
+    "2,2 10/1000 10/1000",
+  ]) == ["worse 1,2", "worse 2,1"]
+}
+
 test "an outage that hit everything is one finding, even if it varies or misses a sliver" {
   expect explain("region", [
     "eu 100/10000 3000/10000",
