@@ -1,4 +1,5 @@
 // Incidents for tests.
+import random
 import ./counts { Counts, Periods }
 import ./incident { Incident }
 import ./upload
@@ -19,6 +20,16 @@ fn csv_of(attributes: Str, rows: [Str]) -> Text {
   }
 
   text
+}
+
+// Returns failures/requests, for a row.
+pub fn draw_share(edit rng: random.Rng, rate: F64, requests: Int) -> Text {
+  var failures = 0
+  for _ in 0..requests {
+    if rng.chance(rate) { failures += 1 }
+  }
+
+  "{failures}/{requests}"
 }
 
 // A cell of a small generated incident, in which few values make for many overlaps.

@@ -1,6 +1,7 @@
 import random
 import ./mixes { Stream }
-import ./samples { Load, Traffic, plain_counts }
+import ./outages
+import ./samples { Load, Traffic, draw_share, plain_counts }
 import ./surges
 
 fn run(edit search: Search) -> List<Finding> {
@@ -72,6 +73,22 @@ test "an outage that hit everything is one finding, even if it varies or misses 
     "ap 100/10000 2500/10000",
     "aq 5/500 5/500",
   ]) == ["worse "]
+}
+
+test "an outage of many causes is all credited, in few findings that were each nine tenths hit" {
+  set_time_limit(120s)
+  var rng = random.new(each(0..12))
+  outage = outages.draw(edit rng, each(outages.Pattern.all))
+  findings = findings_in(outage.about)
+  var open = copy outage.about.cells
+  for found in findings {
+    spared = open.filter(cell => cell.has(found.labels) and not outage.hits(cell))
+    expect 10 * spared.sum(cell => cell.tally.size()) < found.credited.size()
+    open.retain(cell => not cell.has(found.labels))
+  }
+
+  expect not open.any(cell => outage.hits(cell))
+  expect findings.size <= outage.causes
 }
 
 test "a version that has wholly replaced another is named" {
@@ -165,15 +182,6 @@ test "no change of mix gives a finding" (traffic: List<Traffic>) {
 fn draw(edit rng: random.Rng, rate: F64, most_requests: Int) -> Text {
   requests = rng.below(most_requests)
   draw_share(edit rng, rate, requests)
-}
-
-fn draw_share(edit rng: random.Rng, rate: F64, requests: Int) -> Text {
-  var failures = 0
-  for _ in 0..requests {
-    if rng.chance(rate) { failures += 1 }
-  }
-
-  "{failures}/{requests}"
 }
 
 test "a change of mix is never called worse, with failures drawn at random" {
