@@ -22,8 +22,10 @@
 ## Other rules
 - Findings come best first, by extra failures squared over troubled requests, less 1% for each label.
   Narrowing, described next, can put one out of that order.
-- A group is narrowed to a slice that was hit if a tenth of its traffic was clearly spared. So an
-  outage that missed less than that is reported as one wide finding.
+- A group is narrowed to a slice that was hit if one more label, or two, show that a tenth of its
+  traffic was clearly spared. Each such slice is then a finding, however many there are. An outage that
+  missed less than that is one wide finding. So is one whose slices are past the search's depth, or
+  are each too small to blame.
 - If nearly all of a group's harm is in one slice below the minimum size, neither is blamed. The
   slice is counted under `too_small`, and isn't named. A guess at the larger group can still be `worse`.
 - Chance alone gets a search to call some group `worse` under one time in twenty, and in

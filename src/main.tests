@@ -210,14 +210,13 @@ test "a search can pause after some findings, and go on" {
 
 test "an exclusion applies to the rest of its own search" {
   with_checkout(() => {
-    expect ask("a", "s search checkout\nx exclude s region=eu\nt search checkout pause=1") == [
-      "s started",
-      "x excluded region=eu",
-      "t started",
+    lines = ask("a", "s search checkout\nx exclude s region=eu\nt search checkout pause=1")
+    expect lines[..3] == ["s started", "x excluded region=eu", "t started"]
+    expect lines[3..].sorted_by(line => line[0]) == [
       "s finding worse device=Smart TV",
+      "s done",
       "t finding worse region=eu version=2",
       "t paused",
-      "s done",
     ]
 
     // The first finding keeps the TVs that it was credited with.

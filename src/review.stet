@@ -2,9 +2,10 @@
 // several causes at once, so two broken regions out of three would be reported as "everything". And
 // a spike in a group that's too small to blame would be pinned on whatever larger group is around
 // it.
+import ./counts { Periods }
 import ./evidence { Tally }
 import ./group { Group, harm, severity }
-import ./incident { Incident }
+import ./incident { AttributeNumber, Incident }
 
 // A share of a group's traffic or harm that's worth a finding's notice.
 const sizable = 0.1
@@ -12,47 +13,92 @@ const nearly_all = 0.8
 
 pub type Advice = blame | narrow_to(Group) | set_aside(Group)
 
-// The lists hold slices that the group might be narrowed to.
+// The groups are slices that `best` might be narrowed to.
 pub type Review {
   pub readonly best: Group,
   next_attribute: Size = 0,
+  pairs: List<(AttributeNumber, AttributeNumber)>,  // Those that have yet to be tried.
+  apart_from_spared: Group? = none,
   harder_hit: List<Group> = [],
-  apart_from_spared: List<Group> = [],
   newcomers: List<Group> = [],
 }
 
-pub fn Review.new(take best: Group) -> Review { Review { best } }
-
-// Looks at one more attribute, since a split can have a slice for each cell. Returns none until it
-// has decided.
-pub fn Review.advance(edit self, about: Incident, depth: Size) -> Advice? {
-  if @next_attribute == about.attributes.size { return @decide(about, depth) }
-  slices = @best.split(about.cells, @next_attribute)
-  @next_attribute += 1
-  if small_culprit(about, @best, slices) is some(slice) { return :set_aside(slice) }
-
-  whole = @best.tally
-  hit = slices.filter(slice => is_harder_hit(about, slice.tally, whole))
-  if spares_many(slices.map(it => it.tally), whole) { @apart_from_spared.extend(hit) }
-  @harder_hit.append(hit)
-  @newcomers.append(slices.filter(slice => is_what_is_new(about, slice.tally, whole)))
-  none
-}
-
-fn Review.decide(self, about: Incident, depth: Size) -> Advice {
-  if @best.labels.size >= depth { return :blame }
-
-  // It's best to narrow by an attribute that sets the spared traffic apart.
-  cells = @best.members.map(at => about.cells[Int(at)].tally)
-  choices = if not @apart_from_spared.is_empty() {
-    @apart_from_spared
-  } else if not @harder_hit.is_empty() and spares_many(cells, @best.tally) {
-    @harder_hit
-  } else {
-    @newcomers
+// `depth` is the most labels that a group may have.
+pub fn Review.new(about: Incident, take best: Group, depth: Size) -> Review {
+  var pairs = List<(AttributeNumber, AttributeNumber)>()
+  if best.labels.size + 2 <= depth {
+    for first in reverse 0..about.attributes.size {
+      for second in reverse first + 1..about.attributes.size { pairs.push((first, second)) }
+    }
   }
 
-  :narrow_to(choices.max_by(slice => slice.score()) else return :blame)
+  Review { best, pairs }
+}
+
+// Looks at one more attribute or pair of them, since a split can have a slice for each cell.
+// Returns none until it has decided.
+pub fn Review.advance(edit self, about: Incident, depth: Size) -> Advice? {
+  if @next_attribute < about.attributes.size {
+    slices = @best.split(about.cells, @next_attribute)
+    @next_attribute += 1
+    if small_culprit(about, @best, slices) is some(slice) { return :set_aside(slice) }
+    if @best.labels.size >= depth { return none }
+
+    @look_at(about, slices)
+    if @next_attribute < about.attributes.size { return none }
+    return :narrow_to(try @narrower_by_one_label(about))
+  }
+
+  // Calls between zones can all fail while each zone, taken alone, looks like the others.
+  if @pairs.pop() is some((first, second)) {
+    @look_at_pair(about, first, second)
+    return none
+  }
+
+  :narrow_to(@apart_from_spared else return :blame)
+}
+
+fn Review.look_at(edit self, about: Incident, slices: [Group]) {
+  whole = @best.tally
+  if sets_spared_apart(about, slices, whole) { @offer(about, slices) }
+  @harder_hit.append(slices.filter(slice => {
+    harm(slice.tally) >= sizable * harm(whole) and is_harder_hit(about, slice.tally, whole)
+  }))
+
+  @newcomers.append(slices.filter(slice => is_what_is_new(about, slice.tally, whole)))
+}
+
+fn Review.look_at_pair(
+  edit self,
+  about: Incident,
+  first: AttributeNumber,
+  second: AttributeNumber,
+) {
+  by_first = @best.split(about.cells, first)
+  by_both = by_first.flat_map(slice => slice.split(about.cells, second))
+  if not sets_spared_apart(about, by_both, @best.tally) { return }
+
+  // Where several hosts and several endpoints broke, each is a cause, and not each pair.
+  by_one = by_first + @best.split(about.cells, second)
+  @offer(about, by_one.filter(slice => is_harder_hit(about, slice.tally, @best.tally)))
+  @offer(about, by_both)
+}
+
+// Keeps the best of the slices that leave out spared traffic.
+fn Review.offer(edit self, about: Incident, slices: [Group]) {
+  for slice in slices {
+    is_better = slice.score() > (@apart_from_spared?.score() else 0)
+    if is_better and about.standard.judge(slice.tally).blames() { @apart_from_spared = slice }
+  }
+}
+
+fn Review.narrower_by_one_label(self, about: Incident) -> Group? {
+  // It's best to narrow by an attribute that sets the spared traffic apart.
+  if @apart_from_spared is some(slice) { return slice }
+  cells = @best.members.map(at => about.cells[Int(at)].tally)
+  is_uneven = not @harder_hit.is_empty() and spares_many(cells, @best.tally)
+  choices = if is_uneven { @harder_hit } else { @newcomers }
+  try choices.max_by(slice => slice.score())
 }
 
 // Returns a slice below the minimum size, if that took nearly all the harm and the rest was spared.
@@ -72,9 +118,17 @@ fn small_culprit(about: Incident, whole: Group, slices: [Group]) -> Group? {
 }
 
 fn is_harder_hit(about: Incident, slice: Tally, whole: Tally) -> Bool {
-  harm(slice) >= sizable * harm(whole)
-    and severity(slice) >= (1 + sizable) * severity(whole)
-    and about.standard.judge(slice).blames()
+  severity(slice) >= (1 + sizable) * severity(whole) and about.standard.judge(slice).blames()
+}
+
+// Slices that are each too quiet to show that they were spared can show it together.
+fn sets_spared_apart(about: Incident, slices: [Group], whole: Tally) -> Bool {
+  var blameless = Tally {}
+  for slice in slices {
+    if not about.standard.judge(slice.tally).blames() { blameless.add(slice.tally) }
+  }
+
+  spares_many(slices.map(slice => slice.tally), whole) or spares_many([blameless], whole)
 }
 
 fn spares_many(parts: [Tally], whole: Tally) -> Bool {
@@ -87,8 +141,16 @@ fn spares_many(parts: [Tally], whole: Tally) -> Bool {
 fn was_spared(part: Tally, by_severity: F64) -> Bool {
   expected = by_severity * F64(part.size())
   shortfall = expected - harm(part)
-  harm(part) < expected / 4
-    and shortfall * shortfall >= 16 * (expected + F64(part.counts.troubled.failures))
+  harm(part) < expected / 4 and shortfall * shortfall >= 16 * (expected + usual_variance(part))
+}
+
+// About how much the extra failures vary when nothing has changed. Luck in the normal period counts
+// for more when the traffic has grown.
+fn usual_variance(part: Tally) -> F64 {
+  Periods { normal, troubled } = part.counts
+  known = troubled.requests() - part.estimate.new_traffic.requests()
+  growth: F64 = if known == 0 { 0 } else { F64(known) / F64(normal.requests()) }
+  F64(troubled.failures) * (1 + growth)
 }
 
 // Once a version has replaced the last one, naming it doesn't change a group's troubled requests or

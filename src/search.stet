@@ -36,10 +36,12 @@ pub fn Search.step(edit self, budget: Size) -> Progress {
     :starting => @stage = :scanning(Scan(@book.about, Group(@book), @depth))
     :scanning(scan) => {
       scan.advance(@book.about, budget)
-      if scan.is_finished() { @stage = :reviewing(Review(scan.best else return :finished)) }
+      if scan.is_finished() {
+        @stage = :reviewing(Review(@book.about, scan.best else return :finished, @depth))
+      }
     }
     :reviewing(look) => match (look.advance(@book.about, @depth) else return :working) {
-      :narrow_to(slice) => @stage = :reviewing(Review(slice))
+      :narrow_to(slice) => @stage = :reviewing(Review(@book.about, slice, @depth))
       :set_aside(slice) => {
         // allow(slow-guard): the next scan visits every cell too.
         @book.set_aside(slice.labels)

@@ -75,6 +75,14 @@ test "an outage that hit everything is one finding, even if it varies or misses 
   ]) == ["worse "]
 }
 
+test "a region that grew isn't taken to be spared, if its normal period may just have been unlucky" {
+  expect explain("region", [
+    "eu 20000/100000 25000/100000",
+    "us 20000/100000 25000/100000",
+    "ap 50/200 12500/50000",
+  ]) == ["worse "]
+}
+
 test "an outage of many causes is all credited, in few findings that were each nine tenths hit" {
   set_time_limit(120s)
   var rng = random.new(each(0..12))
