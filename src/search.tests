@@ -83,6 +83,15 @@ test "a region that grew isn't taken to be spared, if its normal period may just
   ]) == ["worse "]
 }
 
+test "traffic that only got busier isn't credited to the outage beside it" {
+  // The kiosks always fail 1%, but happened not to in their hundred normal requests.
+  expect explain("device", [
+    "tv 10/1000 110/1000",
+    "kiosk 0/100 10000/1000000",
+    "phone 100/10000 100/10000",
+  ]) == ["worse tv"]
+}
+
 test "an outage of many causes is all credited, in few findings that were each nine tenths hit" {
   set_time_limit(120s)
   var rng = random.new(each(0..12))
