@@ -339,3 +339,39 @@ test "fragile traffic that turns up gets its neighbors called worse no more than
 
   expect blamed.size <= 3
 }
+
+// One cell of nine breaks, and another gets much busier at an unchanged rate.
+fn outage_beside_a_surge(edit rng: random.Rng, surging: Int) -> Frozen<Incident> {
+  var rows = List<Text>()
+  for cell in 0..9 {
+    shares = if cell == surging {
+      (rate, normal) = (0.01 + 0.1 * rng.float(), rng.between(100, 1_000))
+      troubled = rng.between(100_000, 300_000)
+      "{draw_share(edit rng, rate, normal)} {draw_share(edit rng, rate, troubled)}"
+    } else {
+      rate = if cell == 0 { 0.1 } else { 0.01 }
+      "{draw_share(edit rng, 0.01, 2_000)} {draw_share(edit rng, rate, 2_000)}"
+    }
+
+    rows.push("{cell / 3},{cell % 3} {shares}")
+  }
+
+  samples.from_rows("a,b", rows.map(row => row[..]))
+}
+
+test "an outage is named, and a surge beside it gets credit no more than one time in twenty" {
+  set_time_limit(120s)
+  surging = each(1, 4)  // The first shares a label with the outage.
+  var wrong = List<Int>()
+  for seed in 0..100 {
+    var rng = random.new(seed)
+    about = outage_beside_a_surge(edit rng, surging)
+    findings = findings_in(about)
+    is_named = findings.any(found => found.labels == about.parse_labels(["a=0", "b=0"]))
+    if not is_named or findings.any(found => about.cells[surging].has(found.labels)) {
+      wrong.push(seed)
+    }
+  }
+
+  expect wrong.size <= 5
+}
