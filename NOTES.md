@@ -26,6 +26,8 @@
   traffic was clearly spared. Each such slice is then a finding, however many there are. An outage that
   missed less than that is one wide finding. So is one whose slices are past the search's depth, or
   are each too small to blame.
+- It's also narrowed if half its extra failures come from other slices that show no rise of their own.
+  Those stay `unexplained`. A guess is never narrowed, so one part of a group can make it `worse`.
 - If nearly all of a group's harm is in one slice below the minimum size, neither is blamed. The
   slice is counted under `too_small`, and isn't named. A guess at the larger group can still be `worse`.
 - Chance alone gets a search to call some group `worse` under one time in twenty, and in

@@ -18,7 +18,7 @@ pub type Review {
   pub readonly best: Group,
   next_attribute: Size = 0,
   pairs: List<(AttributeNumber, AttributeNumber)>,  // Those that have yet to be tried.
-  apart_from_spared: Group? = none,
+  outage: Group? = none,
   harder_hit: List<Group> = [],
   newcomers: List<Group> = [],
 }
@@ -55,12 +55,12 @@ pub fn Review.advance(edit self, about: Incident, depth: Size) -> Advice? {
     return none
   }
 
-  :narrow_to(@apart_from_spared else return :blame)
+  :narrow_to(@outage else return :blame)
 }
 
 fn Review.look_at(edit self, about: Incident, slices: [Group]) {
   whole = @best.tally
-  if sets_spared_apart(about, slices, whole) { @offer(about, slices) }
+  if sets_outage_apart(about, slices, whole) { @offer(about, slices) }
   @harder_hit.append(slices.filter(slice => {
     harm(slice.tally) >= sizable * harm(whole) and is_harder_hit(about, slice.tally, whole)
   }))
@@ -76,7 +76,7 @@ fn Review.look_at_pair(
 ) {
   by_first = @best.split(about.cells, first)
   by_both = by_first.flat_map(slice => slice.split(about.cells, second))
-  if not sets_spared_apart(about, by_both, @best.tally) { return }
+  if not sets_outage_apart(about, by_both, @best.tally) { return }
 
   // Where several hosts and several endpoints broke, each is a cause, and not each pair.
   by_one = by_first + @best.split(about.cells, second)
@@ -84,17 +84,17 @@ fn Review.look_at_pair(
   @offer(about, by_both)
 }
 
-// Keeps the best of the slices that leave out spared traffic.
+// Keeps the best of the slices that set the outage apart.
 fn Review.offer(edit self, about: Incident, slices: [Group]) {
   for slice in slices {
-    is_better = slice.score() > (@apart_from_spared?.score() else 0)
-    if is_better and about.standard.judge(slice.tally).blames() { @apart_from_spared = slice }
+    is_better = slice.score() > (@outage?.score() else 0)
+    if is_better and about.standard.judge(slice.tally).blames() { @outage = slice }
   }
 }
 
 fn Review.narrower_by_one_label(self, about: Incident) -> Group? {
-  // It's best to narrow by an attribute that sets the spared traffic apart.
-  if @apart_from_spared is some(slice) { return slice }
+  // It's best to narrow by an attribute that sets the outage apart.
+  if @outage is some(slice) { return slice }
   cells = @best.members.map(at => about.cells[Int(at)].tally)
   is_uneven = not @harder_hit.is_empty() and spares_many(cells, @best.tally)
   choices = if is_uneven { @harder_hit } else { @newcomers }
@@ -121,14 +121,18 @@ fn is_harder_hit(about: Incident, slice: Tally, whole: Tally) -> Bool {
   severity(slice) >= (1 + sizable) * severity(whole) and about.standard.judge(slice).blames()
 }
 
-// Slices that are each too quiet to show that they were spared can show it together.
-fn sets_spared_apart(about: Incident, slices: [Group], whole: Tally) -> Bool {
+// Whether these slices show that much of the group has no part in the outage.
+fn sets_outage_apart(about: Incident, slices: [Group], whole: Tally) -> Bool {
   var blameless = Tally {}
   for slice in slices {
     if not about.standard.judge(slice.tally).blames() { blameless.add(slice.tally) }
   }
 
-  spares_many(slices.map(slice => slice.tally), whole) or spares_many([blameless], whole)
+  spares_many(slices.map(slice => slice.tally), whole)
+    // Slices that are each too quiet to show that they were spared can show it together.
+    or spares_many([blameless], whole)
+    // A surge turns luck in its normal period into many extra failures, which are no evidence.
+    or (harm(blameless) >= harm(whole) / 2 and not blameless.hints_at_harm())
 }
 
 fn spares_many(parts: [Tally], whole: Tally) -> Bool {

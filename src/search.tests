@@ -367,7 +367,7 @@ test "an outage is named, and a surge beside it gets credit no more than one tim
     var rng = random.new(seed)
     about = outage_beside_a_surge(edit rng, surging)
     findings = findings_in(about)
-    is_named = findings.any(found => found.labels == about.parse_labels(["a=0", "b=0"]))
+    is_named = findings.any(found => about.spell(found.labels).values() == ["0", "0"])
     if not is_named or findings.any(found => about.cells[surging].has(found.labels)) {
       wrong.push(seed)
     }
