@@ -1,3 +1,4 @@
+import tasks
 import ./samples
 
 fn start(edit session: Session, line: Str) {
@@ -19,4 +20,19 @@ test "a connection's searches are limited" {
 
   while session.has_work() { _ = session.step(Clock.monotonic()) }
   start(edit session, "0 search x")
+}
+
+test "a step takes no memory for what its search already holds" {
+  rows = List.filled_by(100_000, host => "{host} 1/100 1/100")
+  about = samples.from_rows("host", rows.map(row => row[..]))
+  asked = request.parse("s search x pause=0") else panic("a request")
+
+  // A new search holds a byte for each cell, so there's room for it just once.
+  event = tasks.isolated(limits: tasks.Limits { memory: 180_000 }, () => {
+    var session = Session()
+    _ = session.start(asked, about, Clock.monotonic())
+    session.step(Clock.monotonic())
+  })
+
+  expect event == ("s", :paused)
 }
