@@ -163,7 +163,7 @@ pub fn Session.step(edit self, now: MonotonicTime) -> (Text, Event)? {
 
   var running = @searches.remove(try @searches.find_where(it => it.pace is not :paused))
   event = running.step(now)
-  call = running.call
+  call = copy running.call  // If this borrowed it, the push would copy the whole search.
   if event is not some(:done(_)) { @searches.push(running) }
   (call, try event)
 }
