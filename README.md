@@ -117,6 +117,8 @@ reader gives and the words of a call, and they end at an event, before it's writ
 - A confirmed exclusion goes to the search that you named, with the labels that you gave, and no later
   finding of that search is credited with a row that has them. No other search changes, and a refused
   exclusion changes none.
+- Starting or canceling a search changes no other, and `more` changes only a pace. A search that's
+  `done` or `canceled` has ended.
 
 **Blame.** A finding is judged by the cells that it's credited with, and a guess by all that it matches.
 - A group below the minimum size is never called `worse` or `new`.

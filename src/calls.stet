@@ -41,8 +41,7 @@ pub fn guess(asked: Request) -> Event {
     any find_incident(name) returned about {
       name == asked.name()
         and result is :guess(shown)
-        and about.spells(shown.labels, about.parse_labels(asked.rest()))
-        and events.matches_rows(shown.matched, about, shown.labels, [])
+        and events.answers(shown, about, about.parse_labels(asked.rest()))
     }
   }
 

@@ -108,27 +108,24 @@ pub fn summary(name: Str, about: Incident) -> Event {
   :incident(Summary { name, min_size: about.standard.min_size, total })
 }
 
+// Says that `shown` is true to a guess at these labels. It's held to the same rules as a finding.
+pub spec fn answers(shown: Guess, about: Incident, labels: [Label]) -> Bool {
+  matched = about.cells.filter(cell => cell.has(labels))
+  size = shown.matched.troubled.successes + shown.matched.troubled.failures
+
+  about.spells(shown.labels, labels)
+    and matches_rows(shown.matched, about, shown.labels, [])
+    and (shown.verdict is not :worse | :new or size >= about.standard.min_size)
+    and incident.bear_out(matched, shown.verdict, about.standard.bar)
+    and if shown.verdict is :worse {
+      any cell in about.cells { cell.has(labels) and rate_rose(cell.tally.counts) }
+    }
+}
+
 pub fn guess(about: Incident, labels: [Label]) -> Event {
   proved require is_consistent(labels)
 
-  // A guess is held to the same rules as a finding.
-  claim result is :guess(shown)
-    and about.spells(shown.labels, labels)
-    and matches_rows(shown.matched, about, shown.labels, [])
-  claim if result is :guess(shown) and shown.verdict is :worse | :new {
-    shown.matched.troubled.successes + shown.matched.troubled.failures >= about.standard.min_size
-  }
-
-  claim if result is :guess(shown) and shown.verdict is :worse {
-    any cell in about.cells { cell.has(labels) and rate_rose(cell.tally.counts) }
-  }
-
-  claim result is :guess(shown)
-    and incident.bear_out(
-      about.cells.filter(cell => cell.has(labels)),
-      shown.verdict,
-      about.standard.bar,
-    )
+  claim result is :guess(shown) and answers(shown, about, labels)
 
   tally = incident.tally_of(about.cells, labels)
   verdict = about.standard.judge(tally)

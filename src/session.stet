@@ -48,6 +48,10 @@ pub fn Session.start(
       and added.search.book.entries.is_empty()
   }
 
+  // It changes no other search.
+  claim @searches.size == (old @searches).size + (if succeeds { 1 } else { 0 })
+    and every at, was in old @searches { identical(@searches[at], was) }
+
   options = asked.options(["depth", "pause"])
   depth: Size = options.get("depth") else default_depth
   if not 1 <= depth <= max_depth {
@@ -69,6 +73,11 @@ fn pace_in(options: Map<Text, Size>) -> Pace {
 }
 
 pub fn Session.more(edit self, asked: Request, now: MonotonicTime) -> Event {
+  // It changes only a search's pace.
+  claim @searches.size == (old @searches).size and every at, was in old @searches {
+    @searches[at].call == was.call and identical(@searches[at].search, was.search)
+  }
+
   pace = pace_in(asked.options(["pause"]))
   edit running = @searches[@position(asked.name())]
   running.pace = pace
@@ -126,6 +135,13 @@ pub fn Session.cancel(edit self, asked: Request) -> Event {
       and every running in @searches { running.call != asked.name() }
   }
 
+  // Every other search goes on as it was.
+  claim every was in old @searches {
+    if fails or was.call != asked.name() {
+      any running in @searches { identical(running, was) }
+    }
+  }
+
   running = @searches.remove(@position(asked.only_name()))
   :canceled(events.account(running.search.book))
 }
@@ -146,6 +162,7 @@ pub fn Session.step(edit self, now: MonotonicTime) -> (Text, Event)? {
       was.call == call
         and if event is :done(_) {
           tells(event, was.search.book, was.search.book)
+            and every running in @searches { running.call != call }
         } else {
           any running in @searches {
             running.call == call and tells(event, running.search.book, was.search.book)
