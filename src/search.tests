@@ -278,22 +278,7 @@ test "an outage is one finding, whatever the mix does" {
   expect 10 * incident.tally_of(about.cells, labels).size() > 9 * findings[0].credited.size()
 }
 
-// These searches go on for a hundred findings or more. The first few are the likeliest to have been
-// lucky in the normal period.
-fn first_verdicts(about: Frozen<Incident>) -> List<evidence.Verdict> {
-  var search = Search(about, 2), verdicts = List<evidence.Verdict>()
-  while verdicts.size < 5 {
-    match search.step(1_000_000) {
-      :working => {}
-      :found(found) => verdicts.push(found.verdict)
-      :finished => break
-    }
-  }
-
-  verdicts
-}
-
-test "traffic that took three labels to be fragile is never called worse, if only its volume changed" {
+test "traffic that took three labels to be fragile isn't blamed, if only its volume changed" {
   set_time_limit(120s)
   var rng = random.new(each(0..20))
   mix = each(
@@ -301,10 +286,10 @@ test "traffic that took three labels to be fragile is never called worse, if onl
     mixes.hidden(count: 1, spread: [12, 20], normal: 900, growth: 30),
     mixes.hidden(count: 1, spread: [40, 50], normal: 900, growth: 1),
   )
-  expect not first_verdicts(mix.draw(edit rng)).has(:worse)
+  expect findings_in(mix.draw(edit rng), 3).is_empty()
 }
 
-test "it isn't blamed at all in an upload of four attributes" {
+test "nor is it in an upload of four attributes" {
   set_time_limit(120s)
   var rng = random.new(each(0..10))
   mix = mixes.hidden(count: 1, spread: [240], normal: 900, growth: each(1, 30))
