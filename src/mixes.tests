@@ -65,6 +65,21 @@ pub fn hidden(count: Int, spread: [Int], normal: Int, growth: Int) -> Mix {
   Mix { value_counts: [3, 3, 3] + spread, background, fragile }
 }
 
+// Has up to three such groups, of any size from 100 normal requests, and with any change.
+pub fn any_hidden(edit rng: random.Rng) -> Mix {
+  value_counts = [2, 2, 3] + List.filled_by(rng.between(2, 4), _ => rng.between(2, 12))
+  var fragile = List<Stream>()
+  for _ in 0..rng.between(1, 3) {
+    marks = Map.of(rng.sample([0, 1, 2, 3], 3), at => (at, rng.below(value_counts[at])))
+    normal = rng.between(100, if rng.chance(0.5) { 150 } else { 1_000 })
+    troubled = rng.between(normal / 20, normal * if rng.chance(0.5) { 2 } else { 40 })
+    fragile.push(Stream { marks, rate: 0.03 + 0.5 * rng.float(), normal, troubled })
+  }
+
+  background = Stream { marks: Map(), rate: 0.02 * rng.float(), normal: 30_000, troubled: 10_000 }
+  Mix { value_counts, background, fragile }
+}
+
 // Draws the requests one by one. `outage` raises some rates, in the troubled period alone.
 pub fn Mix.draw(self, edit rng: random.Rng, outage: [Stream] = []) -> Frozen<Incident> {
   names = List.filled_by(@value_counts.size, at => "{at}").join(",")

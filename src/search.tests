@@ -360,3 +360,17 @@ test "an outage is named, and a surge beside it gets credit no more than one tim
 
   expect wrong.size <= 5
 }
+
+test "any change of mix among groups of three labels is blamed no more than one time in twenty" {
+  set_time_limit(120s)
+  var blamed = List<Int>()
+  for seed in 0..60 {
+    var rng = random.new(seed)
+    mix = mixes.any_hidden(edit rng)
+    about = mix.draw(edit rng)
+    is_guessed = mix.fragile.any(group => guess(about, group.labels(about)).blames())
+    if is_guessed or not findings_in(about).is_empty() { blamed.push(seed) }
+  }
+
+  expect blamed.size <= 3
+}
