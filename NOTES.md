@@ -4,9 +4,9 @@
 - **Should an outage of well-known traffic be `worse` when almost none of its cells have requests in
   both periods?** It's blamed as the right group, but as `new`. Only its peers show the rise, and they
   would show the same if rare traffic that was always fragile had surged, so `worse` could break rule 3.
-- **Should rule 7 cover groups of three labels?** Today one that was always fragile can be blamed as
-  `new` with no change at all, if its cells are thin (README.md, "When cells are thin"). Making them
-  peers would mend that, but twelve attributes would then have 310 sets of peers to work out, not 90.
+- **Should groups of four labels be peers?** Today one that was always fragile can be blamed as `new`
+  with no change at all, if its cells are thin (README.md, "When cells are thin"). Making them peers
+  would mend that, but twelve attributes would then have 805 sets of peers to work out, not 310.
 
 ## What must always hold
 1. The counts that I'm shown are exactly those in my upload.
@@ -39,6 +39,8 @@
   own past is proof enough alone.
 - A thin cell with no peers is compared with all normal traffic. Its extra failures are measured from
   its own rate only if that was clearly above its most fragile peers'.
+- Where a group of three labels was fragile, but not clearly so, a surge of it can show too many
+  extra failures.
 - A group's extra failures are never shown as more than its failures, or less than minus its successes.
 - A guess looks at the whole incident, whatever a search has found or excluded.
 - An exclusion doesn't take back a finding that was already sent.

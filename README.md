@@ -77,22 +77,21 @@ alone, which is what drops a restatement. One with no labels means "everything e
 ### When cells are thin
 A cell is thin if it had under 100 normal requests, and has over ten times as many now. Its normal
 rate is then estimated from its peers. Those are the groups around it that had at least 100 normal
-requests, and that share one of its labels, or two, or all but one. So busier traffic isn't blamed
-for failing as one of those groups always did, and if it really fails far more, it's blamed as a
-group.
+requests, and that share one of its labels, or two, or all but one. A group that shares three is a
+peer too, if it clearly failed more than the others. So busier traffic isn't blamed for failing as one
+of those groups always did, and if it really fails far more, it's blamed as a group.
 
 Where the normal period saw too little to settle it, the rule is that **a thin cell is taken to be
 like its peers, but only its own past can show that it got worse.** That has these limits:
 - Traffic that always failed at over twice the odds of all its peers can be blamed as `new` when its
   cells are thin, **however many normal requests it had in all.** That takes in traffic that was too
-  rare to be a peer itself. With five attributes or more, it also takes in traffic that needs three
+  rare to be a peer itself. With six attributes or more, it also takes in traffic that needs four
   labels to pick it out, since such a group isn't a peer.
-  - One such group failed 30% of 900 normal requests, in 240 cells, and got 30 times busier at the
-    same rate. A third to three quarters of such drawn uploads got `new` findings.
-  - It needn't get busier, since a cell with no normal requests is always thin. Spread over 2,000
-    cells, the same group got them every time, with no change at all.
+  - It needn't get busier, since a cell with no normal requests is always thin. One such group failed
+    30% of 900 normal requests, among 300,000. Spread over 1,200 cells, it got a `new` finding in every
+    drawn upload, with no change at all.
   - So before you quote a `new` finding, compare its own rates in the two periods, and guess at the
-    groups around it. Uploading just four attributes makes each group of three labels a peer.
+    groups around it. Uploading just five attributes makes each group of four labels a peer.
 - A real outage is `new`, and not `worse`, if too few of its cells have requests in both periods.
   A rise from 15% to 65% needs them to have had a hundred normal requests or so. Leaving out an
   attribute with many values helps.
@@ -146,5 +145,5 @@ name. If either were false, the server would end that connection and not give a 
 - That valid calls are accepted, and that a search finds the real causes and ends. A server that
   blamed nobody would keep the rules on blame.
 - `extra_failures`, `new_traffic` and so which thin cells are left out of `worse`, the peers that share
-  all but one label, and the choice between `mix` and `no_evidence`.
+  three labels or all but one, and the choice between `mix` and `no_evidence`.
 - That a guess is answered during a search, and how a connection orders its replies and events.

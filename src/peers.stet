@@ -1,7 +1,7 @@
 // Finds a baseline for each thin cell, which the normal period has too little of to compare with.
 //
 // A cell's peers are the groups around it that the normal period knew well: those that share one of
-// its labels, or two, or all but one.
+// its labels, or two, or all but one. So is one that shares three, if it clearly failed more.
 part proofs/peers
 
 import ./counts { Counts, Measure, Periods }
@@ -98,6 +98,11 @@ pub fn for_thin_cells(data: Upload) -> List<Baseline?> {
     usual.fit(edit rates, cells, divisions)
   }
 
+  triples = triples_of(data.attributes.size)
+  for attributes in triples {
+    offer_if_fragile(edit peers, edit rates, cells, Division(data, attributes), triples.size)
+  }
+
   bar = (F64(thin_count) / evidence.false_alarm_rate).ln()
   List.filled_by(cells.size, at => {
     if not is_thin(cells[at]) { return none }
@@ -109,7 +114,7 @@ pub fn for_thin_cells(data: Upload) -> List<Baseline?> {
   })
 }
 
-// Whether a few requests failed too often to be like these peers. By Chernoff's bound, chance
+// Whether some requests failed too often to be like these peers. By Chernoff's bound, chance
 // passes this test with a probability under e^-bar. The peers get one more failure, in case they
 // had none.
 fn stands_out(own: Counts, peers: Counts, bar: F64) -> Bool {
@@ -197,5 +202,44 @@ fn offer(
     }
 
     if is_thin(counts) and group.normal.is_enough() { peers[at].add(group) }
+  }
+}
+
+// With four attributes, these would only repeat the choices of all but one.
+fn triples_of(count: Size) -> List<List<Int>> {
+  var triples = List<List<Int>>()
+  if count <= 4 { return triples }
+  for first in 0..count {
+    for second in first + 1..count {
+      for third in second + 1..count { triples.push([first, second, third]) }
+    }
+  }
+
+  triples
+}
+
+// Gives each thin cell its group in this division, if that clearly failed more than its other
+// peers. A cell is in `tries` such groups, and the unluckiest of so many would excuse a real
+// outage.
+fn offer_if_fragile(
+  edit peers: [Peers],
+  edit rates: [F64],
+  cells: [Periods],
+  groups: Division,
+  tries: Size,
+) {
+  claim all_improve(peers, old peers)
+
+  bar = (F64(tries) / evidence.false_alarm_rate).ln()
+  totals = groups.totals(cells)
+  for at, counts in cells {
+    group = totals[Int(groups.group_of[at])]
+    if not is_thin(counts) or not group.normal.is_enough() { continue }
+
+    others = peers[at].most_fragile else panic("the wider groups around it are well known too")
+    if stands_out(group.normal, others, bar) {
+      peers[at].add(group)
+      rates[at] = group.normal.failure_rate()
+    }
   }
 }
