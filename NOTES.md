@@ -7,6 +7,13 @@
 - **Should groups of four labels be peers?** Today one that was always fragile can be blamed as `new`
   with no change at all, if its cells are thin (README.md, "When cells are thin"). Making them peers
   would mend that, but twelve attributes would then have 805 sets of peers to work out, not 310.
+- **What should a search say when only a few groups were hit, and each is too small to blame?** Two
+  groups of 60 requests that all fail, among 100,000 that don't, give one finding for everything. Setting
+  them aside as `too_small` would be more exact, but an outage of a thousand small customers would then
+  have no finding.
+- **Should a cell that grew greatly be compared with its peers, even if it had 100 normal requests?**
+  A trial version that goes from 1 failure in 100 to 10,000 in 100,000 is `no_evidence`, as its own past
+  is too short to settle it. With 99 normal requests it would be thin, and blamed as `new`.
 
 ## What must always hold
 1. The counts that I'm shown are exactly those in my upload.
@@ -49,6 +56,7 @@
 - Names and call ids are 1 to 64 letters, digits, `-`, `_` or `.`. Blank lines are skipped.
 - A connection is closed after a line that isn't a request or is too long, a CSV line with an open
   quote, or an upload of too many bytes. It's also closed after an idle hour, after a minute's silence
-  or ten minutes in all within a request, or if it uses 2 GiB.
+  or ten minutes in all within a request, or if it uses 2 GiB. Sixteen searches of the largest upload
+  can use that much, if its attributes have 100,000 values each.
 - A connection's searches wait while it uploads, and end when it does. A client that only closes its
   sending side still gets their findings.

@@ -53,8 +53,9 @@ Each other column is an attribute. Rows with the same values are added up, into 
 A refused call gets an `error`, with a `message` and a `code`: `bad_request`, `bad_data`,
 `too_large`, `unknown`, `exists` or `full`. The limits are 64 MiB, 12 attributes, 250,000 cells and
 10^12 requests in an upload, 200 bytes in a value, 8 KiB in a line, a depth of 4, 16 searches on a
-connection, and 1,000 incidents. At the largest size, an upload takes up to several seconds, as does
-each finding of a search, and a guess during it takes milliseconds. All searches share one core.
+connection, and 1,000 incidents. At the largest size, an upload takes up to ten seconds or so, as does
+each finding of a search, and a guess during it takes up to a tenth of a second. All searches share
+one core.
 
 ## Reading the answers
 Successes and failures are exact. `extra_failures` is an estimate, of how many more requests failed
@@ -143,7 +144,8 @@ name. If either were false, the server would end that connection and not give a 
   name, passing each verb to its handler, and the JSON. A test checks every reply to generated calls
   against a plain list of the rows.
 - That valid calls are accepted, and that a search finds the real causes and ends. A server that
-  blamed nobody would keep the rules on blame.
+  blamed nobody would keep the rules on blame. So would one that blamed a wide group for an outage in
+  part of it: narrowing a finding to the requests that were hit is only tested.
 - `extra_failures`, `new_traffic` and so which thin cells are left out of `worse`, the peers that share
   three labels or all but one, and the choice between `mix` and `no_evidence`.
 - That a guess is answered during a search, and how a connection orders its replies and events.
