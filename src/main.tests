@@ -45,7 +45,7 @@ fn gist(line: Str) -> Text {
     if event.at(field).as_text() is some(word) { words.push(word) }
   }
 
-  for name in ["region", "version", "device", "endpoint", "host"] {
+  for name in ["customer", "region", "version", "device", "endpoint", "host"] {
     if event.at("labels").at(name).as_text() is some(value) { words.push("{name}={value}") }
   }
 
@@ -284,9 +284,14 @@ fn fragile_in_one_region(troubled: Str = "160,40") -> Text {
     + steady("eu,kiosk")
 }
 
-// Uploads the incident `x`, and returns the reply. `attributes` are those before the endpoint.
+// Uploads the incident `x`, and returns the reply.
+fn upload_rows(attributes: Str, rows: Str, options: Str = "") -> Text {
+  send("a", "u upload x {options}\nperiod,{attributes},successes,failures\n{rows}.")[0]
+}
+
+// `attributes` are those before the endpoint.
 fn upload_grid(rows: Str, attributes: Str = "device") -> Text {
-  send("a", "u upload x\nperiod,{attributes},endpoint,host,successes,failures\n{rows}.")[0]
+  upload_rows("{attributes},endpoint,host", rows)
 }
 
 // Searches `x`, checks that there's just one finding, and returns it from its credit on.
@@ -383,6 +388,100 @@ test "so are those with gaps in their normal rows, or in one region, or on one e
     )
     _ = upload_grid(rows, attributes)
     _ = credit_for_only("worse {labels}")
+  })
+}
+
+// `normal` and `troubled` are successes and failures.
+fn both_periods(labels: Str, normal: Str, troubled: Str) -> Text {
+  "normal,{labels},{normal}\ntroubled,{labels},{troubled}\n"
+}
+
+// Two large customers are fine, and two small ones in this region fail every request.
+fn two_small_customers(region: Str = "eu") -> Text {
+  both_periods("big1,eu", "99900,100", "99900,100")
+    + both_periods("big2,us", "99900,100", "99900,100")
+    + both_periods("s1,{region}", "60,0", "0,60")
+    + both_periods("s2,{region}", "60,0", "0,60")
+}
+
+// The end of a search that set aside just this many requests, which all used to succeed.
+fn too_small(requests: Int) -> Text {
+  `"too_small":{"normal":{"successes":N,"failures":0},"troubled":{"successes":0,"failures":N},"extra_failures":N}`.replace(
+    "N",
+    "{requests}",
+  )
+}
+
+test "two small customers are set aside, and their region isn't blamed" {
+  with_server(() => {
+    _ = upload_rows("customer,region", two_small_customers())
+    lines = send("a", "s search x")
+    expect lines.map(line => gist(line)) == ["s started", "s done"]
+    expect lines[1].contains(too_small(120))
+    expect ask("a", "g guess x region=eu") == ["g guess worse region=eu"]
+  })
+}
+
+test "a lower minimum size names them" {
+  with_server(() => {
+    _ = upload_rows("customer,region", two_small_customers(), "min=50")
+    expect ask("a", "s search x")
+      == ["s started", "s finding worse customer=s1", "s finding worse customer=s2", "s done"]
+  })
+}
+
+test "a larger customer that broke beside them is the only finding" {
+  with_server(() => {
+    mid = both_periods("mid,eu", "999,1", "500,500")
+    _ = upload_rows("customer,region", two_small_customers() + mid)
+    lines = send("a", "s search x")
+    expect lines.map(line => gist(line)) == ["s started", "s finding worse customer=mid", "s done"]
+    expect lines[1].ends_with(`"extra_failures":499}}`) and lines[2].contains(too_small(120))
+  })
+}
+
+test "a region that has only them is blamed" {
+  with_server(() => {
+    _ = upload_rows("customer,region", two_small_customers("ap"))
+    expect credit_for_only("worse region=ap").starts_with(
+      `{"normal":{"successes":120,"failures":0},"troubled":{"successes":0,"failures":120},`
+    )
+  })
+}
+
+// `large` is the successes and failures of the one large customer, in each period.
+fn many_small_customers(large: Str) -> Text {
+  both_periods("large", large, large)
+    + List.filled_by(2_000, at => both_periods("c{at}", "60,0", "0,60")).join("")
+}
+
+test "thousands of small customers are set aside, if they're a sliver of the traffic" {
+  with_server(() => {
+    _ = upload_rows("customer", many_small_customers("9990000,10000"))
+    lines = send("a", "s search x")
+    expect lines.map(line => gist(line)) == ["s started", "s done"]
+    expect lines[1].contains(too_small(120_000))
+  })
+}
+
+test "if they're much of it, or none stands out, everything is blamed" {
+  with_server(() => {
+    mild = List.filled_by(2_000, at => {
+      both_periods("c{at}", "10,0", if at % 20 == 0 { "9,1" } else { "10,0" })
+    })
+
+    (rows, credit) = each(
+      (
+        many_small_customers("99900,100"),
+        `{"normal":{"successes":219900,"failures":100},"troubled":{"successes":99900,"failures":120100},`,
+      ),
+      (
+        mild.join(""),
+        `{"normal":{"successes":20000,"failures":0},"troubled":{"successes":19900,"failures":100},`,
+      ),
+    )
+    _ = upload_rows("customer", rows)
+    expect credit_for_only("worse").starts_with(credit)
   })
 }
 
