@@ -1,4 +1,5 @@
 import random
+import ./customers
 import ./mixes { Stream }
 import ./outages
 import ./samples { Load, Traffic, draw_share, plain_counts }
@@ -135,6 +136,57 @@ test "small groups that were hit together are blamed together" {
     "eu,watch 0/10 10/10",
     "us,phone 10/1000 10/1000",
   ]) == ["worse eu"]
+}
+
+test "they're named however many such groups there are, and scattered ones are set aside" {
+  // Each rack has two hosts of 60 requests. One more host is broken beside each large one.
+  (broken_racks, scattered) = (each(2, 30), each(0, 40))
+  var rows = List<Text>()
+  for host in 0..1_200 {
+    rows.push("{host / 2},h{host} 0/60 {if host / 2 < broken_racks { 60 } else { 0 }}/60")
+  }
+
+  for rack in 0..scattered {
+    rows.append(["x{rack},large{rack} 1/1000 1/1000", "x{rack},small{rack} 0/60 60/60"])
+  }
+
+  about = samples.from_rows("rack,host", rows.map(row => row[..]))
+  var search = Search(about, each(1, 3))
+  expect run(edit search).map(found => about.spell(found.labels).values())
+    == List.filled_by(broken_racks, rack => List.filled(1, "{rack}"))
+  expect search.book.total(:too_small).size() == 60 * scattered
+}
+
+test "a few small customers get no group blamed, and only they are set aside" {
+  set_time_limit(120s)
+  var rng = random.new(each(0..10))
+  outage = customers.draw(edit rng, each(2, 5, 40), is_noisy: false)
+  var search = Search(outage.about, each(1, 3))
+  expect run(edit search).is_empty()
+  for at, cell in outage.about.cells { expect search.book.is_open[at] or outage.hits(cell) }
+}
+
+test "among noisy customers, a group is blamed only if luck gave it a fifth of its extra failures" {
+  set_time_limit(120s)
+  var blamed = Set<Int>()
+  for seed in 0..40 {
+    var rng = random.new(seed)
+    outage = customers.draw(edit rng, 5, is_noisy: true)
+    var search = Search(outage.about, 3), open = copy outage.about.cells
+    _ = run(edit search)
+    for entry in search.book.entries {
+      hit = incident.tally_of(open.filter(cell => outage.hits(cell)), entry.labels)
+      open.retain(cell => not cell.has(entry.labels))
+      if entry.reason is :too_small {
+        expect entry.tally == hit
+      } else {
+        expect 5 * hit.extra() < 4 * entry.tally.extra()
+        blamed.add(seed)
+      }
+    }
+  }
+
+  expect blamed.size <= 4
 }
 
 test "findings match the uploaded rows, share none, and are large enough" (
