@@ -7,10 +7,10 @@
 - **Should groups of four labels be peers?** Today one that was always fragile can be blamed as `new`
   with no change at all, if its cells are thin (README.md, "When cells are thin"). Making them peers
   would mend that, but twelve attributes would then have 805 sets of peers to work out, not 310.
-- **What should a search say when only a few groups were hit, and each is too small to blame?** Two
-  groups of 60 requests that all fail, among 100,000 that don't, give one finding for everything. Setting
-  them aside as `too_small` would be more exact, but an outage of a thousand small customers would then
-  have no finding.
+- **Should small slices be set aside even if luck leaves them short of nearly all the extra failures?**
+  Today the wide finding stays, as the ticket asks, with "nearly all" at four fifths. With five broken
+  customers among 800, that still blames a wide group in up to one drawn upload in six. Asking only
+  that the rest can't be blamed should mend it, but would also drop a wide rise that needs them to show.
 - **Should a cell that grew greatly be compared with its peers, even if it had 100 normal requests?**
   A trial version that goes from 1 failure in 100 to 10,000 in 100,000 is `no_evidence`, as its own past
   is too short to settle it. With 99 normal requests it would be thin, and blamed as `new`.
@@ -19,7 +19,7 @@
 1. The counts that I'm shown are exactly those in my upload.
 2. No failure is credited to two findings.
 3. A group is never said to have got worse when only the mix of traffic changed.
-4. A group below the minimum size is never blamed.
+4. A group below the minimum size is never blamed. Only such groups are set aside as `too_small`.
 5. Once my exclusion is confirmed, no later finding is credited with any of its requests.
 6. A search in progress never keeps me from testing a guess.
 7. A change of mix among traffic that the normal period knew well gets no group blamed, as `worse` or
@@ -32,11 +32,11 @@
 - A group is narrowed to a slice that was hit if one more label, or two, show that a tenth of its
   traffic was clearly spared. Each such slice is then a finding, however many there are. An outage that
   missed less than that is one wide finding. So is one whose slices are past the search's depth, or
-  are each too small to blame.
+  are each too small to blame and aren't set aside.
 - It's also narrowed if half its extra failures come from other slices that show no rise of their own.
   Those stay `unexplained`. A guess is never narrowed, so one part of a group can make it `worse`.
-- If nearly all of a group's harm is in one slice below the minimum size, neither is blamed. The
-  slice is counted under `too_small`, and isn't named. A guess at the larger group can still be `worse`.
+- Before several small slices are set aside, any narrower group that can be blamed, and was hit at
+  least half as hard as they were, is named. So racks that are made of small hosts are still findings.
 - Chance alone gets a search to call some group `worse` under one time in twenty, and in
   practice far less. More attributes and values make the test stricter, for guesses too.
 - A group's size is its troubled requests. For a finding, only those that it's credited with count.

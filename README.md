@@ -75,6 +75,21 @@ only those that nothing earlier took, so add up `credited` in a postmortem. It's
 alone, which is what drops a restatement. One with no labels means "everything else". `done` and
 `canceled` divide all requests into `explained`, `excluded`, `too_small` and `unexplained`.
 
+### When small groups broke
+A search doesn't blame a wide group for a few slices of it that are below the minimum size, such as
+two small customers in a region. It counts them under `too_small`, doesn't name them, and carries on.
+**Extra failures under `too_small` are a reason to upload again with a lower `min`.**
+
+The slices are values of one attribute. They need four fifths of the group's extra failures, and the
+rest of the group mustn't be to blame without them. One slice is set aside if the rest was clearly
+spared. Several are if each would be blamed but for its size, and together they have under a tenth of
+the group's troubled requests.
+- Otherwise the wide finding stays, so an outage of a great many small customers has one. It also
+  stays if luck gives the rest over a fifth of the extra failures.
+- Small groups are only set aside from a group that was about to be blamed. If there's none, they
+  stay `unexplained`.
+- A guess is never narrowed, so one at the wide group can still be `worse` or `new`.
+
 ### When cells are thin
 A cell is thin if it had under 100 normal requests, and has over ten times as many now. Its normal
 rate is then estimated from its peers. Those are the groups around it that had at least 100 normal
@@ -136,7 +151,7 @@ only tested,** on drawn uploads. They have up to three fragile groups, whose vol
 as a twentieth or rise up to forty times, or dozens of fragile cells that the normal period never saw.
 
 ### Checked at run time
-A group that's set aside as `too_small` is below the minimum size, and no two attributes have the same
+Each group that's set aside as `too_small` is below the minimum size, and no two attributes have the same
 name. If either were false, the server would end that connection and not give a wrong answer.
 
 ### Only tested
@@ -145,7 +160,8 @@ name. If either were false, the server would end that connection and not give a 
   against a plain list of the rows.
 - That valid calls are accepted, and that a search finds the real causes and ends. A server that
   blamed nobody would keep the rules on blame. So would one that blamed a wide group for an outage in
-  part of it: narrowing a finding to the requests that were hit is only tested.
+  part of it: narrowing a finding to the requests that were hit is only tested, and so is choosing the
+  small groups to set aside.
 - `extra_failures`, `new_traffic` and so which thin cells are left out of `worse`, the peers that share
   three labels or all but one, and the choice between `mix` and `no_evidence`.
 - That a guess is answered during a search, and how a connection orders its replies and events.

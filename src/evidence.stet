@@ -236,10 +236,11 @@ pub fn Tally.size(self) -> Int { @counts.troubled.requests() }
 
 pub fn Tally.extra(self) -> Int { @estimate.known + @estimate.new }
 
+// Whether it would be blamed at this bar, if its size didn't matter.
+pub fn Tally.shows_harm(self, bar: Bar) -> Bool { @compared.is_clear(bar) or @new.is_clear(bar) }
+
 // Whether it shows a rise even by the easiest test, for a group that's the only one tried.
-pub fn Tally.hints_at_harm(self) -> Bool {
-  @compared.is_clear(single_test_bar) or @new.is_clear(single_test_bar)
-}
+pub fn Tally.hints_at_harm(self) -> Bool { @shows_harm(single_test_bar) }
 
 // What it takes to be blamed.
 pub data Standard { min_size: Size, bar: Bar }

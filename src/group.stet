@@ -46,6 +46,9 @@ pub fn Group.split(self, cells: [Cell], attribute: AttributeNumber) -> List<Grou
   slices
 }
 
+// The value that a slice has for the attribute that it was split by.
+pub fn Group.last_value(self) -> u32 { @labels.last()?.value else panic("a slice has a label") }
+
 // The extra failures, without letting new traffic and the rest cancel each other out.
 pub fn harm(tally: Tally) -> F64 {
   F64(max(tally.estimate.known, 0) + max(tally.estimate.new, 0)) / F64(evidence.one_failure)

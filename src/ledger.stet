@@ -4,7 +4,9 @@ part proofs/ledger
 
 import ./counts { Measure }
 import ./evidence { Tally, Verdict, rate_rose }
-import ./incident { Cell, Incident, Label, adds_up, count_in, has_labels, is_consistent }
+import ./incident {
+  AttributeNumber, Cell, Incident, Label, adds_up, count_in, has_labels, is_consistent,
+}
 
 pub type Finding {
   pub readonly labels: List<Label>,
@@ -17,6 +19,13 @@ pub type Reason = finding | excluded | too_small
 
 // An entry takes the cells that have its labels and are still open.
 pub data Entry { reason: Reason, labels: List<Label>, tally: Tally }
+
+// Parts of the group that has the labels `within`, one for each of these values of an attribute.
+pub data Slices { within: List<Label>, attribute: AttributeNumber, values: Set<u32> }
+
+fn Slices.position_of(self, cell: Cell) -> Int? {
+  if cell.has(@within) { @values.position(cell.values[@attribute]) } else { none }
+}
 
 pub spec fn is_taken(cell: Cell, entries: [Entry]) -> Bool {
   any entry in entries { cell.has(entry.labels) }
@@ -67,6 +76,14 @@ pub type Ledger {
   // **No double credit.** Each request is in one entry, or is still open.
   claim every measure: Measure { is_balanced(@about.cells, @entries, measure) }
 
+  // **Only small groups are set aside,** however many there are together.
+  claim every entry in @entries {
+    troubled = entry.tally.counts.troubled
+    if entry.reason is :too_small {
+      troubled.successes + troubled.failures < @about.standard.min_size
+    }
+  }
+
 // Says that this is `before`, with perhaps some more entries.
 pub spec fn Ledger.follows(self, before: Ledger) -> Bool {
   identical(@about, before.about)
@@ -113,6 +130,8 @@ pub fn Ledger.open_tally(self, labels: [Label]) -> Tally {
 
 // Takes a group's open cells, and returns their tally.
 fn Ledger.enter(edit self, reason: Reason, labels: [Label]) -> Tally {
+  proved require reason is not :too_small
+
   claim identical(result, (old self).open_tally(labels))
   claim identical(@entries, old @entries + [Entry { reason, labels, tally: result }])
   claim identical(@about, old @about)
@@ -180,16 +199,80 @@ pub fn Ledger.exclude(edit self, labels: [Label]) -> Tally {
   @enter(:excluded, labels)
 }
 
-// Keeps a small group's failures from being credited to a larger one.
-pub fn Ledger.set_aside(edit self, labels: [Label]) {
-  require @open_tally(labels).size() < @about.standard.min_size
+// Says that `added` has an entry for each slice.
+spec fn Slices.are_named_in(self, added: [Entry]) -> Bool {
+  added.size == @values.size and every at, entry in added {
+    entry.reason is :too_small
+      and entry.labels == @within + [Label { attribute: @attribute, value: @values.key_at(at) }]
+  }
+}
 
-  spec tally = (old self).open_tally(labels)
+// Says too that each has the counts of its cells, without those that `entries` took.
+spec fn Slices.are_counted_in(self, added: [Entry], cells: [Cell], entries: [Entry]) -> Bool {
+  @are_named_in(added) and every entry in added {
+    every measure: Measure {
+      entry.tally.counts.count(measure) == count_in(share(cells, entries, entry.labels), measure)
+    }
+  }
+}
 
-  claim identical(@entries, old @entries + [Entry { reason: :too_small, labels, tally }])
-  claim identical(@about, old @about)
+// Keeps small groups' failures from being credited to a larger one. There can be a slice for each
+// cell, so they're all taken at once.
+pub fn Ledger.set_aside(edit self, slices: Slices) {
+  claim only_sets_aside(self, old self)
+  claim slices.are_counted_in(@entries[(old @entries).size..], @about.cells, old @entries)
 
-  _ = @enter(:too_small, labels)
+  added = @entries_for(slices)
+  if added.any(entry => entry.tally.size() >= @about.standard.min_size) {
+    panic("only a group below the minimum size is set aside")
+  }
+
+  prove every measure: Measure { is_balanced(@about.cells, @entries + added, measure) } by {
+    slices_split_what_is_open(@about.cells, @entries, slices, added, added.size, measure)
+  }
+
+  prove every cell in @about.cells {
+    is_taken(cell, added) == (slices.position_of(cell) is not none)
+  } by {
+    a_cell_is_in_its_slice(slices, added, cell)
+  }
+
+  for at, cell in @about.cells {
+    if slices.position_of(cell) is not none { @is_open[at] = false }
+  }
+
+  @entries.append(added)
+}
+
+fn Ledger.entries_for(self, slices: Slices) -> List<Entry> {
+  claim slices.are_counted_in(result, @about.cells, @entries)
+
+  var added = List.filled_by(slices.values.size, at => {
+    label = Label { attribute: slices.attribute, value: slices.values.key_at(at) }
+    Entry { reason: :too_small, labels: slices.within + [label], tally: Tally {} }
+  })
+
+  for at, cell in @about.cells {
+    invariant slices.are_counted_in(added, @about.cells[..at], @entries)
+
+    spec before = added
+    proof a_cell_is_in_its_slice(slices, added, cell)
+    if @is_open[at] and slices.position_of(cell) is some(slice) {
+      added[slice].tally.add(cell.tally)
+    }
+
+    prove every i, entry in added {
+      every measure: Measure {
+        entry.tally.counts.count(measure)
+          == count_in(share(@about.cells[..at + 1], @entries, entry.labels), measure)
+      }
+    } by {
+      prove entry.labels == before[i].labels
+      a_share_grows_by_a_cell(@about.cells, at, @entries, before[i].labels)
+    }
+  }
+
+  added
 }
 
 pub fn Ledger.total(self, reason: Reason) -> Tally {

@@ -40,7 +40,22 @@ test "a small group that's set aside isn't credited to the larger one around it"
   var ledger =
     Ledger(samples.from_rows("region,version", ["eu,1 10/1000 300/1000", "eu,2 1/99 90/99"]))
 
-  ledger.set_aside([second])
+  ledger.set_aside(Slices { within: [], attribute: 1, values: Set.of([second.value]) })
   expect ledger.total(:too_small).counts.troubled.failures == 90
   expect ledger.blame([eu])?.credited.counts.troubled.failures == 300
+}
+
+test "slices that are set aside together each take only their own open cells" {
+  var ledger = Ledger(samples.from_rows("region,customer,device", [
+    "eu,a,tv 0/60 60/60",
+    "eu,a,phone 0/70 70/70",
+    "eu,b,phone 0/80 80/80",
+    "eu,c,phone 0/10 1/10",
+    "us,b,phone 0/500 5/500",
+  ]))
+
+  _ = ledger.exclude(ledger.about.parse_labels(["device=tv"]))
+  ledger.set_aside(Slices { within: [eu], attribute: 1, values: Set.of([u32(1), 0]) })
+  expect ledger.entries.map(entry => entry.tally.size()) == [60, 80, 70]
+  expect ledger.open_tally([]).size() == 510
 }

@@ -1,17 +1,21 @@
 // Takes a second look at the best group before it's blamed. A score rewards a group for covering
 // several causes at once, so two broken regions out of three would be reported as "everything". And
-// a spike in a group that's too small to blame would be pinned on whatever larger group is around
-// it.
+// a spike in groups that are too small to blame would be pinned on whatever larger group is around
+// them.
 import ./counts { Periods }
 import ./evidence { Tally }
 import ./group { Group, harm, severity }
 import ./incident { AttributeNumber, Incident }
+import ./ledger { Slices }
 
 // A share of a group's traffic or harm that's worth a finding's notice.
 const sizable = 0.1
 const nearly_all = 0.8
 
-pub type Advice = blame | narrow_to(Group) | set_aside(Group)
+pub type Advice = blame | narrow_to(Group) | set_aside(Slices)
+
+// Slices that are each below the minimum size, and together have nearly all of a group's harm.
+data Culprits { slices: Slices, severity: F64 }
 
 // The groups are slices that `best` might be narrowed to.
 pub type Review {
@@ -21,6 +25,7 @@ pub type Review {
   outage: Group? = none,
   harder_hit: List<Group> = [],
   newcomers: List<Group> = [],
+  culprits: Culprits? = none,
 }
 
 // `depth` is the most labels that a group may have.
@@ -39,9 +44,19 @@ pub fn Review.new(about: Incident, take best: Group, depth: Size) -> Review {
 // Returns none until it has decided.
 pub fn Review.advance(edit self, about: Incident, depth: Size) -> Advice? {
   if @next_attribute < about.attributes.size {
-    slices = @best.split(about.cells, @next_attribute)
+    attribute: AttributeNumber = @next_attribute
+    slices = @best.split(about.cells, attribute)
     @next_attribute += 1
-    if small_culprit(about, @best, slices) is some(slice) { return :set_aside(slice) }
+    if @culprits is none {
+      if several_culprits(about, @best, attribute, slices) is some(found) {
+        // They may make up groups that can be named, as hosts do racks, so look again for those.
+        self = Review { ..Review(about, @best, depth), culprits: found }
+        return none
+      }
+
+      if lone_culprit(about, @best, attribute, slices) is some(slice) { return :set_aside(slice) }
+    }
+
     if @best.labels.size >= depth { return none }
 
     @look_at(about, slices)
@@ -55,10 +70,13 @@ pub fn Review.advance(edit self, about: Incident, depth: Size) -> Advice? {
     return none
   }
 
-  :narrow_to(@outage else return :blame)
+  if @outage is some(slice) { return :narrow_to(slice) }
+  :set_aside(@culprits?.slices else return :blame)
 }
 
 fn Review.look_at(edit self, about: Incident, slices: [Group]) {
+  if @culprits is not none { return @offer(about, slices) }
+
   whole = @best.tally
   if sets_outage_apart(about, slices, whole) { @offer(about, slices) }
   @harder_hit.append(slices.filter(slice => {
@@ -84,10 +102,13 @@ fn Review.look_at_pair(
   @offer(about, by_both)
 }
 
-// Keeps the best of the slices that set the outage apart.
+// Keeps the best of the slices that set the outage apart. One that was hit under half as hard as
+// the small culprits would only be another wide group around them.
 fn Review.offer(edit self, about: Incident, slices: [Group]) {
+  least_severity = (@culprits?.severity else 0) / 2
   for slice in slices {
-    is_better = slice.score() > (@outage?.score() else 0)
+    is_better =
+      slice.score() > (@outage?.score() else 0) and severity(slice.tally) >= least_severity
     if is_better and about.standard.judge(slice.tally).blames() { @outage = slice }
   }
 }
@@ -102,7 +123,12 @@ fn Review.narrower_by_one_label(self, about: Incident) -> Group? {
 }
 
 // Returns a slice below the minimum size, if that took nearly all the harm and the rest was spared.
-fn small_culprit(about: Incident, whole: Group, slices: [Group]) -> Group? {
+fn lone_culprit(
+  about: Incident,
+  whole: Group,
+  attribute: AttributeNumber,
+  slices: [Group],
+) -> Slices? {
   suspect = try slices.find_max_by(slice => harm(slice.tally))
   small = slices[suspect].tally
   if about.standard.judge(small) is not :too_small { return none }
@@ -113,8 +139,32 @@ fn small_culprit(about: Incident, whole: Group, slices: [Group]) -> Group? {
     if at != suspect { rest.add(slice.tally) }
   }
 
-  is_alone = was_spared(rest, severity(small)) and not about.standard.judge(rest).blames()
-  if is_alone { slices[suspect] } else { none }
+  if not was_spared(rest, severity(small)) or about.standard.judge(rest).blames() { return none }
+  Slices { within: whole.labels, attribute, values: Set.of([slices[suspect].last_value()]) }
+}
+
+// Returns the slices that only their size keeps from blame, if they took nearly all the harm in a
+// sliver of the traffic, and the rest can't be blamed.
+fn several_culprits(
+  about: Incident,
+  whole: Group,
+  attribute: AttributeNumber,
+  slices: [Group],
+) -> Culprits? {
+  var values = Set<u32>(), small = Tally {}, rest = Tally {}
+  for slice in slices {
+    if slice.tally.size() < about.standard.min_size and slice.tally.shows_harm(about.standard.bar) {
+      values.add(slice.last_value())
+      small.add(slice.tally)
+    } else {
+      rest.add(slice.tally)
+    }
+  }
+
+  if values.size < 2 or 10 * small.size() >= whole.tally.size() { return none }
+  if harm(small) < nearly_all * harm(whole.tally) { return none }
+  if about.standard.judge(rest).blames() { return none }
+  Culprits { slices: Slices { within: whole.labels, attribute, values }, severity: severity(small) }
 }
 
 fn is_harder_hit(about: Incident, slice: Tally, whole: Tally) -> Bool {

@@ -42,9 +42,8 @@ pub fn Search.step(edit self, budget: Size) -> Progress {
     }
     :reviewing(look) => match (look.advance(@book.about, @depth) else return :working) {
       :narrow_to(slice) => @stage = :reviewing(Review(@book.about, slice, @depth))
-      :set_aside(slice) => {
-        // allow(slow-guard): the next scan visits every cell too.
-        @book.set_aside(slice.labels)
+      :set_aside(slices) => {
+        @book.set_aside(slices)
         @stage = :starting
       }
       :blame => {

@@ -6,6 +6,7 @@ import os
 import random
 import socket
 import subprocess
+import time
 
 PORT = int(os.environ["PORT"])
 MAX_CELLS = 250_000
@@ -59,7 +60,8 @@ def make_cells():
 
 
 def make_csv(cells):
-    rows = [f"period,{','.join(NAMES)},successes,failures"]
+    names = NAMES[: len(next(iter(cells)))]
+    rows = [f"period,{','.join(names)},successes,failures"]
     for values, periods in cells.items():
         labels = ",".join(map(spell, values))
         for name, (successes, failures) in zip(["normal", "troubled"], periods):
@@ -136,6 +138,21 @@ def finds_a_cause_when_every_cell_is_thin(cells):
     assert client.ask("d drop thin")["event"] == "ok"
 
 
+def sets_aside_a_small_customer_for_each_cell():
+    # Taking these one at a time would visit 6 * 10^10 cells.
+    small = {(at,): ((60, 0), (0, 60)) for at in range(1, MAX_CELLS)}
+    large = {(0,): ((999_000_000, 1_000_000), (999_000_000, 1_000_000))}
+    client = Client()
+    check_counts(client.ask(f"u upload many\n{make_csv(small | large)}\n.")["total"], small | large)
+    start = time.monotonic()
+    assert client.ask("s search many")["event"] == "started"
+    done = client.next()
+    assert done["event"] == "done" and time.monotonic() - start < 10, done
+    check_counts(done["too_small"], small)
+    check_counts(done["unexplained"], large)
+    assert client.ask("d drop many")["event"] == "ok"
+
+
 def refuses_anything_larger(csv):
     one_more_cell = f"normal,{'x,' * len(NAMES)}1,1"
     assert Client().ask(f"u upload more\n{csv}\n{one_more_cell}\n.")["code"] == "too_large"
@@ -165,6 +182,7 @@ def main():
         finds_every_cause_for_a_client_that_has_stopped_sending(cells)
         answers_calls_during_a_search(cells)
         finds_a_cause_when_every_cell_is_thin(cells)
+        sets_aside_a_small_customer_for_each_cell()
         refuses_anything_larger(csv)
         stops_while_busy(server)
     finally:

@@ -42,3 +42,76 @@ proof fn taking_splits_what_is_open(
     prove is_taken(last, entries + [entry]) == (is_taken(last, entries) or last.has(entry.labels))
   }
 }
+
+// A cell has the labels of just the slice that has its value.
+proof fn a_cell_is_in_its_slice(slices: Slices, added: [Entry], cell: Cell) {
+  require slices.are_named_in(added)
+
+  claim every at, entry in added { cell.has(entry.labels) == (slices.position_of(cell) == at) }
+}
+
+proof fn a_share_grows_by_a_cell(cells: [Cell], at: Int, entries: [Entry], labels: [Label]) {
+  require 0 <= at < cells.size
+
+  spec cell = cells[at]
+
+  claim every measure: Measure {
+    count_in(share(cells[..at + 1], entries, labels), measure)
+      == count_in(share(cells[..at], entries, labels), measure)
+        + if cell.has(labels) and not is_taken(cell, entries) {
+          cell.tally.counts.count(measure)
+        } else {
+          0
+        }
+  }
+}
+
+proof fn shares_are_equal(
+  cells: [Cell],
+  one: [Entry],
+  other: [Entry],
+  labels: [Label],
+  measure: Measure,
+) {
+  require every cell in cells {
+    if cell.has(labels) { is_taken(cell, one) == is_taken(cell, other) }
+  }
+
+  claim count_in(share(cells, one, labels), measure)
+    == count_in(share(cells, other, labels), measure)
+
+  if cells.size > 0 {
+    shares_are_equal(cells[..cells.size - 1], one, other, labels, measure)
+  }
+}
+
+// Slices don't overlap, so taking them all at once is like taking each in turn.
+proof fn slices_split_what_is_open(
+  cells: [Cell],
+  entries: [Entry],
+  slices: Slices,
+  added: [Entry],
+  done: Int,
+  measure: Measure,
+) {
+  require slices.are_counted_in(added, cells, entries), 0 <= done <= added.size
+  require is_balanced(cells, entries, measure)
+  decreases done
+
+  claim is_balanced(cells, entries + added[..done], measure)
+
+  if done > 0 {
+    earlier = entries + added[..done - 1]
+    entry = added[done - 1]
+    slices_split_what_is_open(cells, entries, slices, added, done - 1, measure)
+    prove every cell in cells {
+      if cell.has(entry.labels) { is_taken(cell, earlier) == is_taken(cell, entries) }
+    } by {
+      a_cell_is_in_its_slice(slices, added, cell)
+    }
+
+    shares_are_equal(cells, earlier, entries, entry.labels, measure)
+    prove identical(entries + added[..done], earlier + [entry])
+    taking_splits_what_is_open(cells, earlier, entry, measure)
+  }
+}
