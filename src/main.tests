@@ -45,7 +45,7 @@ fn gist(line: Str) -> Text {
     if event.at(field).as_text() is some(word) { words.push(word) }
   }
 
-  for name in ["customer", "region", "version", "device", "endpoint", "host"] {
+  for name in ["customer", "region", "version", "device", "plan", "endpoint", "host"] {
     if event.at("labels").at(name).as_text() is some(value) { words.push("{name}={value}") }
   }
 
@@ -295,8 +295,8 @@ fn upload_grid(rows: Str, attributes: Str = "device") -> Text {
 }
 
 // Searches `x`, checks that there's just one finding, and returns it from its credit on.
-fn credit_for_only(finding: Str) -> Text {
-  lines = send("a", "s search x")
+fn credit_for_only(finding: Str, depth: Int = 3) -> Text {
+  lines = send("a", "s search x depth={depth}")
   expect lines.map(line => gist(line)) == ["s started", "s finding {finding}", "s done"]
   lines[1].cut_text(`"credited":`).1 else panic("a finding has a credit")
 }
@@ -482,6 +482,61 @@ test "if they're much of it, or none stands out, everything is blamed" {
     )
     _ = upload_rows("customer", rows)
     expect credit_for_only("worse").starts_with(credit)
+  })
+}
+
+// It takes four labels to pick out the fragile traffic, and each of its cells has just one period.
+fn upload_with_hidden_traffic(troubled: Str) {
+  var rows = ""
+  for kind in 0..16 {
+    for cell in 0..100 {
+      (e, h) = (1 + cell / 10, 1 + cell % 10)
+      labels = "{1 + kind / 8},{1 + kind / 4 % 2},{1 + kind / 2 % 2},{1 + kind % 2},e{e},h{h}"
+      rows.add(
+        if kind > 0 {
+          both_periods(labels, "199,1", "199,1")
+        } else if (e + h) % 2 == 0 {
+          "normal,{labels},7,3\n"
+        } else {
+          "troubled,{labels},{troubled}\n"
+        }
+      )
+    }
+  }
+
+  expect gist(upload_grid(rows, "region,version,device,plan")) == "u incident"
+}
+
+const hidden_labels = "region=1 version=1 device=1 plan=1"
+
+test "a group that fails as it always did isn't new, though it takes four labels" {
+  with_server(() => {
+    upload_with_hidden_traffic("7,3")
+    expect ask("a", "s search x depth={each(3, 4)}") == ["s started", "s done"]
+    expect ask("a", "g guess x {hidden_labels}") == ["g guess no_evidence {hidden_labels}"]
+  })
+}
+
+test "it is if it fails far more" {
+  with_server(() => {
+    upload_with_hidden_traffic("1,9")
+    expect credit_for_only("new {hidden_labels}", depth: 4).starts_with(
+      `{"normal":{"successes":350,"failures":150},"troubled":{"successes":50,"failures":450},`
+    )
+  })
+}
+
+test "a hundred normal requests don't excuse a tenfold rise, though it could be luck" {
+  with_server(() => {
+    rows = List.filled_by(10, host => {
+      both_periods("1,h{host}", "9900,100", "9900,100")
+        + both_periods("2,h{host}", if host == 0 { "9,1" } else { "10,0" }, "9000,1000")
+    })
+
+    _ = upload_rows("version,host", rows.join(""))
+    expect credit_for_only("new version=2").starts_with(
+      `{"normal":{"successes":99,"failures":1},"troubled":{"successes":90000,"failures":10000},`
+    )
   })
 }
 
