@@ -268,6 +268,9 @@ pub fn Standard.judge(self, tally: Tally) -> Verdict {
     is_beyond_chance(tally.new.surplus, tally.new.variance, @bar)
   }
 
+  // **Its own past.** A group that the normal period knew isn't new unless its own rate rose.
+  claim if result is :new and tally.counts.normal.is_enough() { rate_rose(tally.counts) }
+
   if tally.size() < @min_size { return :too_small }
   if tally.compared.is_clear(@bar) { return :worse }
   if tally.new.is_clear(@bar) { return :new }

@@ -254,9 +254,17 @@ pub spec fn bear_out(cells: [Cell], verdict: Verdict, bar: Int) -> Bool {
       cells.sum(cell => cell.tally.new.surplus),
       cells.sum(cell => cell.tally.new.variance),
       bar,
-    )
+    ) and not held_steady(cells)
     :too_small | :mix | :no_evidence => true
   }
+}
+
+// Says that these cells had 100 normal requests in all, and that their failure rate didn't rise.
+spec fn held_steady(cells: [Cell]) -> Bool {
+  normal = count_in(cells, :normal_successes) + count_in(cells, :normal_failures)
+  troubled = count_in(cells, :troubled_successes) + count_in(cells, :troubled_failures)
+  normal >= 100
+    and count_in(cells, :troubled_failures) * normal <= count_in(cells, :normal_failures) * troubled
 }
 
 // Says that a cell fails at no more than twice the odds that this well-known group always did.

@@ -80,6 +80,19 @@ pub fn any_hidden(edit rng: random.Rng) -> Mix {
   Mix { value_counts, background, fragile }
 }
 
+// Has one group that takes four or five labels to be fragile, so that it's none of its cells' peers.
+// Its volume doesn't grow, and few of its cells have requests in both periods.
+pub fn past_all_peers(edit rng: random.Rng) -> Mix {
+  marks = Map.of_pairs(List.filled_by(rng.between(4, 5), at => (at, 0)))
+  normal = rng.between(300, 1_000)
+  troubled = rng.between(normal / 2, normal)
+  Mix {
+    value_counts: List.filled(marks.size, 2) + [rng.between(20, 40), rng.between(20, 40)],
+    background: Stream { marks: Map(), rate: 0.005, normal: 40_000, troubled: 40_000 },
+    fragile: [Stream { marks, rate: 0.3 + 0.5 * rng.float(), normal, troubled }],
+  }
+}
+
 // Draws the requests one by one. `outage` raises some rates, in the troubled period alone.
 pub fn Mix.draw(self, edit rng: random.Rng, outage: [Stream] = []) -> Frozen<Incident> {
   names = List.filled_by(@value_counts.size, at => "{at}").join(",")

@@ -426,3 +426,17 @@ test "any change of mix among groups of three labels is blamed no more than one 
 
   expect blamed.size <= 3
 }
+
+test "traffic that no peer shows to be fragile is blamed no more than one time in twenty" {
+  set_time_limit(120s)
+  var blamed = List<Int>()
+  for seed in 0..20 {
+    var rng = random.new(seed)
+    mix = mixes.past_all_peers(edit rng)
+    about = mix.draw(edit rng)
+    is_guessed = guess(about, mix.fragile[0].labels(about)).blames()
+    if is_guessed or not findings_in(about, 4).is_empty() { blamed.push(seed) }
+  }
+
+  expect blamed.size <= 1
+}
