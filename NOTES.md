@@ -1,19 +1,10 @@
 # Notes
 
 ## Open questions
-- **Should an outage of well-known traffic be `worse` when almost none of its cells have requests in
-  both periods?** It's blamed as the right group, but as `new`. Only its peers show the rise, and they
-  would show the same if rare traffic that was always fragile had surged, so `worse` could break rule 3.
-- **Should groups of four labels be peers?** Today one that was always fragile can be blamed as `new`
-  with no change at all, if its cells are thin (README.md, "When cells are thin"). Making them peers
-  would mend that, but twelve attributes would then have 805 sets of peers to work out, not 310.
 - **Should small slices be set aside even if luck leaves them short of nearly all the extra failures?**
   Today the wide finding stays, as the ticket asks, with "nearly all" at four fifths. With five broken
   customers among 800, that still blames a wide group in up to one drawn upload in six. Asking only
   that the rest can't be blamed should mend it, but would also drop a wide rise that needs them to show.
-- **Should a cell that grew greatly be compared with its peers, even if it had 100 normal requests?**
-  A trial version that goes from 1 failure in 100 to 10,000 in 100,000 is `no_evidence`, as its own past
-  is too short to settle it. With 99 normal requests it would be thin, and blamed as `new`.
 
 ## What must always hold
 1. The counts that I'm shown are exactly those in my upload.
@@ -25,6 +16,7 @@
 7. A change of mix among traffic that the normal period knew well gets no group blamed, as `worse` or
    as `new`, more than one time in twenty. Traffic is known well if a group of one or two labels around
    it had at least 100 normal requests that already failed about that often.
+8. A group that had at least 100 normal requests, and whose own failure rate didn't rise, is never `new`.
 
 ## Other rules
 - Findings come best first, by extra failures squared over troubled requests, less 1% for each label.
@@ -43,7 +35,7 @@
 - A thin cell is `new_traffic` if it had no normal requests, or grew over ten times as much as each of
   its peers. Only the other cells can show that a group got `worse`.
 - A group that its peers show to be failing is `new`, even if none of it is `new_traffic`, unless its
-  own past is proof enough alone.
+  own past is proof enough alone, which makes it `worse`, or failed about as often, which clears it.
 - A thin cell with no peers is compared with all normal traffic. Its extra failures are measured from
   its own rate only if that was clearly above its most fragile peers'.
 - Where a group of three labels was fragile, but not clearly so, a surge of it can show too many

@@ -97,17 +97,22 @@ requests, and that share one of its labels, or two, or all but one. A group that
 peer too, if it clearly failed more than the others. So busier traffic isn't blamed for failing as one
 of those groups always did, and if it really fails far more, it's blamed as a group.
 
+**A group isn't `new` if it had at least 100 normal requests of its own, and they already failed about
+as often.** That means that its odds of failing no more than doubled, and that any rise could be luck,
+by the same test of chance that `worse` has to pass. It goes for any number of labels, for a guess by
+all that it matches, and for a finding by what it's credited with. A narrower group whose own rate rose
+can still be blamed.
+
 Where the normal period saw too little to settle it, the rule is that **a thin cell is taken to be
 like its peers, but only its own past can show that it got worse.** That has these limits:
-- Traffic that always failed at over twice the odds of all its peers can be blamed as `new` when its
-  cells are thin, **however many normal requests it had in all.** That takes in traffic that was too
-  rare to be a peer itself. With six attributes or more, it also takes in traffic that needs four
-  labels to pick it out, since such a group isn't a peer.
-  - It needn't get busier, since a cell with no normal requests is always thin. One such group failed
-    30% of 900 normal requests, among 300,000. Spread over 1,200 cells, it got a `new` finding in every
-    drawn upload, with no change at all.
-  - So before you quote a `new` finding, compare its own rates in the two periods, and guess at the
-    groups around it. Uploading just five attributes makes each group of four labels a peer.
+- Traffic that was too rare to be a peer can be blamed as `new`, if it always failed at over twice the
+  odds of all its peers.
+- Groups of four labels aren't peers, in an upload of six attributes or more. Fragile traffic that needs
+  four labels to pick it out can show extra failures with no change at all. If it gets busier, it raises
+  the rate of a wider group, which can then be blamed as `new`. So before you quote a `new` finding,
+  guess at its parts. Uploading just five attributes makes each group of four labels a peer.
+- A cell with 100 normal requests is judged by its own past, however much it grew. One that goes from
+  1 failure in 100 to 10,000 in 100,000 is `no_evidence`, though with 99 it would be thin, and `new`.
 - A real outage is `new`, and not `worse`, if too few of its cells have requests in both periods.
   A rise from 15% to 65% needs them to have had a hundred normal requests or so. Leaving out an
   attribute with many values helps.
@@ -144,6 +149,8 @@ reader gives and the words of a call, and they end at an event, before it's writ
 - A group is `new` only if its thin cells together exceed what they're allowed, by that same margin.
   Each is allowed at least twice the odds of every group of one or two labels around it that had 100
   normal requests. So a group is never `new` if each of its thin cells is within that.
+- A group that had at least 100 normal requests, and whose own failure rate didn't rise, is never `new`.
+  Its own past never keeps it from blame if it had fewer, or if its odds more than doubled.
 
 A search tries many groups, so each upload has a wider margin of its own, and all blame is proved to
 clear that too. Working it out, and so **that luck gets a group blamed under one time in twenty, is
@@ -164,4 +171,5 @@ name. If either were false, the server would end that connection and not give a 
   small groups to set aside.
 - `extra_failures`, `new_traffic` and so which thin cells are left out of `worse`, the peers that share
   three labels or all but one, and the choice between `mix` and `no_evidence`.
+- Which rises of up to twice the odds are put down to luck, so that the group isn't `new`.
 - That a guess is answered during a search, and how a connection orders its replies and events.

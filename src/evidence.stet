@@ -236,8 +236,20 @@ pub fn Tally.size(self) -> Int { @counts.troubled.requests() }
 
 pub fn Tally.extra(self) -> Int { @estimate.known + @estimate.new }
 
+// Peers can miss what made traffic fragile, so a group's own past overrules them.
+fn Tally.is_new(self, bar: Bar) -> Bool { @new.is_clear(bar) and not fails_as_before(@counts, bar) }
+
+// Whether enough normal requests already failed about as often: any rise could be luck, and is to
+// no more than twice the odds.
+fn fails_as_before(counts: Periods, bar: Bar) -> Bool {
+  Periods { normal, troubled } = counts
+  normal.is_enough()
+    and i128(troubled.failures) * normal.successes <= 2 * i128(normal.failures) * troubled.successes
+    and not compare(counts).is_clear(bar)
+}
+
 // Whether it would be blamed at this bar, if its size didn't matter.
-pub fn Tally.shows_harm(self, bar: Bar) -> Bool { @compared.is_clear(bar) or @new.is_clear(bar) }
+pub fn Tally.shows_harm(self, bar: Bar) -> Bool { @compared.is_clear(bar) or @is_new(bar) }
 
 // Whether it shows a rise even by the easiest test, for a group that's the only one tried.
 pub fn Tally.hints_at_harm(self) -> Bool { @shows_harm(single_test_bar) }
@@ -271,9 +283,17 @@ pub fn Standard.judge(self, tally: Tally) -> Verdict {
   // **Its own past.** A group that the normal period knew isn't new unless its own rate rose.
   claim if result is :new and tally.counts.normal.is_enough() { rate_rose(tally.counts) }
 
+  // That past is no excuse if it's short, or if the odds more than doubled.
+  spec before = tally.counts.normal
+  spec now = tally.counts.troubled
+  claim if size >= @min_size and tally.new.is_clear(@bar) and not result.blames() {
+    before.successes + before.failures >= 100
+      and now.failures * before.successes <= 2 * before.failures * now.successes
+  }
+
   if tally.size() < @min_size { return :too_small }
   if tally.compared.is_clear(@bar) { return :worse }
-  if tally.new.is_clear(@bar) { return :new }
+  if tally.is_new(@bar) { return :new }
 
   apparent = compare(tally.counts)
   if apparent.is_clear(@bar) and tally.extra() < apparent.extra / 2 { :mix } else { :no_evidence }

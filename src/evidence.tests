@@ -68,3 +68,27 @@ test "a rise that its peers show is new, unless the group's own past is proof en
   expect standard.judge(Tally { ..own, new }) == :new
   expect standard.judge(Tally { ..cell((2, 200), (1_000, 10_000)), new }) == :worse
 }
+
+// Judges a group with these counts, whose thin cells fail far more than their peers did.
+fn judge_thin(normal: (Int, Int), troubled: (Int, Int)) -> Verdict {
+  thin = Periods { troubled: Counts { failures: 50 } }
+  new = compare_with_peers(thin, Counts { successes: 9_900, failures: 100 })
+  standard.judge(Tally { counts: cell(normal, troubled).counts, new })
+}
+
+test "a group's own past excuses it from a hundred normal requests on" {
+  expect judge_thin((30, 100), (each(60, 300), 1_000)) == :no_evidence
+  expect judge_thin((30, 99), (300, 1_000)) == :new
+  expect judge_thin((100, 100), (1_000, 1_000)) == :no_evidence
+}
+
+test "it excuses a rise that could be luck, up to twice the odds" {
+  expect judge_thin((10, 110), (200, 1_200)) == :no_evidence
+  expect judge_thin((10, 110), (201, 1_200)) == :new
+  expect judge_thin((0, 100), (50, 1_000_000)) == :new
+}
+
+test "it doesn't excuse a smaller rise that's beyond luck" {
+  expect judge_thin((1_000, 100_000), (1_100, 100_000)) == :no_evidence
+  expect judge_thin((1_000, 100_000), (1_500, 100_000)) == :new
+}

@@ -80,8 +80,8 @@ pub fn any_hidden(edit rng: random.Rng) -> Mix {
   Mix { value_counts, background, fragile }
 }
 
-// Has one group that takes four or five labels to be fragile, so that it's none of its cells' peers.
-// Its volume doesn't grow, and few of its cells have requests in both periods.
+// Has one group that takes four or five labels to be fragile, so that it's none of its cells'
+// peers. Its volume doesn't grow, and few of its cells have requests in both periods.
 pub fn past_all_peers(edit rng: random.Rng) -> Mix {
   marks = Map.of_pairs(List.filled_by(rng.between(4, 5), at => (at, 0)))
   normal = rng.between(300, 1_000)

@@ -440,3 +440,16 @@ test "traffic that no peer shows to be fragile is blamed no more than one time i
 
   expect blamed.size <= 1
 }
+
+test "nor is such traffic credited to an outage beside it" {
+  // Only the first cell's rate changes. The fragile cells are on other hosts in each period.
+  var rows: List<Text> = ["x,x,x,x,x,x 0/20000 200/20000"]
+  for cell in 0..1_600 {
+    (kind, e, h) = (cell / 100, cell / 10 % 10, cell % 10)
+    shares = if kind > 0 { "0/20 0/20" } else if (e + h) % 2 == 0 { "9/10 0/0" } else { "0/0 9/10" }
+    rows.push("{kind / 8},{kind / 4 % 2},{kind / 2 % 2},{kind % 2},{e},{h} {shares}")
+  }
+
+  about = samples.from_rows("a,b,c,d,e,h", rows.map(row => row[..]))
+  expect findings_in(about, each(1, 4)).map(found => found.credited.size()) == [20_000]
+}
