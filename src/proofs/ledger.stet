@@ -111,7 +111,6 @@ proof fn slices_split_what_is_open(
     }
 
     shares_are_equal(cells, earlier, entries, entry.labels, measure)
-    prove identical(entries + added[..done], earlier + [entry])
     taking_splits_what_is_open(cells, earlier, entry, measure)
   }
 }
