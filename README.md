@@ -150,7 +150,8 @@ reader gives and the words of a call, and they end at an event, before it's writ
   Each is allowed at least twice the odds of every group of one or two labels around it that had 100
   normal requests. So a group is never `new` if each of its thin cells is within that.
 - A group that had at least 100 normal requests, and whose own failure rate didn't rise, is never `new`.
-  Its own past never keeps it from blame if it had fewer, or if its odds more than doubled.
+  When a group's totals are judged, its own past is no excuse if it had fewer, or if its odds more than
+  doubled. That such a group is then reported is only tested.
 
 A search tries many groups, so each upload has a wider margin of its own, and all blame is proved to
 clear that too. Working it out, and so **that luck gets a group blamed under one time in twenty, is
