@@ -1,10 +1,9 @@
 # Notes
 
 ## Open questions
-- **Should small slices be set aside even if luck leaves them short of nearly all the extra failures?**
-  Today the wide finding stays, as the ticket asks, with "nearly all" at four fifths. With five broken
-  customers among 800, that still blames a wide group in up to one drawn upload in six. Asking only
-  that the rest can't be blamed should mend it, but would also drop a wide rise that needs them to show.
+- **When is a member "just a piece of a wider outage"?** The ticket gives one case, where the wider group
+  was hit evenly. Today a member is left out if a search would name the wider group before it, unless it
+  was hit over twice as hard as that group. So a mild rise everywhere doesn't keep broken hosts off a list.
 
 ## What must always hold
 1. The counts that I'm shown are exactly those in my upload.
@@ -17,18 +16,28 @@
    as `new`, more than one time in twenty. Traffic is known well if a group of one or two labels around
    it had at least 100 normal requests that already failed about that often.
 8. A group that had at least 100 normal requests, and whose own failure rate didn't rise, is never `new`.
+9. A finding never lists a value that wasn't hit: each member that it credits with troubled requests
+   would be blamed by itself.
+10. For each attribute with a list, the parts add up to the whole exactly, in all four counts.
+
+These hold with lists too, and a part's verdict keeps the same rules as a guess's.
 
 ## Other rules
 - Findings come best first, by extra failures squared over troubled requests, less 1% for each label.
-  Narrowing, described next, can put one out of that order.
+  Narrowing, described next, can put one out of that order. So can a list, which takes the place of the
+  group that it began with.
 - A group is narrowed to a slice that was hit if one more label, or two, show that a tenth of its
-  traffic was clearly spared. Each such slice is then a finding, however many there are. An outage that
-  missed less than that is one wide finding. So is one whose slices are past the search's depth, or
-  are each too small to blame and aren't set aside.
+  traffic was clearly spared. Each such slice is then a finding, or a member of one, however many there
+  are. An outage that missed less than that is one wide finding. So is one whose slices are past the
+  search's depth, or are each too small to blame and aren't set aside.
 - It's also narrowed if half its extra failures come from other slices that show no rise of their own.
   Those stay `unexplained`. A guess is never narrowed, so one part of a group can make it `worse`.
 - Before several small slices are set aside, any narrower group that can be blamed, and was hit at
   least half as hard as they were, is named. So racks that are made of small hosts are still findings.
+- A list grows by one value at a time. So two groups that differ in two attributes are only joined
+  through a member between them that was hit too.
+- A wider outage is any group of fewer attributes, the member's own or others, that has all of the
+  member's troubled requests and some more. It's judged without the group that was picked.
 - Chance alone gets a search to call some group `worse` under one time in twenty, and in
   practice far less. More attributes and values make the test stricter, for guesses too.
 - A group's size is its troubled requests. For a finding, only those that it's credited with count.
