@@ -1,9 +1,10 @@
 // What the server sends. Each event is one line of JSON, and names the call that it belongs to.
 import format { Flat }
 import json { Json }
+import ./choice { Names }
 import ./counts { Counts, Measure }
 import ./evidence { Estimate, Tally, Verdict, one_failure, rate_rose }
-import ./incident { Incident, Label, count_in, is_consistent }
+import ./incident { Incident, Label, count_in }
 import ./ledger {
   Entry, Finding, Ledger, a_share_is_its_rows, count_rows, records, share, taken_as,
 }
@@ -27,18 +28,12 @@ Event is Json { tag = :member("event") }
 
 pub data Summary { name: Text, min_size: Size, total: Figures }
 pub data Listing { names: List<Text> }
-pub data Guess { labels: Map<Text, Text>, verdict: Verdict, matched: Figures }
+pub data Guess { labels: Names, verdict: Verdict, matched: Figures }
 
-pub data Found {
-  rank: Size,
-  labels: Map<Text, Text>,
-  verdict: Verdict,
-  matched: Figures,
-  credited: Figures,
-}
+pub data Found { rank: Size, labels: Names, verdict: Verdict, matched: Figures, credited: Figures }
 
 // `removed` leaves out what earlier findings and exclusions took.
-pub data Exclusion { labels: Map<Text, Text>, removed: Figures }
+pub data Exclusion { labels: Names, removed: Figures }
 
 // Where all of an incident's requests ended up.
 pub data Account {
@@ -63,12 +58,7 @@ pub spec fn shows(shown: Figures, tally: Tally) -> Bool {
 
 // **Exact counts.** Says that these are the totals of the uploaded rows that have the labels shown,
 // leaving out those that the `earlier` entries took.
-pub spec fn matches_rows(
-  shown: Figures,
-  about: Incident,
-  labels: Map<Text, Text>,
-  earlier: [Entry],
-) -> Bool {
+pub spec fn matches_rows(shown: Figures, about: Incident, labels: Names, earlier: [Entry]) -> Bool {
   every measure: Measure {
     shown.count(measure) == count_rows(about, labels, earlier, measure)
   }
@@ -123,8 +113,6 @@ pub spec fn answers(shown: Guess, about: Incident, labels: [Label]) -> Bool {
 }
 
 pub fn guess(about: Incident, labels: [Label]) -> Event {
-  proved require is_consistent(labels)
-
   claim result is :guess(shown) and answers(shown, about, labels)
 
   tally = incident.tally_of(about.cells, labels)
@@ -176,8 +164,6 @@ pub fn finding(book: Ledger, found: Finding, before: ProofOnly<Ledger>) -> Event
 }
 
 pub fn exclusion(about: Incident, labels: [Label], removed: Tally) -> Event {
-  proved require is_consistent(labels)
-
   claim result is :excluded(shown)
     and about.spells(shown.labels, labels)
     and shows(shown.removed, removed)

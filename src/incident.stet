@@ -1,6 +1,7 @@
 // An upload that's ready for questions.
 part proofs/incident
 
+import ./choice { Choice, Names }
 import ./counts { Counts, Measure, Periods }
 import ./division { agree }
 import ./evidence {
@@ -11,11 +12,12 @@ import ./refusal { refuse }
 import ./rows { Row, count_for }
 import ./upload { Attribute, Upload, Values, max_attributes }
 
-// The most labels that a search may combine.
+// The most attributes that a search may combine.
 pub const max_depth = 4
 
 // An attribute and one of its values, by their numbers. A list of labels stands for the group of
-// requests that have them all, so an empty one stands for every request.
+// requests that have one of its values for each attribute that it names. So an empty one stands for
+// every request.
 pub data Label { attribute: AttributeNumber, value: u32 }
 pub type AttributeNumber = Int where 0 <= it < max_attributes
 
@@ -57,13 +59,35 @@ fn Cell.new(values: Values, counts: Periods, baseline: Baseline?) -> Cell {
 }
 
 pub spec fn has_labels(values: Values, labels: [Label]) -> Bool {
-  every label in labels { values[label.attribute] == label.value }
+  every label in labels {
+    labels.has(Label { ..label, value: values[label.attribute] })
+  }
 }
 
+// This is for a few labels. A Filter takes any number.
 pub fn Cell.has(self, labels: [Label]) -> Bool {
   claim result == has_labels(@values, labels)
 
-  labels.all(label => @values[label.attribute] == label.value)
+  labels.all(label => labels.has(Label { ..label, value: @values[label.attribute] }))
+}
+
+// Tests cells for some labels, in a time that doesn't depend on how many values those list.
+pub type Filter { pub readonly attributes: List<Int>, labels: Set<Label> }
+
+pub fn Filter.new(labels: [Label]) -> Filter {
+  claim every attribute: Int {
+    result.attributes.has(attribute) == any label in labels { label.attribute == attribute }
+  }
+
+  claim every cell: Cell { result.accepts(cell) == has_labels(cell.values, labels) }
+
+  var attributes = List<Int>()
+  for label in labels { attributes.push_unique(label.attribute) }
+  Filter { attributes, labels: Set.of(labels) }
+}
+
+pub fn Filter.accepts(self, cell: Cell) -> Bool {
+  @attributes.all(attribute => @labels.has(Label { attribute, value: cell.values[attribute] }))
 }
 
 pub type Incident {
@@ -169,28 +193,26 @@ spec fn Incident.means(self, label: Label, name: [u8], value: [u8]) -> Bool {
 }
 
 // Says that `shown` has just these labels, by name.
-pub spec fn Incident.spells(self, shown: Map<Text, Text>, labels: [Label]) -> Bool {
+pub spec fn Incident.spells(self, shown: Names, labels: [Label]) -> Bool {
   (every label in labels {
-    any name, value in shown { @means(label, name, value) }
+    @attributes.get(label.attribute) is some(attribute)
+      and attribute.values.get(Int(label.value)) is some(value)
+      and shown.get(attribute.name) is some(choice)
+      and choice.has(value)
   })
-    and every name, value in shown {
-      any label in labels { @means(label, name, value) }
+    and every name, choice in shown {
+      choice.is_tidy() and every value: Text {
+        if choice.has(value) {
+          any label in labels { @means(label, name, value) }
+        }
+      }
     }
-}
-
-// Says that no attribute is given two values.
-pub spec fn is_consistent(labels: [Label]) -> Bool {
-  every one in labels {
-    every other in labels {
-      if one.attribute == other.attribute { one == other }
-    }
-  }
 }
 
 // Reads words such as "region=eu". A misspelled one is refused, as it would match nothing.
 pub fn Incident.parse_labels(self, words: [Text]) -> List<Label> {
   claim if succeeds {
-    is_consistent(result) and result.size == words.size and every at, word in words {
+    result.size == words.size and every at, word in words {
       word.cut('=') is (name, some(value)) and @means(result[at], name, value)
     }
   }
@@ -201,27 +223,22 @@ pub fn Incident.parse_labels(self, words: [Text]) -> List<Label> {
     attribute = @attributes.find_where(it => it.name == name)
       else refuse(:unknown, "there's no attribute called {name}")
     number = @attributes[attribute].numbers.get(value) else refuse(:unknown, "no row has {word}")
-    if labels.any(label => label.attribute == attribute) {
-      refuse(:bad_request, "{name} is given twice")
-    }
-
     labels.push(Label { attribute, value: number })
   }
 
   labels
 }
 
-// Returns each label's attribute and value by name, in the order of the columns.
-pub fn Incident.spell(self, labels: [Label]) -> Map<Text, Text> {
-  claim if is_consistent(labels) { @spells(result, labels) }
+// Returns each attribute and its values by name, in the order of the columns.
+pub fn Incident.spell(self, labels: [Label]) -> Names {
+  claim @spells(result, labels)
 
-  var shown = Map<Text, Text>()
-  sorted = labels.sorted_by(label => label.attribute)
-  for at, label in sorted {
-    invariant if is_consistent(sorted) { @spells(shown, sorted[..at]) }
-
-    attribute = @attributes[label.attribute]
-    shown[attribute.name] = attribute.values[Int(label.value)]
+  var shown = Map<Text, Choice>()
+  for at, attribute in @attributes {
+    own = labels.filter(label => label.attribute == at)
+    if Choice.of(own.map(label => attribute.values[Int(label.value)])) is some(choice) {
+      shown[attribute.name] = choice
+    }
   }
 
   shown
@@ -310,11 +327,12 @@ pub fn tally_of(cells: [Cell], labels: [Label]) -> Tally {
     any cell in cells { cell.has(labels) and rate_rose(cell.tally.counts) }
   }
 
+  filter = Filter(labels)
   var tally = Tally {}
   for at, cell in cells {
     invariant adds_up(tally, cells[..at].filter(it => it.has(labels)))
 
-    if cell.has(labels) { tally.add(cell.tally) }
+    if filter.accepts(cell) { tally.add(cell.tally) }
   }
 
   tally

@@ -2,11 +2,10 @@
 // only this module can make a Finding of it, and it counts the cells for itself.
 part proofs/ledger
 
+import ./choice { Names }
 import ./counts { Measure }
 import ./evidence { Tally, Verdict, rate_rose }
-import ./incident {
-  AttributeNumber, Cell, Incident, Label, adds_up, count_in, has_labels, is_consistent,
-}
+import ./incident { AttributeNumber, Cell, Filter, Incident, Label, adds_up, count_in, has_labels }
 
 pub type Finding {
   pub readonly labels: List<Label>,
@@ -22,6 +21,7 @@ pub data Entry { reason: Reason, labels: List<Label>, tally: Tally }
 
 // Parts of the group that has the labels `within`, one for each of these values of an attribute.
 pub data Slices { within: List<Label>, attribute: AttributeNumber, values: Set<u32> }
+  where within.all(label => label.attribute != attribute)
 
 fn Slices.position_of(self, cell: Cell) -> Int? {
   if cell.has(@within) { @values.position(cell.values[@attribute]) } else { none }
@@ -37,12 +37,7 @@ pub spec fn share(cells: [Cell], entries: [Entry], labels: [Label]) -> [Cell] {
 }
 
 // The total of the uploaded rows that have these labels, by name, and that no entry took.
-pub spec fn count_rows(
-  about: Incident,
-  shown: Map<Text, Text>,
-  entries: [Entry],
-  measure: Measure,
-) -> Int {
+pub spec fn count_rows(about: Incident, shown: Names, entries: [Entry], measure: Measure) -> Int {
   about.rows.sum(row => {
     if row.has(shown) and not any entry in entries { has_labels(row.values, entry.labels) } {
       row.count(measure)
@@ -112,6 +107,7 @@ pub fn Ledger.open_tally(self, labels: [Label]) -> Tally {
     }
   }
 
+  filter = Filter(labels)
   var tally = Tally {}
   for at, cell in @about.cells {
     invariant adds_up(tally, share(@about.cells[..at], @entries, labels))
@@ -122,7 +118,7 @@ pub fn Ledger.open_tally(self, labels: [Label]) -> Tally {
       share(@about.cells[..at + 1], @entries, labels),
       if @is_open[at] and cell.has(labels) { done + [cell] } else { done },
     )
-    if @is_open[at] and cell.has(labels) { tally.add(cell.tally) }
+    if @is_open[at] and filter.accepts(cell) { tally.add(cell.tally) }
   }
 
   tally
@@ -142,8 +138,9 @@ fn Ledger.enter(edit self, reason: Reason, labels: [Label]) -> Tally {
     taking_splits_what_is_open(@about.cells, @entries, entry, measure)
   }
 
+  filter = Filter(labels)
   for at, cell in @about.cells {
-    if cell.has(labels) { @is_open[at] = false }
+    if filter.accepts(cell) { @is_open[at] = false }
   }
 
   @entries.push(Entry { reason, labels, tally })
@@ -158,7 +155,6 @@ pub spec fn records(book: Ledger, before: Ledger, found: Finding) -> Bool {
 
   identical(book.about, before.about)
     and identical(book.entries, before.entries + [entry])
-    and is_consistent(found.labels)
     // **Exact counts,** which leave out whatever was found or excluded before.
     and adds_up(found.matched, cells.filter(cell => cell.has(found.labels)))
     and adds_up(found.credited, credited)

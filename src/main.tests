@@ -2,6 +2,7 @@
 import json { Json }
 import tasks
 import server/scenarios { checkpoint, send_sigterm, wait, write_bytes }
+import ./choice { Choice, Names }
 import ./counts { Periods }
 import ./samples { Traffic, Value }
 
@@ -45,8 +46,11 @@ fn gist(line: Str) -> Text {
     if event.at(field).as_text() is some(word) { words.push(word) }
   }
 
+  labels = json.try_decode<Names>(event.at("labels").json()) else Map()
   for name in ["customer", "region", "version", "device", "plan", "endpoint", "host"] {
-    if event.at("labels").at(name).as_text() is some(value) { words.push("{name}={value}") }
+    if labels.get(name) is some(choice) {
+      words.push("{name}={samples.values_of(choice).join("|")}")
+    }
   }
 
   words.join(" ")
@@ -150,7 +154,7 @@ test "a mistake in a call is refused, and the connection stays open" {
       ("guess checkout region", "bad_request"),
       ("guess checkout area=eu", "unknown"),
       ("guess checkout region=EU", "unknown"),
-      ("guess checkout region=eu region=us", "bad_request"),
+      ("guess checkout region=eu region=mars", "unknown"),
       ("upload x min=-1\n{checkout}\n.", "bad_request"),
       ("upload x min=1 min=2\n{checkout}\n.", "bad_request"),
       ("upload x max=1\n{checkout}\n.", "bad_request"),
@@ -540,22 +544,96 @@ test "a hundred normal requests don't excuse a tenfold rise, though it could be 
   })
 }
 
+// Uploads four hosts in each of three regions. `broken` has cells such as "eu,h1".
+fn upload_hosts(broken: [Str] = ["ap,h1", "ap,h2", "eu,h1", "eu,h2"]) {
+  var rows = ""
+  for region in ["us", "eu", "ap"] {
+    for host in reverse 1..=4 {
+      cell = "{region},h{host}"
+      rows.add(both_periods(cell, "990,10", if broken.has(cell) { "700,300" } else { "990,10" }))
+    }
+  }
+
+  expect gist(upload_rows("region,host", rows)) == "u incident"
+}
+
+// The JSON for some figures, from successes/failures in each period.
+fn figures(normal: Str, troubled: Str, extra: Int) -> Text {
+  `{"normal":{"successes":NORMAL},"troubled":{"successes":TROUBLED},"extra_failures":EXTRA}`
+    .replace("NORMAL", normal.replace("/", `,"failures":`))
+    .replace("TROUBLED", troubled.replace("/", `,"failures":`))
+    .replace("EXTRA", "{extra}")
+}
+
+fn field(line: Str, name: Str) -> Text {
+  (json.parse(line) catch _ { panic("not JSON: {line}") }).at(name).json()
+}
+
+test "a guess can give an attribute several values, in any order and with repeats" {
+  with_server(() => {
+    upload_hosts()
+    reply = send("a", "g guess x host=h3 region=eu host=h1 host=h1")[0]
+    expect field(reply, "labels") == `{"region":"eu","host":["h1","h3"]}`
+    expect field(reply, "verdict") == `"worse"`
+    expect field(reply, "matched") == figures("1980/20", "1690/310", 290)
+    expect send("a", "g guess x host=h1 host=h1") == send("a", "g guess x host=h1")
+  })
+}
+
+test "so can an exclusion, which is refused whole if a value is unknown" {
+  with_server(() => {
+    upload_hosts()
+    expect ask("a", "s search x pause=0") == ["s started", "s paused"]
+    expect ask("a", "x exclude s host=h2 host=h9") == ["x error unknown"]
+
+    reply = send("a", "x exclude s host=h3 host=h1")[0]
+    expect field(reply, "labels") == `{"host":["h1","h3"]}`
+    expect field(reply, "removed") == figures("5940/60", "5360/640", 580)
+    expect ask("a", "m more s") == [
+      "m ok",
+      "s finding worse region=eu host=h2",
+      "s finding worse region=ap host=h2",
+      "s done",
+    ]
+  })
+}
+
+test "a list is in byte order" {
+  with_server(() => {
+    hosts = ["é", "h9", "h10", "Z", ""]
+    _ = upload_rows("host", hosts.map(host => both_periods(host, "99,1", "99,1")).join(""))
+    reply = send("a", "g guess x {hosts.map(host => "host={host}").join(" ")}")[0]
+    expect field(reply, "labels") == `{"host":["","Z","h10","h9","é"]}`
+  })
+}
+
 // The rest of this file checks every reply to generated calls against a plain list of the rows. It
 // covers what the proofs leave out: the CSV, the words of a request, the JSON and the order of
 // calls.
 
 type Which = s | t
 type Column = Int where 0 <= it < 4
-type Call = guess(Column, Value) | exclude(Which, Column, Value) | more(Which) | cancel(Which)
+data Word { column: Column, value: Value }
+type Words = List<Word> where 1 <= it.size <= 5
+type Call = guess(Words) | exclude(Which, Words) | more(Which) | cancel(Which)
 type Calls = List<Call> where it.size <= 12
 
 fn Call.line(self) -> Text {
   match self {
-    :guess(column, value) => "guess x {column}={value.name}"
-    :exclude(which, column, value) => "exclude {which.name} {column}={value.name}"
+    :guess(words) => "guess x {line_of(words)}"
+    :exclude(which, words) => "exclude {which.name} {line_of(words)}"
     :more(which) => "more {which.name} pause=1"
     :cancel(which) => "cancel {which.name}"
   }
+}
+
+fn line_of(words: [Word]) -> Text { words.map(it => "{it.column}={it.value.name}").join(" ") }
+
+fn names_of(words: [Word]) -> Names {
+  Map.of(words, word => {
+    values = Value.all.filter(value => words.has(Word { ..word, value })).map(it => Text(it.name))
+    ("{word.column}", if values.size == 1 { Choice.one(values[0]) } else { :several(values) })
+  })
 }
 
 data Outcomes is Json { successes: Int, failures: Int }
@@ -569,14 +647,12 @@ fn expect_counts(event: json.Doc, field: Str, rows: [Traffic]) {
   }
 }
 
-fn labels_in(event: json.Doc) -> Map<Text, Text> {
-  json.decode<Map<Text, Text>>(event.at("labels").json())
-}
+fn labels_in(event: json.Doc) -> Names { json.decode<Names>(event.at("labels").json()) }
 
 // Where the rows stand in one search.
 data Model { open: List<Traffic>, explained: List<Traffic> = [], excluded: List<Traffic> = [] }
 
-fn Model.remove(edit self, labels: Map<Text, Text>) -> List<Traffic> {
+fn Model.remove(edit self, labels: Names) -> List<Traffic> {
   removed = @open.filter(row => row.has(labels))
   @open.retain(row => not row.has(labels))
   removed
@@ -593,16 +669,16 @@ fn Model.expect_account(self, event: json.Doc) {
 fn expect_reply(event: json.Doc, call: Call, rows: [Traffic], edit models: Map<Text, Model>) {
   kind = event.at("event").as_text()
   match call {
-    :guess(column, value) => {
-      labels = Map.of_pairs([("{column}", Text(value.name))])
+    :guess(words) => {
+      labels = names_of(words)
       expect kind == "guess" and labels_in(event) == labels
       expect_counts(event, "matched", rows.filter(row => row.has(labels)))
     }
-    :exclude(which, _, _) | :more(which) | :cancel(which) if not models.has(which.name) => {
+    :exclude(which, _) | :more(which) | :cancel(which) if not models.has(which.name) => {
       expect event.at("code").as_text() == "unknown"
     }
-    :exclude(which, column, value) => {
-      labels = Map.of_pairs([("{column}", Text(value.name))])
+    :exclude(which, words) => {
+      labels = names_of(words)
       expect kind == "excluded" and labels_in(event) == labels
       removed = models[which.name].remove(labels)
       expect_counts(event, "removed", removed)

@@ -1,5 +1,6 @@
 // What the uploaded rows say, in the investigator's own words. Only claims use this module: the
 // program keeps cells, and not rows.
+import ./choice { Names }
 import ./counts { Measure }
 import ./upload { Attribute, Values, max_attributes }
 
@@ -10,8 +11,8 @@ pub spec fn Row.field(self, name: Str) -> Text? {
   @fields.get(try @header.find_where(it => it == name))
 }
 
-pub spec fn Row.has(self, labels: Map<Text, Text>) -> Bool {
-  every name, value in labels { @field(name) == value }
+pub spec fn Row.has(self, labels: Names) -> Bool {
+  every name, choice in labels { @field(name) is some(value) and choice.has(value) }
 }
 
 // Says that the numbers in `values` stand for this row's own fields.

@@ -1,7 +1,8 @@
 // Incidents for tests.
 import random
+import ./choice { Choice, Names }
 import ./counts { Counts, Periods }
-import ./incident { Incident }
+import ./incident { Incident, Label }
 import ./upload
 
 // Each row is a cell's values, and then its normal and troubled periods as failures/requests.
@@ -63,8 +64,22 @@ pub fn csv_of_traffic(traffic: [Traffic]) -> Text {
   csv_of("0,1,2,3", rows.map(row => row[..]))
 }
 
-pub fn Traffic.has(self, labels: Map<Text, Text>) -> Bool {
-  labels.all((name, value) => @values[name.to_int() else panic("a number")].name == value)
+pub fn Traffic.has(self, labels: Names) -> Bool {
+  labels.all((name, choice) => {
+    values_of(choice).has(@values[name.to_int() else panic("a number")].name)
+  })
+}
+
+pub fn values_of(choice: Choice) -> List<Text> {
+  match choice {
+    :one(value) => [value]
+    :several(values) => values
+  }
+}
+
+// Returns the values for each attribute, with a bar between those of a list.
+pub fn spelled(about: Incident, labels: [Label]) -> List<Text> {
+  about.spell(labels).values().map(choice => values_of(choice).join("|"))
 }
 
 pub fn plain_counts(traffic: [Traffic]) -> Periods {

@@ -11,7 +11,7 @@ fn best_group(about: Frozen<Incident>, depth: Size, budget: Size = 1) -> Group? 
 
 fn best_labels(rows: [Str], depth: Size = 2) -> List<Text>? {
   about = samples.from_rows("region,version", rows)
-  about.spell((try best_group(about, depth)).labels).values()
+  samples.spelled(about, (try best_group(about, depth)).labels)
 }
 
 test "the best group is as wide as the outage, and no wider" {

@@ -2,7 +2,7 @@ import random
 import ./customers
 import ./mixes { Stream }
 import ./outages
-import ./samples { Load, Traffic, draw_share, plain_counts }
+import ./samples { Load, Traffic, draw_share, plain_counts, spelled }
 import ./surges
 
 fn run(edit search: Search) -> List<Finding> {
@@ -25,7 +25,7 @@ fn findings_in(about: Frozen<Incident>, depth: Size = 3) -> List<Finding> {
 fn explain(attributes: Str, rows: [Str], depth: Size = 3) -> List<Text> {
   about = samples.from_rows(attributes, rows)
   findings_in(about, depth).map(found => {
-    "{found.verdict.name} {about.spell(found.labels).values().join(",")}"
+    "{found.verdict.name} {spelled(about, found.labels).join(",")}"
   })
 }
 
@@ -152,7 +152,7 @@ test "they're named however many such groups there are, and scattered ones are s
 
   about = samples.from_rows("rack,host", rows.map(row => row[..]))
   var search = Search(about, each(1, 3))
-  expect run(edit search).map(found => about.spell(found.labels).values())
+  expect run(edit search).map(found => spelled(about, found.labels))
     == List.filled_by(broken_racks, rack => List.filled(1, "{rack}"))
   expect search.book.total(:too_small).size() == 60 * scattered
 }
@@ -404,7 +404,7 @@ test "an outage is named, and a surge beside it gets credit no more than one tim
     var rng = random.new(seed)
     about = outage_beside_a_surge(edit rng, surging)
     findings = findings_in(about)
-    is_named = findings.any(found => about.spell(found.labels).values() == ["0", "0"])
+    is_named = findings.any(found => spelled(about, found.labels) == ["0", "0"])
     if not is_named or findings.any(found => about.cells[surging].has(found.labels)) {
       wrong.push(seed)
     }

@@ -51,12 +51,7 @@ proof fn baselines_allow_for_groups(
   groups_are_kept(cells, entries, cell, common, :normal_failures)
 }
 
-pub proof fn names_pick_the_same_rows(
-  about: Incident,
-  shown: Map<Text, Text>,
-  labels: [Label],
-  row: Row,
-) {
+pub proof fn names_pick_the_same_rows(about: Incident, shown: Names, labels: [Label], row: Row) {
   require about.spells(shown, labels), row.is_numbered_by(about.attributes)
 
   claim row.has(shown) == has_labels(row.values, labels)

@@ -1,12 +1,7 @@
 // Shows that a share of the cells is a share of the rows, and that an entry loses none of them.
 part of ledger
 
-pub proof fn a_share_is_its_rows(
-  about: Incident,
-  shown: Map<Text, Text>,
-  entries: [Entry],
-  labels: [Label],
-) {
+pub proof fn a_share_is_its_rows(about: Incident, shown: Names, entries: [Entry], labels: [Label]) {
   require about.spells(shown, labels)
 
   claim every measure: Measure {
