@@ -37,3 +37,5 @@ pub fn Choice.of(take values: List<Text>) -> Choice? {
     else => :several(values)
   }
 }
+
+pub fn has_list(names: Names) -> Bool { names.any((_, choice) => choice is :several(_)) }

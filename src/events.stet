@@ -1,10 +1,10 @@
 // What the server sends. Each event is one line of JSON, and names the call that it belongs to.
 import format { Flat }
 import json { Json }
-import ./choice { Names }
+import ./choice { Names, has_list }
 import ./counts { Counts, Measure }
 import ./evidence { Estimate, Tally, Verdict, one_failure, rate_rose }
-import ./incident { Incident, Label, count_in }
+import ./incident { AttributeNumber, Cell, Filter, Incident, Label, count_in }
 import ./ledger {
   Entry, Finding, Ledger, a_share_is_its_rows, count_rows, records, share, taken_as,
 }
@@ -28,9 +28,12 @@ Event is Json { tag = :member("event") }
 
 pub data Summary { name: Text, min_size: Size, total: Figures }
 pub data Listing { names: List<Text> }
-pub data Guess { labels: Names, verdict: Verdict, matched: Figures }
+pub data Guess { labels: Names, verdict: Verdict, matched: Figures, parts: List<Part>? }
 
 pub data Found { rank: Size, labels: Names, verdict: Verdict, matched: Figures, credited: Figures }
+
+// The requests that have one value of a list.
+pub data Part { attribute: Text, value: Text, figures: Figures, verdict: Verdict }
 
 // `removed` leaves out what earlier findings and exclusions took.
 pub data Exclusion { labels: Names, removed: Figures }
@@ -88,6 +91,37 @@ fn whole_failures(millionths: Int, among: Counts) -> Int {
   (millionths + one_failure / 2).floor_div(one_failure).clamp(-among.successes, among.failures)
 }
 
+// Divides `cells`, which have these labels, among the values of each list.
+fn parts_of(about: Incident, labels: Names, cells: [Cell]) -> List<Part> {
+  var parts = List<Part>()
+  for at, attribute in about.attributes {
+    if labels.get(attribute.name) is some(:several(values)) {
+      parts.append(parts_of_list(about, at, values, cells))
+    }
+  }
+
+  parts
+}
+
+fn parts_of_list(
+  about: Incident,
+  at: AttributeNumber,
+  values: [Text],
+  cells: [Cell],
+) -> List<Part> {
+  attribute = about.attributes[at]
+  tallies = incident.tallies_by(cells, cell => cell.values[at])
+  values.map(value => {
+    tally = tallies.get(attribute.numbers[value]) else Tally {}
+    Part {
+      attribute: attribute.name,
+      value,
+      figures: figures(tally),
+      verdict: about.standard.judge(tally),
+    }
+  })
+}
+
 pub fn summary(name: Str, about: Incident) -> Event {
   claim result is :incident(shown) and every measure: Measure {
     shown.total.count(measure) == about.rows.sum(row => row.count(measure))
@@ -119,7 +153,14 @@ pub fn guess(about: Incident, labels: [Label]) -> Event {
   verdict = about.standard.judge(tally)
   names = about.spell(labels)
   proof a_share_is_its_rows(about, names, [], labels)
-  :guess(Guess { labels: names, verdict, matched: figures(tally) })
+  filter = Filter(labels)
+  parts = if has_list(names) {
+    parts_of(about, names, about.cells.filter(cell => filter.accepts(cell)))
+  } else {
+    none
+  }
+
+  :guess(Guess { labels: names, verdict, matched: figures(tally), parts })
 }
 
 // Says that `shown` is true to a finding that came after the entries in `before`.

@@ -337,3 +337,21 @@ pub fn tally_of(cells: [Cell], labels: [Label]) -> Tally {
 
   tally
 }
+
+// Adds up the cells that have each key. A key that none has is left out.
+pub fn tallies_by<K: Key + Copy>(cells: [Cell], key: fn(Cell) -> K) -> Map<K, Tally> {
+  claim every wanted: K {
+    adds_up(result.get(wanted) else Tally {}, cells.filter(cell => key(cell) == wanted))
+  }
+
+  var tallies = Map<K, Tally>()
+  for at, cell in cells {
+    invariant every wanted: K {
+      adds_up(tallies.get(wanted) else Tally {}, cells[..at].filter(it => key(it) == wanted))
+    }
+
+    tallies.get_or_insert(key(cell), Tally {}).add(cell.tally)
+  }
+
+  tallies
+}

@@ -580,7 +580,49 @@ test "a guess can give an attribute several values, in any order and with repeat
   })
 }
 
-test "so can an exclusion, which is refused whole if a value is unknown" {
+// The JSON for a part.
+fn part_json(label: Str, shown: Str, verdict: Str = "worse") -> Text {
+  `{"attribute":"LABEL","figures":FIGURES,"verdict":"VERDICT"}`
+    .replace("LABEL", label.replace("=", `","value":"`))
+    .replace("FIGURES", shown)
+    .replace("VERDICT", verdict)
+}
+
+test "each value of a list has its own figures and verdict" {
+  with_server(() => {
+    upload_hosts()
+    h1 = part_json("host=h1", figures("990/10", "700/300", 290))
+    h3 = part_json("host=h3", figures("990/10", "990/10", 0), "no_evidence")
+    expect field(send("a", "g guess x host=h3 region=eu host=h1")[0], "parts") == "[{h1},{h3}]"
+  })
+}
+
+fn upload_unlike_hosts() {
+  rows = both_periods("a", "9900,100", "7000,3000")
+    + both_periods("b", "9900,100", "7500,2500")
+    + both_periods("dead", "9900,100", "500,9500")
+    + both_periods("busy", "700,300", "7000,3000")
+    + both_periods("tiny", "60,0", "42,18")
+    + both_periods("fresh", "0,0", "700,300")
+    + both_periods("fine", "99000,1000", "99000,1000")
+  expect gist(upload_rows("host", rows)) == "u incident"
+}
+
+fn parts_in(line: Str) -> List<Text> {
+  parts = json.try_decode<List<ShownPart>>(field(line, "parts")) else panic("no parts in {line}")
+  parts.map(it => "{it.attribute}={it.value} {it.verdict}")
+}
+
+test "a part isn't blamed for the others, if it only got busier or is too small" {
+  with_server(() => {
+    upload_unlike_hosts()
+    reply = send("a", "g guess x host=a host=busy host=tiny")[0]
+    expect gist(reply) == "g guess worse host=a|busy|tiny"
+    expect parts_in(reply) == ["host=a worse", "host=busy no_evidence", "host=tiny too_small"]
+  })
+}
+
+test "an exclusion can have a list too, and is refused whole if a value is unknown" {
   with_server(() => {
     upload_hosts()
     expect ask("a", "s search x pause=0") == ["s started", "s paused"]
@@ -639,12 +681,33 @@ fn names_of(words: [Word]) -> Names {
 data Outcomes is Json { successes: Int, failures: Int }
 data Shown is Json { normal: Outcomes, troubled: Outcomes }
 
-fn expect_counts(event: json.Doc, field: Str, rows: [Traffic]) {
+data ShownPart is Json { attribute: Text, value: Text, figures: Shown, verdict: Text }
+
+fn counts_of(rows: [Traffic]) -> Shown {
   Periods { normal, troubled } = samples.plain_counts(rows)
-  expect json.decode<Shown>(event.at(field).json()) == Shown {
+  Shown {
     normal: Outcomes { successes: normal.successes, failures: normal.failures },
     troubled: Outcomes { successes: troubled.successes, failures: troubled.failures },
   }
+}
+
+fn expect_counts(event: json.Doc, name: Str, rows: [Traffic]) {
+  expect json.decode<Shown>(event.at(name).json()) == counts_of(rows)
+}
+
+fn expect_parts(event: json.Doc, rows: [Traffic]) {
+  var expected = List<(Text, Text, Shown)>()
+  for attribute, choice in labels_in(event) {
+    :several(values) = choice else continue
+    for value in values {
+      own = rows.filter(row => row.has(Map.of_pairs([(attribute, Choice.one(value))])))
+      expected.push((attribute, value, counts_of(own)))
+    }
+  }
+
+  parts = json.try_decode<List<ShownPart>>(event.at("parts").json())
+  expect (parts is none) == expected.is_empty()
+  expect (parts else []).map(it => (it.attribute, it.value, it.figures)) == expected
 }
 
 fn labels_in(event: json.Doc) -> Names { json.decode<Names>(event.at("labels").json()) }
@@ -673,6 +736,7 @@ fn expect_reply(event: json.Doc, call: Call, rows: [Traffic], edit models: Map<T
       labels = names_of(words)
       expect kind == "guess" and labels_in(event) == labels
       expect_counts(event, "matched", rows.filter(row => row.has(labels)))
+      expect_parts(event, rows.filter(row => row.has(labels)))
     }
     :exclude(which, _) | :more(which) | :cancel(which) if not models.has(which.name) => {
       expect event.at("code").as_text() == "unknown"
