@@ -30,7 +30,14 @@ pub data Summary { name: Text, min_size: Size, total: Figures }
 pub data Listing { names: List<Text> }
 pub data Guess { labels: Names, verdict: Verdict, matched: Figures, parts: List<Part>? }
 
-pub data Found { rank: Size, labels: Names, verdict: Verdict, matched: Figures, credited: Figures }
+pub data Found {
+  rank: Size,
+  labels: Names,
+  verdict: Verdict,
+  matched: Figures,
+  credited: Figures,
+  parts: List<Part>?,
+}
 
 // The requests that have one value of a list.
 pub data Part { attribute: Text, value: Text, figures: Figures, verdict: Verdict }
@@ -201,6 +208,7 @@ pub fn finding(book: Ledger, found: Finding, before: ProofOnly<Ledger>) -> Event
     verdict: found.verdict,
     matched: figures(found.matched),
     credited: figures(found.credited),
+    parts: if has_list(names) { parts_of(book.about, names, found.cells) } else { none },
   })
 }
 

@@ -4,14 +4,16 @@ part proofs/ledger
 
 import ./choice { Names }
 import ./counts { Measure }
-import ./evidence { Tally, Verdict, rate_rose }
+import ./division { key_of }
+import ./evidence { Standard, Tally, Verdict, rate_rose }
 import ./incident { AttributeNumber, Cell, Filter, Incident, Label, adds_up, count_in, has_labels }
 
 pub type Finding {
   pub readonly labels: List<Label>,
   pub readonly verdict: Verdict,
-  pub readonly matched: Tally,   // Everything that has the labels.
-  pub readonly credited: Tally,  // The part of that which no earlier entry took.
+  pub readonly matched: Tally,     // Everything that has the labels.
+  pub readonly credited: Tally,    // The part of that which no earlier entry took.
+  pub readonly cells: List<Cell>,  // Those that it's credited with.
 }
 
 pub type Reason = finding | excluded | too_small
@@ -124,6 +126,15 @@ pub fn Ledger.open_tally(self, labels: [Label]) -> Tally {
   tally
 }
 
+fn Ledger.open_cells(self, filter: Filter) -> List<Cell> {
+  var cells = List<Cell>()
+  for at, cell in @about.cells {
+    if @is_open[at] and filter.accepts(cell) { cells.push(cell) }
+  }
+
+  cells
+}
+
 // Takes a group's open cells, and returns their tally.
 fn Ledger.enter(edit self, reason: Reason, labels: [Label]) -> Tally {
   proved require reason is not :too_small
@@ -182,8 +193,21 @@ pub fn Ledger.blame(edit self, labels: [Label]) -> Finding? {
 
   verdict = @about.standard.judge(@open_tally(labels))
   if not verdict.blames() { return none }
+
+  filter = Filter(labels)
+  cells = @open_cells(filter)
+  if not blames_each_member(@about.standard, cells, filter.attributes) {
+    panic("a finding only lists values that were hit")
+  }
+
   matched = incident.tally_of(@about.cells, labels)
-  Finding { labels, verdict, matched, credited: @enter(:finding, labels) }
+  Finding { labels, verdict, matched, credited: @enter(:finding, labels), cells }
+}
+
+// A member is the cells that have one combination of values for these attributes.
+fn blames_each_member(standard: Standard, cells: [Cell], attributes: [Int]) -> Bool {
+  members = incident.tallies_by(cells, cell => key_of(cell.values, attributes))
+  members.all((_, member) => member.size() == 0 or standard.judge(member).blames())
 }
 
 // Keeps a known cause's cells from all later findings, and returns the tally of those still open.

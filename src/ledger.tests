@@ -59,3 +59,19 @@ test "slices that are set aside together each take only their own open cells" {
   expect ledger.entries.map(entry => entry.tally.size()) == [60, 80, 70]
   expect ledger.open_tally([]).size() == 510
 }
+
+test "a finding with a list is credited with the open cells of each value" {
+  var ledger = two_causes()
+  _ = ledger.exclude(ledger.about.parse_labels(["region=us", "version=1"]))
+  regions = ledger.about.parse_labels(["region=eu", "region=us"])
+  found = ledger.blame(regions) else panic("both regions broke")
+  expect found.matched.counts.troubled.failures == 910
+  expect found.credited.counts.troubled.failures == 900
+  expect found.cells.map(cell => cell.tally.counts.troubled.failures) == [300, 400, 200]
+}
+
+test "a member that wasn't hit is caught, though each of its values was hit elsewhere" {
+  about = two_causes().about
+  expect blames_each_member(about.standard, about.cells, [each(0, 1)])
+  expect not blames_each_member(about.standard, about.cells, [0, 1])
+}
