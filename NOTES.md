@@ -34,8 +34,8 @@ These hold with lists too, and a part's verdict keeps the same rules as a guess'
   Those stay `unexplained`. A guess is never narrowed, so one part of a group can make it `worse`.
 - Before several small slices are set aside, any narrower group that can be blamed, and was hit at
   least half as hard as they were, is named. So racks that are made of small hosts are still findings.
-- A list grows by one value at a time. So two groups that differ in two attributes are only joined
-  through a member between them that was hit too.
+- A member can add a value to several lists at once. So broken hosts that each serve one region can
+  be one finding across regions.
 - A wider outage is any group of fewer attributes, the member's own or others, that has all of the
   member's troubled requests and some more. It's judged without the group that was picked.
 - Chance alone gets a search to call some group `worse` under one time in twenty, and in

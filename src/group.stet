@@ -23,6 +23,16 @@ pub fn Group.new(book: Ledger) -> Group {
   group
 }
 
+// The group's cells that don't have these labels.
+pub fn Group.without(self, cells: [Cell], labels: [Label]) -> Group {
+  var rest = Group { labels: @labels }
+  for at in @members {
+    if not cells[Int(at)].has(labels) { rest.add(at, cells[Int(at)]) }
+  }
+
+  rest
+}
+
 fn Group.add(edit self, at: u32, cell: Cell) {
   @members.push(at)
   @tally.add(cell.tally)
@@ -45,6 +55,9 @@ pub fn Group.split(self, cells: [Cell], attribute: AttributeNumber) -> List<Grou
 
   slices
 }
+
+// The time that a split takes, in visits to a cell. Even the smallest has to allocate its slices.
+pub fn Group.split_cost(self) -> Size { @members.size + 20 }
 
 // The value that a slice has for the attribute that it was split by.
 pub fn Group.last_value(self) -> u32 { @labels.last()?.value else panic("a slice has a label") }

@@ -147,6 +147,7 @@ test "a mistake in a call is refused, and the connection stays open" {
       ("search cart", "unknown"),
       ("search checkout depth=0", "bad_request"),
       ("search checkout depth=5", "bad_request"),
+      ("search checkout values=0", "bad_request"),
       ("more nothing", "unknown"),
       ("cancel nothing", "unknown"),
       ("guess", "bad_request"),
@@ -625,18 +626,17 @@ test "a part isn't blamed for the others, if it only got busier or is too small"
 test "an exclusion can have a list too, and is refused whole if a value is unknown" {
   with_server(() => {
     upload_hosts()
-    expect ask("a", "s search x pause=0") == ["s started", "s paused"]
+    expect ask("a", "s search x values=10 pause=0") == ["s started", "s paused"]
     expect ask("a", "x exclude s host=h2 host=h9") == ["x error unknown"]
 
     reply = send("a", "x exclude s host=h3 host=h1")[0]
     expect field(reply, "labels") == `{"host":["h1","h3"]}`
     expect field(reply, "removed") == figures("5940/60", "5360/640", 580)
-    expect ask("a", "m more s") == [
-      "m ok",
-      "s finding worse region=eu host=h2",
-      "s finding worse region=ap host=h2",
-      "s done",
-    ]
+
+    lines = send("a", "m more s")
+    expect lines.map(line => gist(line))
+      == ["m ok", "s finding worse region=ap|eu host=h2", "s done"]
+    expect field(lines[1], "credited") == figures("1980/20", "1400/600", 580)
   })
 }
 
@@ -646,6 +646,76 @@ test "a list is in byte order" {
     _ = upload_rows("host", hosts.map(host => both_periods(host, "99,1", "99,1")).join(""))
     reply = send("a", "g guess x {hosts.map(host => "host={host}").join(" ")}")[0]
     expect field(reply, "labels") == `{"host":["","Z","h10","h9","é"]}`
+  })
+}
+
+// Searches `x`, checks the verdicts and labels of its findings, and returns them.
+fn search_finds(expected: [Str], options: Str = "values=10") -> List<Text> {
+  lines = send("a", "s search x {options}")
+  expect lines.map(line => gist(line)).join("; ")
+    == "s started; {expected.map(it => "s finding {it}; ").join("")}s done"
+  copy lines[1..lines.size - 1]
+}
+
+test "two hosts that broke in two regions are one finding, with a part for each value" {
+  with_server(() => {
+    upload_hosts()
+    found = search_finds(["worse region=ap|eu host=h1|h2"], "values=10 {each("", "depth=2")}")[0]
+    expect field(found, "labels") == `{"region":["ap","eu"],"host":["h1","h2"]}`
+    expect field(found, each("matched", "credited")) == figures("3960/40", "2800/1200", 1160)
+
+    parts = ["region=ap", "region=eu", "host=h1", "host=h2"].map(label => {
+      part_json(label, figures("1980/20", "1400/600", 580))
+    })
+
+    expect field(found, "parts") == "[{parts.join(",")}]"
+  })
+}
+
+test "they're four findings with no parts, unless the search asks for more values" {
+  with_server(() => {
+    upload_hosts()
+    lines = send("a", "s search x {each("", "values=1")}")
+    expect lines.filter(line => line.contains(`"finding"`)).map(line => gist(line)).sorted() == [
+      "s finding worse region=ap host=h1",
+      "s finding worse region=ap host=h2",
+      "s finding worse region=eu host=h1",
+      "s finding worse region=eu host=h2",
+    ]
+    expect not lines.any(line => line.contains("parts"))
+  })
+}
+
+test "a finding with lists counts once" {
+  with_server(() => {
+    upload_hosts()
+    lines = send("a", "s search x values=10 pause=2")
+    expect lines.size == 3 and field(lines[1], "rank") == "1" and field(lines[2], "findings") == "1"
+  })
+}
+
+test "a finding doesn't cover a combination that was spared" {
+  with_server(() => {
+    upload_hosts(["ap,h1", "eu,h1", "eu,h2"])
+    found = search_finds(["worse region=eu host=h1|h2", "worse region=ap host=h1"])
+    expect field(found[0], "credited") == figures("1980/20", "1400/600", 580)
+    expect field(found[1], "credited") == figures("990/10", "700/300", 290)
+  })
+}
+
+test "a host that broke everywhere isn't listed with one that didn't" {
+  with_server(() => {
+    upload_hosts(["ap,h1", "eu,h1", "us,h1", "ap,h2", "eu,h2"])
+    found = search_finds(["worse host=h1", "worse region=ap|eu host=h2"])
+    expect found.map(line => extra_failures_in(field(line, "credited"))) == [870, 580]
+  })
+}
+
+test "only hosts that were hit alike are listed together" {
+  with_server(() => {
+    upload_unlike_hosts()
+    found = search_finds(["worse host=dead", "worse host=a|b", "new host=fresh"])
+    expect field(found[1], "credited") == figures("19800/200", "14500/5500", 5300)
   })
 }
 
@@ -765,6 +835,7 @@ fn expect_progress(event: json.Doc, search: Str, rows: [Traffic], edit models: M
       credited = models[search].remove(labels)
       expect_counts(event, "matched", rows.filter(row => row.has(labels)))
       expect_counts(event, "credited", credited)
+      expect_parts(event, credited)
       expect samples.plain_counts(credited).troubled.requests() >= 100
       models[search].explained.append(credited)
     }
@@ -788,7 +859,7 @@ test "two searches, steered by any calls, agree with a plain list of the rows" (
     troubled: samples.Load { hundreds: 2, percent_failing: 40 * Int(value) },
   })
 
-  var requests: List<Text> = ["s search x pause=0", "t search x pause=1"]
+  var requests: List<Text> = ["s search x pause=0", "t search x values=3 pause=1"]
   for at, call in calls { requests.push("{at} {call.line()}") }
   with_server(() => {
     expect ask("a", "u upload x\n{samples.csv_of_traffic(rows)}.") == ["u incident"]

@@ -1,24 +1,31 @@
-// One search. It scans for the best group, reviews it, credits it with its failures, and scans
-// what's left, until nothing there can be blamed.
+// One search. It scans for the best group, reviews it, adds values to it, credits it with its
+// failures, and scans what's left, until nothing there can be blamed.
 import ./evidence { Tally }
 import ./group { Group }
 import ./incident { Incident, Label, adds_up }
 import ./ledger { Entry, Finding, Ledger, records, share }
 import ./review { Review }
 import ./scan { Scan }
+import ./widening { Widening }
 
-type Stage = starting | scanning(Scan) | reviewing(Review)
+type Stage = starting | scanning(Scan) | reviewing(Review) | widening(Widening)
 
-pub type Search { pub readonly book: Ledger, depth: Size, stage: Stage = :starting }
+pub type Search {
+  pub readonly book: Ledger,
+  depth: Size,
+  max_values: Size,
+  stage: Stage = :starting,
+}
   // A search never forgets a finding or an exclusion.
   claim every method { @book.follows(old @book) }
 
 pub type Progress = working | found(Finding) | finished
 
-pub fn Search.new(take about: Frozen<Incident>, depth: Size) -> Search {
+// A finding has at most `depth` attributes, and gives each at most `max_values` values.
+pub fn Search.new(take about: Frozen<Incident>, depth: Size, max_values: Size = 1) -> Search {
   claim result.book.entries.is_empty() and identical(result.book.about, about)
 
-  Search { book: Ledger(about), depth }
+  Search { book: Ledger(about), depth, max_values }
 }
 
 // Does a little more. `budget` is roughly the number of cells to visit.
@@ -46,16 +53,22 @@ pub fn Search.step(edit self, budget: Size) -> Progress {
         @book.set_aside(slices)
         @stage = :starting
       }
-      :blame => {
-        found =
-          @book.blame(look.best.labels) else panic("the ledger judges a group as the scan does")
-        @stage = :starting
-        return :found(found)
-      }
+      :blame if @max_values == 1 => return :found(@blame(look.best.labels))
+      :blame => @stage = :widening(Widening(@book, look.best, @depth, @max_values))
+    }
+    :widening(wider) => {
+      if wider.advance(@book.about, budget) is some(labels) { return :found(@blame(labels)) }
     }
   }
 
   :working
+}
+
+fn Search.blame(edit self, labels: [Label]) -> Finding {
+  claim records(@book, old @book, result)
+
+  @stage = :starting
+  @book.blame(labels) else panic("the ledger judges a group as the search does")
 }
 
 // Keeps a known cause out of all later findings, and returns what that took from the search.

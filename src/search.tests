@@ -16,15 +16,15 @@ fn run(edit search: Search) -> List<Finding> {
   }
 }
 
-fn findings_in(about: Frozen<Incident>, depth: Size = 3) -> List<Finding> {
-  var search = Search(about, depth)
+fn findings_in(about: Frozen<Incident>, depth: Size = 3, values: Size = 1) -> List<Finding> {
+  var search = Search(about, depth, values)
   run(edit search)
 }
 
 // Describes each finding by its verdict and its values.
-fn explain(attributes: Str, rows: [Str], depth: Size = 3) -> List<Text> {
+fn explain(attributes: Str, rows: [Str], depth: Size = 3, values: Size = 1) -> List<Text> {
   about = samples.from_rows(attributes, rows)
-  findings_in(about, depth).map(found => {
+  findings_in(about, depth, values).map(found => {
     "{found.verdict.name} {spelled(about, found.labels).join(",")}"
   })
 }
@@ -452,4 +452,85 @@ test "nor is such traffic credited to an outage beside it" {
 
   about = samples.from_rows("a,b,c,d,e,h", rows.map(row => row[..]))
   expect findings_in(about, each(1, 4)).map(found => found.credited.size()) == [20_000]
+}
+
+test "a member may be hit just half or twice as hard, and no further off" {
+  // The first host has 200 extra failures for each 1,000 requests.
+  (failures, expected) = each((109, "a"), (110, "a|b"), (410, "a|b"), (411, "a"))
+  rows: List<Text> = [
+    "a 100/10000 2100/10000",
+    "b 10/1000 {failures}/1000",
+    "c 900/90000 900/90000",
+  ]
+  expect explain("host", rows.map(row => row[..]), values: 10)[0] == "worse {expected}"
+}
+
+test "a list stops at its limit, and the rest are later findings" {
+  rows = List.filled_by(20, host => "{host} 10/1000 {if host < 5 { 510 } else { 10 }}/1000")
+  expect explain("host", rows.map(row => row[..]), values: 2)
+    == ["worse 0|1", "worse 2|3", "worse 4"]
+}
+
+test "a member with no troubled requests is no obstacle, but is no reason to list a value" {
+  expect explain(
+    "region,host",
+    [
+      "eu,1 20/2000 600/2000",
+      "eu,2 10/1000 300/1000",
+      "eu,3 10/1000 0/0",
+      "eu,4 10/1000 0/0",
+      "ap,2 10/1000 0/0",
+      "ap,3 10/1000 300/1000",
+      "ap,1 10/1000 300/1000",
+      "eu,5 50/5000 50/5000",
+      "ap,5 50/5000 50/5000",
+      "us,1 50/5000 50/5000",
+      "us,2 50/5000 50/5000",
+      "us,3 50/5000 50/5000",
+    ],
+    values: 10,
+  ) == ["worse ap|eu,1|2|3"]
+}
+
+test "hosts that each serve one region are listed across regions" {
+  rows = List.filled_by(16, host => {
+    failures = if host < 8 and host % 4 < 3 { 300 } else { 10 }
+    "{["eu", "ap", "us", "sa"][host / 4]},{host} 10/1000 {failures}/1000"
+  })
+
+  expect explain("region,host", rows.map(row => row[..]), values: 10) == ["worse ap|eu,0|1|2|4|5|6"]
+}
+
+test "a host isn't listed if its extra failures are those of a small customer" {
+  expect explain(
+    "host,customer",
+    [
+      "a,large 100/10000 1100/10000",
+      "b,large 10/1000 10/1000",
+      "b,small 0/99 99/99",
+      "c,large 900/90000 900/90000",
+    ],
+    depth: each(1, 3),
+    values: 10,
+  ) == ["worse a"]
+}
+
+test "a value waits until the whole would still be blamed with it" {
+  // Version 2 used to fail as often in `ap`. That past would excuse the whole finding, unless it
+  // also has the better past of version 3.
+  (has_third, expected) = each((false, "new ap|eu,1"), (true, "new ap|eu,1|2|3"))
+  var rows: List<Str> = [
+    "eu,1 0/0 3000/10000",
+    "ap,1 0/0 300/1000",
+    "eu,2 0/0 300/1000",
+    "ap,2 300/1000 0/0",
+    "eu,0 1000/1000000 1000/1000000",
+    "ap,0 1000/1000000 1000/1000000",
+    "us,1 100/100000 100/100000",
+    "us,2 100/100000 100/100000",
+    "us,3 100/100000 100/100000",
+  ]
+
+  if has_third { rows.append(["eu,3 0/0 300/1000", "ap,3 0/5000 0/0"]) }
+  expect explain("region,version", rows, values: 10)[0] == expected
 }

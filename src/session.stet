@@ -52,18 +52,20 @@ pub fn Session.start(
   claim @searches.size == (old @searches).size + (if succeeds { 1 } else { 0 })
     and every at, was in old @searches { identical(@searches[at], was) }
 
-  options = asked.options(["depth", "pause"])
+  options = asked.options(["depth", "values", "pause"])
   depth: Size = options.get("depth") else default_depth
   if not 1 <= depth <= max_depth {
     refuse(:bad_request, "depth has to be from 1 to {max_depth}")
   }
 
+  max_values: Size = options.get("values") else 1
+  if max_values == 0 { refuse(:bad_request, "values has to be at least 1") }
   if @find(asked.call) is not none { refuse(:exists, "search {asked.call} hasn't ended") }
   if @searches.size >= max_searches {
     refuse(:full, "a connection can have at most {max_searches} searches")
   }
 
-  search = Search(about, depth)
+  search = Search(about, depth, max_values)
   @searches.push(Running { call: asked.call, search, pace: pace_in(options), last_event: now })
   :started
 }
