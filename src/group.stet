@@ -62,6 +62,19 @@ pub fn Group.split_cost(self) -> Size { @members.size + 20 }
 // The value that a slice has for the attribute that it was split by.
 pub fn Group.last_value(self) -> u32 { @labels.last()?.value else panic("a slice has a label") }
 
+// The value that all of the group's troubled requests have for an attribute, if there is one.
+pub fn Group.only_value(self, cells: [Cell], attribute: AttributeNumber) -> u32? {
+  var only: u32? = none
+  for at in @members {
+    cell = cells[Int(at)]
+    if cell.tally.size() == 0 { continue }
+    if only is some(value) and value != cell.values[attribute] { return none }
+    only = cell.values[attribute]
+  }
+
+  only
+}
+
 // The extra failures, without letting new traffic and the rest cancel each other out.
 pub fn harm(tally: Tally) -> F64 {
   F64(max(tally.estimate.known, 0) + max(tally.estimate.new, 0)) / F64(evidence.one_failure)

@@ -719,6 +719,22 @@ test "only hosts that were hit alike are listed together" {
   })
 }
 
+test "a region that broke whole isn't listed for the version that broke elsewhere" {
+  with_server(() => {
+    var rows = ""
+    for version in 1..=3 {
+      rows.add(both_periods("ap,{version}", "990,10", "700,300"))
+      rows.add(both_periods("us,{version}", "9900,100", "9900,100"))
+      in_eu = if version == 2 { "7000,3000" } else { "9900,100" }
+      rows.add(both_periods("eu,{version}", "9900,100", in_eu))
+    }
+
+    _ = upload_rows("region,version", rows)
+    found = search_finds(["worse region=eu version=2", "worse region=ap"], each("values=10", ""))
+    expect found.map(line => extra_failures_in(field(line, "credited"))) == [2_900, 870]
+  })
+}
+
 // The rest of this file checks every reply to generated calls against a plain list of the rows. It
 // covers what the proofs leave out: the CSV, the words of a request, the JSON and the order of
 // calls.

@@ -534,3 +534,37 @@ test "a value waits until the whole would still be blamed with it" {
   if has_third { rows.append(["eu,3 0/0 300/1000", "ap,3 0/5000 0/0"]) }
   expect explain("region,version", rows, values: 10)[0] == expected
 }
+
+test "a member isn't listed if its requests are all on a device that broke" {
+  rows: List<Str> = [
+    "eu,2,phone 100/10000 3000/10000",
+    "ap,2,tv 10/1000 300/1000",
+    "ap,2,phone 10/1000 0/0",
+    "us,1,tv 10/1000 300/1000",
+    "eu,1,phone 100/10000 100/10000",
+    "ap,1,phone 100/10000 100/10000",
+    "us,2,phone 100/10000 100/10000",
+  ]
+  expect explain("region,version,device", rows, values: 10) == ["worse eu,2", "worse tv"]
+}
+
+test "a mild rise everywhere doesn't keep a host that was hit hard off a list" {
+  rows: List<Str> = ["a 100/10000 5000/10000", "b 10/1000 500/1000", "c 3000/300000 12000/300000"]
+  expect explain("host", rows, values: 10) == ["worse a|b", "worse "]
+}
+
+test "nor does a wider group that only looks hit because of the one that was picked" {
+  rows: List<Str> = ["a 1000/100000 30000/100000", "b 10/1000 300/1000", "c 50/5000 50/5000"]
+  expect explain("host", rows, values: 10) == ["worse a|b"]
+}
+
+test "nor one that a search would pass over for the member" {
+  rows: List<Str> = [
+    "eu,2 200/20000 6000/20000",
+    "ap,2 100/10000 3000/10000",
+    "ap,1 5/500 5/500",
+    "eu,1 900/90000 900/90000",
+    "us,2 900/90000 900/90000",
+  ]
+  expect explain("region,version", rows, values: 10) == ["worse ap|eu,2"]
+}

@@ -5,23 +5,28 @@ import ./incident { Incident, Label }
 import ./ledger { Ledger }
 import ./lists { Lists }
 import ./members { Census }
+import ./sweep { Sweep }
 
-type Stage = counting(Census) | listing(Lists)
+type Stage = counting(Census) | sweeping(Sweep) | listing(Lists)
 
-pub type Widening { picked: Group, max_values: Size, stage: Stage }
+pub type Widening { picked: Group, others: Group, depth: Size, max_values: Size, stage: Stage }
 
 pub fn Widening.new(book: Ledger, take picked: Group, depth: Size, max_values: Size) -> Widening {
   others = Group(book).without(book.about.cells, picked.labels)
-  Widening { stage: :counting(Census(picked, others, depth)), picked, max_values }
+  Widening { stage: :counting(Census(picked, others, depth)), picked, others, depth, max_values }
 }
 
 // Goes on until it has visited about `budget` cells. Returns the labels once they're final.
 pub fn Widening.advance(edit self, about: Incident, budget: Size) -> List<Label>? {
   match edit @stage {
     :counting(census) => {
-      @stage = :listing(Lists(@picked, try census.advance(about, budget), @max_values))
-      none
+      @stage = :sweeping(Sweep(@picked, @others, try census.advance(about, budget), @depth))
     }
-    :listing(lists) => lists.advance(about.standard, budget)
+    :sweeping(sweep) => {
+      @stage = :listing(Lists(@picked, try sweep.advance(about, budget), @max_values))
+    }
+    :listing(lists) => return lists.advance(about.standard, budget)
   }
+
+  none
 }
