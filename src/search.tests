@@ -1,5 +1,6 @@
 import random
 import ./customers
+import ./deploys
 import ./mixes { Stream }
 import ./outages
 import ./samples { Load, Traffic, draw_share, plain_counts, spelled }
@@ -567,4 +568,35 @@ test "nor one that a search would pass over for the member" {
     "us,2 900/90000 900/90000",
   ]
   expect explain("region,version", rows, values: 10) == ["worse ap|eu,2"]
+}
+
+test "an exclusion while a list is built is as good as one just before" {
+  var rng = random.new(each(0..20))
+  about = deploys.draw(edit rng)
+  cause = about.parse_labels(["b=x", "b={about.attributes[1].values[1]}"])
+  var patient = Search(about, 3, 10), busy = Search(about, 3, 10)
+  removed = patient.exclude(cause)
+  expected = run(edit patient)
+  while busy.step(50) is :working and busy.book.entries.is_empty() {
+    var interrupted = copy busy
+    expect interrupted.exclude(cause) == removed and run(edit interrupted) == expected
+  }
+}
+
+test "with lists, an outage is still all credited, and one of some values is one finding" {
+  set_time_limit(120s)
+  var rng = random.new(each(0..4))
+  pattern = each(outages.Pattern.all)
+  outage = outages.draw(edit rng, pattern)
+  findings = findings_in(outage.about, values: 100)
+  for found in findings {
+    spared = found.cells.filter(cell => not outage.hits(cell))
+    expect 10 * spared.sum(cell => cell.tally.size()) < found.credited.size()
+  }
+
+  for cell in outage.about.cells {
+    expect not outage.hits(cell) or findings.any(found => cell.has(found.labels))
+  }
+
+  expect findings.size <= if pattern is :some_values | :few_of_many { 1 } else { outage.causes }
 }
