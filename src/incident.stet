@@ -72,7 +72,7 @@ pub fn Cell.has(self, labels: [Label]) -> Bool {
 }
 
 // Tests cells for some labels, in a time that doesn't depend on how many values those list.
-pub type Filter { pub readonly attributes: List<Int>, labels: Set<Label> }
+pub type Filter { pub readonly attributes: List<Int>, is_listed: [List<Bool>; max_attributes] }
 
 pub fn Filter.new(labels: [Label]) -> Filter {
   claim every attribute: Int {
@@ -81,13 +81,23 @@ pub fn Filter.new(labels: [Label]) -> Filter {
 
   claim every cell: Cell { result.accepts(cell) == has_labels(cell.values, labels) }
 
-  var attributes = List<Int>()
-  for label in labels { attributes.push_unique(label.attribute) }
-  Filter { attributes, labels: Set.of(labels) }
+  var filter = Filter { attributes: [], is_listed: [List<Bool>(); max_attributes] }
+  for label in labels { filter.add(label) }
+  filter
+}
+
+fn Filter.add(edit self, label: Label) {
+  @attributes.push_unique(label.attribute)
+  @is_listed[label.attribute].grow_to(Int(label.value) + 1, false)
+  @is_listed[label.attribute][Int(label.value)] = true
+}
+
+fn Filter.lists(self, attribute: Int, value: u32) -> Bool {
+  @is_listed[attribute].get(Int(value)) == true
 }
 
 pub fn Filter.accepts(self, cell: Cell) -> Bool {
-  @attributes.all(attribute => @labels.has(Label { attribute, value: cell.values[attribute] }))
+  @attributes.all(attribute => @lists(attribute, cell.values[attribute]))
 }
 
 pub type Incident {
