@@ -600,3 +600,13 @@ test "with lists, an outage is still all credited, and one of some values is one
 
   expect findings.size <= if pattern is :some_values | :few_of_many { 1 } else { outage.causes }
 }
+
+test "a long list is built in short steps, so that calls are answered in between" {
+  rows = List.filled_by(2_000, host => "{host} 10/1000 {if host % 2 == 0 { 300 } else { 10 }}/1000")
+  var search = Search(samples.from_rows("host", rows.map(row => row[..])), 3, 1_000), steps = 0
+  while search.step(1_000) is :working {
+    if search.stage is :widening(_) { steps += 1 }
+  }
+
+  expect steps >= 100 and search.book.entries.map(entry => entry.labels.size) == [1_000]
+}
