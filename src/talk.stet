@@ -17,6 +17,7 @@ pub const options: listener.Options = listener.Options {
   read_timeout: 1m,
   request_read_timeout: 10m,
   shutdown_timeout: 4s,
+  queues_new_callers: false,  // One search is enough to make the core look overloaded.
   files_per_connection: 0,
   memory_per_connection: 1 << 20,
   limits: tasks.Limits { cpu: :per_slice(30s), memory: 2 << 30 },

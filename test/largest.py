@@ -114,6 +114,21 @@ def answers_calls_during_a_search(cells):
     check_counts(client.next()["unexplained"], still_open)
 
 
+def answers_a_newcomer_during_another_newcomers_search():
+    # Each connects while the core is busy, which is when a listener would keep them in line.
+    searchers = []
+    for _ in range(2):
+        time.sleep(0.15)
+        searchers.append(Client())
+        assert searchers[-1].ask("s search big depth=4")["event"] == "started"
+    assert Client().ask(f"g guess big d={spell(3)}")["verdict"] == "worse"
+    for searcher in searchers:
+        searcher.send("c cancel s")
+        while (event := searcher.next())["event"] == "finding":
+            pass
+        assert event["event"] == "canceled", event
+
+
 def thin_out(cells):
     """Leaves each cell up to two normal requests, and keeps only the first cause."""
     rng, thin = random.Random(2), {}
@@ -190,6 +205,7 @@ def main():
         check_counts(Client().ask(f"u upload big\n{csv}\n.")["total"], cells)
         finds_every_cause_for_a_client_that_has_stopped_sending(cells)
         answers_calls_during_a_search(cells)
+        answers_a_newcomer_during_another_newcomers_search()
         finds_a_cause_when_every_cell_is_thin(cells)
         sets_aside_a_small_customer_for_each_cell()
         refuses_anything_larger(csv)
