@@ -18,7 +18,9 @@ pub spec fn Choice.has(self, value: Text) -> Bool {
 // Says that a list has at least two values, in byte order, and repeats none.
 pub spec fn Choice.is_tidy(self) -> Bool {
   if self is :several(values) {
-    values.size >= 2 and every at in 1..values.size { values[at - 1] < values[at] }
+    values.size >= 2 and every at, value in values {
+      every earlier in 0..at { values[earlier] < value }
+    }
   }
 }
 

@@ -30,7 +30,7 @@ pub spec fn Division.divides(self, cells: [MapEntry<Values, Periods>], attribute
 }
 
 // Keeps the values for these attributes, and clears the others.
-pub fn key_of(values: Values, attributes: [Int]) -> Values {
+fn key_of(values: Values, attributes: [Int]) -> Values {
   claim is_key(result, values, attributes)
 
   var key: Values = [0; max_attributes]

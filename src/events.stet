@@ -1,14 +1,17 @@
 // What the server sends. Each event is one line of JSON, and names the call that it belongs to.
+part proofs/events
+
 import format { Flat }
 import json { Json }
 import ./choice { Names, has_list }
 import ./counts { Counts, Measure }
-import ./evidence { Estimate, Tally, Verdict, one_failure, rate_rose }
-import ./incident { AttributeNumber, Cell, Filter, Incident, Label, count_in }
+import ./evidence { Estimate, Standard, Tally, Verdict, one_failure, rate_rose }
+import ./incident { AttributeNumber, Cell, Filter, Incident, Label, count_in, has_labels }
 import ./ledger {
   Entry, Finding, Ledger, a_share_is_its_rows, count_rows, records, share, taken_as,
 }
 import ./refusal { Refusal }
+import ./upload { Attribute, max_attributes }
 
 pub type Event =
   | incident(Summary)
@@ -98,11 +101,80 @@ fn whole_failures(millionths: Int, among: Counts) -> Int {
   (millionths + one_failure / 2).floor_div(one_failure).clamp(-among.successes, among.failures)
 }
 
-// Divides `cells`, which have these labels, among the values of each list.
-fn parts_of(about: Incident, labels: Names, cells: [Cell]) -> List<Part> {
+// The cells that have this value for the attribute at this position.
+spec fn having(cells: [Cell], attribute: Attribute, at: AttributeNumber, value: Text) -> [Cell] {
+  cells.filter(cell => attribute.numbers.get(value) == cell.values[at])
+}
+
+// Says that a part has the counts of its own cells, and a verdict that those bear out.
+spec fn Part.is_true_to(self, own: [Cell], standard: Standard) -> Bool {
+  size = @figures.troubled.successes + @figures.troubled.failures
+
+  (every measure: Measure { @figures.count(measure) == count_in(own, measure) })
+    and (@verdict is not :worse | :new or size >= standard.min_size)
+    and incident.bear_out(own, @verdict, standard.bar)
+}
+
+spec fn are_parts_of(parts: [Part], cells: [Cell], about: Incident) -> Bool {
+  every share in parts {
+    any at, attribute in about.attributes {
+      at < max_attributes
+        and attribute.name == share.attribute
+        and share.is_true_to(having(cells, attribute, at, share.value), about.standard)
+    }
+  }
+}
+
+spec fn total_for(parts: [Part], name: Text, measure: Measure) -> Int {
+  parts.sum(it => if it.attribute == name { it.figures.count(measure) } else { 0 })
+}
+
+// **The parts add up.** Says that the parts for each list divide `whole`, which counts these cells.
+pub spec fn divides(
+  shown: List<Part>?,
+  whole: Figures,
+  about: Incident,
+  names: Names,
+  cells: [Cell],
+) -> Bool {
+  parts = shown else return not has_list(names)
+
+  has_list(names) and are_parts_of(parts, cells, about) and every name, choice in names {
+    if choice is :several(_) {
+      every measure: Measure { total_for(parts, name, measure) == whole.count(measure) }
+    }
+  }
+}
+
+// Divides `cells` among the values of each list.
+fn parts_of(
+  about: Incident,
+  names: Names,
+  cells: [Cell],
+  labels: ProofOnly<[Label]>,
+) -> List<Part> {
+  proved require about.spells(names, labels)
+  proved require every cell in cells { has_labels(cell.values, labels) }
+
+  claim are_parts_of(result, cells, about)
+  claim every name, choice in names {
+    if choice is :several(_) {
+      every measure: Measure { total_for(result, name, measure) == count_in(cells, measure) }
+    }
+  }
+
   var parts = List<Part>()
   for at, attribute in about.attributes {
-    if labels.get(attribute.name) is some(:several(values)) {
+    invariant are_parts_of(parts, cells, about)
+    invariant every other_at, other in about.attributes {
+      is_done = other_at < at and names.get(other.name) is some(:several(_))
+      every measure: Measure {
+        total_for(parts, other.name, measure) == if is_done { count_in(cells, measure) } else { 0 }
+      }
+    }
+
+    if names.get(attribute.name) is some(:several(values)) {
+      proof a_list_covers_its_cells(about, names, labels, cells, at, values)
       parts.append(parts_of_list(about, at, values, cells))
     }
   }
@@ -116,17 +188,51 @@ fn parts_of_list(
   values: [Text],
   cells: [Cell],
 ) -> List<Part> {
+  proved require at < about.attributes.size
+  proved require values.all_distinct(value => value)
+    and cover(values, cells, about.attributes[at], at)
+
+  claim are_parts_of(result, cells, about)
+  claim every name: Text {
+    every measure: Measure {
+      total_for(result, name, measure)
+        == if name == about.attributes[at].name { count_in(cells, measure) } else { 0 }
+    }
+  } by {
+    values_divide_cells(values, cells, about.attributes[at], at, measure)
+  }
+
   attribute = about.attributes[at]
   tallies = incident.tallies_by(cells, cell => cell.values[at])
-  values.map(value => {
-    tally = tallies.get(attribute.numbers[value]) else Tally {}
-    Part {
-      attribute: attribute.name,
-      value,
-      figures: figures(tally),
-      verdict: about.standard.judge(tally),
+  var parts = List<Part>()
+  for done, value in values {
+    invariant are_parts_of(parts, cells, about)
+    invariant every name: Text {
+      every measure: Measure {
+        total_for(parts, name, measure)
+          == if name == attribute.name {
+            values[..done].sum(it => count_in(having(cells, attribute, at, it), measure))
+          } else {
+            0
+          }
+      }
     }
-  })
+
+    tally = tallies.get(attribute.numbers[value]) else Tally {}
+    prove incident.adds_up(tally, having(cells, attribute, at, value))
+    parts.push(part_for(attribute.name, value, tally, about.standard))
+  }
+
+  parts
+}
+
+fn part_for(attribute: Str, value: Str, tally: Tally, standard: Standard) -> Part {
+  claim result.attribute == attribute and result.value == value
+  claim every own: List<Cell> {
+    if incident.adds_up(tally, own) { result.is_true_to(own, standard) }
+  }
+
+  Part { attribute, value, figures: figures(tally), verdict: standard.judge(tally) }
 }
 
 pub fn summary(name: Str, about: Incident) -> Event {
@@ -148,6 +254,7 @@ pub spec fn answers(shown: Guess, about: Incident, labels: [Label]) -> Bool {
     and matches_rows(shown.matched, about, shown.labels, [])
     and (shown.verdict is not :worse | :new or size >= about.standard.min_size)
     and incident.bear_out(matched, shown.verdict, about.standard.bar)
+    and divides(shown.parts, shown.matched, about, shown.labels, matched)
     and if shown.verdict is :worse {
       any cell in about.cells { cell.has(labels) and rate_rose(cell.tally.counts) }
     }
@@ -162,7 +269,7 @@ pub fn guess(about: Incident, labels: [Label]) -> Event {
   proof a_share_is_its_rows(about, names, [], labels)
   filter = Filter(labels)
   parts = if has_list(names) {
-    parts_of(about, names, about.cells.filter(cell => filter.accepts(cell)))
+    parts_of(about, names, about.cells.filter(cell => filter.accepts(cell)), proof_only(labels))
   } else {
     none
   }
@@ -178,6 +285,7 @@ pub spec fn reports(shown: Found, found: Finding, before: Ledger) -> Bool {
     and shows(shown.credited, found.credited)
     and matches_rows(shown.matched, before.about, shown.labels, [])
     and matches_rows(shown.credited, before.about, shown.labels, before.entries)
+    and divides(shown.parts, shown.credited, before.about, shown.labels, found.cells)
 }
 
 // `found` is the ledger's latest finding.
@@ -202,13 +310,19 @@ pub fn finding(book: Ledger, found: Finding, before: ProofOnly<Ledger>) -> Event
     found.credited.counts.count(measure) == count_rows(about, names, before.entries, measure)
   }
 
+  parts = if has_list(names) {
+    parts_of(book.about, names, found.cells, proof_only(found.labels))
+  } else {
+    none
+  }
+
   :finding(Found {
     rank: book.finding_count(),
     labels: names,
     verdict: found.verdict,
     matched: figures(found.matched),
     credited: figures(found.credited),
-    parts: if has_list(names) { parts_of(book.about, names, found.cells) } else { none },
+    parts,
   })
 }
 

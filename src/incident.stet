@@ -72,27 +72,62 @@ pub fn Cell.has(self, labels: [Label]) -> Bool {
 }
 
 // Tests cells for some labels, in a time that doesn't depend on how many values those list.
-pub type Filter { pub readonly attributes: List<Int>, is_listed: [List<Bool>; max_attributes] }
+pub type Filter {
+  pub readonly attributes: List<AttributeNumber>,
+  is_listed: [List<Bool>; max_attributes],
+}
 
 pub fn Filter.new(labels: [Label]) -> Filter {
-  claim every attribute: Int {
+  claim every attribute: AttributeNumber {
     result.attributes.has(attribute) == any label in labels { label.attribute == attribute }
   }
 
   claim every cell: Cell { result.accepts(cell) == has_labels(cell.values, labels) }
 
   var filter = Filter { attributes: [], is_listed: [List<Bool>(); max_attributes] }
-  for label in labels { filter.add(label) }
+  for at, label in labels {
+    invariant every other: Label {
+      filter.lists(other.attribute, other.value) == labels[..at].has(other)
+    }
+
+    invariant every attribute: AttributeNumber {
+      filter.attributes.has(attribute) == any other in labels[..at] { other.attribute == attribute }
+    }
+
+    filter.add(label)
+  }
+
+  prove every cell: Cell { filter.accepts(cell) == has_labels(cell.values, labels) } by {
+    prove every attribute in filter.attributes {
+      filter.lists(attribute, cell.values[attribute])
+        == labels.has(Label { attribute, value: cell.values[attribute] })
+    } by {
+      own = Label { attribute, value: cell.values[attribute] }
+      prove filter.lists(own.attribute, own.value) == labels.has(own)
+    }
+
+    prove every label in labels { filter.attributes.has(label.attribute) }
+  }
+
   filter
 }
 
 fn Filter.add(edit self, label: Label) {
+  claim every other: Label {
+    @lists(other.attribute, other.value)
+      == (other == label or (old self).lists(other.attribute, other.value))
+  }
+
+  claim every attribute: AttributeNumber {
+    @attributes.has(attribute) == (attribute == label.attribute or (old @attributes).has(attribute))
+  }
+
   @attributes.push_unique(label.attribute)
   @is_listed[label.attribute].grow_to(Int(label.value) + 1, false)
   @is_listed[label.attribute][Int(label.value)] = true
 }
 
-fn Filter.lists(self, attribute: Int, value: u32) -> Bool {
+fn Filter.lists(self, attribute: AttributeNumber, value: u32) -> Bool {
   @is_listed[attribute].get(Int(value)) == true
 }
 
@@ -204,19 +239,26 @@ spec fn Incident.means(self, label: Label, name: [u8], value: [u8]) -> Bool {
 
 // Says that `shown` has just these labels, by name.
 pub spec fn Incident.spells(self, shown: Names, labels: [Label]) -> Bool {
-  (every label in labels {
-    @attributes.get(label.attribute) is some(attribute)
-      and attribute.values.get(Int(label.value)) is some(value)
-      and shown.get(attribute.name) is some(choice)
-      and choice.has(value)
-  })
-    and every name, choice in shown {
-      choice.is_tidy() and every value: Text {
-        if choice.has(value) {
-          any label in labels { @means(label, name, value) }
-        }
-      }
+  (every label in labels { @shows(shown, label) }) and @shows_only(shown, labels)
+}
+
+spec fn Incident.shows(self, shown: Names, label: Label) -> Bool {
+  @attributes.get(label.attribute) is some(attribute)
+    and attribute.values.get(Int(label.value)) is some(value)
+    and shown.get(attribute.name) is some(choice)
+    and choice.has(value)
+}
+
+spec fn Incident.shows_only(self, shown: Names, labels: [Label]) -> Bool {
+  every name, choice in shown { @stands_for(name, choice, labels) }
+}
+
+spec fn Incident.stands_for(self, name: Text, choice: Choice, labels: [Label]) -> Bool {
+  choice.is_tidy() and every value: Text {
+    if choice.has(value) {
+      any label in labels { @means(label, name, value) }
     }
+  }
 }
 
 // Reads words such as "region=eu". A misspelled one is refused, as it would match nothing.
@@ -243,15 +285,37 @@ pub fn Incident.parse_labels(self, words: [Text]) -> List<Label> {
 pub fn Incident.spell(self, labels: [Label]) -> Names {
   claim @spells(result, labels)
 
+  if labels.any(label => label.attribute >= @attributes.size) { panic("a label has an attribute") }
   var shown = Map<Text, Choice>()
   for at, attribute in @attributes {
-    own = labels.filter(label => label.attribute == at)
-    if Choice.of(own.map(label => attribute.values[Int(label.value)])) is some(choice) {
-      shown[attribute.name] = choice
+    invariant every label in labels {
+      if label.attribute < at { @shows(shown, label) }
     }
+
+    invariant @shows_only(shown, labels)
+
+    if @choice_for(at, labels) is some(choice) { shown[attribute.name] = choice }
   }
 
   shown
+}
+
+fn Incident.choice_for(self, at: AttributeNumber, labels: [Label]) -> Choice? {
+  proved require at < @attributes.size
+
+  spec name = @attributes[at].name
+  claim every label in labels {
+    if label.attribute == at {
+      result is some(choice)
+        and @attributes[at].values.get(Int(label.value)) is some(value)
+        and choice.has(value)
+    }
+  }
+
+  claim if result is some(choice) { @stands_for(name, choice, labels) }
+
+  own = labels.filter(label => label.attribute == at)
+  Choice.of(own.map(label => @attributes[at].values[Int(label.value)]))
 }
 
 pub spec fn count_in(cells: [Cell], measure: Measure) -> Int {
@@ -360,7 +424,21 @@ pub fn tallies_by<K: Key + Copy>(cells: [Cell], key: fn(Cell) -> K) -> Map<K, Ta
       adds_up(tallies.get(wanted) else Tally {}, cells[..at].filter(it => key(it) == wanted))
     }
 
+    spec before = tallies
     tallies.get_or_insert(key(cell), Tally {}).add(cell.tally)
+    prove every wanted: K {
+      adds_up(tallies.get(wanted) else Tally {}, cells[..at + 1].filter(it => key(it) == wanted))
+    } by {
+      done = cells[..at].filter(it => key(it) == wanted)
+      prove adds_up(before.get(wanted) else Tally {}, done)
+      if key(cell) == wanted {
+        prove identical(cells[..at + 1].filter(it => key(it) == wanted), done + [cell])
+        one_more_adds_up(before.get(wanted) else Tally {}, tallies[wanted], done, cell)
+      } else {
+        prove identical(cells[..at + 1].filter(it => key(it) == wanted), done)
+        prove tallies.get(wanted) == before.get(wanted)
+      }
+    }
   }
 
   tallies

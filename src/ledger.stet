@@ -4,9 +4,10 @@ part proofs/ledger
 
 import ./choice { Names }
 import ./counts { Measure }
-import ./division { key_of }
 import ./evidence { Standard, Tally, Verdict, rate_rose }
-import ./incident { AttributeNumber, Cell, Filter, Incident, Label, adds_up, count_in, has_labels }
+import ./incident {
+  AttributeNumber, Cell, Filter, Incident, Label, adds_up, bear_out, count_in, has_labels,
+}
 
 pub type Finding {
   pub readonly labels: List<Label>,
@@ -126,9 +127,14 @@ pub fn Ledger.open_tally(self, labels: [Label]) -> Tally {
   tally
 }
 
-fn Ledger.open_cells(self, filter: Filter) -> List<Cell> {
+fn Ledger.open_cells(self, labels: [Label]) -> List<Cell> {
+  claim identical(result[..], share(@about.cells, @entries, labels))
+
+  filter = Filter(labels)
   var cells = List<Cell>()
   for at, cell in @about.cells {
+    invariant identical(cells[..], share(@about.cells[..at], @entries, labels))
+
     if @is_open[at] and filter.accepts(cell) { cells.push(cell) }
   }
 
@@ -158,6 +164,24 @@ fn Ledger.enter(edit self, reason: Reason, labels: [Label]) -> Tally {
   tally
 }
 
+// **Only values that were hit.** Says that each member of these cells that has troubled requests is
+// large enough to blame, and gives the evidence for it by itself.
+pub spec fn every_member_was_hit(cells: [Cell], labels: [Label], standard: Standard) -> Bool {
+  every cell in cells {
+    is_idle_or_hit(cells.filter(other => is_same_member(other, cell, labels)), standard)
+  }
+}
+
+spec fn is_idle_or_hit(member: [Cell], standard: Standard) -> Bool {
+  size = count_in(member, :troubled_successes) + count_in(member, :troubled_failures)
+  has_evidence = bear_out(member, :worse, standard.bar) or bear_out(member, :new, standard.bar)
+  size == 0 or (size >= standard.min_size and has_evidence)
+}
+
+spec fn is_same_member(one: Cell, other: Cell, labels: [Label]) -> Bool {
+  every label in labels { one.values[label.attribute] == other.values[label.attribute] }
+}
+
 // Says that `found` is the one new entry, and that it keeps the rules.
 pub spec fn records(book: Ledger, before: Ledger, found: Finding) -> Bool {
   entry = Entry { reason: :finding, labels: found.labels, tally: found.credited }
@@ -169,11 +193,13 @@ pub spec fn records(book: Ledger, before: Ledger, found: Finding) -> Bool {
     // **Exact counts,** which leave out whatever was found or excluded before.
     and adds_up(found.matched, cells.filter(cell => cell.has(found.labels)))
     and adds_up(found.credited, credited)
+    and identical(found.cells[..], credited)
+    and every_member_was_hit(credited, found.labels, before.about.standard)
     // **Minimum size.**
     and count_in(credited, :troubled_successes) + count_in(credited, :troubled_failures)
       >= before.about.standard.min_size
     and found.verdict is :worse | :new
-    and incident.bear_out(credited, found.verdict, before.about.standard.bar)
+    and bear_out(credited, found.verdict, before.about.standard.bar)
     // **Not the mix.** Some exact kind of request in the group really fails more than it did.
     and if found.verdict is :worse {
       any cell in cells {
@@ -194,9 +220,8 @@ pub fn Ledger.blame(edit self, labels: [Label]) -> Finding? {
   verdict = @about.standard.judge(@open_tally(labels))
   if not verdict.blames() { return none }
 
-  filter = Filter(labels)
-  cells = @open_cells(filter)
-  if not blames_each_member(@about.standard, cells, filter.attributes) {
+  cells = @open_cells(labels)
+  if not blames_each_member(@about.standard, cells, labels) {
     panic("a finding only lists values that were hit")
   }
 
@@ -204,10 +229,37 @@ pub fn Ledger.blame(edit self, labels: [Label]) -> Finding? {
   Finding { labels, verdict, matched, credited: @enter(:finding, labels), cells }
 }
 
-// A member is the cells that have one combination of values for these attributes.
-fn blames_each_member(standard: Standard, cells: [Cell], attributes: [Int]) -> Bool {
-  members = incident.tallies_by(cells, cell => key_of(cell.values, attributes))
+// A member is the cells that have one combination of values for these labels' attributes.
+fn blames_each_member(standard: Standard, cells: [Cell], labels: [Label]) -> Bool {
+  claim if result { every_member_was_hit(cells, labels, standard) }
+
+  attributes = Filter(labels).attributes
+  members = incident.tallies_by(cells, cell => values_for(cell, attributes))
+  prove every cell in cells {
+    member = members.get(values_for(cell, attributes)) else Tally {}
+    adds_up(member, cells.filter(other => is_same_member(other, cell, labels)))
+  } by {
+    a_member_has_one_key(cells, cell, labels, attributes)
+  }
+
+  prove every cell in cells {
+    member = members.get(values_for(cell, attributes)) else Tally {}
+    if member.size() == 0 or standard.judge(member).blames() {
+      is_idle_or_hit(cells.filter(other => is_same_member(other, cell, labels)), standard)
+    }
+  } by {
+    blame_needs_evidence(
+      members.get(values_for(cell, attributes)) else Tally {},
+      cells.filter(other => is_same_member(other, cell, labels)),
+      standard,
+    )
+  }
+
   members.all((_, member) => member.size() == 0 or standard.judge(member).blames())
+}
+
+fn values_for(cell: Cell, attributes: [AttributeNumber]) -> List<u32> {
+  attributes.map(at => cell.values[at])
 }
 
 // Keeps a known cause's cells from all later findings, and returns the tally of those still open.

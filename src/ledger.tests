@@ -72,6 +72,6 @@ test "a finding with a list is credited with the open cells of each value" {
 
 test "a member that wasn't hit is caught, though each of its values was hit elsewhere" {
   about = two_causes().about
-  expect blames_each_member(about.standard, about.cells, [each(0, 1)])
-  expect not blames_each_member(about.standard, about.cells, [0, 1])
+  expect blames_each_member(about.standard, about.cells, [each(eu, second)])
+  expect not blames_each_member(about.standard, about.cells, [eu, second])
 }

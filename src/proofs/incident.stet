@@ -55,6 +55,22 @@ pub proof fn names_pick_the_same_rows(about: Incident, shown: Names, labels: [La
   require about.spells(shown, labels), row.is_numbered_by(about.attributes)
 
   claim row.has(shown) == has_labels(row.values, labels)
+
+  prove if has_labels(row.values, labels) {
+    every name, choice in shown { row.field(name) is some(value) and choice.has(value) }
+  } by {
+    prove every name, choice in shown { row.field(name) is some(value) and choice.has(value) } by {
+      some_value = match choice {
+        :one(only) => only
+        :several(values) => values[0]
+      }
+
+      prove choice.has(some_value)
+      if labels.first_where(label => about.means(label, name, some_value)) is some(label) {
+        prove about.shows(shown, Label { ..label, value: row.values[label.attribute] })
+      }
+    }
+  }
 }
 
 // So any choice of cells has the same counts as the rows that were added to them.
@@ -108,4 +124,13 @@ proof fn has_no_surplus(cell: Cell, group: [Cell]) {
   require has_thin_past(cell.tally.counts), is_allowed_for(cell, group), fails_like(cell, group)
 
   claim cell.tally.new.surplus <= 0
+}
+
+proof fn one_more_adds_up(before: Tally, after: Tally, cells: [Cell], cell: Cell) {
+  require adds_up(before, cells)
+  require after.counts == before.counts.plus(cell.tally.counts)
+  require after.compared == before.compared.plus(cell.tally.compared)
+  require after.new == before.new.plus(cell.tally.new)
+
+  claim adds_up(after, cells + [cell])
 }

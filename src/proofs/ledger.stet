@@ -109,3 +109,36 @@ proof fn slices_split_what_is_open(
     taking_splits_what_is_open(cells, earlier, entry, measure)
   }
 }
+
+proof fn a_member_has_one_key(
+  cells: [Cell],
+  cell: Cell,
+  labels: [Label],
+  attributes: List<AttributeNumber>,
+) {
+  require every attribute: AttributeNumber {
+    attributes.has(attribute) == any label in labels { label.attribute == attribute }
+  }
+
+  claim identical(
+    cells.filter(other => is_same_member(other, cell, labels)),
+    cells.filter(other => values_for(other, attributes) == values_for(cell, attributes)),
+  )
+
+  prove every other in cells {
+    is_same_member(other, cell, labels)
+      == (values_for(other, attributes) == values_for(cell, attributes))
+  } by {
+    prove every label in labels { attributes.has(label.attribute) }
+    prove every i, at in attributes {
+      values_for(other, attributes)[i] == other.values[at]
+        and values_for(cell, attributes)[i] == cell.values[at]
+    }
+  }
+}
+
+proof fn blame_needs_evidence(tally: Tally, member: [Cell], standard: Standard) {
+  require adds_up(tally, member)
+
+  claim if tally.size() == 0 or standard.judge(tally).blames() { is_idle_or_hit(member, standard) }
+}
