@@ -165,7 +165,6 @@ fn parts_of(
 
   var parts = List<Part>()
   for at, attribute in about.attributes {
-    invariant are_parts_of(parts, cells, about)
     invariant every other_at, other in about.attributes {
       is_done = other_at < at and names.get(other.name) is some(:several(_))
       every measure: Measure {

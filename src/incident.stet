@@ -90,23 +90,7 @@ pub fn Filter.new(labels: [Label]) -> Filter {
       filter.lists(other.attribute, other.value) == labels[..at].has(other)
     }
 
-    invariant every attribute: AttributeNumber {
-      filter.attributes.has(attribute) == any other in labels[..at] { other.attribute == attribute }
-    }
-
     filter.add(label)
-  }
-
-  prove every cell: Cell { filter.accepts(cell) == has_labels(cell.values, labels) } by {
-    prove every attribute in filter.attributes {
-      filter.lists(attribute, cell.values[attribute])
-        == labels.has(Label { attribute, value: cell.values[attribute] })
-    } by {
-      own = Label { attribute, value: cell.values[attribute] }
-      prove filter.lists(own.attribute, own.value) == labels.has(own)
-    }
-
-    prove every label in labels { filter.attributes.has(label.attribute) }
   }
 
   filter
@@ -291,8 +275,6 @@ pub fn Incident.spell(self, labels: [Label]) -> Names {
     invariant every label in labels {
       if label.attribute < at { @shows(shown, label) }
     }
-
-    invariant @shows_only(shown, labels)
 
     if @choice_for(at, labels) is some(choice) { shown[attribute.name] = choice }
   }

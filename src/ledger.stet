@@ -133,8 +133,6 @@ fn Ledger.open_cells(self, labels: [Label]) -> List<Cell> {
   filter = Filter(labels)
   var cells = List<Cell>()
   for at, cell in @about.cells {
-    invariant identical(cells[..], share(@about.cells[..at], @entries, labels))
-
     if @is_open[at] and filter.accepts(cell) { cells.push(cell) }
   }
 
@@ -247,12 +245,6 @@ fn blames_each_member(standard: Standard, cells: [Cell], labels: [Label]) -> Boo
     if member.size() == 0 or standard.judge(member).blames() {
       is_idle_or_hit(cells.filter(other => is_same_member(other, cell, labels)), standard)
     }
-  } by {
-    blame_needs_evidence(
-      members.get(values_for(cell, attributes)) else Tally {},
-      cells.filter(other => is_same_member(other, cell, labels)),
-      standard,
-    )
   }
 
   members.all((_, member) => member.size() == 0 or standard.judge(member).blames())
@@ -325,6 +317,7 @@ fn Ledger.entries_for(self, slices: Slices) -> List<Entry> {
   })
 
   for at, cell in @about.cells {
+    // Each entry has the counts of its cells so far.
     invariant slices.are_counted_in(added, @about.cells[..at], @entries)
 
     spec before = added

@@ -22,8 +22,6 @@ proof fn a_list_covers_its_cells(
 
   claim values.all_distinct(value => value) and cover(values, cells, about.attributes[at], at)
 
-  prove names[about.attributes[at].name].has(values[0])
-  prove any label in labels { label.attribute == at }
   prove every cell in cells { labels.has(Label { attribute: at, value: cell.values[at] }) }
 }
 

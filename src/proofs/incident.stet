@@ -66,9 +66,6 @@ pub proof fn names_pick_the_same_rows(about: Incident, shown: Names, labels: [La
       }
 
       prove choice.has(some_value)
-      if labels.first_where(label => about.means(label, name, some_value)) is some(label) {
-        prove about.shows(shown, Label { ..label, value: row.values[label.attribute] })
-      }
     }
   }
 }

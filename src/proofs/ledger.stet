@@ -130,15 +130,5 @@ proof fn a_member_has_one_key(
       == (values_for(other, attributes) == values_for(cell, attributes))
   } by {
     prove every label in labels { attributes.has(label.attribute) }
-    prove every i, at in attributes {
-      values_for(other, attributes)[i] == other.values[at]
-        and values_for(cell, attributes)[i] == cell.values[at]
-    }
   }
-}
-
-proof fn blame_needs_evidence(tally: Tally, member: [Cell], standard: Standard) {
-  require adds_up(tally, member)
-
-  claim if tally.size() == 0 or standard.judge(tally).blames() { is_idle_or_hit(member, standard) }
 }
