@@ -58,6 +58,7 @@ These hold with lists too, and a part's verdict keeps the same rules as a guess'
 - A connection is closed after a line that isn't a request or is too long, a CSV line with an open
   quote, or an upload of too many bytes. It's also closed after an idle hour, after a minute's silence
   or ten minutes in all within a request, or if it uses 2 GiB. Sixteen searches of the largest upload
-  can use that much, if its attributes have 100,000 values each.
+  can use that much, if its attributes have 100,000 values each. So can about fourteen that each build a
+  list from 250,000 values.
 - A connection's searches wait while it uploads, and end when it does. A client that only closes its
   sending side still gets their findings.

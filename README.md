@@ -32,15 +32,16 @@ A request is a line of words: an id that you choose for the call, a verb, and it
 words as in a shell, as in `'device=Smart TV'`. Each event is a line of JSON, with its kind in
 `event` and the id in `call`. Every request gets one reply, in order, and a search's later events
 arrive between those. A LABEL is `attribute=value`, and a SEARCH is the id of a `search` call on
-this connection.
+this connection. Labels that give an attribute several values match any of them, so
+`region=eu host=h1 host=h2` means the requests in `eu` on either host. Their order doesn't matter.
 
 | Verb and arguments | Reply | What it does |
 |-|-|-|
 | `upload NAME [min=100]` | `incident` | Reads CSV, up to a line that is just `.`. `min` is the fewest troubled requests that a group needs to be blamed. |
 | `list` | `incidents` | Lists the incidents' names. |
 | `drop NAME` | `ok` | Removes an incident. Searches that have begun carry on. |
-| `guess NAME [LABEL…]` | `guess` | Counts and judges the requests that have all these labels. |
-| `search NAME [depth=3] [pause=N]` | `started` | Streams each `finding`, of at most `depth` labels, and then `done`. It sends `working` after each quiet second, and `paused` after N findings. |
+| `guess NAME [LABEL…]` | `guess` | Counts and judges the requests that have these labels, as one group. |
+| `search NAME [depth=3] [values=1] [pause=N]` | `started` | Streams each `finding`, of at most `depth` attributes with at most `values` values each, and then `done`. It sends `working` after each quiet second, and `paused` after N findings. |
 | `exclude SEARCH LABEL…` | `excluded` | Keeps these requests out of all the credit that follows this reply. |
 | `more SEARCH [pause=N]` | `ok` | Lets a paused search go on. |
 | `cancel SEARCH` | `canceled` | Ends a search, which sends nothing more. |
@@ -54,8 +55,8 @@ A refused call gets an `error`, with a `message` and a `code`: `bad_request`, `b
 `too_large`, `unknown`, `exists` or `full`. The limits are 64 MiB, 12 attributes, 250,000 cells and
 10^12 requests in an upload, 200 bytes in a value, 8 KiB in a line, a depth of 4, 16 searches on a
 connection, and 1,000 incidents. At the largest size, an upload takes up to ten seconds or so, as does
-each finding of a search, and a guess during it takes up to a tenth of a second. All searches share
-one core.
+each finding of a search, and a guess during it takes up to a tenth of a second. A finding that lists
+over 100,000 values can hold it up for a few tenths, as it's sent. All searches share one core.
 
 ## Reading the answers
 Successes and failures are exact. `extra_failures` is an estimate, of how many more requests failed
@@ -74,6 +75,43 @@ A finding is `worse` or `new`. Its `matched` has all requests with its labels, a
 only those that nothing earlier took, so add up `credited` in a postmortem. It's judged by those
 alone, which is what drops a restatement. One with no labels means "everything else". `done` and
 `canceled` divide all requests into `explained`, `excluded`, `too_small` and `unexplained`.
+
+### Several values at once
+In `example/deploy.csv`, two hosts broke in two regions. Upload it as `deploy`, and a plain search gives
+four findings. `s search deploy values=10` gives one, which is shown here without its `matched` and
+its last three parts:
+
+    {"event":"finding","call":"s","rank":1,"labels":{"region":["ap","eu"],"host":["h1","h2"]},
+     "verdict":"worse",
+     "credited":{"normal":{"successes":3960,"failures":40},
+                 "troubled":{"successes":2800,"failures":1200},"extra_failures":1160},
+     "parts":[{"attribute":"region","value":"ap",
+               "figures":{"normal":{"successes":1980,"failures":20},
+                          "troubled":{"successes":1400,"failures":600},"extra_failures":580},
+               "verdict":"worse"}]}
+
+In `labels`, several values are a list in byte order, and one is a string. A guess or a finding with a
+list has `parts`, with an entry for each value of each list, in that order. An entry counts and judges
+just the requests with its value, among `matched` for a guess and among `credited` for a finding. So
+`g guess deploy region=eu host=h1 host=h3` is `worse`, and its parts show that `h1` was hit and `h3`
+wasn't. Each list's parts add up to the whole in successes and failures. Extra failures are rounded
+for each.
+
+**A list that you pick after seeing the counts can make luck look like evidence.** The unluckiest few of
+many healthy hosts can be `worse` together, since the test of chance doesn't allow for every list that
+you might have picked. A request's line is still limited to 8 KiB, so a long list from a finding may
+not fit in a guess or an exclusion.
+
+A search picks a group as usual, and then adds values to that group's attributes until no more can be
+added. Each combination of a finding's values is a member. Going by the requests that the search hasn't
+yet credited, excluded or set aside, each added member has to meet all of these:
+- It would be blamed by itself, with the same verdict as the group that was picked.
+- It has from half to twice that group's extra failures for each troubled request.
+- A search wouldn't narrow it, or set part of it aside.
+- It isn't just a piece of a wider outage that fewer attributes would name.
+
+A member with no troubled requests left is no obstacle, but each value needs a member that has some. No
+value is added that would leave the whole unblamed. What's left out stays for later findings.
 
 ### When small groups broke
 A search doesn't blame a wide group for a few slices of it that are below the minimum size, such as
@@ -130,6 +168,9 @@ reader gives and the words of a call, and they end at an event, before it's writ
 - A finding's `credited` and an exclusion's `removed` are those same sums, without the rows that the
   search had already credited, excluded or set aside. A search in progress never forgets one of those.
   So no failure is credited twice.
+- All that goes for lists too, which are in byte order and repeat no value. A guess or a finding has
+  `parts` just if it has a list. Each part has the exact counts of the cells with its value, and each
+  list's parts add up to the whole, in each of the four counts.
 - The four parts of `done` and `canceled` add up to the upload, in each of the four counts. `explained`
   is the sum of `credited` over the findings that the search gave, and `excluded` that of `removed`.
 
@@ -141,6 +182,7 @@ reader gives and the words of a call, and they end at an event, before it's writ
   `done` or `canceled` has ended.
 
 **Blame.** A finding is judged by the cells that it's credited with, and a guess by all that it matches.
+A part is judged by its own share of those.
 - A group below the minimum size is never called `worse` or `new`.
 - A group is `worse` only if its cells, each compared with its own normal period, together have clearly
   more failures than an unchanged rate would give them. The margin is at least about two failures, and
@@ -155,12 +197,16 @@ reader gives and the words of a call, and they end at an event, before it's writ
 
 A search tries many groups, so each upload has a wider margin of its own, and all blame is proved to
 clear that too. Working it out, and so **that luck gets a group blamed under one time in twenty, is
-only tested,** on drawn uploads. They have up to three fragile groups, whose volumes fall to as little
-as a twentieth or rise up to forty times, or dozens of fragile cells that the normal period never saw.
+only tested,** on drawn uploads. That doesn't cover a list that you pick by its counts.
+The uploads have up to three fragile groups, whose volumes fall to as little as a twentieth or rise up
+to forty times, or dozens of fragile cells that the normal period never saw.
 
 ### Checked at run time
-Each group that's set aside as `too_small` is below the minimum size, and no two attributes have the same
-name. If either were false, the server would end that connection and not give a wrong answer.
+- Each member that a finding credits with troubled requests would be blamed by itself.
+- Each group that's set aside as `too_small` is below the minimum size.
+- No two attributes have the same name.
+
+If any of those were false, the server would end that connection and not give a wrong answer.
 
 ### Only tested
 - Splitting the CSV into fields and a request into words, reading `min`, finding an incident by its
@@ -170,6 +216,9 @@ name. If either were false, the server would end that connection and not give a 
   blamed nobody would keep the rules on blame. So would one that blamed a wide group for an outage in
   part of it: narrowing a finding to the requests that were hit is only tested, and so is choosing the
   small groups to set aside.
+- The other rules for what a search lists, and that it lists all it can. A test checks drawn outages
+  against a slow, plain reading of them.
+- The order of `parts`, and that each value has just one.
 - `extra_failures`, `new_traffic` and so which thin cells are left out of `worse`, the peers that share
   three labels or all but one, and the choice between `mix` and `no_evidence`.
 - Which rises of up to twice the odds are put down to luck, so that the group isn't `new`.
