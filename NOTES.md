@@ -1,9 +1,11 @@
 # Notes
 
 ## Open questions
-- **When is a member "just a piece of a wider outage"?** The ticket gives one case, where the wider group
-  was hit evenly. Today a member is left out if a search would name the wider group before it, unless it
-  was hit over twice as hard as that group. So a mild rise everywhere doesn't keep broken hosts off a list.
+- **Should a copy ever answer as a CSV without that column would, where that breaks rule 3?** Such an
+  upload can't see a change of mix in the missing column. Without `device`, example/checkout.csv calls
+  `ap` `worse`, though its kiosks only got busier. Today the rule wins: a copy still compares each
+  uploaded cell with its own past, and says `mix`. The price is that an outage on hosts that the normal
+  period barely saw stays `new` in a copy without `host`, and is missed if it's mild.
 
 ## What must always hold
 1. The counts that I'm shown are exactly those in my upload.
@@ -19,8 +21,11 @@
 9. A finding never lists a value that wasn't hit: each member that it credits with troubled requests
    would be blamed by itself.
 10. For each attribute with a list, the parts add up to the whole exactly, in all four counts.
+11. A copy's successes and failures are exactly the sums of the uploaded rows that have the labels shown.
+12. Making or dropping a copy changes no answer about another incident, or from a search in progress.
 
-These hold with lists too, and a part's verdict keeps the same rules as a guess's.
+These hold with lists too, and a part's verdict keeps the same rules as a guess's. They also hold in a
+copy, where the mix and what's known well still go by all the attributes that were uploaded.
 
 ## Other rules
 - Findings come best first, by extra failures squared over troubled requests, less 1% for each label.
@@ -36,10 +41,13 @@ These hold with lists too, and a part's verdict keeps the same rules as a guess'
   least half as hard as they were, is named. So racks that are made of small hosts are still findings.
 - A member can add a value to several lists at once. So broken hosts that each serve one region can
   be one finding across regions.
+- A member is a piece of a wider outage if a search would name that before it, unless it was hit over
+  twice as hard. So a mild rise everywhere doesn't keep broken hosts off a list.
 - A wider outage is any group of fewer attributes, the member's own or others, that has all of the
   member's troubled requests and some more. It's judged without the group that was picked.
 - Chance alone gets a search to call some group `worse` under one time in twenty, and in
-  practice far less. More attributes and values make the test stricter, for guesses too.
+  practice far less. More attributes and values make the test stricter, for guesses too. In a copy,
+  only those that remain count.
 - A group's size is its troubled requests. For a finding, only those that it's credited with count.
 - A thin cell is `new_traffic` if it had no normal requests, or grew over ten times as much as each of
   its peers. Only the other cells can show that a group got `worse`.
@@ -54,11 +62,13 @@ These hold with lists too, and a part's verdict keeps the same rules as a guess'
 - An exclusion doesn't take back a finding that was already sent.
 - Labels match exactly, and one that no row has is refused. A value may be empty.
 - An upload never replaces an incident, and needs some requests in each period.
+- In a copy, `without=` names an attribute that no incident has, so it's `unknown`. A bare `without` is
+  `bad_request`.
 - Names and call ids are 1 to 64 letters, digits, `-`, `_` or `.`. Blank lines are skipped.
 - A connection is closed after a line that isn't a request or is too long, a CSV line with an open
   quote, or an upload of too many bytes. It's also closed after an idle hour, after a minute's silence
   or ten minutes in all within a request, or if it uses 2 GiB. Sixteen searches of the largest upload
   can use that much, if its attributes have 100,000 values each. So can about fourteen that each build a
   list from 250,000 values.
-- A connection's searches wait while it uploads, and end when it does. A client that only closes its
-  sending side still gets their findings.
+- A connection's searches wait while it uploads or copies, and end when it does. A client that only
+  closes its sending side still gets their findings.
