@@ -198,6 +198,27 @@ pub fn Incident.new(take data: Upload, min_size: Size) -> Incident {
   Incident { attributes: data.attributes, cells, standard, rows: data.rows }
 }
 
+// Returns a copy that lacks these attributes. Cells that differ only in those are merged, and their
+// evidence is added up. Judging a merged cell afresh would take a change of mix in it for harm.
+pub fn Incident.without(self, names: [Text]) -> Incident {
+  for name in names { _ = @attribute_called(name) }
+
+  kept =
+    List.filled_by(@attributes.size, at => at).filter(at => not names.has(@attributes[at].name))
+  attributes = kept.map(at => @attributes[at])
+  tallies = tallies_by(@cells, cell => keep_only(cell.values, kept))
+  cells = tallies.map((values, tally) => Cell { values, tally })
+  standard = Standard { ..@standard, bar: evidence.bar_for(most_groups(attributes, cells.size)) }
+  Incident { attributes, cells, standard, rows: @rows }
+}
+
+// Moves the values at these positions to the front, and clears the rest.
+fn keep_only(values: Values, kept: [Int]) -> Values {
+  var left: Values = [0; max_attributes]
+  for at, position in kept { left[at] = values[position] }
+  left
+}
+
 // An upper limit on the number of groups that a search could try.
 fn most_groups(attributes: [Attribute], cell_count: Size, depth: Int = max_depth) -> F64 {
   // Choosing some attributes divides the cells into no more groups than there are cells.
@@ -256,13 +277,17 @@ pub fn Incident.parse_labels(self, words: [Text]) -> List<Label> {
   var labels = List<Label>()
   for word in words {
     (name, some(value)) = word.cut('=') else refuse(:bad_request, "a label is ATTRIBUTE=VALUE")
-    attribute = @attributes.find_where(it => it.name == name)
-      else refuse(:unknown, "there's no attribute called {name}")
+    attribute = @attribute_called(name)
     number = @attributes[attribute].numbers.get(value) else refuse(:unknown, "no row has {word}")
     labels.push(Label { attribute, value: number })
   }
 
   labels
+}
+
+fn Incident.attribute_called(self, name: Str) -> Size {
+  @attributes.find_where(it => it.name == name)
+    else refuse(:unknown, "there's no attribute called {name}")
 }
 
 // Returns each attribute and its values by name, in the order of the columns.
