@@ -4,7 +4,7 @@ import shared_state
 import server/config
 import ./events { Event, Listing }
 import ./incident { Incident }
-import ./refusal { refuse }
+import ./refusal { Refusal, refuse }
 import ./request { Request }
 import ./state { Shared }
 import ./upload
@@ -14,9 +14,20 @@ const default_min_size = 100
 pub fn add_incident(asked: Request, bytes: [u8]) -> Event {
   name = asked.name()
   min_size: Size = asked.options(["min"]).get("min") else default_min_size
-  if not config.has_memory_for_growth(4 * bytes.size) { refuse(:full, "memory is short") }
-  added = cores.compute(() => Frozen.of(Incident(upload.parse(bytes), min_size)))
-    else refuse(:full, "the server is busy or stopping")
+  make_incident(name, 4 * bytes.size, () => Incident(upload.parse(bytes), min_size))
+}
+
+pub fn copy_incident(asked: Request) -> Event {
+  (name, left_out) = asked.new_name_without()
+  original = find_incident(asked.name())
+  make_incident(name, original.memory_to_copy(), () => original.without(left_out))
+}
+
+// Other connections are served while `make` runs. `memory` is about how many bytes it needs.
+fn make_incident(name: Str, memory: Int, make: pure fn() -> Incident fails Refusal) -> Event {
+  if not config.has_memory_for_growth(memory) { refuse(:full, "memory is short") }
+  added =
+    cores.compute(() => Frozen.of(make())) else refuse(:full, "the server is busy or stopping")
   shared_state.change(Shared, (state, _) => state.add(name, added))
   events.summary(name, added)
 }

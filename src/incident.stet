@@ -212,6 +212,12 @@ pub fn Incident.without(self, names: [Text]) -> Incident {
   Incident { attributes, cells, standard, rows: @rows }
 }
 
+// A rough upper limit, in bytes. Merging holds each cell in a map and in a list, and an attribute
+// holds each value twice.
+pub fn Incident.memory_to_copy(self) -> Int {
+  500 * @cells.size + @attributes.sum(it => it.values.sum(value => 2 * (value.size + 64)))
+}
+
 // Moves the values at these positions to the front, and clears the rest.
 fn keep_only(values: Values, kept: [Int]) -> Values {
   var left: Values = [0; max_attributes]

@@ -546,7 +546,7 @@ test "a hundred normal requests don't excuse a tenfold rise, though it could be 
 }
 
 // Uploads four hosts in each of three regions. `broken` has cells such as "eu,h1".
-fn upload_hosts(broken: [Str] = ["ap,h1", "ap,h2", "eu,h1", "eu,h2"]) {
+fn upload_hosts(broken: [Str] = ["ap,h1", "ap,h2", "eu,h1", "eu,h2"], options: Str = "") {
   var rows = ""
   for region in ["us", "eu", "ap"] {
     for host in reverse 1..=4 {
@@ -555,7 +555,7 @@ fn upload_hosts(broken: [Str] = ["ap,h1", "ap,h2", "eu,h1", "eu,h2"]) {
     }
   }
 
-  expect gist(upload_rows("region,host", rows)) == "u incident"
+  expect gist(upload_rows("region,host", rows, options)) == "u incident"
 }
 
 // The JSON for some figures, from successes/failures in each period.
@@ -732,6 +732,126 @@ test "a region that broke whole isn't listed for the version that broke elsewher
     _ = upload_rows("region,version", rows)
     found = search_finds(["worse region=eu version=2", "worse region=ap"], each("values=10", ""))
     expect found.map(line => extra_failures_in(field(line, "credited"))) == [2_900, 870]
+  })
+}
+
+// Uploads `x` with two hosts broken in the EU, and copies it to `wide` without them.
+fn upload_and_copy_hosts() -> Text {
+  upload_hosts(["eu,h1", "eu,h2"])
+  send("a", "c copy x wide without=host")[0]
+}
+
+// Searches an incident, checks that it has just one finding, with these figures, and returns it.
+fn only_finding(arguments: Str, labels: Str, shown: Str) -> Text {
+  lines = send("a", "s search {arguments}")
+  expect lines.map(line => field(line, "event")) == [`"started"`, `"finding"`, `"done"`]
+  expect field(lines[1], "labels") == labels and field(lines[1], "verdict") == `"worse"`
+  expect field(lines[1], "matched") == shown and field(lines[1], "credited") == shown
+  lines[1]
+}
+
+fn expect_listed(names: Str) { expect field(send("a", "l list")[0], "names") == names }
+
+test "a copy reports an outage by the attributes that remain, and the original is as it was" {
+  with_server(() => {
+    total = figures("11880/120", "11300/700", 580)
+    expect upload_and_copy_hosts()
+      == `{"event":"incident","call":"c","name":"wide","min_size":100,"total":` + total + "}"
+    expect_listed(`["wide","x"]`)
+    _ = only_finding("wide", `{"region":"eu"}`, figures("3960/40", "3380/620", 580))
+    _ = search_finds(["worse region=eu host=h2", "worse region=eu host=h1"], "")
+  })
+}
+
+test "a copy outlasts its original, and what it left out can't be named" {
+  with_server(() => {
+    _ = upload_and_copy_hosts()
+    expect ask("a", "d drop x") == ["d ok"]
+
+    eu = figures("3960/40", "3380/620", 580)
+    reply = send("a", "g guess wide region=eu")[0]
+    expect gist(reply) == "g guess worse region=eu" and field(reply, "matched") == eu
+    expect ask("a", "g guess wide host=h1") == ["g error unknown"]
+    expect ask("a", "s search wide pause=0") == ["s started", "s paused"]
+    expect ask("a", "x exclude s host=h1") == ["x error unknown"]
+    expect field(send("a", "x exclude s region=eu")[0], "removed") == eu
+    expect ask("a", "m more s") == ["m ok", "s done"]
+    expect ask("a", "d drop wide\ng guess wide") == ["d ok", "g error unknown"]
+  })
+}
+
+test "a copy's findings can have lists" {
+  with_server(() => {
+    upload_hosts()
+    (left_out, labels, shown) = each(
+      ("host", `{"region":["ap","eu"]}`, figures("7920/80", "6760/1240", 1160)),
+      ("region", `{"host":["h1","h2"]}`, figures("5940/60", "4780/1220", 1160)),
+    )
+    expect ask("a", "c copy x y without={left_out}") == ["c incident"]
+    parts = field(only_finding("y values=10", labels, shown), "parts")
+    expect parts.count(`"attribute"`) == 2 and parts.count(`"extra_failures":580}`) == 2
+  })
+}
+
+test "a copy keeps the minimum size" {
+  with_server(() => {
+    upload_hosts(["eu,h1", "eu,h2"], "min=5000")
+    expect field(send("a", "c copy x wide without=host")[0], "min_size") == "5000"
+    expect ask("a", "g guess wide region=eu") == ["g guess too_small region=eu"]
+  })
+}
+
+test "a copy can be copied, and a repeated attribute counts once" {
+  with_server(() => {
+    var rows = ""
+    for cell in 0..24 {
+      (region, host, version) = (["ap", "eu", "us"][cell / 8], 1 + cell / 2 % 4, 1 + cell % 2)
+      troubled = if region == "eu" and version == 2 { "700,300" } else { "990,10" }
+      rows.add(both_periods("{region},h{host},{version}", "990,10", troubled))
+    }
+
+    _ = upload_rows("region,host,version", rows)
+    expect ask("a", "c copy x a without=host without=host") == ["c incident"]
+    _ = only_finding("a", `{"region":"eu","version":"2"}`, figures("3960/40", "2800/1200", 1160))
+    expect ask("a", "c copy a b without=region") == ["c incident"]
+    _ = only_finding("b", `{"version":"2"}`, figures("11880/120", "10720/1280", 1160))
+    expect ask("a", "c copy a c without=host") == ["c error unknown"]
+  })
+}
+
+test "a copy can leave out every attribute" {
+  with_server(() => {
+    upload_hosts(["eu,h1", "eu,h2"])
+    expect ask("a", "c copy x bare without=region without=host") == ["c incident"]
+    _ = only_finding("bare {each("", "values=10")}", `{}`, figures("11880/120", "11300/700", 580))
+  })
+}
+
+test "a refused copy makes nothing" {
+  with_server(() => {
+    upload_hosts(["eu,h1", "eu,h2"])
+    for (words, code) in [
+      ("", "bad_request"),
+      ("x", "bad_request"),
+      ("x other", "bad_request"),
+      ("x without=host", "bad_request"),
+      ("x without=host without=region", "bad_request"),
+      ("x other without", "bad_request"),
+      ("x other without=host min=5", "bad_request"),
+      ("x a/b without=host", "bad_request"),
+      ("a/b other without=host", "bad_request"),
+      ("none other without=host", "unknown"),
+      ("x other without=rack", "unknown"),
+      ("x other without=host without=rack", "unknown"),
+      ("x other without=period", "unknown"),
+      ("x other without=", "unknown"),
+      ("x x without=host", "exists"),
+    ] {
+      expect ask("a", "c copy {words}") == ["c error {code}"]
+    }
+
+    expect_listed(`["x"]`)
+    expect ask("a", "g guess x host=h1") == ["g guess worse host=h1"]
   })
 }
 

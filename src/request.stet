@@ -5,7 +5,7 @@ import ./refusal { refuse }
 // An incident's name, or a call's id.
 pub type Name = Text where is_name(it)
 
-pub type Verb = upload | list | drop | guess | search | exclude | more | cancel
+pub type Verb = upload | copy | list | drop | guess | search | exclude | more | cancel
 
 pub data Request { call: Name, verb: Verb, arguments: List<Text> }
 
@@ -23,7 +23,10 @@ pub fn parse(line: [u8]) -> Request? {
 
 // Returns the first argument, which is always a name.
 pub fn Request.name(self) -> Name {
-  word = @arguments.first() else refuse(:bad_request, "{@verb.name} needs a name")
+  parse_name(@arguments.first() else refuse(:bad_request, "{@verb.name} needs a name"))
+}
+
+fn parse_name(word: Str) -> Name {
   Name.of(word) else refuse(:bad_request, "a name is 1 to 64 letters, digits, -, _ or .")
 }
 
@@ -46,6 +49,16 @@ pub fn Request.options(self, keys: [Str]) -> Map<Text, Size> {
   }
 
   options
+}
+
+// Reads the arguments after the name as a copy's name, and the attributes that it leaves out.
+pub fn Request.new_name_without(self) -> (Name, List<Text>) {
+  [new_name, _, ..] = @rest() else refuse(:bad_request, "expected NAME NEW without=ATTRIBUTE")
+  attributes = @rest()[1..].map(word => {
+    Text(word.strip_prefix("without=") else refuse(:bad_request, "unexpected {word}"))
+  })
+
+  (parse_name(new_name), attributes)
 }
 
 fn parse_size(text: Str) -> Size? { Size.of(try text.parse_digits(10)) }

@@ -77,6 +77,7 @@ fn lose(call: Str?, code: refusal.Code, message: Str) -> never {
 fn respond(edit connection: listener.Connection, edit searches: Session, asked: Request) -> Event {
   match asked.verb {
     :upload => calls.add_incident(asked, read_csv(edit connection, asked.call))
+    :copy => calls.copy_incident(asked)
     :list => calls.list_incidents(asked)
     :drop => calls.drop_incident(asked)
     :guess => calls.guess(asked)
