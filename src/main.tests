@@ -855,6 +855,111 @@ test "a refused copy makes nothing" {
   })
 }
 
+test "a change of mix in what a copy left out isn't called worse, and hides no outage" {
+  with_server(() => {
+    rows = both_periods("ap,phone", "1980,20", "1980,20")
+      + both_periods("ap,kiosk", "160,40", "3200,800")
+      + both_periods("eu,phone", "1980,20", "1800,200")
+      + both_periods("eu,kiosk", "3200,800", "160,40")
+    _ = upload_rows("region,device", rows)
+    expect ask("a", "c copy x y without=device") == ["c incident"]
+    expect ask("a", "g guess y region=ap") == ["g guess mix region=ap"]
+    _ = only_finding("y", `{"region":"eu"}`, figures("5180/820", "1960/240", 180))
+  })
+}
+
+test "nor are busier kiosks blamed in a copy, if their cells were thin" {
+  with_server(() => {
+    _ = upload_grid(fragile_in_one_region(), "region,device")
+    left_out = each("device", "device without=host", "device without=endpoint without=host")
+    expect ask("a", "c copy x y without={left_out}\ns search y")
+      == ["c incident", "s started", "s done"]
+  })
+}
+
+test "a new host that fails makes its region new in a copy, and not worse" {
+  with_server(() => {
+    rows = both_periods("eu,h1", "990,10", "990,10")
+      + both_periods("eu,h2", "0,0", "700,300")
+      + both_periods("us,h3", "990,10", "990,10")
+    _ = upload_rows("region,host", rows)
+    expect ask("a", "c copy x y without=host\ns search y")
+      == ["c incident", "s started", "s finding new region=eu", "s done"]
+  })
+}
+
+test "small customers aren't set aside in a copy without them, so their region is blamed" {
+  with_server(() => {
+    _ = upload_rows("customer,region", two_small_customers())
+    expect ask("a", "c copy x y without=customer") == ["c incident"]
+    _ = only_finding("y", `{"region":"eu"}`, figures("100020/100", "99900/220", 120))
+  })
+}
+
+test "a finding in a copy isn't narrowed for hosts that it can't name" {
+  with_server(() => {
+    rows = both_periods("eu,h1", "990,10", "500,500")
+      + both_periods("us,h1", "990,10", "700,300")
+      + both_periods("eu,h2", "990,10", "990,10")
+      + both_periods("us,h2", "990,10", "990,10")
+    _ = upload_rows("region,host", rows)
+    expect ask("a", "c copy x y without=host") == ["c incident"]
+    _ = only_finding("y", `{}`, figures("3960/40", "3180/820", 780))
+  })
+}
+
+test "making and dropping copies changes no other answer, even from a search in progress" {
+  with_checkout(() => {
+    expect ask("b", "c copy checkout wide without=version") == ["c incident"]
+    name = each("checkout", "wide")
+    start = "g guess {name} region=eu\ns search {name} pause=1"
+    finish = "g guess {name} 'device=Smart TV'\nm more s"
+    expected = send("a", start) + send("a", finish)
+
+    begun = send("a", start)
+    expect ask("a", "1 copy {name} y without=device\n2 drop y") == ["1 incident", "2 ok"]
+    expect ask("b", "3 copy {name} y without=region") == ["3 incident"]
+    expect begun + send("a", finish) == expected
+  })
+}
+
+test "when clients copy and upload under one name at once, only one succeeds" {
+  with_checkout(() => {
+    requests = [
+      "u copy checkout x without=region",
+      "u copy checkout x without=device",
+      upload_request("x"),
+    ]
+
+    replies = simulate(only: [], () => tasks.map_index(3, i => ask("{i}", requests[i])[0]))
+    expect replies.sorted() == ["u error exists", "u error exists", "u incident"]
+  })
+}
+
+test "a copy is made whole or not at all, if its original is dropped at the same time" {
+  with_checkout(() => {
+    expected = send("a", "g guess checkout region=eu")
+    requests: List<Text> = ["c copy checkout x without=device", "d drop checkout"]
+    replies = simulate(only: [], () => tasks.map_index(2, i => ask("{i}", requests[i])[0]))
+    if replies == ["c incident", "d ok"] {
+      expect send("a", "g guess x region=eu") == expected
+    } else {
+      expect replies == ["c error unknown", "d ok"]
+      expect_listed("[]")
+    }
+  })
+}
+
+test "copies count toward the limit of 1,000 incidents" {
+  with_checkout(() => {
+    copies = List.filled_by(999, at => "c copy checkout {at} without=device")
+    expect ask("a", copies.join("\n")) == List.filled(999, Text("c incident"))
+    expect ask("a", "c copy checkout x without=device\n{upload_request("x")}")
+      == ["c error full", "u error full"]
+    expect ask("a", "d drop 0\nc copy checkout x without=device") == ["d ok", "c incident"]
+  })
+}
+
 // The rest of this file checks every reply to generated calls against a plain list of the rows. It
 // covers what the proofs leave out: the CSV, the words of a request, the JSON and the order of
 // calls.
@@ -983,10 +1088,22 @@ fn expect_progress(event: json.Doc, search: Str, rows: [Traffic], edit models: M
   }
 }
 
+// Makes `x` from an upload whose first attribute divides the rows further, and is then left out.
+fn upload_as_copy(csv: Str) {
+  lines = csv.lines()
+  finer = List.filled_by(lines.size, at => {
+    if at == 0 { "shard,{lines[at]}\n" } else { "{(at - 1) / 2 % 3},{lines[at]}\n" }
+  })
+
+  expect ask("a", "u upload finer\n{finer.join("")}.\nc copy finer x without=shard")
+    == ["u incident", "c incident"]
+}
+
 test "two searches, steered by any calls, agree with a plain list of the rows" (
   traffic: List<Traffic>,
   calls: Calls,
   is_pipelined: Bool,
+  is_copy: Bool,
 ) {
   // These give every label a row, and the searches something to find.
   rows = traffic + Value.all.map(value => Traffic {
@@ -998,7 +1115,13 @@ test "two searches, steered by any calls, agree with a plain list of the rows" (
   var requests: List<Text> = ["s search x pause=0", "t search x values=3 pause=1"]
   for at, call in calls { requests.push("{at} {call.line()}") }
   with_server(() => {
-    expect ask("a", "u upload x\n{samples.csv_of_traffic(rows)}.") == ["u incident"]
+    csv = samples.csv_of_traffic(rows)
+    if is_copy {
+      upload_as_copy(csv)
+    } else {
+      expect ask("a", "u upload x\n{csv}.") == ["u incident"]
+    }
+
     lines = if is_pipelined {
       send("a", requests.join("\n"))
     } else {

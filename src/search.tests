@@ -233,7 +233,7 @@ test "an exclusion at any step is as good as one just after the last finding" (
   expect later.sum(found => found.credited.size()) <= outside.sum(row => row.troubled.requests())
 }
 
-test "no change of mix gives a finding" (traffic: List<Traffic>) {
+test "no change of mix gives a finding, even in a copy" (traffic: List<Traffic>) {
   // Each kind of request keeps one failure rate, and has at least some normal traffic.
   var shifted = List<Traffic>(), seen = Set.of([samples.quiet.values.map(it => it.name).join("")])
   for row in traffic {
@@ -246,7 +246,12 @@ test "no change of mix gives a finding" (traffic: List<Traffic>) {
     })
   }
 
-  expect findings_in(samples.from_traffic(shifted, 0), 4).is_empty()
+  var about = samples.from_traffic(shifted, 0)
+  expect findings_in(about, 4).is_empty()
+  for name in ["2", "0", "3", "1"] {
+    about = Frozen.of(about.without([name]))
+    expect findings_in(about, 4).is_empty()
+  }
 }
 
 fn draw(edit rng: random.Rng, rate: F64, most_requests: Int) -> Text {
@@ -308,6 +313,21 @@ test "any change of mix among well-known traffic is blamed no more than one time
     about = mix.draw(edit rng)
     is_guessed = mix.fragile.any(group => guess(about, group.labels(about)).blames())
     if is_guessed or not findings_in(about, 4).is_empty() { blamed.push(seed) }
+  }
+
+  expect blamed.size <= 1
+}
+
+test "nor more often in a copy that leaves out a label of each such group" {
+  set_time_limit(120s)
+  changes = mixes.each_kind()
+  var blamed = List<Int>()
+  for seed in 0..20 {
+    var rng = random.new(seed)
+    mix = mixes.well_known(edit rng, changes)
+    left_out = mix.fragile.map(group => "{group.marks.keys()[0]}")
+    about = Frozen.of(mix.draw(edit rng).without(left_out))
+    if not findings_in(about, 4).is_empty() { blamed.push(seed) }
   }
 
   expect blamed.size <= 1
