@@ -5,7 +5,7 @@ import format { Flat }
 import json { Json }
 import ./choice { Names, has_list }
 import ./counts { Counts, Measure }
-import ./evidence { Estimate, Standard, Tally, Verdict, one_failure, rate_rose }
+import ./evidence { Estimate, Standard, Tally, Verdict, one_failure }
 import ./incident { AttributeNumber, Cell, Filter, Incident, Label, count_in, has_labels }
 import ./ledger {
   Entry, Finding, Ledger, a_share_is_its_rows, count_rows, records, share, taken_as,
@@ -255,7 +255,7 @@ pub spec fn answers(shown: Guess, about: Incident, labels: [Label]) -> Bool {
     and incident.bear_out(matched, shown.verdict, about.standard.bar)
     and divides(shown.parts, shown.matched, about, shown.labels, matched)
     and if shown.verdict is :worse {
-      any cell in about.cells { cell.has(labels) and rate_rose(cell.tally.counts) }
+      any cell in about.cells { cell.has(labels) and about.origin.has_a_rise_in(cell) }
     }
 }
 

@@ -1,5 +1,5 @@
 // An upload that's ready for questions.
-part proofs/incident
+part proofs/incident, proofs/copies
 
 import ./choice { Choice, Names }
 import ./counts { Counts, Measure, Periods }
@@ -21,24 +21,28 @@ pub const max_depth = 4
 pub data Label { attribute: AttributeNumber, value: u32 }
 pub type AttributeNumber = Int where 0 <= it < max_attributes
 
+// In a copy, a cell can be the sum of several uploaded ones.
 pub type Cell { pub readonly values: Values, pub readonly tally: Tally }
-  claim if @tally.compared.extra > 0 { rate_rose(@tally.counts) }
-  claim if @tally.new.extra > 0 {
-    @tally.counts.normal == Counts {} or rate_rose(@tally.counts)
-  }
 
-  // Every cell but a thin one is compared with its own past, and with nothing else.
-  claim evidence.is_from_own_past(@tally.compared, @tally.counts)
-    or (has_thin_past(@tally.counts) and @tally.compared == Evidence {})
-  claim if has_thin_past(@tally.counts) {
-    @tally.new.surplus == 1_000_000 * @tally.counts.troubled.failures - @tally.new.variance
-  } else {
-    @tally.new == Evidence {}
-  }
+// Says that this is the tally of one uploaded cell. Every cell but a thin one is compared with its
+// own past, and with nothing else.
+spec fn is_for_one_cell(tally: Tally) -> Bool {
+  Tally { counts, compared, new, .. } = tally
+
+  (if compared.extra > 0 { rate_rose(counts) })
+    and (if new.extra > 0 { counts.normal == Counts {} or rate_rose(counts) })
+    and (evidence.is_from_own_past(compared, counts)
+      or (has_thin_past(counts) and compared == Evidence {}))
+    and if has_thin_past(counts) {
+      new.surplus == 1_000_000 * counts.troubled.failures - new.variance
+    } else {
+      new == Evidence {}
+    }
+}
 
 fn Cell.new(values: Values, counts: Periods, baseline: Baseline?) -> Cell {
   proved require (baseline is not none) == has_thin_past(counts)
-  claim result.values == values and result.tally.counts == counts
+  claim result.values == values and result.tally.counts == counts and is_for_one_cell(result.tally)
   claim if baseline is some(thin) { result.is_judged_by(thin.most_fragile) }
 
   compared = evidence.compare(counts)
@@ -124,20 +128,59 @@ pub type Incident {
   pub readonly cells: List<Cell>,
   pub readonly standard: Standard,
   pub readonly rows: ProofOnly<List<Row>>,
+  pub readonly origin: ProofOnly<Origin>,
 }
   claim holds_rows(@cells, @rows)
   claim @attributes.all_distinct(attribute => attribute.name)
   claim every row in @rows { row.is_numbered_by(@attributes) }
 
-  // **Well-known traffic.** A thin cell is allowed twice the odds of each group of one or two
-  // labels around it that had 100 normal requests.
-  claim every common: List<Int> {
-    every cell in @cells {
-      if is_one_or_two(common, @attributes.size) and has_thin_past(cell.tally.counts) {
-        is_allowed_for(cell, around(@cells, cell, common))
+  // **Not the mix, even in a copy.** All evidence comes from the cells that were uploaded.
+  claim @origin.is_judged_fairly() and @origin.is_divided_into(@cells)
+  claim every cell in @cells {
+    if cell.tally.compared.extra > 0 { @origin.has_a_rise_in(cell) }
+  }
+
+// The cells as they were uploaded. `copies` has the attributes that each copy since then kept.
+pub spec data Origin {
+  cells: List<Cell>,
+  attribute_count: Int,
+  copies: List<List<AttributeNumber>>,
+}
+
+spec fn Origin.is_judged_fairly(self) -> Bool {
+  (every cell in @cells { is_for_one_cell(cell.tally) })
+    // **Well-known traffic.** A thin cell is allowed twice the odds of each group of one or two
+    // labels around it that had 100 normal requests.
+    and every common: List<Int> {
+      every cell in @cells {
+        if is_one_or_two(common, @attribute_count) and has_thin_past(cell.tally.counts) {
+          is_allowed_for(cell, around(@cells, cell, common))
+        }
       }
     }
-  }
+}
+
+// The uploaded cells that are now in this one.
+spec fn Origin.sources_of(self, cell: Cell) -> [Cell] {
+  @cells.filter(source => after_copies(source.values, @copies) == cell.values)
+}
+
+spec fn after_copies(values: Values, copies: [List<AttributeNumber>]) -> Values {
+  kept = copies.last() else return values
+  only(after_copies(values, copies[..copies.size - 1]), kept)
+}
+
+// Says that each uploaded cell is in one of these, and that each of these is just their sum.
+spec fn Origin.is_divided_into(self, cells: [Cell]) -> Bool {
+  (every source in @cells {
+    any cell in cells { cell.values == after_copies(source.values, @copies) }
+  }) and every cell in cells { adds_up(cell.tally, @sources_of(cell)) }
+}
+
+// Says that some exact kind of request in this cell really fails more than it did.
+pub spec fn Origin.has_a_rise_in(self, cell: Cell) -> Bool {
+  any source in @sources_of(cell) { rate_rose(source.tally.counts) }
+}
 
 // The cells that have the same values as this one for the `common` attributes.
 pub spec fn around(cells: [Cell], cell: Cell, common: [Int]) -> [Cell] {
@@ -166,6 +209,9 @@ pub spec fn holds_rows(cells: [Cell], rows: [Row]) -> Bool {
 
 pub fn Incident.new(take data: Upload, min_size: Size) -> Incident {
   claim identical(result.rows, data.rows) and result.standard.min_size == min_size
+  claim identical(result.origin.cells, result.cells)
+    and result.origin.attribute_count == data.attributes.size
+    and result.origin.copies.is_empty()
 
   baselines = peers.for_thin_cells(data)
   var cells = List<Cell>()
@@ -175,6 +221,7 @@ pub fn Incident.new(take data: Upload, min_size: Size) -> Incident {
     invariant every at, cell in cells {
       cell.values == entries[at].key
         and cell.tally.counts == entries[at].value
+        and is_for_one_cell(cell.tally)
         and if baselines[at] is some(thin) { cell.is_judged_by(thin.most_fragile) }
     }
 
@@ -195,34 +242,124 @@ pub fn Incident.new(take data: Upload, min_size: Size) -> Incident {
 
   bar = evidence.bar_for(most_groups(data.attributes, cells.size))
   standard = Standard { min_size, bar }
-  Incident { attributes: data.attributes, cells, standard, rows: data.rows }
+  spec origin = Origin { cells, attribute_count: data.attributes.size, copies: [] }
+  proof uploaded_cells_are_their_own_sources(origin)
+  proof extra_failures_need_a_rise(origin, cells)
+  Incident {
+    attributes: data.attributes,
+    cells,
+    standard,
+    rows: data.rows,
+    origin: proof_only(origin),
+  }
 }
 
 // Returns a copy that lacks these attributes. Cells that differ only in those are merged, and their
 // evidence is added up. Judging a merged cell afresh would take a change of mix in it for harm.
 pub fn Incident.without(self, names: [Text]) -> Incident {
+  claim fails == any name in names {
+    every attribute in @attributes { attribute.name != name }
+  }
+
+  claim if succeeds {
+    every name: Text {
+      result.has_attribute(name) == (@has_attribute(name) and not names.has(name))
+    }
+  }
+
+  // **A copy has the same upload,** so all that's claimed of its rows and cells is about that.
+  claim if succeeds {
+    result.standard.min_size == @standard.min_size
+      and identical(result.origin.cells, @origin.cells)
+      and result.origin.attribute_count == @origin.attribute_count
+      and result.rows.size == @rows.size
+      and every at, row in result.rows {
+        row.header == @rows[at].header and row.fields == @rows[at].fields
+      }
+  }
+
   for name in names { _ = @attribute_called(name) }
 
-  kept =
-    List.filled_by(@attributes.size, at => at).filter(at => not names.has(@attributes[at].name))
+  kept = @attributes_besides(names)
   attributes = kept.map(at => @attributes[at])
-  tallies = tallies_by(@cells, cell => keep_only(cell.values, kept))
-  cells = tallies.map((values, tally) => Cell { values, tally })
+  cells = merge(@cells, kept)
   standard = Standard { ..@standard, bar: evidence.bar_for(most_groups(attributes, cells.size)) }
-  Incident { attributes, cells, standard, rows: @rows }
+  spec rows = renumbered(@rows, kept)
+  spec origin = Origin { ..@origin, copies: @origin.copies + [kept] }
+  proof merging_keeps_rows(@cells, @rows, kept, cells)
+  proof merging_keeps_sources(@origin, origin, @cells, kept, cells)
+  proof extra_failures_need_a_rise(origin, cells)
+  Incident { attributes, cells, standard, rows: proof_only(rows), origin: proof_only(origin) }
+}
+
+spec fn Incident.has_attribute(self, name: Text) -> Bool {
+  any attribute in @attributes { attribute.name == name }
+}
+
+fn Incident.attributes_besides(self, names: [Text]) -> List<AttributeNumber> {
+  claim result.size <= max_attributes and result.all_distinct(at => at)
+  claim every at in result {
+    at < @attributes.size and not names.has(@attributes[at].name)
+  }
+
+  claim every at, attribute in @attributes {
+    names.has(attribute.name) or any position in result { position == at }
+  }
+
+  var kept = List<AttributeNumber>()
+  for at, attribute in @attributes {
+    if not names.has(attribute.name) { kept.push(at) }
+  }
+
+  kept
+}
+
+// Adds up the cells that have the same values for the `kept` attributes.
+fn merge(cells: [Cell], kept: [AttributeNumber]) -> List<Cell> {
+  claim is_merged(result, cells, kept)
+
+  tallies = tallies_by(cells, cell => keep_only(cell.values, kept))
+  merged = tallies.map((values, tally) => Cell { values, tally })
+  prove every at, entry in tallies.entry_list() {
+    merged[at].values == entry.key and merged[at].tally == entry.value
+  }
+
+  prove every cell in cells { tallies.has(only(cell.values, kept)) }
+  prove every cell in cells {
+    any whole in merged { whole.values == only(cell.values, kept) }
+  }
+
+  prove every whole in merged {
+    adds_up(whole.tally, cells.filter(cell => only(cell.values, kept) == whole.values))
+  } by {
+    prove tallies.get(whole.values) is some(tally) and tally == whole.tally
+    prove adds_up(whole.tally, cells.filter(cell => keep_only(cell.values, kept) == whole.values))
+    filter_same(
+      cells,
+      cell => keep_only(cell.values, kept) == whole.values,
+      cell => only(cell.values, kept) == whole.values,
+    )
+  }
+
+  merged
+}
+
+// Moves the values for these attributes to the front, and clears the rest.
+fn keep_only(values: Values, kept: [AttributeNumber]) -> Values {
+  claim result == only(values, kept)
+
+  var left: Values = [0; max_attributes]
+  for at in 0..max_attributes {
+    if kept.get(at) is some(attribute) { left[at] = values[attribute] }
+  }
+
+  left
 }
 
 // A rough upper limit, in bytes. Merging holds each cell in a map and in a list, and an attribute
 // holds each value twice.
 pub fn Incident.memory_to_copy(self) -> Int {
   500 * @cells.size + @attributes.sum(it => it.values.sum(value => 2 * (value.size + 64)))
-}
-
-// Moves the values at these positions to the front, and clears the rest.
-fn keep_only(values: Values, kept: [Int]) -> Values {
-  var left: Values = [0; max_attributes]
-  for at, position in kept { left[at] = values[position] }
-  left
 }
 
 // An upper limit on the number of groups that a search could try.
@@ -382,36 +519,31 @@ pub spec fn fails_like(cell: Cell, group: [Cell]) -> Bool {
 // **Busier traffic isn't new,** however much busier it got, if its thin cells each fail like a
 // well-known group. A cell that fails more than that by luck is left to the test of chance.
 pub proof fn well_known_traffic_is_never_new(about: Incident, group: [Cell]) {
+  spec origin = about.origin
+
   require every cell in group { about.cells.has(cell) }
   require every cell in group {
-    not has_thin_past(cell.tally.counts) or any common: List<Int> {
-      is_one_or_two(common, about.attributes.size)
-        and fails_like(cell, around(about.cells, cell, common))
-    }
+    every source in origin.sources_of(cell) { origin.knows(source) }
   }
 
   claim not bear_out(group, :new, about.standard.bar)
 
-  prove every cell in group {
-    every common: List<Int> {
-      if has_thin_past(cell.tally.counts)
-          and is_one_or_two(common, about.attributes.size)
-          and fails_like(cell, around(about.cells, cell, common)) {
-        cell.tally.new.surplus <= 0
-      }
-    }
-  } by {
-    has_no_surplus(cell, around(about.cells, cell, common))
+  prove every cell in group { cell.tally.new.surplus <= 0 } by {
+    known_cells_have_no_surplus(origin, origin.sources_of(cell))
   }
+}
 
-  prove every cell in group { cell.tally.new.surplus <= 0 }
+spec fn Origin.knows(self, cell: Cell) -> Bool {
+  not has_thin_past(cell.tally.counts) or any common: List<Int> {
+    is_one_or_two(common, @attribute_count) and fails_like(cell, around(@cells, cell, common))
+  }
 }
 
 // Adds up the cells that have these labels.
 pub fn tally_of(cells: [Cell], labels: [Label]) -> Tally {
   claim adds_up(result, cells.filter(cell => cell.has(labels)))
   claim if result.compared.extra > 0 {
-    any cell in cells { cell.has(labels) and rate_rose(cell.tally.counts) }
+    any cell in cells { cell.has(labels) and cell.tally.compared.extra > 0 }
   }
 
   filter = Filter(labels)
@@ -431,8 +563,11 @@ pub fn tallies_by<K: Key + Copy>(cells: [Cell], key: fn(Cell) -> K) -> Map<K, Ta
     adds_up(result.get(wanted) else Tally {}, cells.filter(cell => key(cell) == wanted))
   }
 
+  claim every cell in cells { result.has(key(cell)) }
+
   var tallies = Map<K, Tally>()
   for at, cell in cells {
+    invariant every done in cells[..at] { tallies.has(key(done)) }
     invariant every wanted: K {
       adds_up(tallies.get(wanted) else Tally {}, cells[..at].filter(it => key(it) == wanted))
     }

@@ -4,7 +4,7 @@ part proofs/ledger
 
 import ./choice { Names }
 import ./counts { Measure }
-import ./evidence { Standard, Tally, Verdict, rate_rose }
+import ./evidence { Standard, Tally, Verdict }
 import ./incident {
   AttributeNumber, Cell, Filter, Incident, Label, adds_up, bear_out, count_in, has_labels,
 }
@@ -106,7 +106,7 @@ pub fn Ledger.open_tally(self, labels: [Label]) -> Tally {
   claim adds_up(result, share(@about.cells, @entries, labels))
   claim if result.compared.extra > 0 {
     any cell in @about.cells {
-      cell.has(labels) and not is_taken(cell, @entries) and rate_rose(cell.tally.counts)
+      cell.has(labels) and not is_taken(cell, @entries) and @about.origin.has_a_rise_in(cell)
     }
   }
 
@@ -203,7 +203,7 @@ pub spec fn records(book: Ledger, before: Ledger, found: Finding) -> Bool {
       any cell in cells {
         cell.has(found.labels)
           and not is_taken(cell, before.entries)
-          and rate_rose(cell.tally.counts)
+          and before.about.origin.has_a_rise_in(cell)
       }
     }
 }

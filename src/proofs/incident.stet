@@ -82,7 +82,7 @@ pub proof fn counts_are_the_rows(
   claim count_in(cells.filter(cell => is_chosen(cell.values)), measure)
     == rows.sum(row => if is_chosen(row.values) { row.count(measure) } else { 0 })
 
-  regroup(cells, rows, is_chosen, measure)
+  regroup(cells, rows, row => row.values, is_chosen, row => row.count(measure))
 }
 
 pub proof fn cells_hold_every_row(about: Incident) {
@@ -93,34 +93,73 @@ pub proof fn cells_hold_every_row(about: Incident) {
   }
 }
 
-proof fn regroup(cells: [Cell], rows: [Row], is_chosen: fn(Values) -> Bool, measure: Measure) {
+spec fn total_at<T: Exact>(
+  values: Values,
+  items: [T],
+  home: fn(T) -> Values,
+  amount: fn(T) -> Int,
+) -> Int {
+  items.sum(item => if home(item) == values { amount(item) } else { 0 })
+}
+
+// Items can be added up cell by cell, if each has its `home` in one.
+proof fn regroup<T: Exact>(
+  cells: [Cell],
+  items: [T],
+  home: fn(T) -> Values,
+  is_chosen: fn(Values) -> Bool,
+  amount: fn(T) -> Int,
+) {
   require cells.all_distinct(cell => cell.values)
-  require every row in rows {
-    any cell in cells { cell.values == row.values }
+  require every item in items {
+    any cell in cells { cell.values == home(item) }
   }
 
   claim cells.sum(cell => if is_chosen(cell.values) {
-    count_for(rows, cell.values, measure)
+    total_at(cell.values, items, home, amount)
   } else {
     0
-  }) == rows.sum(row => if is_chosen(row.values) { row.count(measure) } else { 0 })
+  }) == items.sum(item => if is_chosen(home(item)) { amount(item) } else { 0 })
 
-  if rows.last() is some(row) and cells.find_where(cell => cell.values == row.values) is some(at) {
-    earlier = rows[..rows.size - 1]
-    regroup(cells, earlier, is_chosen, measure)
+  if items.last() is some(last)
+      and cells.find_where(cell => cell.values == home(last)) is some(at) {
+    earlier = items[..items.size - 1]
+    regroup(cells, earlier, home, is_chosen, amount)
     sum_differs_at(
       cells,
       at,
-      cell => if is_chosen(cell.values) { count_for(rows, cell.values, measure) } else { 0 },
-      cell => if is_chosen(cell.values) { count_for(earlier, cell.values, measure) } else { 0 },
+      cell => if is_chosen(cell.values) { total_at(cell.values, items, home, amount) } else { 0 },
+      cell => if is_chosen(cell.values) { total_at(cell.values, earlier, home, amount) } else { 0 },
     )
   }
 }
 
 proof fn has_no_surplus(cell: Cell, group: [Cell]) {
-  require has_thin_past(cell.tally.counts), is_allowed_for(cell, group), fails_like(cell, group)
+  require is_for_one_cell(cell.tally), has_thin_past(cell.tally.counts)
+  require is_allowed_for(cell, group), fails_like(cell, group)
 
   claim cell.tally.new.surplus <= 0
+}
+
+proof fn known_cells_have_no_surplus(origin: Origin, group: [Cell]) {
+  require origin.is_judged_fairly()
+  require every cell in group { origin.cells.has(cell) and origin.knows(cell) }
+
+  claim group.sum(cell => cell.tally.new.surplus) <= 0
+
+  prove every cell in group {
+    every common: List<Int> {
+      if has_thin_past(cell.tally.counts)
+          and is_one_or_two(common, origin.attribute_count)
+          and fails_like(cell, around(origin.cells, cell, common)) {
+        cell.tally.new.surplus <= 0
+      }
+    }
+  } by {
+    has_no_surplus(cell, around(origin.cells, cell, common))
+  }
+
+  prove every cell in group { cell.tally.new.surplus <= 0 }
 }
 
 proof fn one_more_adds_up(before: Tally, after: Tally, cells: [Cell], cell: Cell) {
