@@ -551,7 +551,17 @@ pub fn tally_of(cells: [Cell], labels: [Label]) -> Tally {
   for at, cell in cells {
     invariant adds_up(tally, cells[..at].filter(it => it.has(labels)))
 
+    spec before = tally
     if filter.accepts(cell) { tally.add(cell.tally) }
+    prove adds_up(tally, cells[..at + 1].filter(it => it.has(labels))) by {
+      done = cells[..at].filter(it => it.has(labels))
+      if cell.has(labels) {
+        prove identical(cells[..at + 1].filter(it => it.has(labels)), done + [cell])
+        one_more_adds_up(before, tally, done, cell)
+      } else {
+        prove identical(cells[..at + 1].filter(it => it.has(labels)), done)
+      }
+    }
   }
 
   tally
