@@ -273,6 +273,19 @@ pub fn guess(about: Incident, labels: [Label]) -> Event {
     none
   }
 
+  // These steps make the proof much quicker.
+  prove if verdict is :worse {
+    any cell in about.cells { cell.has(labels) and about.origin.has_a_rise_in(cell) }
+  }
+
+  prove identical(
+    about.cells.filter(cell => filter.accepts(cell)),
+    about.cells.filter(cell => cell.has(labels)),
+  )
+  prove every measure: Measure {
+    tally.counts.count(measure) == count_rows(about, names, [], measure)
+  }
+
   :guess(Guess { labels: names, verdict, matched: figures(tally), parts })
 }
 

@@ -320,25 +320,11 @@ fn merge(cells: [Cell], kept: [AttributeNumber]) -> List<Cell> {
 
   tallies = tallies_by(cells, cell => keep_only(cell.values, kept))
   merged = tallies.map((values, tally) => Cell { values, tally })
-  prove every at, entry in tallies.entry_list() {
-    merged[at].values == entry.key and merged[at].tally == entry.value
-  }
-
-  prove every cell in cells { tallies.has(only(cell.values, kept)) }
-  prove every cell in cells {
-    any whole in merged { whole.values == only(cell.values, kept) }
-  }
 
   prove every whole in merged {
     adds_up(whole.tally, cells.filter(cell => only(cell.values, kept) == whole.values))
   } by {
-    prove tallies.get(whole.values) is some(tally) and tally == whole.tally
     prove adds_up(whole.tally, cells.filter(cell => keep_only(cell.values, kept) == whole.values))
-    filter_same(
-      cells,
-      cell => keep_only(cell.values, kept) == whole.values,
-      cell => only(cell.values, kept) == whole.values,
-    )
   }
 
   merged
@@ -558,8 +544,6 @@ pub fn tally_of(cells: [Cell], labels: [Label]) -> Tally {
       if cell.has(labels) {
         prove identical(cells[..at + 1].filter(it => it.has(labels)), done + [cell])
         one_more_adds_up(before, tally, done, cell)
-      } else {
-        prove identical(cells[..at + 1].filter(it => it.has(labels)), done)
       }
     }
   }

@@ -42,7 +42,6 @@ proof fn renumbering_keeps_counts(
     earlier = rows[..rows.size - 1]
     renumbering_keeps_counts(earlier, kept, values, measure)
     moved = Row { ..row, values: only(row.values, kept) }
-    prove identical(renumbered(rows, kept), renumbered(earlier, kept) + [moved])
     prove moved.count(measure) == row.count(measure)
   }
 }
@@ -69,11 +68,6 @@ proof fn uploaded_cells_are_their_own_sources(origin: Origin) {
 
   prove every at, cell in origin.cells { identical(origin.sources_of(cell), [cell]) } by {
     a_distinct_cell_is_alone(origin.cells, at)
-    filter_same(
-      origin.cells,
-      source => after_copies(source.values, origin.copies) == cell.values,
-      source => source.values == cell.values,
-    )
   }
 }
 
@@ -105,11 +99,6 @@ proof fn merging_keeps_sources(
   require is_merged(merged, cells, kept)
 
   claim after.is_divided_into(merged)
-
-  prove every source in before.cells {
-    after_copies(source.values, after.copies)
-      == only(after_copies(source.values, before.copies), kept)
-  }
 
   prove every whole in merged { adds_up(whole.tally, after.sources_of(whole)) } by {
     filter_same(
@@ -163,8 +152,6 @@ proof fn sums_agree(
   prove every cell in cells {
     amount(cell)
       == total_at(cell.values, origin.cells, it => after_copies(it.values, origin.copies), amount)
-  } by {
-    filter_sum(origin.cells, it => after_copies(it.values, origin.copies) == cell.values, amount)
   }
 
   filter_sum(cells, cell => is_chosen(cell.values), amount)

@@ -158,8 +158,6 @@ proof fn known_cells_have_no_surplus(origin: Origin, group: [Cell]) {
   } by {
     has_no_surplus(cell, around(origin.cells, cell, common))
   }
-
-  prove every cell in group { cell.tally.new.surplus <= 0 }
 }
 
 proof fn one_more_adds_up(before: Tally, after: Tally, cells: [Cell], cell: Cell) {

@@ -128,7 +128,5 @@ proof fn a_member_has_one_key(
   prove every other in cells {
     is_same_member(other, cell, labels)
       == (values_for(other, attributes) == values_for(cell, attributes))
-  } by {
-    prove every label in labels { attributes.has(label.attribute) }
   }
 }
