@@ -38,6 +38,7 @@ this connection. Labels that give an attribute several values match any of them,
 | Verb and arguments | Reply | What it does |
 |-|-|-|
 | `upload NAME [min=100]` | `incident` | Reads CSV, up to a line that is just `.`. `min` is the fewest troubled requests that a group needs to be blamed. |
+| `copy NAME NEW without=ATTRIBUTE…` | `incident` | Makes the incident NEW from NAME, without these attributes. |
 | `list` | `incidents` | Lists the incidents' names. |
 | `drop NAME` | `ok` | Removes an incident. Searches that have begun carry on. |
 | `guess NAME [LABEL…]` | `guess` | Counts and judges the requests that have these labels, as one group. |
@@ -54,9 +55,10 @@ Each other column is an attribute. Rows with the same values are added up, into 
 A refused call gets an `error`, with a `message` and a `code`: `bad_request`, `bad_data`,
 `too_large`, `unknown`, `exists` or `full`. The limits are 64 MiB, 12 attributes, 250,000 cells and
 10^12 requests in an upload, 200 bytes in a value, 8 KiB in a line, a depth of 4, 16 searches on a
-connection, and 1,000 incidents. At the largest size, an upload takes up to ten seconds or so, as does
-each finding of a search, and a guess during it takes up to a tenth of a second. A finding that lists
-over 100,000 values can hold it up for a few tenths, as it's sent. All searches share one core.
+connection, and 1,000 incidents, counting copies. At the largest size, an upload takes up to ten seconds
+or so, as does each finding of a search, and a guess during it takes up to a tenth of a second. A finding
+that lists over 100,000 values can hold it up for a few tenths, as it's sent. All searches share one core.
+A copy takes under a second, and up to as much memory as its original.
 
 ## Reading the answers
 Successes and failures are exact. `extra_failures` is an estimate, of how many more requests failed
@@ -113,6 +115,28 @@ yet credited, excluded or set aside, each added member has to meet all of these:
 A member with no troubled requests left is no obstacle, but each value needs a member that has some. No
 value is added that would leave the whole unblamed. What's left out stays for later findings.
 
+### Leaving attributes out
+To get findings in terms that your readers know, copy an incident without the other attributes. With
+`example/deploy.csv` uploaded as `deploy`:
+
+    c copy deploy wide without=host
+    s search wide
+
+The search now gives two findings, `{"region":"ap"}` and `{"region":"eu"}`, with 580 extra failures each.
+Give `without` once for each attribute, up to all of them. The copy has the original's minimum size and
+total counts. It's an incident like any other, which can be copied again, and outlasts the original.
+
+An attribute that was left out is never shown, and a call that gives it is refused as `unknown`. So an
+outage of a few hosts, however small they are, is reported under the attributes that remain, if such a
+group can be blamed. Ones that were each hit hard may be lost in a large, healthy region.
+
+**A copy isn't quite the same as uploading without the column,** because it still compares each uploaded
+cell with its own past. In a copy of `checkout` without `device`, a guess at `region=ap` is still `mix`,
+where such an upload would call it `worse`. Likewise, an outage on hosts that the normal period never
+saw is still `new`. A group has the same figures as in the original, and usually the same verdict: with
+fewer groups to try, the test of chance is a little easier. Wherever this page speaks of cells and their
+peers, it means those that were uploaded.
+
 ### When small groups broke
 A search doesn't blame a wide group for a few slices of it that are below the minimum size, such as
 two small customers in a region. It counts them under `too_small`, doesn't name them, and carries on.
@@ -152,8 +176,8 @@ like its peers, but only its own past can show that it got worse.** That has the
 - A cell with 100 normal requests is judged by its own past, however much it grew. One that goes from
   1 failure in 100 to 10,000 in 100,000 is `no_evidence`, though with 99 it would be thin, and `new`.
 - A real outage is `new`, and not `worse`, if too few of its cells have requests in both periods.
-  A rise from 15% to 65% needs them to have had a hundred normal requests or so. Leaving out an
-  attribute with many values helps.
+  A rise from 15% to 65% needs them to have had a hundred normal requests or so. Leaving an attribute
+  with many values out of the CSV helps, and leaving it out of a copy doesn't.
 - Such an outage is missed unless it fails at over twice the odds of its most fragile peers. Peers
   with few failures get more room than that: one failure in 100 allows nearly 6%. Thin cells and the
   rest are tested apart, so an outage of a hundred requests or so can be missed if it has some of each.
@@ -181,6 +205,13 @@ reader gives and the words of a call, and they end at an event, before it's writ
 - Starting or canceling a search changes no other, and `more` changes only a pace. A search that's
   `done` or `canceled` has ended.
 
+**Copies**
+- A copy has its original's rows and minimum size, and just the attributes that weren't left out. So all
+  that's proved here holds for it too, and for a copy of it: its counts are exactly the sums of the
+  uploaded rows that have the labels shown, and no labels or parts have an attribute that was left out.
+- A group in a copy is judged by the evidence of the uploaded cells that are in it. So one whose uploaded
+  cells all kept or lowered their rates is never `worse`, even if they differ only in what was left out.
+
 **Blame.** A finding is judged by the cells that it's credited with, and a guess by all that it matches.
 A part is judged by its own share of those.
 - A group below the minimum size is never called `worse` or `new`.
@@ -195,7 +226,7 @@ A part is judged by its own share of those.
   When a group's totals are judged, its own past is no excuse if it had fewer, or if its odds more than
   doubled. That such a group is then reported is only tested.
 
-A search tries many groups, so each upload has a wider margin of its own, and all blame is proved to
+A search tries many groups, so each incident has a wider margin of its own, and all blame is proved to
 clear that too. Working it out, and so **that luck gets a group blamed under one time in twenty, is
 only tested,** on drawn uploads. That doesn't cover a list that you pick by its counts.
 The uploads have up to three fragile groups, whose volumes fall to as little as a twentieth or rise up
@@ -212,6 +243,8 @@ If any of those were false, the server would end that connection and not give a 
 - Splitting the CSV into fields and a request into words, reading `min`, finding an incident by its
   name, passing each verb to its handler, and the JSON. A test checks every reply to generated calls
   against a plain list of the rows.
+- Reading the words of a `copy`, storing it under its name, and that making or dropping one changes no
+  other answer.
 - That valid calls are accepted, and that a search finds the real causes and ends. A server that
   blamed nobody would keep the rules on blame. So would one that blamed a wide group for an outage in
   part of it: narrowing a finding to the requests that were hit is only tested, and so is choosing the
