@@ -184,7 +184,8 @@ like its peers, but only its own past can show that it got worse.** That has the
 
 ## What's proved
 These hold for every upload, and every answer that's given. They start from the rows that the CSV
-reader gives and the words of a call, and they end at an event, before it's written as JSON.
+reader gives and the words of a call, and they end at an event, before it's written as JSON. "The four
+counts" are the successes and failures of the two periods. Extra failures aren't among them.
 
 **Counts**
 - The successes and failures in a guess, in a finding's `matched` and in an upload's total are exactly
@@ -193,17 +194,18 @@ reader gives and the words of a call, and they end at an event, before it's writ
   search had already credited, excluded or set aside. A search in progress never forgets one of those.
   So no failure is credited twice.
 - All that goes for lists too, which are in byte order and repeat no value. A guess or a finding has
-  `parts` just if it has a list. Each part has the exact counts of the cells with its value, and each
-  list's parts add up to the whole, in each of the four counts.
-- The four parts of `done` and `canceled` add up to the upload, in each of the four counts. `explained`
-  is the sum of `credited` over the findings that the search gave, and `excluded` that of `removed`.
+  `parts` just if it has a list. Each part has the exact counts for its value, within a guess's
+  `matched` or a finding's `credited`, and each list's parts add up to that, in each of the four counts.
+- In `done` and `canceled`, `explained`, `excluded`, `too_small` and `unexplained` add up to the upload,
+  in each of the four counts. `explained` is the sum of the findings' `credited`, and `excluded` is the
+  sum of the exclusions' `removed`.
 
 **Exclusions**
 - A confirmed exclusion goes to the search that you named, with the labels that you gave, and no later
   finding of that search is credited with a row that has them. No other search changes, and a refused
   exclusion changes none.
-- Starting or canceling a search changes no other, and `more` changes only a pace. A search that's
-  `done` or `canceled` has ended.
+- Starting or canceling a search changes no other, and `more` changes nothing but when a search pauses.
+  A search that's `done` or `canceled` has ended.
 
 **Copies**
 - A copy has its original's rows and minimum size, and just the attributes that weren't left out. So all
@@ -219,30 +221,36 @@ A part is judged by its own share of those.
   more failures than an unchanged rate would give them. The margin is at least about two failures, and
   over 2.4 standard deviations. Only a thin cell can be left out of the sum. A group whose cells all
   kept or lowered their rates is never `worse`, whatever their volumes did.
-- A group is `new` only if its thin cells together exceed what they're allowed, by that same margin.
-  Each is allowed at least twice the odds of every group of one or two labels around it that had 100
+- A group is `new` only if its thin cells together have more failures than they're allowed, by that same
+  margin. Each may fail at twice the normal odds of any group of one or two labels around it that had 100
   normal requests. So a group is never `new` if each of its thin cells is within that.
 - A group that had at least 100 normal requests, and whose own failure rate didn't rise, is never `new`.
-  When a group's totals are judged, its own past is no excuse if it had fewer, or if its odds more than
-  doubled. That such a group is then reported is only tested.
+- A group's own past can't save it from being `new` if it had under 100 normal requests, or if its odds
+  of failing more than doubled. That a guess or a search then reports it is only tested.
+
+So a change of mix alone never makes a group `worse`, but **it can still make one `new`,** within the
+limits under "When cells are thin".
 
 A search tries many groups, so each incident has a wider margin of its own, and all blame is proved to
-clear that too. Working it out, and so **that luck gets a group blamed under one time in twenty, is
-only tested,** on drawn uploads. That doesn't cover a list that you pick by its counts.
-The uploads have up to three fragile groups, whose volumes fall to as little as a twentieth or rise up
-to forty times, or dozens of fragile cells that the normal period never saw.
+clear that too. **That this margin is wide enough, so that luck gets a group blamed under one time in
+twenty, is only tested.** The tests draw uploads with up to three fragile groups, whose volumes fall to
+as little as a twentieth or rise up to forty times, or with dozens of fragile cells that the normal
+period never saw. They don't cover a list that you pick by its counts.
 
 ### Checked at run time
 - Each member that a finding credits with troubled requests would be blamed by itself.
-- Each group that's set aside as `too_small` is below the minimum size.
-- No two attributes have the same name.
+- Each group that's set aside as `too_small` is below the minimum size, not counting the requests that
+  the search had already credited, excluded or set aside.
+- An upload that repeats a column's name was refused, so no two attributes have the same name.
 
 If any of those were false, the server would end that connection and not give a wrong answer.
 
 ### Only tested
-- Splitting the CSV into fields and a request into words, reading `min`, finding an incident by its
-  name, passing each verb to its handler, and the JSON. A test checks every reply to generated calls
-  against a plain list of the rows.
+- Splitting the CSV into fields and a request into words, reading `min`, storing and finding an incident
+  by its name, passing each verb to its handler, and the JSON. A test checks every reply to generated
+  calls against a plain list of the rows.
+- That every column but `period`, `successes` and `failures` becomes an attribute. The rules on blame
+  depend on it, since a change of mix in a lost column could be called `worse`.
 - Reading the words of a `copy`, storing it under its name, and that making or dropping one changes no
   other answer.
 - That valid calls are accepted, and that a search finds the real causes and ends. A server that
