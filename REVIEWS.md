@@ -72,3 +72,67 @@ could mislead a postmortem.
    1%. Four successes in a row are likely enough, if they always failed 20%.
 6. **A picked list can be `worse` by luck.** Of 200 hosts with 1,000 requests a period, all failing at 1%,
    a guess at the ten unluckiest is `worse`, and the reply carries no warning.
+
+## 2027-01-09, at 47f2513
+A second look at the same code, so the bugs above still stand. I searched 30,000 drawn uploads with planted
+outages, long-tailed traffic and periods of unequal length, and compared the findings with the causes. I
+ran 390,000 searches of uploads with extreme counts, with pauses and exclusions at random. I also tried
+cells that the normal period barely saw, spreadsheet exports, a client that uploads and leaves, 5,000
+pipelined guesses, 160 copies of 250,000 cells on one connection, eight such uploads at once, and a search
+left paused for eleven minutes. No success or failure was miscounted, and nothing panicked.
+
+### Bugs
+**1. A change of mix can turn every failure into an extra one, and then get a healthy region blamed.** No
+rate changes in this upload. Phones get busier in `eu`, and fail 1% there as they did before:
+
+    region,device,period,successes,failures
+    us,kiosk,normal,8000,2000
+    us,kiosk,troubled,8000,2000
+    us,phone,normal,99000,1000
+    us,phone,troubled,99000,1000
+    eu,kiosk,normal,9900,100
+    eu,kiosk,troubled,9900,100
+    eu,phone,normal,98,1
+    eu,phone,troubled,19800,200
+
+- Right: about 0 extra failures, since README.md says that a shift of traffic adds none on average. It
+  can't be over 200: three cells have the same counts in both periods, and the fourth has just 200 failures.
+- Seen: **3,300** in the upload's total and in `unexplained`, which is every failure of the troubled
+  period. It's the same with no normal row for those phones. With 99/1 in place of 98/1, it's 0.
+
+Now add the rows `eu,tv,normal,90,0` and `eu,tv,troubled,0,90`, and run a plain `search`.
+- Right: no finding, and 90 extra failures under `too_small`. The TVs are one small slice, and the rest of
+  `eu` was spared. That's the answer with 99/1.
+- Seen: **`eu` is `worse`, with 390 extra failures,** and `too_small` is empty.
+
+**2. A search misses an outage that a guess blames, and shows it as negative extra failures.** Upload this,
+and run a plain `search`:
+
+    region,device,plan,period,successes,failures
+    us,phone,paid,normal,9900,100
+    us,phone,paid,troubled,9900,100
+    eu,phone,paid,normal,9000,1000
+    eu,phone,paid,troubled,9000,1000
+    us,kiosk,paid,normal,9000,1000
+    us,kiosk,paid,troubled,9000,1000
+    us,phone,free,normal,9000,1000
+    us,phone,free,troubled,9000,1000
+    eu,kiosk,free,troubled,7500,2500
+
+- Right: one `new` finding, for the last row. It fails 25% of 10,000 requests, and no normal traffic failed
+  over 10%. That's three times the odds of its most fragile peers, and README.md asks for twice.
+- Seen: `done` with no finding, and **-296** extra failures in the total and in `unexplained`. Yet a guess at
+  `region=eu device=kiosk plan=free` is `new`, with -296 extra failures.
+
+### For the owner to decide
+1. **Should 100 normal requests without a failure count as knowing a group well?** In each of four regions,
+   phones have 100,000 requests a period and fail 0.1%. Kiosks always fail 1%, and grow from 25 requests to
+   25,000. With failures drawn at random, a search blamed something in 352 of 1,000 uploads, though only the
+   mix changed. Kiosks at 100/0 → 99000/1000 are `new`, and at 99/1 they aren't. A test shows that this is
+   meant, but README.md's limits don't give it, and it speaks of luck blaming under one time in twenty.
+2. **A column that records the outcome hides any outage.** With `status` as an attribute, where 200 always
+   succeeds and 500 always fails, a region that goes 9900/100 → 5000/5000 is `mix`, with 0 extra failures
+   and no finding. A copy without `status` says the same. Logs often have such a column, and nothing warns
+   against it.
+3. **README.md's way to upload fails silently if the file doesn't end in a line break.** The `.` joins the
+   last row, so the upload never ends. After a minute the connection closes, with no reply and no `error`.
