@@ -960,6 +960,67 @@ test "copies count toward the limit of 1,000 incidents" {
   })
 }
 
+// No rate changes, but phones get much busier in the EU. `normal` is what was seen of them there.
+fn busier(normal: Str) -> Text {
+  both_periods("us,kiosk", "8000,2000", "8000,2000")
+    + both_periods("us,phone", "99000,1000", "99000,1000")
+    + both_periods("eu,kiosk", "9900,100", "9900,100")
+    + "{normal}troubled,eu,phone,19800,200\n"
+}
+
+test "busier traffic has no extra failures, if it fails as all its peers did" {
+  with_server(() => {
+    reply = upload_rows("region,device", busier(each("normal,eu,phone,98,1\n", "")))
+    expect extra_failures_in(reply).abs() <= 20
+
+    guess = send("a", "g guess x region=eu device=phone")[0]
+    expect gist(guess) == "g guess no_evidence region=eu device=phone"
+    expect extra_failures_in(guess).abs() <= 20
+    _ = search_finds([], "")
+  })
+}
+
+test "nor does it get its region blamed for a few broken TVs" {
+  with_server(() => {
+    tvs = both_periods("eu,tv", "90,0", "0,90")
+    _ = upload_rows("region,device", busier(each("normal,eu,phone,98,1\n", "")) + tvs)
+    lines = send("a", "s search x")
+    expect lines.map(line => gist(line)) == ["s started", "s done"]
+    expect lines[1].contains(too_small(90))
+  })
+}
+
+// New traffic has three labels, each of which failed 10% by itself. Returns the reply.
+fn upload_corner(troubled: Str) -> Text {
+  var rows = both_periods("us,phone,paid", "9900,100", "9900,100")
+  for labels in ["eu,phone,paid", "us,kiosk,paid", "us,phone,free"] {
+    rows.add(both_periods(labels, "9000,1000", "9000,1000"))
+  }
+
+  upload_rows("region,device,plan", "{rows}troubled,eu,kiosk,free,{troubled}\n")
+}
+
+test "new traffic that fails far more than all its peers is found, and measured from them" {
+  with_server(() => {
+    _ = upload_corner("7500,2500")
+    credit = field(search_finds(["new device=kiosk plan=free"], "")[0], "credited")
+    expect credit.starts_with(
+      `{"normal":{"successes":0,"failures":0},"troubled":{"successes":7500,"failures":2500},`
+    )
+    expect 1_400 <= extra_failures_in(credit) <= 1_600
+
+    guess = send("a", "g guess x region=eu device=kiosk plan=free")[0]
+    expect field(guess, "verdict") == `"new"` and field(guess, "matched") == credit
+  })
+}
+
+test "if it fails as they did, it has no extra failures" {
+  with_server(() => {
+    expect extra_failures_in(upload_corner("9000,1000")).abs() <= 100
+    _ = search_finds([], "")
+  })
+}
+
 // The rest of this file checks every reply to generated calls against a plain list of the rows. It
 // covers what the proofs leave out: the CSV, the words of a request, the JSON and the order of
 // calls.
