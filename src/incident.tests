@@ -1,4 +1,5 @@
 import random
+import ./corners
 import ./mixes
 import ./samples
 import ./surges
@@ -54,8 +55,46 @@ test "nor do those of any other change of mix" {
     extras.push(F64(tally_of(mix.draw(edit rng).cells, []).extra()))
   }
 
-  // The sum is within three standard deviations of 0, as measured from the draws themselves.
-  expect extras.sum().abs() <= 3 * extras.map(extra => extra * extra).sum().sqrt()
+  expect is_level(extras)
+}
+
+// Whether the sum is within three standard deviations of 0, as measured from the draws themselves.
+fn is_level(extras: [F64]) -> Bool {
+  extras.sum().abs() <= 3 * extras.map(extra => extra * extra).sum().sqrt()
+}
+
+// The extra failures in a drawn corner, as a share of its usual ones.
+fn error_in_corner(seed: Int, is_noisy: Bool) -> F64 {
+  var rng = random.new(seed)
+  corner = corners.draw(edit rng, is_noisy)
+  F64(tally_of(corner.about.cells, []).extra()) / F64(corner.usual_failures * evidence.one_failure)
+}
+
+test "a thin cell is measured from its peers' rate, whatever other traffic failed" {
+  expect error_in_corner(each(0..500), is_noisy: false).abs() <= 0.1
+}
+
+test "it still is if they differ by luck, and then it leans neither way" {
+  set_time_limit(120s)
+  errors = List.filled_by(300, seed => error_in_corner(seed, is_noisy: true))
+  expect errors.count(error => error.abs() > 0.25) <= 15 and is_level(errors)
+}
+
+test "nor do cells lean if their peers had so few failures that many agree by luck" {
+  set_time_limit(120s)
+  (phone_rate, kiosk_rate) = each((0.001, 0.001), (0.01, 0.01), (0.01, 0.015), (0.01, 0.03))
+  extras = List.filled_by(100, seed => {
+    var rng = random.new(seed), rows = List<Text>()
+    for cell in 0..400 {
+      rate = if cell % 20 < 10 { phone_rate } else { kiosk_rate }
+      normal = samples.draw_share(edit rng, rate, 5)
+      rows.push("{cell / 20},{cell % 20} {normal} {(rate * 1_000).round()}/1000")
+    }
+
+    F64(tally_of(samples.from_rows("host,model", rows.map(row => row[..])).cells, []).extra())
+  })
+
+  expect is_level(extras)
 }
 
 test "a copy merges the cells that differ only in what it leaves out" {
