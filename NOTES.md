@@ -24,6 +24,7 @@
 10. For each attribute with a list, the parts add up to the whole exactly, in all four counts.
 11. A copy's successes and failures are exactly the sums of the uploaded rows that have the labels shown.
 12. Making or dropping a copy changes no answer about another incident, or from a search in progress.
+13. A change of mix alone adds no extra failures on average, however thin the cells are.
 
 These hold with lists too, and a part's verdict keeps the same rules as a guess's. They also hold in a
 copy, where the mix and what's known well still go by all the attributes that were uploaded.
@@ -56,6 +57,9 @@ copy, where the mix and what's known well still go by all the attributes that we
   own past is proof enough alone, which makes it `worse`, or failed about as often, which clears it.
 - A thin cell with no peers is compared with all normal traffic. Its extra failures are measured from
   its own rate only if that was clearly above its most fragile peers'.
+- Peers failed at about the same rate if the lowest is within a quarter of the highest, or within luck.
+  The rate that's used can be outside their range by as much as they differ, and by luck. So it's rough
+  where a peer had only a few failures, since forcing it there would break rule 13.
 - Where a group of three labels was fragile, but not clearly so, a surge of it can show too many
   extra failures.
 - A group's extra failures are never shown as more than its failures, or less than minus its successes.

@@ -159,6 +159,12 @@ requests, and that share one of its labels, or two, or all but one. A group that
 peer too, if it clearly failed more than the others. So busier traffic isn't blamed for failing as one
 of those groups always did, and if it really fails far more, it's blamed as a group.
 
+**Where all of a thin cell's peers failed at about the same rate, its extra failures are measured from
+about that rate,** unless its own past stands out above them. Where they disagree, the upload can't
+settle it, and **the estimate can be far off,** either way. It then adds up what each of the cell's
+labels seems to do. So three labels that failed 5%, 10% and 15%, where other traffic failed 1%, are
+expected to fail 28% together.
+
 **A group isn't `new` if it had at least 100 normal requests of its own, and they already failed about
 as often.** That means that its odds of failing no more than doubled, and that any rise could be luck,
 by the same test of chance that `worse` has to pass. It goes for any number of labels, for a guess by

@@ -8,7 +8,7 @@ import ./counts { Counts, Measure, Periods }
 import ./division { Division, count_around }
 import ./evidence { covers }
 import ./upload { Upload, Values }
-import ./usual
+import ./usual { PeerRates }
 
 // A few normal requests still serve for a troubled period that's no more than this many times
 // larger.
@@ -37,7 +37,7 @@ pub data Baseline {
 }
 
 // The extremes among a cell's peers so far.
-type Peers { most_fragile: Counts? = none, most_growth: F64 = 1 }
+type Peers { most_fragile: Counts? = none, most_growth: F64 = 1, rates: PeerRates = PeerRates() }
   claim if @most_fragile is some(best) { best.is_enough() }
 
 fn Peers.add(edit self, group: Periods) {
@@ -47,6 +47,7 @@ fn Peers.add(edit self, group: Periods) {
 
   growth = F64(group.troubled.requests()) / F64(group.normal.requests())
   @most_growth = max(@most_growth, growth)
+  @rates.add(group.normal)
   if @most_fragile is some(best) and not is_more_fragile(group.normal, best) { return }
   @most_fragile = group.normal
 }
@@ -108,7 +109,8 @@ pub fn for_thin_cells(data: Upload) -> List<Baseline?> {
     if not is_thin(cells[at]) { return none }
     Periods { normal: own, troubled } = cells[at]
     most_fragile = peers[at].most_fragile else data.total.normal
-    usual_rate = if stands_out(own, most_fragile, bar) { own.failure_rate() } else { rates[at] }
+    like_peers = peers[at].rates.overrule(rates[at])
+    usual_rate = if stands_out(own, most_fragile, bar) { own.failure_rate() } else { like_peers }
     is_new = F64(troubled.requests()) > F64(max_growth * own.requests()) * peers[at].most_growth
     Baseline { most_fragile, usual_rate, is_new }
   })

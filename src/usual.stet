@@ -3,7 +3,10 @@
 //
 // Only counts of requests decide which groups take part, so luck in the failures can't make the
 // estimates lean. For the same reason, a rate may stray a little below 0 or above 1.
-import ./counts { Periods }
+//
+// But corrections needn't add up. Three labels that each failed 10%, where other traffic failed 1%,
+// would give 28%. So peers that agree overrule the fit.
+import ./counts { Counts, Periods }
 import ./division { Division }
 
 // Groups overlap, so correcting one disturbs the others, by less in each round.
@@ -34,4 +37,38 @@ fn correct(edit rates: [F64], cells: [Periods], groups: Division) {
     group = totals[Int(number)].normal
     if group.is_enough() { rates[at] += gaps[Int(number)] / F64(group.requests()) }
   }
+}
+
+// The normal failure rates of one cell's peers.
+pub type PeerRates {
+  lowest: F64 = 1,
+  highest: F64 = 0,
+  pooled: Counts = Counts {},
+  variance: F64 = 0,  // The sum of theirs, since the luck of each goes into the fit.
+  coarsest: F64 = 0,  // The most that one failure adds to any of them.
+}
+
+pub fn PeerRates.new() -> PeerRates { PeerRates {} }
+
+pub fn PeerRates.add(edit self, peer: Counts) {
+  requests = F64(peer.requests())
+  @lowest = min(@lowest, peer.failure_rate())
+  @highest = max(@highest, peer.failure_rate())
+  @pooled = @pooled.plus(peer)
+  @variance += F64(peer.failures + 1) * F64(peer.successes + 1) / requests.powi(3)
+  @coarsest = max(@coarsest, 1 / requests)
+}
+
+// Returns the peers' rate if they agree on one and the fit is far from it, and otherwise the fit.
+pub fn PeerRates.overrule(self, fitted: F64) -> F64 {
+  if @pooled.requests() == 0 { return fitted }
+
+  // A fit that's off by luck has to stay, as luck in other cells makes up for it. Replacing it
+  // would make their sum lean. But luck seldom leaves peers ten times nearer to each other than to
+  // the fit.
+  gap = @highest - @lowest
+  luck = min(3 * @variance.sqrt(), 10 * gap + 2 * @coarsest)
+  they_agree = gap <= max(@highest / 4, luck)
+  is_near = @lowest - gap - luck <= fitted <= @highest + gap + luck
+  if they_agree and not is_near { @pooled.failure_rate() } else { fitted }
 }
