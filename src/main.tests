@@ -1021,6 +1021,45 @@ test "if it fails as they did, it has no extra failures" {
   })
 }
 
+// Version 1 broke in two regions, where most traffic has moved to version 2. `fixed` is its
+// successes and failures. The copy `y` has no versions.
+fn upload_and_copy_rollout(fixed: Str) {
+  var rows = both_periods("us,1", "99000,1000", "99000,1000")
+  for region in ["ap", "eu"] {
+    rows.add(both_periods("{region},1", "9000,1000", "500,500") + "troubled,{region},2,{fixed}\n")
+  }
+
+  _ = upload_rows("region,version", rows)
+  expect ask("a", "c copy x y without=version") == ["c incident"]
+}
+
+test "a group with negative extra failures isn't blamed, though a narrower one can be" {
+  with_server(() => {
+    upload_and_copy_rollout("8910,90")
+    expect ask("a", "s search y values=5") == ["s started", "s done"]
+    for name in ["x", "y"] {
+      guess = send("a", "g guess {name} region=ap")[0]
+      expect gist(guess) == "g guess no_evidence region=ap" and extra_failures_in(guess) == -410
+      expect parts_in(send("a", "g guess {name} region=ap region=eu")[0])
+        == ["region=ap no_evidence", "region=eu no_evidence"]
+    }
+
+    found = search_finds(["worse region=ap|eu version=1"], "values=5")[0]
+    expect field(found, "credited") == figures("18000/2000", "1000/1000", 800)
+  })
+}
+
+test "it is if its new traffic doesn't make up for the rest" {
+  with_server(() => {
+    upload_and_copy_rollout("8100,900")
+    lines = send("a", "s search y values=5")
+    expect lines.map(line => gist(line)) == ["s started", "s finding worse region=ap|eu", "s done"]
+    expect field(lines[1], "credited").starts_with(
+      `{"normal":{"successes":18000,"failures":2000},"troubled":{"successes":17200,"failures":2800},"extra_failures":800,`
+    )
+  })
+}
+
 // The rest of this file checks every reply to generated calls against a plain list of the rows. It
 // covers what the proofs leave out: the CSV, the words of a request, the JSON and the order of
 // calls.
