@@ -77,6 +77,11 @@ pub spec fn matches_rows(shown: Figures, about: Incident, labels: Names, earlier
   }
 }
 
+// **No blame without harm.** Says that a verdict only blames figures that show extra failures.
+spec fn Figures.allow(self, verdict: Verdict) -> Bool {
+  if verdict is :worse | :new { @extra_failures > 0 }
+}
+
 fn figures(tally: Tally) -> Figures {
   claim shows(result, tally)
   claim -result.troubled.successes <= result.extra_failures <= result.troubled.failures
@@ -112,6 +117,7 @@ spec fn Part.is_true_to(self, own: [Cell], standard: Standard) -> Bool {
 
   (every measure: Measure { @figures.count(measure) == count_in(own, measure) })
     and (@verdict is not :worse | :new or size >= standard.min_size)
+    and @figures.allow(@verdict)
     and incident.bear_out(own, @verdict, standard.bar)
 }
 
@@ -252,6 +258,7 @@ pub spec fn answers(shown: Guess, about: Incident, labels: [Label]) -> Bool {
   about.spells(shown.labels, labels)
     and matches_rows(shown.matched, about, shown.labels, [])
     and (shown.verdict is not :worse | :new or size >= about.standard.min_size)
+    and shown.matched.allow(shown.verdict)
     and incident.bear_out(matched, shown.verdict, about.standard.bar)
     and divides(shown.parts, shown.matched, about, shown.labels, matched)
     and if shown.verdict is :worse {
@@ -295,6 +302,7 @@ pub spec fn reports(shown: Found, found: Finding, before: Ledger) -> Bool {
     and shown.rank == before.entries.count(entry => entry.reason is :finding) + 1
     and shown.verdict == found.verdict
     and shows(shown.credited, found.credited)
+    and shown.credited.allow(shown.verdict)
     and matches_rows(shown.matched, before.about, shown.labels, [])
     and matches_rows(shown.credited, before.about, shown.labels, before.entries)
     and divides(shown.parts, shown.credited, before.about, shown.labels, found.cells)

@@ -82,6 +82,20 @@ pub fn spelled(about: Incident, labels: [Label]) -> List<Text> {
   about.spell(labels).values().map(choice => values_of(choice).join("|"))
 }
 
+// Every combination of labels, including those that match nothing.
+pub fn all_combinations(about: Incident) -> List<List<Label>> {
+  var combinations: List<List<Label>> = [[]]
+  for attribute, column in about.attributes {
+    for labels in copy combinations {
+      for value in 0..column.values.size {
+        combinations.push(labels + [Label { attribute, value: u32(value) }])
+      }
+    }
+  }
+
+  combinations
+}
+
 pub fn plain_counts(traffic: [Traffic]) -> Periods {
   Periods {
     normal: add_loads(traffic.map(it => it.normal)),

@@ -1,7 +1,6 @@
 import ./evidence { Tally }
-import ./incident { Label }
 import ./ledger { Ledger }
-import ./samples { Traffic }
+import ./samples { Traffic, all_combinations }
 
 fn best_group(about: Frozen<Incident>, depth: Size, budget: Size = 1) -> Group? {
   var scan = Scan(about, Group(Ledger(about)), depth)
@@ -21,20 +20,6 @@ test "the best group is as wide as the outage, and no wider" {
   expect best_labels(["eu,1 1/100 50/100", "eu,2 1/100 45/100", "us,1 1/100 1/100"]) == ["eu"]
   expect best_labels(["eu,1 1/100 50/100", "eu,2 1/100 45/100", "us,1 1/100 55/100"]) == []
   expect best_labels(["eu,1 1/100 2/100", "us,1 1/100 1/100"]) is none
-}
-
-// Every combination of labels, including those that match nothing.
-fn all_combinations(about: Incident) -> List<List<Label>> {
-  var combinations: List<List<Label>> = [[]]
-  for attribute, column in about.attributes {
-    for labels in copy combinations {
-      for value in 0..column.values.size {
-        combinations.push(labels + [Label { attribute, value: u32(value) }])
-      }
-    }
-  }
-
-  combinations
 }
 
 fn plain_score(tally: Tally, label_count: Int) -> F64 {

@@ -214,6 +214,38 @@ test "findings match the uploaded rows, share none, and are large enough" (
   expect findings.is_empty() and search.book.open_tally([]).counts == plain_counts(left)
 }
 
+// Every cell fails at rates of its own, and up to half have just one period.
+fn any_rates(edit rng: random.Rng) -> Frozen<Incident> {
+  var rows: List<Text> = ["0,0,0 1/100 1/100"]
+  one_sided = 0.5 * rng.float()
+  for _ in 0..rng.between(3, 15) {
+    shares = List.filled_by(2, _ => {
+      requests = if rng.chance(one_sided) { 0 } else { [5, 60, 300, 9_000][rng.below(4)] }
+      "{requests * rng.below(100) / 100}/{requests}"
+    })
+
+    rows.push("{rng.below(3)},{rng.below(3)},{rng.below(3)} {shares.join(" ")}")
+  }
+
+  samples.from_rows("a,b,c", rows.map(row => row[..]))
+}
+
+test "a search leaves no group within its depth that could still be blamed" {
+  set_time_limit(120s)
+  (depth, values) = (each(1, 2, 3), each(1, 5))
+  for seed in 0..300 {
+    var rng = random.new(seed)
+    original = any_rates(edit rng)
+    for about in [original, Frozen.of(original.without(["c"]))] {
+      var search = Search(about, depth, values)
+      _ = run(edit search)
+      for labels in samples.all_combinations(about).filter(it => it.size <= depth) {
+        expect not about.standard.judge(search.book.open_tally(labels)).blames()
+      }
+    }
+  }
+}
+
 test "an exclusion at any step is as good as one just after the last finding" (
   traffic: List<Traffic>,
   steps: u8,
