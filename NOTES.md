@@ -25,6 +25,9 @@
 11. A copy's successes and failures are exactly the sums of the uploaded rows that have the labels shown.
 12. Making or dropping a copy changes no answer about another incident, or from a search in progress.
 13. A change of mix alone adds no extra failures on average, however thin the cells are.
+14. No guess, finding or part is `worse` or `new` unless its extra failures are above zero.
+15. When a search is done, no group within its depth, with one value for each of its attributes, could
+    still be blamed for the requests that it left unexplained.
 
 These hold with lists too, and a part's verdict keeps the same rules as a guess's. They also hold in a
 copy, where the mix and what's known well still go by all the attributes that were uploaded.
@@ -63,6 +66,7 @@ copy, where the mix and what's known well still go by all the attributes that we
 - Where a group of three labels was fragile, but not clearly so, a surge of it can show too many
   extra failures.
 - A group's extra failures are never shown as more than its failures, or less than minus its successes.
+  Blame goes by the whole number that's shown, so under half a failure counts as none.
 - A guess looks at the whole incident, whatever a search has found or excluded.
 - An exclusion doesn't take back a finding that was already sent.
 - Labels match exactly, and one that no row has is refused. A value may be empty.

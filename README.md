@@ -73,6 +73,11 @@ on average. A shift within a cell, by some attribute that you didn't upload, can
 | `no_evidence` | Any rise could be chance. |
 | `too_small` | The group is below the minimum size. |
 
+**A group is `worse` or `new` only if its extra failures are above zero.** That goes for a guess by all
+that it matches, a finding by what it's credited with, and a part by its share. So a region where one
+version broke isn't blamed if a better version more than made up for it, though that version in that
+region can be.
+
 A finding is `worse` or `new`. Its `matched` has all requests with its labels, and its `credited`
 only those that nothing earlier took, so add up `credited` in a postmortem. It's judged by those
 alone, which is what drops a restatement. One with no labels means "everything else". `done` and
@@ -163,7 +168,7 @@ of those groups always did, and if it really fails far more, it's blamed as a gr
 about that rate,** unless its own past stands out above them. Where they disagree, the upload can't
 settle it, and **the estimate can be far off,** either way. It then adds up what each of the cell's
 labels seems to do. So three labels that failed 5%, 10% and 15%, where other traffic failed 1%, are
-expected to fail 28% together.
+expected to fail 28% together, and an outage there that fails 25% isn't blamed.
 
 **A group isn't `new` if it had at least 100 normal requests of its own, and they already failed about
 as often.** That means that its odds of failing no more than doubled, and that any rise could be luck,
@@ -223,6 +228,8 @@ counts" are the successes and failures of the two periods. Extra failures aren't
 **Blame.** A finding is judged by the cells that it's credited with, and a guess by all that it matches.
 A part is judged by its own share of those.
 - A group below the minimum size is never called `worse` or `new`.
+- Nor is a guess, a finding or a part, unless the extra failures that it shows are above zero. For a
+  finding, those are in `credited`.
 - A group is `worse` only if its cells, each compared with its own normal period, together have clearly
   more failures than an unchanged rate would give them. The margin is at least about two failures, and
   over 2.4 standard deviations. Only a thin cell can be left out of the sum. A group whose cells all
@@ -232,7 +239,8 @@ A part is judged by its own share of those.
   normal requests. So a group is never `new` if each of its thin cells is within that.
 - A group that had at least 100 normal requests, and whose own failure rate didn't rise, is never `new`.
 - A group's own past can't save it from being `new` if it had under 100 normal requests, or if its odds
-  of failing more than doubled. That a guess or a search then reports it is only tested.
+  of failing more than doubled, so long as it has extra failures. That a guess or a search then reports
+  it is only tested.
 
 So a change of mix alone never makes a group `worse`, but **it can still make one `new`,** within the
 limits under "When cells are thin".
@@ -263,6 +271,8 @@ If any of those were false, the server would end that connection and not give a 
   blamed nobody would keep the rules on blame. So would one that blamed a wide group for an outage in
   part of it: narrowing a finding to the requests that were hit is only tested, and so is choosing the
   small groups to set aside.
+- That a search leaves no group within its depth, with one value for each attribute, that could still be
+  blamed for the `unexplained` requests. A test tries every group of drawn uploads.
 - The other rules for what a search lists, and that it lists all it can. A test checks drawn outages
   against a slow, plain reading of them.
 - The order of `parts`, and that each value has just one.

@@ -5,7 +5,7 @@ import format { Flat }
 import json { Json }
 import ./choice { Names, has_list }
 import ./counts { Counts, Measure }
-import ./evidence { Estimate, Standard, Tally, Verdict, one_failure }
+import ./evidence { Estimate, Standard, Tally, Verdict, whole_failures }
 import ./incident { AttributeNumber, Cell, Filter, Incident, Label, count_in, has_labels }
 import ./ledger {
   Entry, Finding, Ledger, a_share_is_its_rows, count_rows, records, share, taken_as,
@@ -83,7 +83,7 @@ spec fn Figures.allow(self, verdict: Verdict) -> Bool {
 }
 
 fn figures(tally: Tally) -> Figures {
-  claim shows(result, tally)
+  claim shows(result, tally) and result.extra_failures == tally.extra_failures()
   claim -result.troubled.successes <= result.extra_failures <= result.troubled.failures
 
   Estimate { new: new_extra, new_traffic, .. } = tally.estimate
@@ -95,15 +95,9 @@ fn figures(tally: Tally) -> Figures {
   Figures {
     normal: tally.counts.normal,
     troubled: tally.counts.troubled,
-    extra_failures: whole_failures(tally.extra(), tally.counts.troubled),
+    extra_failures: tally.extra_failures(),
     new_traffic: if new.requests > 0 { new } else { none },
   }
-}
-
-// A small group's estimate can be more than is possible. It's limited only here, since limiting
-// each cell's would make their sum lean.
-fn whole_failures(millionths: Int, among: Counts) -> Int {
-  (millionths + one_failure / 2).floor_div(one_failure).clamp(-among.successes, among.failures)
 }
 
 // The cells that have this value for the attribute at this position.

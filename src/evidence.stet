@@ -236,6 +236,15 @@ pub fn Tally.size(self) -> Int { @counts.troubled.requests() }
 
 pub fn Tally.extra(self) -> Int { @estimate.known + @estimate.new }
 
+// The same in whole failures, as they're shown.
+pub fn Tally.extra_failures(self) -> Int { whole_failures(@extra(), @counts.troubled) }
+
+// A small group's estimate can be more than is possible. It's limited only here, since limiting
+// each cell's would make their sum lean.
+pub fn whole_failures(millionths: Int, among: Counts) -> Int {
+  (millionths + one_failure / 2).floor_div(one_failure).clamp(-among.successes, among.failures)
+}
+
 // Peers can miss what made traffic fragile, so a group's own past overrules them.
 fn Tally.is_new(self, bar: Bar) -> Bool { @new.is_clear(bar) and not fails_as_before(@counts, bar) }
 
@@ -248,11 +257,14 @@ fn fails_as_before(counts: Periods, bar: Bar) -> Bool {
     and not compare(counts).is_clear(bar)
 }
 
-// Whether it would be blamed at this bar, if its size didn't matter.
-pub fn Tally.shows_harm(self, bar: Bar) -> Bool { @compared.is_clear(bar) or @is_new(bar) }
+fn Tally.shows_a_rise(self, bar: Bar) -> Bool { @compared.is_clear(bar) or @is_new(bar) }
+
+// Whether it would be blamed at this bar, if its size didn't matter. A rise in some of its cells
+// isn't enough, if the others make up for it.
+pub fn Tally.shows_harm(self, bar: Bar) -> Bool { @shows_a_rise(bar) and @extra_failures() > 0 }
 
 // Whether it shows a rise even by the easiest test, for a group that's the only one tried.
-pub fn Tally.hints_at_harm(self) -> Bool { @shows_harm(single_test_bar) }
+pub fn Tally.hints_at_harm(self) -> Bool { @shows_a_rise(single_test_bar) }
 
 // What it takes to be blamed.
 pub data Standard { min_size: Size, bar: Bar }
@@ -270,6 +282,7 @@ pub fn Standard.judge(self, tally: Tally) -> Verdict {
   spec size = tally.counts.troubled.successes + tally.counts.troubled.failures
 
   claim (result is :too_small) == (size < @min_size)
+  claim if result.blames() { tally.extra_failures() > 0 }
   claim if result is :worse { tally.compared.extra > 0 }
   claim if result is :new { tally.new.extra > 0 }
   claim if result is :worse {
@@ -287,13 +300,15 @@ pub fn Standard.judge(self, tally: Tally) -> Verdict {
   spec before = tally.counts.normal
   spec now = tally.counts.troubled
   claim if size >= @min_size and tally.new.is_clear(@bar) and not result.blames() {
-    before.successes + before.failures >= 100
-      and now.failures * before.successes <= 2 * before.failures * now.successes
+    tally.extra_failures() <= 0
+      or (before.successes + before.failures >= 100
+        and now.failures * before.successes <= 2 * before.failures * now.successes)
   }
 
   if tally.size() < @min_size { return :too_small }
-  if tally.compared.is_clear(@bar) { return :worse }
-  if tally.is_new(@bar) { return :new }
+  if tally.shows_harm(@bar) {
+    return if tally.compared.is_clear(@bar) { :worse } else { :new }
+  }
 
   apparent = compare(tally.counts)
   if apparent.is_clear(@bar) and tally.extra() < apparent.extra / 2 { :mix } else { :no_evidence }

@@ -33,7 +33,7 @@ test "the largest counts don't overflow" {
 
   counts = Periods { troubled: Counts { failures: 2 * half - 1 } }
   new = compare_with_peers(counts, Counts { successes: 1 })
-  expect standard.judge(Tally { counts, new }) == :new
+  expect standard.judge(Tally { counts, new, estimate: Estimate { new: new.extra } }) == :new
 }
 
 expect cell((10, 1_000), (70, 2_000)).extra() == 50 * one_failure
@@ -73,7 +73,8 @@ test "a rise that its peers show is new, unless the group's own past is proof en
 fn judge_thin(normal: (Int, Int), troubled: (Int, Int)) -> Verdict {
   thin = Periods { troubled: Counts { failures: 50 } }
   new = compare_with_peers(thin, Counts { successes: 9_900, failures: 100 })
-  standard.judge(Tally { counts: cell(normal, troubled).counts, new })
+  estimate = Estimate { new: new.extra }
+  standard.judge(Tally { counts: cell(normal, troubled).counts, new, estimate })
 }
 
 test "a group's own past excuses it from a hundred normal requests on" {
@@ -91,4 +92,10 @@ test "it excuses a rise that could be luck, up to twice the odds" {
 test "it doesn't excuse a smaller rise that's beyond luck" {
   expect judge_thin((1_000, 100_000), (1_100, 100_000)) == :no_evidence
   expect judge_thin((1_000, 100_000), (1_500, 100_000)) == :new
+}
+
+test "a group is blamed only if its extra failures round to at least one" {
+  (extra, verdict) = each((500_000, Verdict.worse), (499_999, :mix), (-one_failure, :mix))
+  broken = cell((10, 1_000), (500, 1_000))
+  expect standard.judge(Tally { ..broken, estimate: Estimate { known: extra } }) == verdict
 }

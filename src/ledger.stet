@@ -197,6 +197,7 @@ pub spec fn records(book: Ledger, before: Ledger, found: Finding) -> Bool {
     and count_in(credited, :troubled_successes) + count_in(credited, :troubled_failures)
       >= before.about.standard.min_size
     and found.verdict is :worse | :new
+    and found.credited.extra_failures() > 0
     and bear_out(credited, found.verdict, before.about.standard.bar)
     // **Not the mix.** Some exact kind of request in the group really fails more than it did.
     and if found.verdict is :worse {
