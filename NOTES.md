@@ -1,12 +1,7 @@
 # Notes
 
 ## Open questions
-- **Should a copy ever answer as a CSV without that column would, where that breaks rule 3?** Such an
-  upload can't see a change of mix in the missing column. Without `device`, example/checkout.csv calls
-  `ap` `worse`, though its kiosks only got busier. Today the rule wins: a copy still compares each
-  uploaded cell with its own past, and says `mix`. The price is that an outage on hosts that the normal
-  period barely saw can stay `new`, or be missed, in a copy without `host`, where such an upload would
-  call their region `worse`.
+None.
 
 ## What must always hold
 1. The counts that I'm shown are exactly those in my upload.

@@ -142,6 +142,11 @@ saw is still `new`. A group has the same figures as in the original, and usually
 fewer groups to try, the test of chance is a little easier. Wherever this page speaks of cells and their
 peers, it means those that were uploaded.
 
+The price is that a copy can miss an outage that such an upload would find. If a region's hosts were all
+replaced, no cell has both periods, so the region can't be `worse`, even in a copy without `host`. It's
+`new` if it fails at over twice the odds of its peers, and a rise from 20% to 33% is `no_evidence`. If you
+know that the new hosts serve the same traffic as the old, upload the CSV again without that column.
+
 ### When small groups broke
 A search doesn't blame a wide group for a few slices of it that are below the minimum size, such as
 two small customers in a region. It counts them under `too_small`, doesn't name them, and carries on.
