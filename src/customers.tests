@@ -1,4 +1,4 @@
-// Drawn outages of a few small customers, among 800. Each customer has one region and one plan.
+// Drawn outages of a few small customers.
 import random
 import ./incident { Cell, Incident }
 import ./samples { draw_share }
@@ -10,7 +10,8 @@ pub data Customers { about: Frozen<Incident>, broken: Int, column: Size }
 
 pub fn Customers.hits(self, cell: Cell) -> Bool { cell.values[@column] < @broken }
 
-// Unless `is_noisy`, the other customers have the same counts in both periods.
+// Has 800 customers, each with one region and one plan. Unless `is_noisy`, those that didn't break
+// have the same counts in both periods.
 pub fn draw(edit rng: random.Rng, broken: Int, is_noisy: Bool) -> Customers {
   column: Size = rng.below(3)
   (regions, plans, usual_rate) = (rng.between(1, 6), rng.between(1, 3), 0.003 * rng.float())
@@ -32,4 +33,25 @@ pub fn draw(edit rng: random.Rng, broken: Int, is_noisy: Bool) -> Customers {
   }
 
   Customers { about: samples.from_rows("a,b,c", rows.map(row => row[..])), broken, column }
+}
+
+// Has 4,000 customers that are all small. They have so many labels that some group of three picks
+// out each one with just a few others.
+pub fn draw_scattered(edit rng: random.Rng, broken: Int) -> Customers {
+  column: Size = rng.below(8)
+  var rows = List<Text>()
+  for customer in 0..4_000 {
+    var values = [4, 5, 3, 6, 10, 20, 30].map(count => "{rng.below(count)}")
+    values.insert(column, "c{customer}")
+    requests = rng.between(60, 99)
+    (normal, usual) = (draw_share(edit rng, 0.01, requests), draw_share(edit rng, 0.01, requests))
+    troubled = if customer < broken { "{requests}/{requests}" } else { usual }
+    rows.push("{values.join(",")} {normal} {troubled}")
+  }
+
+  Customers {
+    about: samples.from_rows("a,b,c,d,e,f,g,h", rows.map(row => row[..])),
+    broken,
+    column,
+  }
 }

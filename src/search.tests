@@ -190,6 +190,23 @@ test "among noisy customers, a group is blamed only if luck gave it a fifth of i
   expect blamed.size <= 4
 }
 
+// How many steps of the same small size a search takes.
+fn steps_for(seed: Int, broken: Int, depth: Size) -> Int {
+  var rng = random.new(seed)
+  var search = Search(customers.draw_scattered(edit rng, broken).about, depth), steps = 0
+  while search.step(200) is not :finished { steps += 1 }
+  steps
+}
+
+test "however many small customers broke, a search does at most five times the work" {
+  set_time_limit(120s)
+  (seed, depth) = each((0, 3), (1, 3), (2, 4))
+  usual = steps_for(seed, 0, depth)
+  for broken in [1, 3, 10, 20, 40, 100, 300, 1_000] {
+    expect steps_for(seed, broken, depth) <= 5 * usual
+  }
+}
+
 test "findings match the uploaded rows, share none, and are large enough" (
   traffic: List<Traffic>,
   min_size: u8,
