@@ -73,6 +73,6 @@ copy, where the mix and what's known well still go by all the attributes that we
   quote, or an upload of too many bytes. It's also closed after an idle hour, after a minute's silence
   or ten minutes in all within a request, or if it uses 2 GiB. Sixteen searches of the largest upload
   can use that much, if its attributes have 100,000 values each. So can about fourteen that each build a
-  list from 250,000 values.
+  list from 250,000 values. A search that's working through small groups holds up to 50 MB more.
 - A connection's searches wait while it uploads or copies, and end when it does. A client that only
   closes its sending side still gets their findings.

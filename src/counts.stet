@@ -13,6 +13,10 @@ pub fn Counts.plus(self, other: Counts) -> Counts {
   Counts { successes: @successes + other.successes, failures: @failures + other.failures }
 }
 
+pub fn Counts.minus(self, share: Counts) -> Counts {
+  Counts { successes: @successes - share.successes, failures: @failures - share.failures }
+}
+
 // Whether the failure rate is higher than the other's. It's false if either has no requests.
 pub fn Counts.fails_more_than(self, other: Counts) -> Bool {
   i128(@failures) * other.requests() > i128(other.failures) * @requests()
@@ -23,6 +27,10 @@ pub data Periods { normal: Counts = Counts {}, troubled: Counts = Counts {} }
 
 pub fn Periods.plus(self, other: Periods) -> Periods {
   Periods { normal: @normal.plus(other.normal), troubled: @troubled.plus(other.troubled) }
+}
+
+pub fn Periods.minus(self, share: Periods) -> Periods {
+  Periods { normal: @normal.minus(share.normal), troubled: @troubled.minus(share.troubled) }
 }
 
 // Names one of the four exact counts, so that a claim can be about them all.

@@ -43,6 +43,14 @@ pub fn Evidence.plus(self, other: Evidence) -> Evidence {
   }
 }
 
+fn Evidence.minus(self, share: Evidence) -> Evidence {
+  Evidence {
+    extra: @extra - share.extra,
+    surplus: @surplus - share.surplus,
+    variance: @variance - share.variance,
+  }
+}
+
 // Says that chance would give this surplus with a probability under e^-bar, and under one time in
 // twenty whatever the bar. That takes about two failures, and over 2.4 standard deviations. 5.99 is
 // twice ln 20.
@@ -215,6 +223,14 @@ fn Estimate.plus(self, other: Estimate) -> Estimate {
   }
 }
 
+fn Estimate.minus(self, share: Estimate) -> Estimate {
+  Estimate {
+    known: @known - share.known,
+    new: @new - share.new,
+    new_traffic: @new_traffic.minus(share.new_traffic),
+  }
+}
+
 // All that's known about a cell, or a group of them.
 pub data Tally {
   counts: Periods = Periods {},
@@ -229,6 +245,14 @@ pub fn Tally.add(edit self, other: Tally) {
   @compared = @compared.plus(other.compared)
   @new = @new.plus(other.new)
   @estimate = @estimate.plus(other.estimate)
+}
+
+// Takes out a tally that was added.
+pub fn Tally.subtract(edit self, share: Tally) {
+  @counts = @counts.minus(share.counts)
+  @compared = @compared.minus(share.compared)
+  @new = @new.minus(share.new)
+  @estimate = @estimate.minus(share.estimate)
 }
 
 // A group's size is its requests in the troubled period.

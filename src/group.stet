@@ -13,11 +13,11 @@ pub type Group {
   cell_scores: F64 = 0,
 }
 
-// The group of all open cells.
-pub fn Group.new(book: Ledger) -> Group {
-  var group = Group { labels: [] }
+// The group of all open cells that have these labels.
+pub fn Group.new(book: Ledger, labels: [Label] = []) -> Group {
+  var group = Group { labels }
   for at, cell in book.about.cells {
-    if book.is_open[at] { group.add(u32(at), cell) }
+    if book.is_open[at] and cell.has(labels) { group.add(u32(at), cell) }
   }
 
   group
@@ -90,8 +90,15 @@ pub fn severity(tally: Tally) -> F64 {
 // ones that weren't.
 fn fit(tally: Tally) -> F64 { harm(tally) * severity(tally) }
 
-pub fn Group.score(self) -> F64 { fit(@tally) * label_discount.powi(@labels.size) }
+pub fn score_of(tally: Tally, label_count: Size) -> F64 {
+  fit(tally) * label_discount.powi(label_count)
+}
+
+pub fn Group.score(self) -> F64 { score_of(@tally, @labels.size) }
 
 // No group with more labels can score above this. By the Cauchy-Schwarz inequality, cells never fit
 // better together than they do apart.
 pub fn Group.ceiling(self) -> F64 { @cell_scores * label_discount.powi(@labels.size + 1) }
+
+// For the same reason, the group itself can't score above this, whichever of its cells are taken.
+pub fn Group.potential(self) -> F64 { @cell_scores * label_discount.powi(@labels.size) }

@@ -2,19 +2,26 @@
 // failures, and scans what's left, until nothing there can be blamed.
 import ./evidence { Tally }
 import ./group { Group }
-import ./incident { Incident, Label, adds_up }
+import ./incident { Cell, Incident, Label, adds_up }
 import ./ledger { Entry, Finding, Ledger, records, share }
 import ./review { Review }
 import ./scan { Scan }
+import ./shortlist { Shortlist, are_few }
 import ./widening { Widening }
 
-type Stage = starting | scanning(Scan) | reviewing(Review) | widening(Widening)
+type Stage =
+  | starting
+  | scanning(Scan)
+  | reviewing(Review)
+  | widening(Widening)
+  | updating(List<Cell>)  // These were just taken, and the shortlist still counts them.
 
 pub type Search {
   pub readonly book: Ledger,
   depth: Size,
   max_values: Size,
   stage: Stage = :starting,
+  shortlist: Shortlist = Shortlist.unused(),  // From the last scan.
 }
   // A search never forgets a finding or an exclusion.
   claim every method { @book.follows(old @book) }
@@ -43,7 +50,10 @@ pub fn Search.step(edit self, budget: Size) -> Progress {
     :starting => @stage = :scanning(Scan(@book.about, Group(@book), @depth))
     :scanning(scan) => {
       scan.advance(@book.about, budget)
-      if scan.is_finished() {
+      if scan.needs_shortlist(@book.about) {
+        @stage = :scanning(Scan(@book.about, Group(@book), @depth, Shortlist()))
+      } else if scan.is_finished() {
+        swap(edit @shortlist, edit scan.shortlist)
         @stage = :reviewing(Review(@book.about, scan.best else return :finished, @depth))
       }
     }
@@ -51,13 +61,20 @@ pub fn Search.step(edit self, budget: Size) -> Progress {
       :narrow_to(slice) => @stage = :reviewing(Review(@book.about, slice, @depth))
       :set_aside(slices) => {
         @book.set_aside(slices)
-        @stage = :starting
+        taken = look.best.members.filter(at => not @book.is_open[Int(at)])
+        @go_on_without(taken.map(at => @book.about.cells[Int(at)]))
       }
       :blame if @max_values == 1 => return :found(@blame(look.best.labels))
       :blame => @stage = :widening(Widening(@book, look.best, @depth, @max_values))
     }
     :widening(wider) => {
       if wider.advance(@book.about, budget) is some(labels) { return :found(@blame(labels)) }
+    }
+    :updating(taken) if not taken.is_empty() => @shortlist.take_out(@book.about, edit taken, budget)
+    :updating(_) => if @shortlist.best(@book.about.standard) is some(labels) {
+      @stage = :reviewing(Review(@book.about, Group(@book, labels), @depth))
+    } else {
+      @start_over()
     }
   }
 
@@ -67,8 +84,18 @@ pub fn Search.step(edit self, budget: Size) -> Progress {
 fn Search.blame(edit self, labels: [Label]) -> Finding {
   claim records(@book, old @book, result)
 
+  found = @book.blame(labels) else panic("the ledger judges a group as the search does")
+  @go_on_without(found.cells)
+  found
+}
+
+fn Search.go_on_without(edit self, taken: [Cell]) {
+  if are_few(taken.size, @book.about) { @stage = :updating(taken) } else { @start_over() }
+}
+
+fn Search.start_over(edit self) {
   @stage = :starting
-  @book.blame(labels) else panic("the ledger judges a group as the search does")
+  @shortlist = Shortlist.unused()
 }
 
 // Keeps a known cause out of all later findings, and returns what that took from the search.
@@ -79,6 +106,6 @@ pub fn Search.exclude(edit self, labels: [Label]) -> Tally {
   )
   claim adds_up(result, share(@book.about.cells, old @book.entries, labels))
 
-  @stage = :starting  // The work so far counted the cells that are being excluded.
+  @start_over()  // The work so far counted the cells that are being excluded.
   @book.exclude(labels)
 }
