@@ -37,6 +37,8 @@ copy, where the mix and what's known well still go by all the attributes that we
   search's depth, or are each too small to blame and aren't set aside.
 - It's also narrowed if half its extra failures come from other slices that show no rise of their own.
   Those stay `unexplained`. A guess is never narrowed, so one part of a group can make it `worse`.
+- It isn't narrowed by labels whose slices differ only as luck would have them, if four fifths of its
+  extra failures are in a thousand or more cells that would each be blamed but for their size.
 - Before several small slices are set aside, any narrower group that can be blamed, and was hit at
   least half as hard as they were, is named. So racks that are made of small hosts are still findings.
 - A member can add a value to several lists at once. So broken hosts that each serve one region can

@@ -58,7 +58,8 @@ A refused call gets an `error`, with a `message` and a `code`: `bad_request`, `b
 connection, and 1,000 incidents, counting copies. At the largest size, an upload takes up to ten seconds
 or so, as does each finding of a search, and a guess during it takes up to a tenth of a second. A finding
 that lists over 100,000 values can hold it up for a few tenths, as it's sent. All searches share one core.
-A copy takes under a second, and up to as much memory as its original.
+Small customers that broke, however many, make a search of 250,000 of them take up to about three times
+as long as with none. A copy takes under a second, and up to as much memory as its original.
 
 ## Reading the answers
 Successes and failures are exact. `extra_failures` is an estimate, of how many more requests failed

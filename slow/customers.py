@@ -57,7 +57,7 @@ with running_server():
         assert done["too_small"]["troubled"] == {"successes": 0, "failures": broken * REQUESTS}, done
 
     # Here some of them make up groups that are named, or are too many to set aside.
-    for broken in [300, 500, 10_000, 25_000, MAX_CELLS]:
+    for broken in [300, 500, 10_000, 25_500, 60_000, MAX_CELLS]:
         done, _ = search(customers, broken, 5 * usual)
         failures = sum(done[share]["troubled"]["failures"] for share in ["explained", "too_small"])
         assert failures >= broken * REQUESTS, done

@@ -102,3 +102,14 @@ pub fn Group.ceiling(self) -> F64 { @cell_scores * label_discount.powi(@labels.s
 
 // For the same reason, the group itself can't score above this, whichever of its cells are taken.
 pub fn Group.potential(self) -> F64 { @cell_scores * label_discount.powi(@labels.size) }
+
+// Whether the slices differ no more than they would if the group's cells were dealt out to them at
+// random. This is an analysis of variance, with Laurent and Massart's bound for a chance of e^-10.
+// It takes a hundred more cells than slices to tell.
+pub fn Group.is_evenly_hit(self, slices: [Group]) -> Bool {
+  by_slices = slices.sum(slice => fit(slice.tally))
+  (between, within) = (by_slices - fit(@tally), @cell_scores - by_slices)
+  (freedom, spare_cells) = (F64(slices.size - 1), F64(@members.size - slices.size))
+  spare_cells >= 100
+    and between <= within / spare_cells * (freedom + 2 * (10 * freedom).sqrt() + 20)
+}

@@ -12,6 +12,9 @@ import ./ledger { Slices }
 const sizable = 0.1
 const nearly_all = 0.8
 
+// With fewer broken cells than this, it's hard to tell a real pattern among them from luck.
+const a_great_many = 1_000
+
 pub type Advice = blame | narrow_to(Group) | set_aside(Slices)
 
 // Slices that are each below the minimum size, and together have nearly all of a group's harm.
@@ -78,12 +81,32 @@ fn Review.look_at(edit self, about: Incident, slices: [Group]) {
   if @culprits is not none { return @offer(about, slices) }
 
   whole = @best.tally
+  @newcomers.append(slices.filter(slice => is_what_is_new(about, slice.tally, whole)))
+  if @differ_by_luck(about, slices) { return }
+
   if sets_outage_apart(about, slices, whole) { @offer(about, slices) }
   @harder_hit.append(slices.filter(slice => {
     harm(slice.tally) >= sizable * harm(whole) and is_harder_hit(about, slice.tally, whole)
   }))
+}
 
-  @newcomers.append(slices.filter(slice => is_what_is_new(about, slice.tally, whole)))
+// Where a great many small customers broke at random, luck spares some groups and hits others hard.
+// Narrowing to those would name one after another, and none is a cause.
+fn Review.differ_by_luck(self, about: Incident, slices: [Group]) -> Bool {
+  if @culprits is not none or not @best.is_evenly_hit(slices) { return false }
+  var small = Tally {}, count = 0
+  for at in @best.members {
+    cell = about.cells[Int(at)].tally
+    if not only_size_excuses(about, cell) { continue }
+    small.add(cell)
+    count += 1
+  }
+
+  count >= a_great_many and harm(small) >= nearly_all * harm(@best.tally)
+}
+
+fn only_size_excuses(about: Incident, tally: Tally) -> Bool {
+  tally.size() < about.standard.min_size and tally.shows_harm(about.standard.bar)
 }
 
 fn Review.look_at_pair(
@@ -97,9 +120,12 @@ fn Review.look_at_pair(
   if not sets_outage_apart(about, by_both, @best.tally) { return }
 
   // Where several hosts and several endpoints broke, each is a cause, and not each pair.
-  by_one = by_first + @best.split(about.cells, second)
-  @offer(about, by_one.filter(slice => is_harder_hit(about, slice.tally, @best.tally)))
-  @offer(about, by_both)
+  for by_one in [by_first, @best.split(about.cells, second)] {
+    if @differ_by_luck(about, by_one) { continue }
+    @offer(about, by_one.filter(slice => is_harder_hit(about, slice.tally, @best.tally)))
+  }
+
+  if not @differ_by_luck(about, by_both) { @offer(about, by_both) }
 }
 
 // Keeps the best of the slices that set the outage apart. One that was hit under half as hard as
@@ -153,7 +179,7 @@ fn several_culprits(
 ) -> Culprits? {
   var values = Set<u32>(), small = Tally {}, rest = Tally {}
   for slice in slices {
-    if slice.tally.size() < about.standard.min_size and slice.tally.shows_harm(about.standard.bar) {
+    if only_size_excuses(about, slice.tally) {
       values.add(slice.last_value())
       small.add(slice.tally)
     } else {

@@ -198,13 +198,30 @@ fn steps_for(seed: Int, broken: Int, depth: Size) -> Int {
   steps
 }
 
-test "however many small customers broke, a search does at most five times the work" {
+test "a few broken small customers, or a great many, make at most five times the work" {
   set_time_limit(120s)
   (seed, depth) = each((0, 3), (1, 3), (2, 4))
   usual = steps_for(seed, 0, depth)
   for broken in [1, 3, 10, 20, 40, 100, 300, 1_000] {
     expect steps_for(seed, broken, depth) <= 5 * usual
   }
+}
+
+test "a thousand that broke at random are one wide finding, and no lucky group is named" {
+  set_time_limit(120s)
+  var rng = random.new(each(0..3))
+  about = customers.draw_scattered(edit rng, each(1_000, 1_500, 2_500)).about
+  expect findings_in(about).map(found => found.labels.size) == [0]
+}
+
+test "but their hosts are named, if only some hosts had any that broke" {
+  // Each host has a hundred customers. Sixty break on each of the first twenty hosts.
+  rows = List.filled_by(3_000, at => {
+    "{at / 100},c{at} 0/60 {if at < 2_000 and at % 100 < 60 { 60 } else { 0 }}/60"
+  })
+
+  expect explain("host,customer", rows.map(row => row[..]))
+    == List.filled_by(20, host => "worse {host}")
 }
 
 test "findings match the uploaded rows, share none, and are large enough" (
