@@ -95,6 +95,23 @@ test "nothing runs after a line that isn't a request, or a quoted line break" {
   })
 }
 
+// Sends the start of an upload and then nothing, and checks that it's refused after a minute.
+fn expect_refusal_after_silence(csv: Str) {
+  expect write_bytes("a", "u upload x\n{csv}", 59s).bytes().is_empty()
+  reply = write_bytes("a", "", 2s)
+  expect reply.bytes().utf8_lossy().lines().map(line => gist(line)) == ["u error bad_data"]
+  expect reply.is_closed()
+  expect_listed("[]")
+}
+
+test "an upload whose period is on its last row gets an error" {
+  with_server(() => {
+    expect_refusal_after_silence(
+      "region,period,successes,failures\neu,normal,990,10\neu,troubled,700,300.\n"
+    )
+  })
+}
+
 // Runs `scenario` on a server that has the incident `checkout`.
 fn with_checkout(scenario: fn()) {
   with_server(() => {
