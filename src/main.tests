@@ -112,6 +112,22 @@ test "an upload whose period is on its last row gets an error" {
   })
 }
 
+test "so does one that stops at any other point" {
+  csv = "region,period,successes,failures\r\n\"eu\",normal,990,10\n\neu,troubled,700,300\n."
+  with_server(() => expect_refusal_after_silence(csv[..each(0..=csv.size)]))
+}
+
+test "and one that trickles in for over ten minutes" {
+  with_server(() => {
+    var reply = write_bytes("a", "u upload x\n", 50s)
+    for _ in 0..12 {
+      if reply.bytes().is_empty() { reply = write_bytes("a", "\n", 50s) }
+    }
+
+    expect gist(reply.bytes().utf8_lossy()) == "u error bad_data" and reply.is_closed()
+  })
+}
+
 // Runs `scenario` on a server that has the incident `checkout`.
 fn with_checkout(scenario: fn()) {
   with_server(() => {

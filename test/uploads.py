@@ -46,3 +46,5 @@ with running_server():
     the_first_example_needs_no_last_line_break()
     rows = "region,period,successes,failures\neu,normal,990,10\neu,troubled,700,300"
     refuses_a_cut_off_upload(f"{rows}.\n")
+    for size in range(len(rows) + 3):
+        refuses_a_cut_off_upload(f"{rows}\n."[:size])
