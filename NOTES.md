@@ -70,6 +70,8 @@ copy, where the mix and what's known well still go by all the attributes that we
 - An upload never replaces an incident, and needs some requests in each period.
 - In a copy, `without=` names an attribute that no incident has, so it's `unknown`. A bare `without` is
   `bad_request`.
+- An upload's `.` needs its own line break. Without one it could be the start of a row that was cut
+  off, so it counts as missing.
 - Names and call ids are 1 to 64 letters, digits, `-`, `_` or `.`. Blank lines are skipped.
 - A connection is closed after a line that isn't a request or is too long, a CSV line with an open
   quote, or an upload of too many bytes. It's also closed after an idle hour, after a minute's silence

@@ -10,8 +10,8 @@ findings, while you test guesses and exclude known causes on the same connection
 In another terminal, with bash (or type the same lines into `nc`):
 
     exec 3<>/dev/tcp/127.0.0.1/7000
-    { echo 'u upload checkout'; cat example/checkout.csv; echo .
-      echo 's search checkout'; echo 'g guess checkout region=ap'; } >&3
+    { echo 'u upload checkout'; cat example/checkout.csv; echo; echo .
+      echo 'g guess checkout region=ap'; echo 's search checkout'; } >&3
     sed '/"event":"done"/q' <&3
 
 The search finds that version 2 broke in the EU, and then that Smart TVs broke too. The guess gets
@@ -51,6 +51,9 @@ A small search ends in an instant, so to steer one, give it `pause=0` or `pause=
 
 The CSV has a header, with the columns `period` (`normal` or `troubled`), `successes` and `failures`.
 Each other column is an attribute. Rows with the same values are added up, into what's called a cell.
+Blank lines are skipped, so the `echo` before the `.` above is harmless, and it ends the last row of a
+file that has no final line break. If the `.` never comes, because the client closes its sending side or
+is silent for a minute, the upload gets a `bad_data` error and the connection closes. No incident is made.
 
 A refused call gets an `error`, with a `message` and a `code`: `bad_request`, `bad_data`,
 `too_large`, `unknown`, `exists` or `full`. The limits are 64 MiB, 12 attributes, 250,000 cells and
@@ -58,8 +61,8 @@ A refused call gets an `error`, with a `message` and a `code`: `bad_request`, `b
 connection, and 1,000 incidents, counting copies. At the largest size, an upload takes up to ten seconds
 or so, as does each finding of a search, and a guess during it takes up to a tenth of a second. A finding
 that lists over 100,000 values can hold it up for a few tenths, as it's sent. All searches share one core.
-Small customers that broke, however many, make a search of 250,000 of them take up to about three times
-as long as with none. A copy takes under a second, and up to as much memory as its original.
+Among 250,000 small customers, a search takes up to three or four times as long if some broke, however
+many. A copy takes under a second, and up to as much memory as its original.
 
 ## Reading the answers
 Successes and failures are exact. `extra_failures` is an estimate, of how many more requests failed

@@ -92,7 +92,10 @@ fn respond(edit connection: listener.Connection, edit searches: Session, asked: 
 fn read_csv(edit connection: listener.Connection, call: Str) -> List<u8> {
   var bytes = List<u8>()
   loop {
-    line = connection.read_line(max_line_size)
+    line = connection.read_line(max_line_size) catch :closed | :idle {
+      lose(call, :bad_data, `the line "." that ends an upload is missing`)
+    }
+
     if line == "." { return bytes }
 
     // Otherwise a quoted value could end the upload, and have its other lines run as requests.

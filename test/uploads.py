@@ -18,16 +18,14 @@ def run_first_example(csv):
     command = ["bash", "-c", commands.replace("7000", str(PORT))]
     output = subprocess.run(command, stdout=subprocess.PIPE, timeout=20, check=True).stdout
     assert Client().ask("d drop checkout")["event"] == "ok"
-
-    # The guess may be answered before or after a finding.
-    return sorted(map(json.loads, output.splitlines()), key=lambda event: event["call"])
+    return [json.loads(line) for line in output.splitlines()]
 
 
 def the_first_example_needs_no_last_line_break():
     csv = (PROJECT / "example/checkout.csv").read_bytes()
     events = run_first_example(csv)
     kinds = [event["event"] for event in events]
-    assert kinds == ["guess", "started", "finding", "finding", "done", "incident"], events
+    assert kinds == ["incident", "guess", "started", "finding", "finding", "done"], events
     for ending in [b"\n", b"\r\n"]:
         assert run_first_example(csv.rstrip().replace(b"\n", ending)) == events
 
