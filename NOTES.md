@@ -1,7 +1,11 @@
 # Notes
 
 ## Open questions
-None.
+- **Should two broken small customers get a tiny group named, if they only share it by luck?** With 100
+  of 250,000 broken, about half of the uploads that I drew have two in one group of a few customers, with
+  three labels. Today that group is a finding, and the rest are `too_small`, since several slices are only
+  set aside if they have under a tenth of its requests. The same rule names a rack of small hosts
+  that broke.
 
 ## What must always hold
 1. The counts that I'm shown are exactly those in my upload.

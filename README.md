@@ -285,7 +285,10 @@ If any of those were false, the server would end that connection and not give a 
 - The other rules for what a search lists, and that it lists all it can. A test checks drawn outages
   against a slow, plain reading of them.
 - The order of `parts`, and that each value has just one.
-- `extra_failures`, `new_traffic` and so which thin cells are left out of `worse`, the peers that share
-  three labels or all but one, and the choice between `mix` and `no_evidence`.
+- The value of `extra_failures`, `new_traffic` and so which thin cells are left out of `worse`, the
+  peers that share three labels or all but one, and the choice between `mix` and `no_evidence`.
+- That a change of mix adds no extra failures on average, and that they're measured from the rate that a
+  thin cell's peers agree on.
+- How long a search takes. A test counts its steps, and `slow/customers.py` times the largest size.
 - Which rises of up to twice the odds are put down to luck, so that the group isn't `new`.
 - That a guess is answered during a search, and how a connection orders its replies and events.

@@ -1,5 +1,6 @@
 // One search. It scans for the best group, reviews it, adds values to it, credits it with its
-// failures, and scans what's left, until nothing there can be blamed.
+// failures, and scans what's left, until nothing there can be blamed. Where the groups are slivers,
+// a shortlist stands in for most of those scans.
 import ./evidence { Tally }
 import ./group { Group }
 import ./incident { Cell, Incident, Label, adds_up }

@@ -8,7 +8,7 @@ import ./incident { Cell, Incident, Label }
 // A full list takes about 50 MB.
 const max_groups = 250_000
 
-// The floor is kept within this many times the best score, so that a scan can still prune.
+// The floor is at least the best score divided by this, so that a scan can still prune.
 const reach = 64
 
 // `tally` is that of the cells that are still open, and `potential` is as it was in the scan.
@@ -24,8 +24,8 @@ pub fn Shortlist.unused() -> Shortlist { Shortlist { floor: F64.infinity(), room
 
 pub fn Shortlist.is_unused(self) -> Bool { @room == 0 }
 
-// A shortlist makes a scan prune less, so it's only worth having for such groups. Up to twenty
-// times the minimum size allows for a few small customers that share some labels by luck.
+// A shortlist makes a scan prune less, so it's only worth having if the best group is a sliver.
+// Twenty times the minimum size allows for a few small customers that share some labels by luck.
 pub fn is_sliver(group: Group, about: Incident) -> Bool {
   are_few(group.members.size, about) and harm(group.tally) <= 20 * F64(about.standard.min_size)
 }
@@ -38,6 +38,7 @@ pub fn Shortlist.offer(edit self, group: Group) {
   @groups[group.labels] = Listed { tally: group.tally, potential: group.potential() }
   if @groups.size <= @room { return }
 
+  // Dropping the lowest quarter makes room for a while.
   potentials = @groups.map((_, listed) => listed.potential).sorted_by(it => it)
   @floor = max(@floor, potentials[potentials.size / 4])
   @groups.retain((_, listed) => listed.potential > @floor)
