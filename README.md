@@ -68,6 +68,8 @@ many. A copy takes under a second, and up to as much memory as its original.
 Successes and failures are exact. `extra_failures` is an estimate, of how many more requests failed
 than would have if each cell had kept its normal rate. So a shift of traffic between cells adds none
 on average. A shift within a cell, by some attribute that you didn't upload, can't be seen.
+A column that records the outcome, such as `status`, makes an outage look like `mix`, in a copy too.
+Leave it out of the upload.
 
 | Verdict | Meaning |
 |-|-|
@@ -164,6 +166,7 @@ the group's troubled requests.
   stays if luck gives the rest over a fifth of the extra failures.
 - Small groups are only set aside from a group that was about to be blamed. If there's none, they
   stay `unexplained`.
+- A few broken small customers who share some labels by luck can get that tiny group named.
 - A guess is never narrowed, so one at the wide group can still be `worse` or `new`.
 
 ### When cells are thin
@@ -189,6 +192,8 @@ Where the normal period saw too little to settle it, the rule is that **a thin c
 like its peers, but only its own past can show that it got worse.** That has these limits:
 - Traffic that was too rare to be a peer can be blamed as `new`, if it always failed at over twice the
   odds of all its peers.
+- Normal requests without a failure excuse nothing, even a hundred of them. So traffic that had none by
+  luck can be `new` when it only got busier.
 - Groups of four labels aren't peers, in an upload of six attributes or more. Fragile traffic that needs
   four labels to pick it out can show extra failures with no change at all. If it gets busier, it raises
   the rate of a wider group, which can then be blamed as `new`. So before you quote a `new` finding,
