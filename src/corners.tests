@@ -2,7 +2,7 @@
 // with it fail at any rates, so what a label does elsewhere says nothing about this corner.
 import random
 import ./incident { Incident }
-import ./samples { draw_share }
+import ./samples { draw_counts, failing }
 
 const troubled = 20_000
 
@@ -13,9 +13,10 @@ pub data Corner { about: Frozen<Incident>, usual_failures: Int }
 pub fn draw(edit rng: random.Rng, is_noisy: Bool) -> Corner {
   attributes = List.filled_by(rng.between(2, 6), at => at)
   (percent, own) = (rng.between(1, 30), if rng.chance(0.5) { 0 } else { rng.between(1, 99) })
-  own_share = share(edit rng, percent, own, is_noisy)
+  own_counts = counts_for(edit rng, percent, own, is_noisy)
   thin = attributes.map(_ => "thin").join(",")
-  var rows: List<Text> = ["{thin} {own_share} {troubled * percent / 100}/{troubled}"]
+  usual_failures = troubled * percent / 100
+  var rows: List<Text> = ["{thin} {own_counts} -> {failing(usual_failures, among: troubled)}"]
 
   // The first cell is outside all the peers, and the next few have one label each.
   for cell in 0..attributes.size + rng.between(1, 6) {
@@ -26,15 +27,15 @@ pub fn draw(edit rng: random.Rng, is_noisy: Bool) -> Corner {
     })
 
     rate = if values.has("thin") { percent } else { rng.between(0, 60) }
-    both = share(edit rng, rate, 1_000 * rng.between(2, 20), is_noisy)
-    rows.push("{values.join(",")} {both} {both}")
+    both = counts_for(edit rng, rate, 1_000 * rng.between(2, 20), is_noisy)
+    rows.push("{values.join(",")} {both} -> {both}")
   }
 
-  about = samples.from_rows(attributes.map(at => "{at}").join(","), rows.map(row => row[..]))
-  Corner { about, usual_failures: troubled * percent / 100 }
+  about = samples.from_rows(attributes.map(at => "{at}").join(","), rows)
+  Corner { about, usual_failures }
 }
 
-fn share(edit rng: random.Rng, percent: Int, requests: Int, is_noisy: Bool) -> Text {
-  if is_noisy { return draw_share(edit rng, F64(percent) / 100, requests) }
-  "{requests * percent / 100}/{requests}"
+fn counts_for(edit rng: random.Rng, percent: Int, requests: Int, is_noisy: Bool) -> Text {
+  if is_noisy { return draw_counts(edit rng, F64(percent) / 100, requests) }
+  failing(requests * percent / 100, among: requests)
 }

@@ -1,7 +1,7 @@
 // Drawn outages of a few small customers.
 import random
 import ./incident { Cell, Incident }
-import ./samples { draw_share }
+import ./samples { draw_counts }
 
 const customer_count = 800
 
@@ -18,21 +18,21 @@ pub fn draw(edit rng: random.Rng, broken: Int, is_noisy: Bool) -> Customers {
   var rows = List<Text>()
   for customer in 0..customer_count {
     requests = if customer < broken { rng.between(40, 99) } else { rng.between(20, 600) }
-    normal = draw_share(edit rng, usual_rate, requests)
+    normal = draw_counts(edit rng, usual_rate, requests)
     troubled = if customer < broken {
-      draw_share(edit rng, 0.95, requests)
+      draw_counts(edit rng, 0.95, requests)
     } else if is_noisy {
-      draw_share(edit rng, usual_rate, requests)
+      draw_counts(edit rng, usual_rate, requests)
     } else {
       normal
     }
 
     var values: List<Text> = ["r{rng.below(regions)}", "p{rng.below(plans)}"]
     values.insert(column, "c{customer}")
-    rows.push("{values.join(",")} {normal} {troubled}")
+    rows.push("{values.join(",")} {normal} -> {troubled}")
   }
 
-  Customers { about: samples.from_rows("a,b,c", rows.map(row => row[..])), broken, column }
+  Customers { about: samples.from_rows("a,b,c", rows), broken, column }
 }
 
 // Has 4,000 customers that are all small. They have so many labels that some group of three picks
@@ -44,14 +44,10 @@ pub fn draw_scattered(edit rng: random.Rng, broken: Int) -> Customers {
     var values = [4, 5, 3, 6, 10, 20, 30].map(count => "{rng.below(count)}")
     values.insert(column, "c{customer}")
     requests = rng.between(60, 99)
-    (normal, usual) = (draw_share(edit rng, 0.01, requests), draw_share(edit rng, 0.01, requests))
-    troubled = if customer < broken { "{requests}/{requests}" } else { usual }
-    rows.push("{values.join(",")} {normal} {troubled}")
+    (normal, usual) = (draw_counts(edit rng, 0.01, requests), draw_counts(edit rng, 0.01, requests))
+    troubled = if customer < broken { "0/{requests}" } else { usual }
+    rows.push("{values.join(",")} {normal} -> {troubled}")
   }
 
-  Customers {
-    about: samples.from_rows("a,b,c,d,e,f,g,h", rows.map(row => row[..])),
-    broken,
-    column,
-  }
+  Customers { about: samples.from_rows("a,b,c,d,e,f,g,h", rows), broken, column }
 }

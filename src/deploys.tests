@@ -2,7 +2,7 @@
 // values. Some cells are missing, small, or have just one period.
 import random
 import ./incident { Incident }
-import ./samples
+import ./samples { failing }
 
 const value_counts: List<Int> = [3, 5, 4]
 
@@ -18,18 +18,19 @@ pub fn draw(edit rng: random.Rng) -> Frozen<Incident> {
   })
 
   (missing, one_sided) = (0.7 * rng.float(), 0.4 * rng.float())
-  var rows: List<Text> = ["x,x,x 1/100 1/100"]
+  var rows: List<Text> = ["x,x,x 99/1 -> 99/1"]
   for cell in 0..60 {
     if rng.chance(missing) { continue }
     values = [cell % 3, cell / 3 % 5, cell / 15]
     hits = deploys.filter(it => [0, 1, 2].all(at => it.values[at].has(values[at])))
     percent = hits.map(it => it.percent_failing).max() else 1
     (normal, troubled) = (draw_size(edit rng, one_sided), draw_size(edit rng, one_sided))
-    shares = "{normal / 100}/{normal} {troubled * percent / 100}/{troubled}"
-    rows.push("{values[0]},{values[1]},{values[2]} {shares}")
+    before = failing(normal / 100, among: normal)
+    during = failing(troubled * percent / 100, among: troubled)
+    rows.push("{values[0]},{values[1]},{values[2]} {before} -> {during}")
   }
 
-  samples.from_rows("a,b,c", rows.map(row => row[..]))
+  samples.from_rows("a,b,c", rows)
 }
 
 fn draw_size(edit rng: random.Rng, empty: F64) -> Int {

@@ -6,9 +6,9 @@ import ./surges
 
 test "a group's tally has the cells with all of its labels" {
   sample = samples.from_rows("region,version", [
-    "eu,1 1/100 2/200",
-    "eu,2 3/300 40/400",
-    "us,2 5/500 6/600",
+    "eu,1 99/1 -> 198/2",
+    "eu,2 297/3 -> 360/40",
+    "us,2 495/5 -> 594/6",
   ])
 
   (eu, second) = (Label { attribute: 0, value: 0 }, Label { attribute: 1, value: 1 })
@@ -87,11 +87,12 @@ test "nor do cells lean if their peers had so few failures that many agree by lu
     var rng = random.new(seed), rows = List<Text>()
     for cell in 0..400 {
       rate = if cell % 20 < 10 { phone_rate } else { kiosk_rate }
-      normal = samples.draw_share(edit rng, rate, 5)
-      rows.push("{cell / 20},{cell % 20} {normal} {(rate * 1_000).round()}/1000")
+      normal = samples.draw_counts(edit rng, rate, 5)
+      failures = (rate * 1_000).round().to_int() else panic("a small number")
+      rows.push("{cell / 20},{cell % 20} {normal} -> {samples.failing(failures, among: 1_000)}")
     }
 
-    F64(tally_of(samples.from_rows("host,model", rows.map(row => row[..])).cells, []).extra())
+    F64(tally_of(samples.from_rows("host,model", rows).cells, []).extra())
   })
 
   expect is_level(extras)
@@ -99,9 +100,9 @@ test "nor do cells lean if their peers had so few failures that many agree by lu
 
 test "a copy merges the cells that differ only in what it leaves out" {
   sample = samples.from_rows("region,host,version", [
-    "eu,a,1 1/100 2/200",
-    "us,a,2 5/500 6/600",
-    "eu,b,1 3/300 40/400",
+    "eu,a,1 99/1 -> 198/2",
+    "us,a,2 495/5 -> 594/6",
+    "eu,b,1 297/3 -> 360/40",
   ])
 
   wide = sample.without(["host"])
@@ -110,7 +111,7 @@ test "a copy merges the cells that differ only in what it leaves out" {
   expect tally_of(wide.cells, wide.parse_labels(["version=1"])).extra() == 36 * evidence.one_failure
 
   // Its test of chance allows for just the groups that can still be tried.
-  narrow = samples.from_rows("region,version", ["eu,1 4/400 42/600", "us,2 5/500 6/600"])
+  narrow = samples.from_rows("region,version", ["eu,1 396/4 -> 558/42", "us,2 495/5 -> 594/6"])
   expect wide.standard == narrow.standard and wide.standard.bar < sample.standard.bar
 }
 

@@ -5,10 +5,10 @@ const second = Label { attribute: 1, value: 1 }
 
 fn two_causes() -> Ledger {
   Ledger(samples.from_rows("region,version", [
-    "eu,1 10/1000 300/1000",
-    "eu,2 10/1000 400/1000",
-    "us,1 10/1000 10/1000",
-    "us,2 10/1000 200/1000",
+    "eu,1 990/10 -> 700/300",
+    "eu,2 990/10 -> 600/400",
+    "us,1 990/10 -> 990/10",
+    "us,2 990/10 -> 800/200",
   ]))
 }
 
@@ -38,7 +38,7 @@ test "an exclusion takes only what's open, and leaves nothing to blame" {
 
 test "a small group that's set aside isn't credited to the larger one around it" {
   var ledger =
-    Ledger(samples.from_rows("region,version", ["eu,1 10/1000 300/1000", "eu,2 1/99 90/99"]))
+    Ledger(samples.from_rows("region,version", ["eu,1 990/10 -> 700/300", "eu,2 98/1 -> 9/90"]))
 
   ledger.set_aside(Slices { within: [], attribute: 1, values: Set.of([second.value]) })
   expect ledger.total(:too_small).counts.troubled.failures == 90
@@ -47,11 +47,11 @@ test "a small group that's set aside isn't credited to the larger one around it"
 
 test "slices that are set aside together each take only their own open cells" {
   var ledger = Ledger(samples.from_rows("region,customer,device", [
-    "eu,a,tv 0/60 60/60",
-    "eu,a,phone 0/70 70/70",
-    "eu,b,phone 0/80 80/80",
-    "eu,c,phone 0/10 1/10",
-    "us,b,phone 0/500 5/500",
+    "eu,a,tv 60/0 -> 0/60",
+    "eu,a,phone 70/0 -> 0/70",
+    "eu,b,phone 80/0 -> 0/80",
+    "eu,c,phone 10/0 -> 9/1",
+    "us,b,phone 500/0 -> 495/5",
   ]))
 
   _ = ledger.exclude(ledger.about.parse_labels(["device=tv"]))

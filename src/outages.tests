@@ -51,8 +51,9 @@ pub fn draw(edit rng: random.Rng, pattern: Pattern) -> Outage {
     for b in 0..b_count {
       for c in 0..c_count {
         rate = if hit.has((a, b)) { 0.6 } else { 0.01 }
-        normal = samples.draw_share(edit rng, 0.01, requests / c_count)
-        rows.push("{a},{b},{c} {normal} {samples.draw_share(edit rng, rate, requests / c_count)}")
+        normal = samples.draw_counts(edit rng, 0.01, requests / c_count)
+        troubled = samples.draw_counts(edit rng, rate, requests / c_count)
+        rows.push("{a},{b},{c} {normal} -> {troubled}")
       }
     }
   }
@@ -63,5 +64,5 @@ pub fn draw(edit rng: random.Rng, pattern: Pattern) -> Outage {
     :same_values | :other_values | :any_pairs => hit.size
   }
 
-  Outage { about: samples.from_rows("a,b,c", rows.map(row => row[..])), hit, causes }
+  Outage { about: samples.from_rows("a,b,c", rows), hit, causes }
 }

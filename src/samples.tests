@@ -1,36 +1,54 @@
 // Incidents for tests.
+//
+// All tests write counts as successes/failures, and as normal -> troubled. A row has a cell's
+// values before those, as in "eu,phone 990/10 -> 700/300". A period that's `none` has no line in
+// the CSV.
 import random
 import ./choice { Choice, Names }
 import ./counts { Counts, Periods }
 import ./incident { Incident, Label }
 import ./upload
 
-// Each row is a cell's values, and then its normal and troubled periods as failures/requests.
-pub fn from_rows(attributes: Str, rows: [Str], min_size: Size = 100) -> Frozen<Incident> {
-  Frozen.of(Incident(upload.parse(csv_of(attributes, rows)), min_size))
+// Reads counts such as "990/10".
+pub fn parse_counts(text: Str) -> Counts {
+  [successes, failures] = text.split('/').filter_map(it => it.to_int()) else panic("bad {text}")
+  Counts { successes, failures }
 }
 
-fn csv_of(attributes: Str, rows: [Str]) -> Text {
-  var text = "period,{attributes},successes,failures\n"
-  for row in rows {
-    [values, normal, troubled] = row.words().list() else panic("a row has three words")
-    for (period, share) in [("normal", normal), ("troubled", troubled)] {
-      [failures, requests] = share.split('/').filter_map(it => it.to_int()) else panic("bad share")
-      text.add("{period},{values},{requests - failures},{failures}\n")
-    }
-  }
-
-  text
+// Reads the counts for both periods, such as "990/10 -> 700/300".
+pub fn parse_periods(text: Str) -> Periods {
+  (normal, some(troubled)) = text.cut_text(" -> ") else panic("no arrow in {text}")
+  Periods { normal: parse_counts(normal), troubled: parse_counts(troubled) }
 }
 
-// Returns failures/requests, for a row.
-pub fn draw_share(edit rng: random.Rng, rate: F64, requests: Int) -> Text {
+// Spells the counts for some requests.
+pub fn failing(failures: Int, among: Int) -> Text { "{among - failures}/{failures}" }
+
+// Spells the counts for requests that each fail by chance.
+pub fn draw_counts(edit rng: random.Rng, rate: F64, requests: Int) -> Text {
   var failures = 0
   for _ in 0..requests {
     if rng.chance(rate) { failures += 1 }
   }
 
-  "{failures}/{requests}"
+  failing(failures, among: requests)
+}
+
+pub fn from_rows(attributes: Str, rows: [Text], min_size: Size = 100) -> Frozen<Incident> {
+  Frozen.of(Incident(upload.parse(csv_of(attributes, rows)), min_size))
+}
+
+pub fn csv_of(attributes: Str, rows: [Text]) -> Text {
+  var text = "period,{attributes},successes,failures\n"
+  for row in rows {
+    (start, some(troubled)) = row.cut_text(" -> ") else panic("no arrow in {row}")
+    (values, some(normal)) = start.cut_last(' ') else panic("no values in {row}")
+    for (period, counts) in [("normal", normal), ("troubled", troubled)] {
+      if counts != "none" { text.add("{period},{values},{counts.replace("/", ",")}\n") }
+    }
+  }
+
+  text
 }
 
 // A cell of a small generated incident, in which few values make for many overlaps.
@@ -42,7 +60,7 @@ pub type Percent = Int where 0 <= it <= 100
 
 pub fn Load.failures(self) -> Int { @hundreds * @percent_failing }
 pub fn Load.requests(self) -> Int { @hundreds * 100 }
-fn Load.share(self) -> Text { "{@failures()}/{@requests()}" }
+fn Load.counts(self) -> Text { failing(@failures(), among: @requests()) }
 
 // This is added to each generated incident, so that neither period is empty.
 pub const quiet = Traffic {
@@ -58,10 +76,10 @@ pub fn from_traffic(traffic: [Traffic], min_size: Size) -> Frozen<Incident> {
 // The attributes are called 0 to 3.
 pub fn csv_of_traffic(traffic: [Traffic]) -> Text {
   rows = traffic.map(it => {
-    "{it.values.map(value => value.name).join(",")} {it.normal.share()} {it.troubled.share()}"
+    "{it.values.map(value => value.name).join(",")} {it.normal.counts()} -> {it.troubled.counts()}"
   })
 
-  csv_of("0,1,2,3", rows.map(row => row[..]))
+  csv_of("0,1,2,3", rows)
 }
 
 pub fn Traffic.has(self, labels: Names) -> Bool {

@@ -8,18 +8,18 @@ fn best_group(about: Frozen<Incident>, depth: Size, budget: Size = 1) -> Group? 
   scan.best
 }
 
-fn best_labels(rows: [Str], depth: Size = 2) -> List<Text>? {
+fn best_labels(rows: [Text], depth: Size = 2) -> List<Text>? {
   about = samples.from_rows("region,version", rows)
   samples.spelled(about, (try best_group(about, depth)).labels)
 }
 
 test "the best group is as wide as the outage, and no wider" {
-  one_cell = ["eu,1 1/100 50/100", "eu,2 1/100 1/100", "us,1 2/200 2/200"]
+  one_cell: List<Text> = ["eu,1 99/1 -> 50/50", "eu,2 99/1 -> 99/1", "us,1 198/2 -> 198/2"]
   expect best_labels(one_cell) == ["eu", "1"]
   expect best_labels(one_cell, depth: 1) == ["eu"]
-  expect best_labels(["eu,1 1/100 50/100", "eu,2 1/100 45/100", "us,1 1/100 1/100"]) == ["eu"]
-  expect best_labels(["eu,1 1/100 50/100", "eu,2 1/100 45/100", "us,1 1/100 55/100"]) == []
-  expect best_labels(["eu,1 1/100 2/100", "us,1 1/100 1/100"]) is none
+  expect best_labels(["eu,1 99/1 -> 50/50", "eu,2 99/1 -> 55/45", "us,1 99/1 -> 99/1"]) == ["eu"]
+  expect best_labels(["eu,1 99/1 -> 50/50", "eu,2 99/1 -> 55/45", "us,1 99/1 -> 45/55"]) == []
+  expect best_labels(["eu,1 99/1 -> 98/2", "us,1 99/1 -> 99/1"]) is none
 }
 
 fn plain_score(tally: Tally, label_count: Int) -> F64 {

@@ -3,7 +3,7 @@ import ./customers
 import ./deploys
 import ./mixes { Stream }
 import ./outages
-import ./samples { Load, Traffic, draw_share, plain_counts, spelled }
+import ./samples { Load, Traffic, draw_counts, failing, plain_counts, spelled }
 import ./surges
 
 fn run(edit search: Search) -> List<Finding> {
@@ -23,7 +23,7 @@ fn findings_in(about: Frozen<Incident>, depth: Size = 3, values: Size = 1) -> Li
 }
 
 // Describes each finding by its verdict and its values.
-fn explain(attributes: Str, rows: [Str], depth: Size = 3, values: Size = 1) -> List<Text> {
+fn explain(attributes: Str, rows: [Text], depth: Size = 3, values: Size = 1) -> List<Text> {
   about = samples.from_rows(attributes, rows)
   findings_in(about, depth, values).map(found => {
     "{found.verdict.name} {spelled(about, found.labels).join(",")}"
@@ -32,65 +32,68 @@ fn explain(attributes: Str, rows: [Str], depth: Size = 3, values: Size = 1) -> L
 
 test "two causes that overlap are two findings, and their overlap isn't a third" {
   expect explain("region,version", [
-    "eu,1 20/2000 620/2000",
-    "eu,2 10/1000 510/1000",
-    "us,1 40/4000 40/4000",
-    "us,2 20/2000 420/2000",
+    "eu,1 1980/20 -> 1380/620",
+    "eu,2 990/10 -> 490/510",
+    "us,1 3960/40 -> 3960/40",
+    "us,2 1980/20 -> 1580/420",
   ]) == ["worse eu", "worse 2"]
 }
 
 test "regions that were spared aren't swept into one wide finding" {
-  expect explain("region", ["eu 10/1000 310/1000", "us 10/1000 300/1000", "ap 10/1000 10/1000"])
+  expect explain("region", ["eu 990/10 -> 690/310", "us 990/10 -> 700/300", "ap 990/10 -> 990/10"])
     == ["worse eu", "worse us"]
 }
 
 test "nor is a combination that two causes both missed" {
   expect explain("region,version", [
-    "eu,1 10/1000 310/1000",
-    "eu,2 10/1000 310/1000",
-    "us,1 10/1000 10/1000",
-    "us,2 10/1000 300/1000",
+    "eu,1 990/10 -> 690/310",
+    "eu,2 990/10 -> 690/310",
+    "us,1 990/10 -> 990/10",
+    "us,2 990/10 -> 700/300",
   ]) == ["worse eu", "worse 2"]
 }
 
 test "eleven broken hosts in a hundred are named, just as ten are" {
   broken = each(10, 11)
-  rows = List.filled_by(100, host => "{host} 10/1000 {if host < broken { 510 } else { 10 }}/1000")
-  expect explain("host", rows.map(row => row[..])) == List.filled_by(broken, it => "worse {it}")
+  rows = List.filled_by(
+    100,
+    host => "{host} 990/10 -> {if host < broken { "490/510" } else { "990/10" }}",
+  )
+  expect explain("host", rows) == List.filled_by(broken, it => "worse {it}")
 }
 
 test "so are the pairs of versions that can't talk to each other" {
   expect explain("client,server", [
-    "1,1 10/1000 10/1000",
-    "1,2 10/1000 510/1000",
-    "2,1 10/1000 510/1000",
-    "2,2 10/1000 10/1000",
+    "1,1 990/10 -> 990/10",
+    "1,2 990/10 -> 490/510",
+    "2,1 990/10 -> 490/510",
+    "2,2 990/10 -> 990/10",
   ]) == ["worse 1,2", "worse 2,1"]
 }
 
 test "an outage that hit everything is one finding, even if it varies or misses a sliver" {
   expect explain("region", [
-    "eu 100/10000 3000/10000",
-    "us 100/10000 2000/10000",
-    "ap 100/10000 2500/10000",
-    "aq 5/500 5/500",
+    "eu 9900/100 -> 7000/3000",
+    "us 9900/100 -> 8000/2000",
+    "ap 9900/100 -> 7500/2500",
+    "aq 495/5 -> 495/5",
   ]) == ["worse "]
 }
 
 test "a region that grew isn't taken to be spared, if its normal period may just have been unlucky" {
   expect explain("region", [
-    "eu 20000/100000 25000/100000",
-    "us 20000/100000 25000/100000",
-    "ap 50/200 12500/50000",
+    "eu 80000/20000 -> 75000/25000",
+    "us 80000/20000 -> 75000/25000",
+    "ap 150/50 -> 37500/12500",
   ]) == ["worse "]
 }
 
 test "traffic that only got busier isn't credited to the outage beside it" {
   // The kiosks always fail 1%, but happened not to in their hundred normal requests.
   expect explain("device", [
-    "tv 10/1000 110/1000",
-    "kiosk 0/100 10000/1000000",
-    "phone 100/10000 100/10000",
+    "tv 990/10 -> 890/110",
+    "kiosk 100/0 -> 990000/10000",
+    "phone 9900/100 -> 9900/100",
   ]) == ["worse tv"]
 }
 
@@ -112,18 +115,18 @@ test "an outage of many causes is all credited, in few findings that were each n
 
 test "a version that has wholly replaced another is named" {
   expect explain("region,version", [
-    "eu,1 10/1000 0/0",
-    "eu,2 0/0 300/1000",
-    "us,1 10/1000 0/0",
-    "us,2 0/0 300/1000",
+    "eu,1 990/10 -> 0/0",
+    "eu,2 0/0 -> 700/300",
+    "us,1 990/10 -> 0/0",
+    "us,2 0/0 -> 700/300",
   ]) == ["new 2"]
 }
 
 test "a spike in a group that's too small is pinned on nobody" {
   about = samples.from_rows("region,device", [
-    "eu,fridge 0/99 99/99",
-    "eu,phone 10/1000 10/1000",
-    "us,phone 10/1000 10/1000",
+    "eu,fridge 99/0 -> 0/99",
+    "eu,phone 990/10 -> 990/10",
+    "us,phone 990/10 -> 990/10",
   ])
 
   var search = Search(about, 3)
@@ -133,9 +136,9 @@ test "a spike in a group that's too small is pinned on nobody" {
 
 test "small groups that were hit together are blamed together" {
   expect explain("region,device", [
-    "eu,fridge 0/99 99/99",
-    "eu,watch 0/10 10/10",
-    "us,phone 10/1000 10/1000",
+    "eu,fridge 99/0 -> 0/99",
+    "eu,watch 10/0 -> 0/10",
+    "us,phone 990/10 -> 990/10",
   ]) == ["worse eu"]
 }
 
@@ -144,14 +147,14 @@ test "they're named however many such groups there are, and scattered ones are s
   (broken_racks, scattered) = (each(2, 30), each(0, 40))
   var rows = List<Text>()
   for host in 0..1_200 {
-    rows.push("{host / 2},h{host} 0/60 {if host / 2 < broken_racks { 60 } else { 0 }}/60")
+    rows.push("{host / 2},h{host} 60/0 -> {if host / 2 < broken_racks { "0/60" } else { "60/0" }}")
   }
 
   for rack in 0..scattered {
-    rows.append(["x{rack},large{rack} 1/1000 1/1000", "x{rack},small{rack} 0/60 60/60"])
+    rows.append(["x{rack},large{rack} 999/1 -> 999/1", "x{rack},small{rack} 60/0 -> 0/60"])
   }
 
-  about = samples.from_rows("rack,host", rows.map(row => row[..]))
+  about = samples.from_rows("rack,host", rows)
   var search = Search(about, each(1, 3))
   expect run(edit search).map(found => spelled(about, found.labels))
     == List.filled_by(broken_racks, rack => List.filled(1, "{rack}"))
@@ -217,11 +220,10 @@ test "a thousand that broke at random are one wide finding, and no lucky group i
 test "but their hosts are named, if only some hosts had any that broke" {
   // Each host has a hundred customers. Sixty break on each of the first twenty hosts.
   rows = List.filled_by(3_000, at => {
-    "{at / 100},c{at} 0/60 {if at < 2_000 and at % 100 < 60 { 60 } else { 0 }}/60"
+    "{at / 100},c{at} 60/0 -> {if at < 2_000 and at % 100 < 60 { "0/60" } else { "60/0" }}"
   })
 
-  expect explain("host,customer", rows.map(row => row[..]))
-    == List.filled_by(20, host => "worse {host}")
+  expect explain("host,customer", rows) == List.filled_by(20, host => "worse {host}")
 }
 
 test "findings match the uploaded rows, share none, and are large enough" (
@@ -250,18 +252,18 @@ test "findings match the uploaded rows, share none, and are large enough" (
 
 // Every cell fails at rates of its own, and up to half have just one period.
 fn any_rates(edit rng: random.Rng) -> Frozen<Incident> {
-  var rows: List<Text> = ["0,0,0 1/100 1/100"]
+  var rows: List<Text> = ["0,0,0 99/1 -> 99/1"]
   one_sided = 0.5 * rng.float()
   for _ in 0..rng.between(3, 15) {
-    shares = List.filled_by(2, _ => {
+    counts = List.filled_by(2, _ => {
       requests = if rng.chance(one_sided) { 0 } else { [5, 60, 300, 9_000][rng.below(4)] }
-      "{requests * rng.below(100) / 100}/{requests}"
+      failing(requests * rng.below(100) / 100, among: requests)
     })
 
-    rows.push("{rng.below(3)},{rng.below(3)},{rng.below(3)} {shares.join(" ")}")
+    rows.push("{rng.below(3)},{rng.below(3)},{rng.below(3)} {counts.join(" -> ")}")
   }
 
-  samples.from_rows("a,b,c", rows.map(row => row[..]))
+  samples.from_rows("a,b,c", rows)
 }
 
 test "a search leaves no group within its depth that could still be blamed" {
@@ -322,7 +324,7 @@ test "no change of mix gives a finding, even in a copy" (traffic: List<Traffic>)
 
 fn draw(edit rng: random.Rng, rate: F64, most_requests: Int) -> Text {
   requests = rng.below(most_requests)
-  draw_share(edit rng, rate, requests)
+  draw_counts(edit rng, rate, requests)
 }
 
 test "a change of mix is never called worse, with failures drawn at random" {
@@ -330,11 +332,11 @@ test "a change of mix is never called worse, with failures drawn at random" {
   for cell in 0..125 {
     rate = 0.2 * rng.float().powi(4)
     values = "{cell % 5},{cell / 5 % 5},{cell / 25}"
-    rows.push("{values} {draw(edit rng, rate, 400)} {draw(edit rng, rate, 400)}")
+    rows.push("{values} {draw(edit rng, rate, 400)} -> {draw(edit rng, rate, 400)}")
   }
 
   // A fragile cell that the normal period barely saw can't be told from broken new traffic.
-  about = samples.from_rows("a,b,c", rows.map(row => row[..]))
+  about = samples.from_rows("a,b,c", rows)
   for found in findings_in(about) {
     expect found.verdict == :new and found.credited.new.extra > 0
   }
@@ -439,16 +441,16 @@ test "nor is it in an upload of four attributes" {
 fn with_unseen_cells(edit rng: random.Rng) -> Frozen<Incident> {
   var rows = List<Text>()
   for cell in 0..4_096 {
-    shares = if rng.below(4_096) < 30 {
-      "0/0 {draw_share(edit rng, 0.6, 1_000)}"
+    counts = if rng.below(4_096) < 30 {
+      "0/0 -> {draw_counts(edit rng, 0.6, 1_000)}"
     } else {
-      "{draw_share(edit rng, 0.1, 200)} {draw_share(edit rng, 0.1, 200)}"
+      "{draw_counts(edit rng, 0.1, 200)} -> {draw_counts(edit rng, 0.1, 200)}"
     }
 
-    rows.push("{cell % 8},{cell / 8 % 8},{cell / 64 % 8},{cell / 512} {shares}")
+    rows.push("{cell % 8},{cell / 8 % 8},{cell / 64 % 8},{cell / 512} {counts}")
   }
 
-  samples.from_rows("a,b,c,d", rows.map(row => row[..]))
+  samples.from_rows("a,b,c,d", rows)
 }
 
 test "fragile traffic that turns up gets its neighbors called worse no more than one time in twenty" {
@@ -468,24 +470,24 @@ test "fragile traffic that turns up gets its neighbors called worse no more than
 fn outage_beside_a_surge(edit rng: random.Rng, surging: Int) -> Frozen<Incident> {
   var rows = List<Text>()
   for cell in 0..9 {
-    shares = if cell == surging {
+    counts = if cell == surging {
       (rate, normal) = (0.01 + 0.1 * rng.float(), rng.between(100, 1_000))
       troubled = rng.between(100_000, 300_000)
-      "{draw_share(edit rng, rate, normal)} {draw_share(edit rng, rate, troubled)}"
+      "{draw_counts(edit rng, rate, normal)} -> {draw_counts(edit rng, rate, troubled)}"
     } else {
       rate = if cell == 0 { 0.1 } else { 0.01 }
-      "{draw_share(edit rng, 0.01, 2_000)} {draw_share(edit rng, rate, 2_000)}"
+      "{draw_counts(edit rng, 0.01, 2_000)} -> {draw_counts(edit rng, rate, 2_000)}"
     }
 
-    rows.push("{cell / 3},{cell % 3} {shares}")
+    rows.push("{cell / 3},{cell % 3} {counts}")
   }
 
-  samples.from_rows("a,b", rows.map(row => row[..]))
+  samples.from_rows("a,b", rows)
 }
 
 test "an outage is named, and a surge beside it gets credit no more than one time in twenty" {
   set_time_limit(120s)
-  surging = each(1, 4)  // The first shares a label with the outage.
+  surging = each(1, 4)  // The first counts a label with the outage.
   var wrong = List<Int>()
   for seed in 0..100 {
     var rng = random.new(seed)
@@ -530,14 +532,21 @@ test "traffic that no peer shows to be fragile is blamed no more than one time i
 
 test "nor is such traffic credited to an outage beside it" {
   // Only the first cell's rate changes. The fragile cells are on other hosts in each period.
-  var rows: List<Text> = ["x,x,x,x,x,x 0/20000 200/20000"]
+  var rows: List<Text> = ["x,x,x,x,x,x 20000/0 -> 19800/200"]
   for cell in 0..1_600 {
     (kind, e, h) = (cell / 100, cell / 10 % 10, cell % 10)
-    shares = if kind > 0 { "0/20 0/20" } else if (e + h) % 2 == 0 { "9/10 0/0" } else { "0/0 9/10" }
-    rows.push("{kind / 8},{kind / 4 % 2},{kind / 2 % 2},{kind % 2},{e},{h} {shares}")
+    counts = if kind > 0 {
+      "20/0 -> 20/0"
+    } else if (e + h) % 2 == 0 {
+      "1/9 -> 0/0"
+    } else {
+      "0/0 -> 1/9"
+    }
+
+    rows.push("{kind / 8},{kind / 4 % 2},{kind / 2 % 2},{kind % 2},{e},{h} {counts}")
   }
 
-  about = samples.from_rows("a,b,c,d,e,h", rows.map(row => row[..]))
+  about = samples.from_rows("a,b,c,d,e,h", rows)
   expect findings_in(about, each(1, 4)).map(found => found.credited.size()) == [20_000]
 }
 
@@ -545,35 +554,35 @@ test "a member may be hit just half or twice as hard, and no further off" {
   // The first host has 200 extra failures for each 1,000 requests.
   (failures, expected) = each((109, "a"), (110, "a|b"), (410, "a|b"), (411, "a"))
   rows: List<Text> = [
-    "a 100/10000 2100/10000",
-    "b 10/1000 {failures}/1000",
-    "c 900/90000 900/90000",
+    "a 9900/100 -> 7900/2100",
+    "b 990/10 -> {failing(failures, among: 1_000)}",
+    "c 89100/900 -> 89100/900",
   ]
-  expect explain("host", rows.map(row => row[..]), values: 10)[0] == "worse {expected}"
+  expect explain("host", rows, values: 10)[0] == "worse {expected}"
 }
 
 test "a list stops at its limit, and the rest are later findings" {
-  rows = List.filled_by(20, host => "{host} 10/1000 {if host < 5 { 510 } else { 10 }}/1000")
-  expect explain("host", rows.map(row => row[..]), values: 2)
-    == ["worse 0|1", "worse 2|3", "worse 4"]
+  rows =
+    List.filled_by(20, host => "{host} 990/10 -> {if host < 5 { "490/510" } else { "990/10" }}")
+  expect explain("host", rows, values: 2) == ["worse 0|1", "worse 2|3", "worse 4"]
 }
 
 test "a member with no troubled requests is no obstacle, but is no reason to list a value" {
   expect explain(
     "region,host",
     [
-      "eu,1 20/2000 600/2000",
-      "eu,2 10/1000 300/1000",
-      "eu,3 10/1000 0/0",
-      "eu,4 10/1000 0/0",
-      "ap,2 10/1000 0/0",
-      "ap,3 10/1000 300/1000",
-      "ap,1 10/1000 300/1000",
-      "eu,5 50/5000 50/5000",
-      "ap,5 50/5000 50/5000",
-      "us,1 50/5000 50/5000",
-      "us,2 50/5000 50/5000",
-      "us,3 50/5000 50/5000",
+      "eu,1 1980/20 -> 1400/600",
+      "eu,2 990/10 -> 700/300",
+      "eu,3 990/10 -> 0/0",
+      "eu,4 990/10 -> 0/0",
+      "ap,2 990/10 -> 0/0",
+      "ap,3 990/10 -> 700/300",
+      "ap,1 990/10 -> 700/300",
+      "eu,5 4950/50 -> 4950/50",
+      "ap,5 4950/50 -> 4950/50",
+      "us,1 4950/50 -> 4950/50",
+      "us,2 4950/50 -> 4950/50",
+      "us,3 4950/50 -> 4950/50",
     ],
     values: 10,
   ) == ["worse ap|eu,1|2|3"]
@@ -581,21 +590,21 @@ test "a member with no troubled requests is no obstacle, but is no reason to lis
 
 test "hosts that each serve one region are listed across regions" {
   rows = List.filled_by(16, host => {
-    failures = if host < 8 and host % 4 < 3 { 300 } else { 10 }
-    "{["eu", "ap", "us", "sa"][host / 4]},{host} 10/1000 {failures}/1000"
+    troubled = if host < 8 and host % 4 < 3 { "700/300" } else { "990/10" }
+    "{["eu", "ap", "us", "sa"][host / 4]},{host} 990/10 -> {troubled}"
   })
 
-  expect explain("region,host", rows.map(row => row[..]), values: 10) == ["worse ap|eu,0|1|2|4|5|6"]
+  expect explain("region,host", rows, values: 10) == ["worse ap|eu,0|1|2|4|5|6"]
 }
 
 test "a host isn't listed if its extra failures are those of a small customer" {
   expect explain(
     "host,customer",
     [
-      "a,large 100/10000 1100/10000",
-      "b,large 10/1000 10/1000",
-      "b,small 0/99 99/99",
-      "c,large 900/90000 900/90000",
+      "a,large 9900/100 -> 8900/1100",
+      "b,large 990/10 -> 990/10",
+      "b,small 99/0 -> 0/99",
+      "c,large 89100/900 -> 89100/900",
     ],
     depth: each(1, 3),
     values: 10,
@@ -606,52 +615,56 @@ test "a value waits until the whole would still be blamed with it" {
   // Version 2 used to fail as often in `ap`. That past would excuse the whole finding, unless it
   // also has the better past of version 3.
   (has_third, expected) = each((false, "new ap|eu,1"), (true, "new ap|eu,1|2|3"))
-  var rows: List<Str> = [
-    "eu,1 0/0 3000/10000",
-    "ap,1 0/0 300/1000",
-    "eu,2 0/0 300/1000",
-    "ap,2 300/1000 0/0",
-    "eu,0 1000/1000000 1000/1000000",
-    "ap,0 1000/1000000 1000/1000000",
-    "us,1 100/100000 100/100000",
-    "us,2 100/100000 100/100000",
-    "us,3 100/100000 100/100000",
+  var rows: List<Text> = [
+    "eu,1 0/0 -> 7000/3000",
+    "ap,1 0/0 -> 700/300",
+    "eu,2 0/0 -> 700/300",
+    "ap,2 700/300 -> 0/0",
+    "eu,0 999000/1000 -> 999000/1000",
+    "ap,0 999000/1000 -> 999000/1000",
+    "us,1 99900/100 -> 99900/100",
+    "us,2 99900/100 -> 99900/100",
+    "us,3 99900/100 -> 99900/100",
   ]
 
-  if has_third { rows.append(["eu,3 0/0 300/1000", "ap,3 0/5000 0/0"]) }
+  if has_third { rows.append(["eu,3 0/0 -> 700/300", "ap,3 5000/0 -> 0/0"]) }
   expect explain("region,version", rows, values: 10)[0] == expected
 }
 
 test "a member isn't listed if its requests are all on a device that broke" {
-  rows: List<Str> = [
-    "eu,2,phone 100/10000 3000/10000",
-    "ap,2,tv 10/1000 300/1000",
-    "ap,2,phone 10/1000 0/0",
-    "us,1,tv 10/1000 300/1000",
-    "eu,1,phone 100/10000 100/10000",
-    "ap,1,phone 100/10000 100/10000",
-    "us,2,phone 100/10000 100/10000",
+  rows: List<Text> = [
+    "eu,2,phone 9900/100 -> 7000/3000",
+    "ap,2,tv 990/10 -> 700/300",
+    "ap,2,phone 990/10 -> 0/0",
+    "us,1,tv 990/10 -> 700/300",
+    "eu,1,phone 9900/100 -> 9900/100",
+    "ap,1,phone 9900/100 -> 9900/100",
+    "us,2,phone 9900/100 -> 9900/100",
   ]
   expect explain("region,version,device", rows, values: 10) == ["worse eu,2", "worse tv"]
 }
 
 test "a mild rise everywhere doesn't keep a host that was hit hard off a list" {
-  rows: List<Str> = ["a 100/10000 5000/10000", "b 10/1000 500/1000", "c 3000/300000 12000/300000"]
+  rows: List<Text> = [
+    "a 9900/100 -> 5000/5000",
+    "b 990/10 -> 500/500",
+    "c 297000/3000 -> 288000/12000",
+  ]
   expect explain("host", rows, values: 10) == ["worse a|b", "worse "]
 }
 
 test "nor does a wider group that only looks hit because of the one that was picked" {
-  rows: List<Str> = ["a 1000/100000 30000/100000", "b 10/1000 300/1000", "c 50/5000 50/5000"]
+  rows: List<Text> = ["a 99000/1000 -> 70000/30000", "b 990/10 -> 700/300", "c 4950/50 -> 4950/50"]
   expect explain("host", rows, values: 10) == ["worse a|b"]
 }
 
 test "nor one that a search would pass over for the member" {
-  rows: List<Str> = [
-    "eu,2 200/20000 6000/20000",
-    "ap,2 100/10000 3000/10000",
-    "ap,1 5/500 5/500",
-    "eu,1 900/90000 900/90000",
-    "us,2 900/90000 900/90000",
+  rows: List<Text> = [
+    "eu,2 19800/200 -> 14000/6000",
+    "ap,2 9900/100 -> 7000/3000",
+    "ap,1 495/5 -> 495/5",
+    "eu,1 89100/900 -> 89100/900",
+    "us,2 89100/900 -> 89100/900",
   ]
   expect explain("region,version", rows, values: 10) == ["worse ap|eu,2"]
 }
@@ -688,8 +701,11 @@ test "with lists, an outage is still all credited, and one of some values is one
 }
 
 test "a long list is built in short steps, so that calls are answered in between" {
-  rows = List.filled_by(2_000, host => "{host} 10/1000 {if host % 2 == 0 { 300 } else { 10 }}/1000")
-  var search = Search(samples.from_rows("host", rows.map(row => row[..])), 3, 1_000), steps = 0
+  rows = List.filled_by(
+    2_000,
+    host => "{host} 990/10 -> {if host % 2 == 0 { "700/300" } else { "990/10" }}",
+  )
+  var search = Search(samples.from_rows("host", rows), 3, 1_000), steps = 0
   while search.step(1_000) is :working {
     if search.stage is :widening(_) { steps += 1 }
   }

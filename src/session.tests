@@ -2,7 +2,7 @@ import tasks
 import ./samples
 
 fn start(edit session: Session, line: Str) {
-  about = samples.from_rows("region", ["eu 1/100 50/100", "us 1/100 1/100"])
+  about = samples.from_rows("region", ["eu 99/1 -> 50/50", "us 99/1 -> 99/1"])
   _ = session.start(request.parse(line) else panic("a request"), about, Clock.monotonic())
 }
 
@@ -23,8 +23,8 @@ test "a connection's searches are limited" {
 }
 
 test "a step takes no memory for what its search already holds" {
-  rows = List.filled_by(100_000, host => "{host} 1/100 1/100")
-  about = samples.from_rows("host", rows.map(row => row[..]))
+  rows = List.filled_by(100_000, host => "{host} 99/1 -> 99/1")
+  about = samples.from_rows("host", rows)
   asked = request.parse("s search x pause=0") else panic("a request")
 
   // A new search holds a byte for each cell, so there's room for it just once.
