@@ -27,7 +27,7 @@ const checkout = """
   troubled,eu,1,Smart TV,1800,200
   """
 
-fn with_server(scenario: fn()) {
+pub fn with_server(scenario: fn()) {
   scenarios.run(main, settings: ["--listen", "127.0.0.1:8090"], scenario)
 }
 
@@ -58,219 +58,11 @@ fn gist(line: Str) -> Text {
 
 fn upload_request(name: Str) -> Text { "u upload {name}\n{checkout}\n." }
 
-test "an upload is confirmed with its totals" {
-  with_server(() => {
-    expect send("a", upload_request("checkout")) == [
-      `{"event":"incident","call":"u","name":"checkout","min_size":100,"total":{"normal":{"successes":44550,"failures":450},"troubled":{"successes":40950,"failures":4050},"extra_failures":3600}}`,
-    ]
-  })
-}
-
-test "a refused upload is read to its end, and keeps nothing" {
-  with_server(() => {
-    expect ask("a", "u upload x\n{checkout}\nlater,eu,1,phone,1,1\n.") == ["u error bad_data"]
-    expect ask("a", upload_request("a/b")) == ["u error bad_request"]
-    expect ask("a", upload_request("x")) == ["u incident"]
-  })
-}
-
-test "when clients upload under one name at once, only one succeeds" {
-  with_server(() => {
-    replies = simulate(only: [], () => tasks.map_index(3, i => ask("{i}", upload_request("x"))[0]))
-    expect replies.sorted() == ["u error exists", "u error exists", "u incident"]
-  })
-}
-
-test "nothing runs after a line that isn't a request, or a quoted line break" {
-  with_server(() => {
-    (start, error) = each(
-      ("HELO there", "error bad_request"),
-      ("u upload y\nperiod,\"a\n.", "u error bad_data"),
-      ("u upload {"y".repeat(9_000)}", "error too_large"),
-    )
-
-    reply = write_bytes("a", "{start}\n{upload_request("x")}\n", 1s)
-    expect gist(reply.bytes().utf8_lossy()) == error and reply.is_closed()
-    expect ask("b", upload_request("x")) == ["u incident"]
-  })
-}
-
-// Sends the start of an upload and then nothing, and checks that it's refused after a minute.
-fn expect_refusal_after_silence(csv: Str) {
-  expect write_bytes("a", "u upload x\n{csv}", 59s).bytes().is_empty()
-  reply = write_bytes("a", "", 2s)
-  expect reply.bytes().utf8_lossy().lines().map(line => gist(line)) == ["u error bad_data"]
-  expect reply.is_closed()
-  expect_listed("[]")
-}
-
-test "an upload whose period is on its last row gets an error" {
-  with_server(() => {
-    expect_refusal_after_silence(
-      "region,period,successes,failures\neu,normal,990,10\neu,troubled,700,300.\n"
-    )
-  })
-}
-
-test "so does one that stops at any other point" {
-  csv = "region,period,successes,failures\r\n\"eu\",normal,990,10\n\neu,troubled,700,300\n."
-  with_server(() => expect_refusal_after_silence(csv[..each(0..=csv.size)]))
-}
-
-test "and one that trickles in for over ten minutes" {
-  with_server(() => {
-    var reply = write_bytes("a", "u upload x\n", 50s)
-    for _ in 0..12 {
-      if reply.bytes().is_empty() { reply = write_bytes("a", "\n", 50s) }
-    }
-
-    expect gist(reply.bytes().utf8_lossy()) == "u error bad_data" and reply.is_closed()
-  })
-}
-
 // Runs `scenario` on a server that has the incident `checkout`.
 fn with_checkout(scenario: fn()) {
   with_server(() => {
     expect ask("uploader", upload_request("checkout")) == ["u incident"]
     scenario()
-  })
-}
-
-test "a guess gets its group's counts and a verdict" {
-  with_checkout(() => {
-    expect send("a", `g guess checkout "device=Smart TV" region=us`) == [
-      `{"event":"guess","call":"g","labels":{"region":"us","device":"Smart TV"},"verdict":"worse","matched":{"normal":{"successes":1980,"failures":20},"troubled":{"successes":1800,"failures":200},"extra_failures":180}}`,
-    ]
-    expect ask("a", "1 guess checkout region=us version=2\n2 guess checkout")
-      == ["1 guess no_evidence region=us version=2", "2 guess worse"]
-  })
-}
-
-test "the upload sets the minimum size, and a group of just that size can be blamed" {
-  with_server(() => {
-    (min_size, verdict) = each((5_000, "worse"), (5_001, "too_small"))
-    expect ask("a", upload_request("x min={min_size}")) == ["u incident"]
-    expect ask("a", "g guess x 'device=Smart TV'") == ["g guess {verdict} device=Smart TV"]
-  })
-}
-
-test "new traffic is shown apart" {
-  with_server(() => {
-    expect ask("a", "u upload x\n{checkout}\ntroubled,us,3,phone,500,500\n.") == ["u incident"]
-    expect ask("a", "g guess x version=3") == ["g guess new version=3"]
-    expect send("a", "g guess x region=us")[0]
-      .ends_with(`"extra_failures":670,"new_traffic":{"requests":1000,"extra_failures":490}}}`)
-  })
-}
-
-test "incidents can be listed and dropped" {
-  with_checkout(() => {
-    expect ask("a", upload_request("cart")) == ["u incident"]
-    expect send("a", "l list") == [`{"event":"incidents","call":"l","names":["cart","checkout"]}`]
-    expect ask("b", "1 drop cart\n2 drop cart") == ["1 ok", "2 error unknown"]
-    expect ask("a", "g guess cart\n{upload_request("cart")}") == ["g error unknown", "u incident"]
-  })
-}
-
-test "a mistake in a call is refused, and the connection stays open" {
-  with_checkout(() => {
-    for (words, code) in [
-      ("list all", "bad_request"),
-      ("drop checkout now", "bad_request"),
-      ("search cart", "unknown"),
-      ("search checkout depth=0", "bad_request"),
-      ("search checkout depth=5", "bad_request"),
-      ("search checkout values=0", "bad_request"),
-      ("more nothing", "unknown"),
-      ("cancel nothing", "unknown"),
-      ("guess", "bad_request"),
-      ("guess cart", "unknown"),
-      ("guess checkout region", "bad_request"),
-      ("guess checkout area=eu", "unknown"),
-      ("guess checkout region=EU", "unknown"),
-      ("guess checkout region=eu region=mars", "unknown"),
-      ("upload x min=-1\n{checkout}\n.", "bad_request"),
-      ("upload x min=1 min=2\n{checkout}\n.", "bad_request"),
-      ("upload x max=1\n{checkout}\n.", "bad_request"),
-    ] {
-      expect ask("a", "c {words}") == ["c error {code}"]
-    }
-  })
-}
-
-test "a search streams its findings, and then accounts for every request" {
-  with_checkout(() => {
-    expect send("a", "s search checkout") == [
-      `{"event":"started","call":"s"}`,
-      `{"event":"finding","call":"s","rank":1,"labels":{"region":"eu","version":"2"},"verdict":"worse","matched":{"normal":{"successes":10890,"failures":110},"troubled":{"successes":7650,"failures":3350},"extra_failures":3240},"credited":{"normal":{"successes":10890,"failures":110},"troubled":{"successes":7650,"failures":3350},"extra_failures":3240}}`,
-      `{"event":"finding","call":"s","rank":2,"labels":{"device":"Smart TV"},"verdict":"worse","matched":{"normal":{"successes":4950,"failures":50},"troubled":{"successes":4250,"failures":750},"extra_failures":700},"credited":{"normal":{"successes":3960,"failures":40},"troubled":{"successes":3600,"failures":400},"extra_failures":360}}`,
-      `{"event":"done","call":"s","findings":2,"explained":{"normal":{"successes":14850,"failures":150},"troubled":{"successes":11250,"failures":3750},"extra_failures":3600},"excluded":{"normal":{"successes":0,"failures":0},"troubled":{"successes":0,"failures":0},"extra_failures":0},"too_small":{"normal":{"successes":0,"failures":0},"troubled":{"successes":0,"failures":0},"extra_failures":0},"unexplained":{"normal":{"successes":29700,"failures":300},"troubled":{"successes":29700,"failures":300},"extra_failures":0}}`,
-    ]
-  })
-}
-
-test "searches take turns, and neither holds up a guess or minds a drop" {
-  with_checkout(() => {
-    requests = "s search checkout\nt search checkout\ng guess checkout\nd drop checkout"
-    expect ask("a", requests) == [
-      "s started",
-      "t started",
-      "g guess worse",
-      "d ok",
-      "s finding worse region=eu version=2",
-      "t finding worse region=eu version=2",
-      "s finding worse device=Smart TV",
-      "t finding worse device=Smart TV",
-      "s done",
-      "t done",
-    ]
-  })
-}
-
-test "half a request doesn't hold up a search" {
-  with_checkout(() => {
-    expect write_bytes("a", "s search checkout\ng gue", 1s).bytes().contains(`"done"`)
-    expect ask("a", "ss checkout") == ["g guess worse"]
-  })
-}
-
-test "a search can pause after some findings, and go on" {
-  with_checkout(() => {
-    expect ask("a", "s search checkout pause=0") == ["s started", "s paused"]
-    expect ask("a", "m more s pause=1")
-      == ["m ok", "s finding worse region=eu version=2", "s paused"]
-    wait(30m)
-    expect ask("b", "m more s") == ["m error unknown"]
-    expect ask("a", "m more s") == ["m ok", "s finding worse device=Smart TV", "s done"]
-    expect ask("a", "m more s") == ["m error unknown"]
-  })
-}
-
-test "an exclusion applies to the rest of its own search" {
-  with_checkout(() => {
-    lines = ask("a", "s search checkout\nx exclude s region=eu\nt search checkout pause=1")
-    expect lines[..3] == ["s started", "x excluded region=eu", "t started"]
-    expect lines[3..].sorted_by(line => line[0]) == [
-      "s finding worse device=Smart TV",
-      "s done",
-      "t finding worse region=eu version=2",
-      "t paused",
-    ]
-
-    // The first finding keeps the TVs that it was credited with.
-    expect send("a", "x exclude t 'device=Smart TV'") == [
-      `{"event":"excluded","call":"x","labels":{"device":"Smart TV"},"removed":{"normal":{"successes":3960,"failures":40},"troubled":{"successes":3600,"failures":400},"extra_failures":360}}`,
-    ]
-    expect ask("a", "x exclude t\ny exclude t region=mars\nm more t")
-      == ["x error bad_request", "y error unknown", "m ok", "t done"]
-  })
-}
-
-test "a canceled search sends nothing more" {
-  with_checkout(() => {
-    expect ask("a", "s search checkout\nc cancel s") == ["s started", "c canceled"]
-    expect ask("a", "s search checkout pause=1").size == 3
-    expect send("a", "c cancel s")[0].starts_with(`{"event":"canceled","call":"c","findings":1,`)
   })
 }
 
