@@ -76,96 +76,9 @@ test "a shutdown doesn't wait for an idle client" {
   })
 }
 
-// Returns the rows for each of five endpoints on each of five hosts.
-fn grid(rows: fn(Int, Int) -> Text) -> Text {
-  var text = ""
-  for e in 1..=5 {
-    for h in 1..=5 { text.add(rows(e, h)) }
-  }
-
-  text
-}
-
-// `labels` are those before the endpoint, and `counts` are successes and failures.
-fn grid_rows(period: Str, labels: Str, counts: Str) -> Text {
-  grid((e, h) => "{period},{labels},e{e},h{h},{counts}\n")
-}
-
-fn steady(labels: Str) -> Text {
-  grid_rows("normal", labels, "990,10") + grid_rows("troubled", labels, "990,10")
-}
-
-// Kiosks failed 20% of 250 normal requests, at ten to a cell, and got twenty times busier.
-fn kiosks(troubled: Str = "160,40") -> Text {
-  grid((e, h) => "normal,kiosk,e{e},h{h},{10 - (e + h) % 5},{(e + h) % 5}\n")
-    + grid_rows("troubled", "kiosk", troubled)
-}
-
-// The same, but five of the cells have no normal row.
-fn kiosks_with_gaps(labels: Str = "kiosk", troubled: Str = "160,40") -> Text {
-  grid((e, h) => if e == h { "" } else { "normal,{labels},e{e},h{h},8,2\n" })
-    + grid_rows("troubled", labels, troubled)
-}
-
-fn fragile_in_one_region(troubled: Str = "160,40") -> Text {
-  steady("ap,phone")
-    + kiosks_with_gaps("ap,kiosk", troubled)
-    + steady("eu,phone")
-    + steady("eu,kiosk")
-}
-
 // Uploads the incident `x`, and returns the reply.
 fn upload_rows(attributes: Str, rows: Str, options: Str = "") -> Text {
   send("a", "u upload x {options}\nperiod,{attributes},successes,failures\n{rows}.")[0]
-}
-
-// `attributes` are those before the endpoint.
-fn upload_grid(rows: Str, attributes: Str = "device") -> Text {
-  upload_rows("{attributes},endpoint,host", rows)
-}
-
-// Searches `x`, checks that there's just one finding, and returns it from its credit on.
-fn credit_for_only(finding: Str, depth: Int = 3) -> Text {
-  lines = send("a", "s search x depth={depth}")
-  expect lines.map(line => gist(line)) == ["s started", "s finding {finding}", "s done"]
-  lines[1].cut_text(`"credited":`).1 else panic("a finding has a credit")
-}
-
-test "kiosks that only got busier aren't blamed" {
-  with_server(() => {
-    _ = upload_grid(steady("phone") + each(kiosks(), kiosks_with_gaps()))
-    expect ask("a", "s search x") == ["s started", "s done"]
-    expect ask("a", "1 guess x device=kiosk\n2 guess x device=kiosk endpoint=e1 host=h4") == [
-      "1 guess no_evidence device=kiosk",
-      "2 guess no_evidence device=kiosk endpoint=e1 host=h4",
-    ]
-  })
-}
-
-test "nor are busier kiosks that were fragile in only one region" {
-  with_server(() => {
-    _ = upload_grid(fragile_in_one_region(), "region,device")
-    expect ask("a", "s search x") == ["s started", "s done"]
-  })
-}
-
-test "a new device is blamed, and the busier kiosks beside it aren't" {
-  with_server(() => {
-    _ = upload_grid(steady("phone") + kiosks() + grid_rows("troubled", "watch", "100,100"))
-    expect credit_for_only("new device=watch").starts_with(
-      `{"normal":{"successes":0,"failures":0},"troubled":{"successes":2500,"failures":2500},`
-    )
-  })
-}
-
-test "so is a new host" {
-  with_server(() => {
-    new_host = [1, 2, 3, 4, 5].map(e => "troubled,phone,e{e},h6,700,300\n").join("")
-    _ = upload_grid(steady("phone") + kiosks() + new_host)
-    expect credit_for_only("new host=h6").starts_with(
-      `{"normal":{"successes":0,"failures":0},"troubled":{"successes":3500,"failures":1500},`
-    )
-  })
 }
 
 fn extra_failures_in(text: Str) -> Int {
@@ -173,201 +86,9 @@ fn extra_failures_in(text: Str) -> Int {
   after.split_in(ascii_set(",}")).first()?.to_int() else panic("no number in {text}")
 }
 
-test "kiosks that only got busier have no extra failures" {
-  with_server(() => {
-    reply = upload_grid(kiosks())
-    expect reply.contains(
-      `{"normal":{"successes":200,"failures":50},"troubled":{"successes":4000,"failures":1000},`
-    )
-    expect extra_failures_in(reply).abs() <= 50
-    expect ask("a", "s search x") == ["s started", "s done"]
-  })
-}
-
-test "nor have those whose cells lack a normal row" {
-  with_server(() => {
-    (rows, attributes) = each(
-      (steady("phone") + kiosks_with_gaps(), "device"),
-      (fragile_in_one_region(), "region,device"),
-    )
-    expect extra_failures_in(upload_grid(rows, attributes)).abs() <= 50
-  })
-}
-
-test "kiosks that really broke are one finding, and got worse" {
-  with_server(() => {
-    _ = upload_grid(steady("phone") + kiosks(troubled: "80,120"))
-    expect ask("a", "g guess x device=kiosk") == ["g guess worse device=kiosk"]
-
-    credit = credit_for_only("worse device=kiosk")
-    expect credit.starts_with(
-      `{"normal":{"successes":200,"failures":50},"troubled":{"successes":2000,"failures":3000},`
-    )
-    expect 1_950 <= extra_failures_in(credit) <= 2_050
-    expect not credit.contains("new_traffic")
-  })
-}
-
-test "so are those with gaps in their normal rows, or in one region, or on one endpoint" {
-  with_server(() => {
-    one_endpoint = grid((e, h) => if e == 1 { "troubled,kiosk,e1,h{h},0,200\n" } else { "" })
-    (rows, attributes, labels) = each(
-      (steady("phone") + kiosks_with_gaps(troubled: "80,120"), "device", "device=kiosk"),
-      (fragile_in_one_region(troubled: "80,120"), "region,device", "region=ap device=kiosk"),
-      (steady("phone") + kiosks() + one_endpoint, "device", "device=kiosk endpoint=e1"),
-    )
-    _ = upload_grid(rows, attributes)
-    _ = credit_for_only("worse {labels}")
-  })
-}
-
 // `normal` and `troubled` are successes and failures.
 fn both_periods(labels: Str, normal: Str, troubled: Str) -> Text {
   "normal,{labels},{normal}\ntroubled,{labels},{troubled}\n"
-}
-
-// Two large customers are fine, and two small ones in this region fail every request.
-fn two_small_customers(region: Str = "eu") -> Text {
-  both_periods("big1,eu", "99900,100", "99900,100")
-    + both_periods("big2,us", "99900,100", "99900,100")
-    + both_periods("s1,{region}", "60,0", "0,60")
-    + both_periods("s2,{region}", "60,0", "0,60")
-}
-
-// The end of a search that set aside just this many requests, which all used to succeed.
-fn too_small(requests: Int) -> Text {
-  `"too_small":{"normal":{"successes":N,"failures":0},"troubled":{"successes":0,"failures":N},"extra_failures":N}`.replace(
-    "N",
-    "{requests}",
-  )
-}
-
-test "two small customers are set aside, and their region isn't blamed" {
-  with_server(() => {
-    _ = upload_rows("customer,region", two_small_customers())
-    lines = send("a", "s search x")
-    expect lines.map(line => gist(line)) == ["s started", "s done"]
-    expect lines[1].contains(too_small(120))
-    expect ask("a", "g guess x region=eu") == ["g guess worse region=eu"]
-  })
-}
-
-test "a lower minimum size names them" {
-  with_server(() => {
-    _ = upload_rows("customer,region", two_small_customers(), "min=50")
-    expect ask("a", "s search x")
-      == ["s started", "s finding worse customer=s1", "s finding worse customer=s2", "s done"]
-  })
-}
-
-test "a larger customer that broke beside them is the only finding" {
-  with_server(() => {
-    mid = both_periods("mid,eu", "999,1", "500,500")
-    _ = upload_rows("customer,region", two_small_customers() + mid)
-    lines = send("a", "s search x")
-    expect lines.map(line => gist(line)) == ["s started", "s finding worse customer=mid", "s done"]
-    expect lines[1].ends_with(`"extra_failures":499}}`) and lines[2].contains(too_small(120))
-  })
-}
-
-test "a region that has only them is blamed" {
-  with_server(() => {
-    _ = upload_rows("customer,region", two_small_customers("ap"))
-    expect credit_for_only("worse region=ap").starts_with(
-      `{"normal":{"successes":120,"failures":0},"troubled":{"successes":0,"failures":120},`
-    )
-  })
-}
-
-// `large` is the successes and failures of the one large customer, in each period.
-fn many_small_customers(large: Str) -> Text {
-  both_periods("large", large, large)
-    + List.filled_by(2_000, at => both_periods("c{at}", "60,0", "0,60")).join("")
-}
-
-test "thousands of small customers are set aside, if they're a sliver of the traffic" {
-  with_server(() => {
-    _ = upload_rows("customer", many_small_customers("9990000,10000"))
-    lines = send("a", "s search x")
-    expect lines.map(line => gist(line)) == ["s started", "s done"]
-    expect lines[1].contains(too_small(120_000))
-  })
-}
-
-test "if they're much of it, or none stands out, everything is blamed" {
-  with_server(() => {
-    mild = List.filled_by(2_000, at => {
-      both_periods("c{at}", "10,0", if at % 20 == 0 { "9,1" } else { "10,0" })
-    })
-
-    (rows, credit) = each(
-      (
-        many_small_customers("99900,100"),
-        `{"normal":{"successes":219900,"failures":100},"troubled":{"successes":99900,"failures":120100},`,
-      ),
-      (
-        mild.join(""),
-        `{"normal":{"successes":20000,"failures":0},"troubled":{"successes":19900,"failures":100},`,
-      ),
-    )
-    _ = upload_rows("customer", rows)
-    expect credit_for_only("worse").starts_with(credit)
-  })
-}
-
-// It takes four labels to pick out the fragile traffic, and each of its cells has just one period.
-fn upload_with_hidden_traffic(troubled: Str) {
-  var rows = ""
-  for kind in 0..16 {
-    for cell in 0..100 {
-      (e, h) = (1 + cell / 10, 1 + cell % 10)
-      labels = "{1 + kind / 8},{1 + kind / 4 % 2},{1 + kind / 2 % 2},{1 + kind % 2},e{e},h{h}"
-      rows.add(
-        if kind > 0 {
-          both_periods(labels, "199,1", "199,1")
-        } else if (e + h) % 2 == 0 {
-          "normal,{labels},7,3\n"
-        } else {
-          "troubled,{labels},{troubled}\n"
-        }
-      )
-    }
-  }
-
-  expect gist(upload_grid(rows, "region,version,device,plan")) == "u incident"
-}
-
-const hidden_labels = "region=1 version=1 device=1 plan=1"
-
-test "a group that fails as it always did isn't new, though it takes four labels" {
-  with_server(() => {
-    upload_with_hidden_traffic("7,3")
-    expect ask("a", "s search x depth={each(3, 4)}") == ["s started", "s done"]
-    expect ask("a", "g guess x {hidden_labels}") == ["g guess no_evidence {hidden_labels}"]
-  })
-}
-
-test "it is if it fails far more" {
-  with_server(() => {
-    upload_with_hidden_traffic("1,9")
-    expect credit_for_only("new {hidden_labels}", depth: 4).starts_with(
-      `{"normal":{"successes":350,"failures":150},"troubled":{"successes":50,"failures":450},`
-    )
-  })
-}
-
-test "a hundred normal requests don't excuse a tenfold rise, though it could be luck" {
-  with_server(() => {
-    rows = List.filled_by(10, host => {
-      both_periods("1,h{host}", "9900,100", "9900,100")
-        + both_periods("2,h{host}", if host == 0 { "9,1" } else { "10,0" }, "9000,1000")
-    })
-
-    _ = upload_rows("version,host", rows.join(""))
-    expect credit_for_only("new version=2").starts_with(
-      `{"normal":{"successes":99,"failures":1},"troubled":{"successes":90000,"failures":10000},`
-    )
-  })
 }
 
 // Uploads four hosts in each of three regions. `broken` has cells such as "eu,h1".
@@ -693,15 +414,6 @@ test "a change of mix in what a copy left out isn't called worse, and hides no o
   })
 }
 
-test "nor are busier kiosks blamed in a copy, if their cells were thin" {
-  with_server(() => {
-    _ = upload_grid(fragile_in_one_region(), "region,device")
-    left_out = each("device", "device without=host", "device without=endpoint without=host")
-    expect ask("a", "c copy x y without={left_out}\ns search y")
-      == ["c incident", "s started", "s done"]
-  })
-}
-
 test "a new host that fails makes its region new in a copy, and not worse" {
   with_server(() => {
     rows = both_periods("eu,h1", "990,10", "990,10")
@@ -710,14 +422,6 @@ test "a new host that fails makes its region new in a copy, and not worse" {
     _ = upload_rows("region,host", rows)
     expect ask("a", "c copy x y without=host\ns search y")
       == ["c incident", "s started", "s finding new region=eu", "s done"]
-  })
-}
-
-test "small customers aren't set aside in a copy without them, so their region is blamed" {
-  with_server(() => {
-    _ = upload_rows("customer,region", two_small_customers())
-    expect ask("a", "c copy x y without=customer") == ["c incident"]
-    _ = only_finding("y", `{"region":"eu"}`, figures("100020/100", "99900/220", 120))
   })
 }
 
@@ -782,67 +486,6 @@ test "copies count toward the limit of 1,000 incidents" {
     expect ask("a", "c copy checkout x without=device\n{upload_request("x")}")
       == ["c error full", "u error full"]
     expect ask("a", "d drop 0\nc copy checkout x without=device") == ["d ok", "c incident"]
-  })
-}
-
-// No rate changes, but phones get much busier in the EU. `normal` is what was seen of them there.
-fn busier(normal: Str) -> Text {
-  both_periods("us,kiosk", "8000,2000", "8000,2000")
-    + both_periods("us,phone", "99000,1000", "99000,1000")
-    + both_periods("eu,kiosk", "9900,100", "9900,100")
-    + "{normal}troubled,eu,phone,19800,200\n"
-}
-
-test "busier traffic has no extra failures, if it fails as all its peers did" {
-  with_server(() => {
-    reply = upload_rows("region,device", busier(each("normal,eu,phone,98,1\n", "")))
-    expect extra_failures_in(reply).abs() <= 20
-
-    guess = send("a", "g guess x region=eu device=phone")[0]
-    expect gist(guess) == "g guess no_evidence region=eu device=phone"
-    expect extra_failures_in(guess).abs() <= 20
-    _ = search_finds([], "")
-  })
-}
-
-test "nor does it get its region blamed for a few broken TVs" {
-  with_server(() => {
-    tvs = both_periods("eu,tv", "90,0", "0,90")
-    _ = upload_rows("region,device", busier(each("normal,eu,phone,98,1\n", "")) + tvs)
-    lines = send("a", "s search x")
-    expect lines.map(line => gist(line)) == ["s started", "s done"]
-    expect lines[1].contains(too_small(90))
-  })
-}
-
-// New traffic has three labels, each of which failed 10% by itself. Returns the reply.
-fn upload_corner(troubled: Str) -> Text {
-  var rows = both_periods("us,phone,paid", "9900,100", "9900,100")
-  for labels in ["eu,phone,paid", "us,kiosk,paid", "us,phone,free"] {
-    rows.add(both_periods(labels, "9000,1000", "9000,1000"))
-  }
-
-  upload_rows("region,device,plan", "{rows}troubled,eu,kiosk,free,{troubled}\n")
-}
-
-test "new traffic that fails far more than all its peers is found, and measured from them" {
-  with_server(() => {
-    _ = upload_corner("7500,2500")
-    credit = field(search_finds(["new device=kiosk plan=free"], "")[0], "credited")
-    expect credit.starts_with(
-      `{"normal":{"successes":0,"failures":0},"troubled":{"successes":7500,"failures":2500},`
-    )
-    expect 1_400 <= extra_failures_in(credit) <= 1_600
-
-    guess = send("a", "g guess x region=eu device=kiosk plan=free")[0]
-    expect field(guess, "verdict") == `"new"` and field(guess, "matched") == credit
-  })
-}
-
-test "if it fails as they did, it has no extra failures" {
-  with_server(() => {
-    expect extra_failures_in(upload_corner("9000,1000")).abs() <= 100
-    _ = search_finds([], "")
   })
 }
 

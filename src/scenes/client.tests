@@ -3,7 +3,7 @@
 import server/scenarios { write_bytes }
 import ../main { with_server }
 import ../samples
-import ./shown { Event, events_in }
+import ./shown { Event, Figures, events_in }
 
 with scenarios
 
@@ -23,6 +23,31 @@ pub fn reply_to(request: Str) -> Event {
 }
 
 pub fn expect_listed(names: Str) { expect reply_to("l list").field("names") == names }
+
+// Uploads these rows as the incident `x`, and returns its total.
+pub fn upload(attributes: Str, rows: [Text], options: Str = "") -> Figures {
+  reply = reply_to(upload_request("x {options}", samples.csv_of(attributes, rows)))
+  expect reply.gist() == "u incident"
+  reply.figures("total")
+}
+
+// The events of a whole search.
+pub data Results { findings: List<Event>, done: Event }
+
+// Checks that a request runs a search called `s` to its end, with just these verdicts and labels.
+fn expect_results(request: Str, reply: Str, expected: [Text]) -> Results {
+  events = send("a", request)
+  findings = expected.map(it => "s finding {it}")
+  expect events.map(it => it.gist()) == [Text(reply)] + findings + ["s done"]
+  Results { findings: copy events[1..events.size - 1], done: events[events.size - 1] }
+}
+
+// Checks that a search has just these findings, such as "worse region=eu".
+pub fn expect_search(arguments: Str, expected: [Text]) -> Results {
+  expect_results("s search {arguments}", "s started", expected)
+}
+
+pub fn Results.credited(self) -> List<Figures> { @findings.map(it => it.figures("credited")) }
 
 // Version 2 breaks in the EU, and so, less badly, does every TV.
 pub const checkout: Text = samples.csv_of("region,version,device", [
