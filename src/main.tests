@@ -116,83 +116,9 @@ fn field(line: Str, name: Str) -> Text {
   (json.parse(line) catch _ { panic("not JSON: {line}") }).at(name).json()
 }
 
-test "a guess can give an attribute several values, in any order and with repeats" {
-  with_server(() => {
-    upload_hosts()
-    reply = send("a", "g guess x host=h3 region=eu host=h1 host=h1")[0]
-    expect field(reply, "labels") == `{"region":"eu","host":["h1","h3"]}`
-    expect field(reply, "verdict") == `"worse"`
-    expect field(reply, "matched") == figures("1980/20", "1690/310", 290)
-    expect send("a", "g guess x host=h1 host=h1") == send("a", "g guess x host=h1")
-  })
-}
-
-// The JSON for a part.
-fn part_json(label: Str, shown: Str, verdict: Str = "worse") -> Text {
-  `{"attribute":"LABEL","figures":FIGURES,"verdict":"VERDICT"}`
-    .replace("LABEL", label.replace("=", `","value":"`))
-    .replace("FIGURES", shown)
-    .replace("VERDICT", verdict)
-}
-
-test "each value of a list has its own figures and verdict" {
-  with_server(() => {
-    upload_hosts()
-    h1 = part_json("host=h1", figures("990/10", "700/300", 290))
-    h3 = part_json("host=h3", figures("990/10", "990/10", 0), "no_evidence")
-    expect field(send("a", "g guess x host=h3 region=eu host=h1")[0], "parts") == "[{h1},{h3}]"
-  })
-}
-
-fn upload_unlike_hosts() {
-  rows = both_periods("a", "9900,100", "7000,3000")
-    + both_periods("b", "9900,100", "7500,2500")
-    + both_periods("dead", "9900,100", "500,9500")
-    + both_periods("busy", "700,300", "7000,3000")
-    + both_periods("tiny", "60,0", "42,18")
-    + both_periods("fresh", "0,0", "700,300")
-    + both_periods("fine", "99000,1000", "99000,1000")
-  expect gist(upload_rows("host", rows)) == "u incident"
-}
-
 fn parts_in(line: Str) -> List<Text> {
   parts = json.try_decode<List<ShownPart>>(field(line, "parts")) else panic("no parts in {line}")
   parts.map(it => "{it.attribute}={it.value} {it.verdict}")
-}
-
-test "a part isn't blamed for the others, if it only got busier or is too small" {
-  with_server(() => {
-    upload_unlike_hosts()
-    reply = send("a", "g guess x host=a host=busy host=tiny")[0]
-    expect gist(reply) == "g guess worse host=a|busy|tiny"
-    expect parts_in(reply) == ["host=a worse", "host=busy no_evidence", "host=tiny too_small"]
-  })
-}
-
-test "an exclusion can have a list too, and is refused whole if a value is unknown" {
-  with_server(() => {
-    upload_hosts()
-    expect ask("a", "s search x values=10 pause=0") == ["s started", "s paused"]
-    expect ask("a", "x exclude s host=h2 host=h9") == ["x error unknown"]
-
-    reply = send("a", "x exclude s host=h3 host=h1")[0]
-    expect field(reply, "labels") == `{"host":["h1","h3"]}`
-    expect field(reply, "removed") == figures("5940/60", "5360/640", 580)
-
-    lines = send("a", "m more s")
-    expect lines.map(line => gist(line))
-      == ["m ok", "s finding worse region=ap|eu host=h2", "s done"]
-    expect field(lines[1], "credited") == figures("1980/20", "1400/600", 580)
-  })
-}
-
-test "a list is in byte order" {
-  with_server(() => {
-    hosts = ["é", "h9", "h10", "Z", ""]
-    _ = upload_rows("host", hosts.map(host => both_periods(host, "99,1", "99,1")).join(""))
-    reply = send("a", "g guess x {hosts.map(host => "host={host}").join(" ")}")[0]
-    expect field(reply, "labels") == `{"host":["","Z","h10","h9","é"]}`
-  })
 }
 
 // Searches `x`, checks the verdicts and labels of its findings, and returns them.
@@ -201,84 +127,6 @@ fn search_finds(expected: [Str], options: Str = "values=10") -> List<Text> {
   expect lines.map(line => gist(line)).join("; ")
     == "s started; {expected.map(it => "s finding {it}; ").join("")}s done"
   copy lines[1..lines.size - 1]
-}
-
-test "two hosts that broke in two regions are one finding, with a part for each value" {
-  with_server(() => {
-    upload_hosts()
-    found = search_finds(["worse region=ap|eu host=h1|h2"], "values=10 {each("", "depth=2")}")[0]
-    expect field(found, "labels") == `{"region":["ap","eu"],"host":["h1","h2"]}`
-    expect field(found, each("matched", "credited")) == figures("3960/40", "2800/1200", 1160)
-
-    parts = ["region=ap", "region=eu", "host=h1", "host=h2"].map(label => {
-      part_json(label, figures("1980/20", "1400/600", 580))
-    })
-
-    expect field(found, "parts") == "[{parts.join(",")}]"
-  })
-}
-
-test "they're four findings with no parts, unless the search asks for more values" {
-  with_server(() => {
-    upload_hosts()
-    lines = send("a", "s search x {each("", "values=1")}")
-    expect lines.filter(line => line.contains(`"finding"`)).map(line => gist(line)).sorted() == [
-      "s finding worse region=ap host=h1",
-      "s finding worse region=ap host=h2",
-      "s finding worse region=eu host=h1",
-      "s finding worse region=eu host=h2",
-    ]
-    expect not lines.any(line => line.contains("parts"))
-  })
-}
-
-test "a finding with lists counts once" {
-  with_server(() => {
-    upload_hosts()
-    lines = send("a", "s search x values=10 pause=2")
-    expect lines.size == 3 and field(lines[1], "rank") == "1" and field(lines[2], "findings") == "1"
-  })
-}
-
-test "a finding doesn't cover a combination that was spared" {
-  with_server(() => {
-    upload_hosts(["ap,h1", "eu,h1", "eu,h2"])
-    found = search_finds(["worse region=eu host=h1|h2", "worse region=ap host=h1"])
-    expect field(found[0], "credited") == figures("1980/20", "1400/600", 580)
-    expect field(found[1], "credited") == figures("990/10", "700/300", 290)
-  })
-}
-
-test "a host that broke everywhere isn't listed with one that didn't" {
-  with_server(() => {
-    upload_hosts(["ap,h1", "eu,h1", "us,h1", "ap,h2", "eu,h2"])
-    found = search_finds(["worse host=h1", "worse region=ap|eu host=h2"])
-    expect found.map(line => extra_failures_in(field(line, "credited"))) == [870, 580]
-  })
-}
-
-test "only hosts that were hit alike are listed together" {
-  with_server(() => {
-    upload_unlike_hosts()
-    found = search_finds(["worse host=dead", "worse host=a|b", "new host=fresh"])
-    expect field(found[1], "credited") == figures("19800/200", "14500/5500", 5300)
-  })
-}
-
-test "a region that broke whole isn't listed for the version that broke elsewhere" {
-  with_server(() => {
-    var rows = ""
-    for version in 1..=3 {
-      rows.add(both_periods("ap,{version}", "990,10", "700,300"))
-      rows.add(both_periods("us,{version}", "9900,100", "9900,100"))
-      in_eu = if version == 2 { "7000,3000" } else { "9900,100" }
-      rows.add(both_periods("eu,{version}", "9900,100", in_eu))
-    }
-
-    _ = upload_rows("region,version", rows)
-    found = search_finds(["worse region=eu version=2", "worse region=ap"], each("values=10", ""))
-    expect found.map(line => extra_failures_in(field(line, "credited"))) == [2_900, 870]
-  })
 }
 
 // Uploads `x` with two hosts broken in the EU, and copies it to `wide` without them.

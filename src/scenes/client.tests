@@ -34,20 +34,44 @@ pub fn upload(attributes: Str, rows: [Text], options: Str = "") -> Figures {
 // The events of a whole search.
 pub data Results { findings: List<Event>, done: Event }
 
-// Checks that a request runs a search called `s` to its end, with just these verdicts and labels.
-fn expect_results(request: Str, reply: Str, expected: [Text]) -> Results {
-  events = send("a", request)
-  findings = expected.map(it => "s finding {it}")
-  expect events.map(it => it.gist()) == [Text(reply)] + findings + ["s done"]
-  Results { findings: copy events[1..events.size - 1], done: events[events.size - 1] }
-}
-
 // Checks that a search has just these findings, such as "worse region=eu".
 pub fn expect_search(arguments: Str, expected: [Text]) -> Results {
   expect_results("s search {arguments}", "s started", expected)
 }
 
+// The same, for the rest of a search called `s` that has paused.
+pub fn expect_more(expected: [Text]) -> Results { expect_results("m more s", "m ok", expected) }
+
+fn expect_results(request: Str, reply: Str, expected: [Text]) -> Results {
+  events = send("a", request)
+  gists = expected.map(it => "s finding {it}")
+  expect events.map(it => it.gist()) == [Text(reply)] + gists + ["s done"]
+
+  findings = copy events[1..events.size - 1]
+  for found in findings { _ = found.parts() }
+  Results { findings, done: events[events.size - 1] }
+}
+
 pub fn Results.credited(self) -> List<Figures> { @findings.map(it => it.figures("credited")) }
+
+// Checks that the first finding is credited with all that it matches, and returns those figures.
+pub fn Results.all_of_first(self) -> Text {
+  expect @findings[0].figures("matched") == @credited()[0]
+  @credited()[0].text()
+}
+
+// Uploads four hosts in each of three regions as `x`. `broken` has cells such as "eu,h1".
+pub fn upload_hosts(broken: [Str] = ["ap,h1", "ap,h2", "eu,h1", "eu,h2"], options: Str = "") {
+  var rows = List<Text>()
+  for region in ["us", "eu", "ap"] {
+    for host in reverse 1..=4 {
+      cell = "{region},h{host}"
+      rows.push("{cell} 990/10 -> {if broken.has(cell) { "700/300" } else { "990/10" }}")
+    }
+  }
+
+  _ = upload("region,host", rows, options)
+}
 
 // Version 2 breaks in the EU, and so, less badly, does every TV.
 pub const checkout: Text = samples.csv_of("region,version,device", [

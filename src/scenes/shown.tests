@@ -62,3 +62,22 @@ pub fn Figures.text(self) -> Text {
   new = @new_traffic.map(it => ", of which {it.extra_failures} in {it.requests} new requests")
   "{@counts()}, {@extra_failures} extra{new else ""}"
 }
+
+pub data Part is Json { attribute: Text, value: Text, figures: Figures, verdict: Text }
+
+// Also checks that the event has parts just if it has a list.
+pub fn Event.parts(self) -> List<Part> {
+  if not @labels().any((_, choice) => choice is :several(_)) {
+    expect not @line.contains(`"parts"`)
+    return []
+  }
+
+  parts = json.try_decode<List<Part>>(@field("parts")) else panic("no parts in {@line}")
+  expect json.encode(parts) == @field("parts")
+  parts
+}
+
+// As in "worse host=h1".
+pub fn Part.gist(self) -> Text { "{@verdict} {@attribute}={@value}" }
+
+pub fn Part.text(self) -> Text { "{@gist()} {@figures.text()}" }

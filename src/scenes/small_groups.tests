@@ -50,10 +50,8 @@ test "small customers aren't set aside in a copy without them, so their region i
   with_server(() => {
     _ = upload("customer,region", two_small_customers())
     expect ask("a", "c copy x y without=customer") == ["c incident"]
-    found = expect_search("y", ["worse region=eu"]).findings[0]
-    for name in ["matched", "credited"] {
-      expect found.figures(name).text() == "100020/100 -> 99900/220, 120 extra"
-    }
+    expect expect_search("y", ["worse region=eu"]).all_of_first()
+      == "100020/100 -> 99900/220, 120 extra"
   })
 }
 
