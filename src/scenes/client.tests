@@ -61,7 +61,7 @@ pub fn Results.all_of_first(self) -> Text {
 }
 
 // Uploads four hosts in each of three regions as `x`. `broken` has cells such as "eu,h1".
-pub fn upload_hosts(broken: [Str] = ["ap,h1", "ap,h2", "eu,h1", "eu,h2"], options: Str = "") {
+pub fn upload_hosts(broken: [Text] = ["ap,h1", "ap,h2", "eu,h1", "eu,h2"], options: Str = "") {
   var rows = List<Text>()
   for region in ["us", "eu", "ap"] {
     for host in reverse 1..=4 {
