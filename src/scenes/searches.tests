@@ -1,6 +1,7 @@
 // Starting, steering and ending a search.
 import server/scenarios { wait, write_bytes }
-import ./client { ask, reply_to, send, with_checkout }
+import ../main { with_server }
+import ./client { ask, expect_more, expect_search, reply_to, send, upload, with_checkout }
 
 with scenarios
 
@@ -76,5 +77,37 @@ test "a canceled search sends nothing more" {
     expect ask("a", "s search checkout\nc cancel s") == ["s started", "c canceled"]
     expect ask("a", "s search checkout pause=1").size == 3
     expect reply_to("c cancel s").line.starts_with(`{"event":"canceled","call":"c","findings":1,`)
+  })
+}
+
+const broken_eu: List<Text> = ["eu 990/10 -> 700/300", "us 990/10 -> 990/10"]
+
+test "a search keeps its incident, though another is uploaded under that name" {
+  with_server(() => {
+    _ = upload("region", broken_eu)
+    expect ask("a", "s search x pause=0") == ["s started", "s paused"]
+    expect ask("a", "d drop x") == ["d ok"]
+    _ = upload("region", ["eu 990/10 -> 990/10", "ap 990/10 -> 500/500"])
+
+    expect ask("a", "g guess x region=eu") == ["g guess no_evidence region=eu"]
+    expect ask("a", "x exclude s region=ap") == ["x error unknown"]
+    expect expect_more(["worse region=eu"]).credited()[0].counts() == "990/10 -> 700/300"
+  })
+}
+
+test "an exclusion removes only what's open, and a cancel accounts for it and frees the id" {
+  with_server(() => {
+    _ = upload("region", broken_eu)
+    expect ask("a", "s search x pause=1") == ["s started", "s finding worse region=eu", "s paused"]
+    (eu, us, nothing) = ("990/10 -> 700/300", "990/10 -> 990/10", "0/0 -> 0/0")
+    for (region, removed) in [("eu", nothing), ("us", us), ("us", nothing)] {
+      expect reply_to("x exclude s region={region}").figures("removed").counts() == removed
+    }
+
+    canceled = reply_to("c cancel s")
+    expect canceled.gist() == "c canceled" and canceled.field("findings") == "1"
+    expect ["explained", "excluded", "unexplained"].map(name => canceled.figures(name).counts())
+      == [eu, us, nothing]
+    _ = expect_search("x", ["worse region=eu"])
   })
 }

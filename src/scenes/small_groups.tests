@@ -1,4 +1,4 @@
-// Outages of customers who are each below the minimum size.
+// Groups that are below the minimum size, such as small customers who broke.
 import server/scenarios
 import ../main { with_server }
 import ./client { ask, expect_search, upload }
@@ -77,5 +77,15 @@ test "everything is blamed if small customers are much of the traffic, or none s
     )
     _ = upload("customer", rows)
     expect expect_search("x", ["worse"]).credited()[0].counts() == credited
+  })
+}
+
+test "a group with no troubled requests is too small, unless the minimum size is 0" {
+  with_server(() => {
+    (min_size, verdict) = each((0, "no_evidence"), (1, "too_small"))
+    rows: List<Text> = ["old 990/10 -> none", "tiny 20/0 -> 0/20", "big 990/10 -> 990/10"]
+    _ = upload("host", rows, "min={min_size}")
+    expect ask("a", "g guess x host=old") == ["g guess {verdict} host=old"]
+    expect expect_search("x", ["worse host=tiny"]).credited()[0].extra_failures == 20
   })
 }

@@ -163,6 +163,33 @@ test "a hundred normal requests don't excuse a tenfold rise, though it could be 
   })
 }
 
+// Kiosks get a thousand times busier in four regions, and fail 1%. `first` is their normal counts
+// in the first region.
+fn upload_rare_kiosks(first: Str) {
+  var rows = List<Text>()
+  for region in 0..4 {
+    rows.push("{region},phone 99900/100 -> 99900/100")
+    rows.push("{region},kiosk {if region == 0 { first } else { "25/0" }} -> 24750/250")
+  }
+
+  _ = upload("region,device", rows)
+}
+
+test "a hundred normal requests without a failure don't excuse busier kiosks" {
+  with_server(() => {
+    upload_rare_kiosks("25/0")
+    expect expect_search("x", ["new device=kiosk"]).credited()[0].counts() == "100/0 -> 99000/1000"
+  })
+}
+
+test "a hundred normal requests with one failure excuse busier kiosks" {
+  with_server(() => {
+    upload_rare_kiosks("24/1")
+    _ = expect_search("x", [])
+    expect ask("a", "g guess x device=kiosk") == ["g guess no_evidence device=kiosk"]
+  })
+}
+
 // No rate changes, but phones get much busier in the EU. `normal` is what was seen of them there.
 fn busier_phones(normal: Str) -> List<Text> {
   [
@@ -217,5 +244,22 @@ test "new traffic that fails as all its peers did has no extra failures" {
   with_server(() => {
     expect upload("region,device,plan", corner("9000/1000")).extra_failures.abs() <= 100
     _ = expect_search("x", [])
+  })
+}
+
+test "where its peers disagree, new traffic is measured from all that its labels seem to do" {
+  with_server(() => {
+    _ = upload("region,device,plan", [
+      "us,phone,paid 9900/100 -> 9900/100",
+      "eu,phone,paid 9500/500 -> 9500/500",
+      "us,kiosk,paid 9000/1000 -> 9000/1000",
+      "us,phone,free 8500/1500 -> 8500/1500",
+      "eu,kiosk,free none -> 7500/2500",
+    ])
+    _ = expect_search("x", [])
+
+    guess = reply_to("g guess x region=eu device=kiosk plan=free")
+    expect guess.word("verdict") == "no_evidence"
+      and guess.figures("matched").extra_failures == -294
   })
 }

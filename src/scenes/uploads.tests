@@ -2,7 +2,9 @@
 import tasks
 import server/scenarios { write_bytes }
 import ../main { with_server }
-import ./client { ask, checkout, expect_listed, reply_to, upload_request, with_checkout }
+import ./client {
+  ask, checkout, expect_listed, expect_search, reply_to, upload, upload_request, with_checkout,
+}
 import ./shown { events_in }
 
 with scenarios
@@ -20,6 +22,37 @@ test "incidents can be listed and dropped" {
     expect reply_to("l list").line == `{"event":"incidents","call":"l","names":["cart","checkout"]}`
     expect ask("b", "1 drop cart\n2 drop cart") == ["1 ok", "2 error unknown"]
     expect ask("a", "g guess cart\n{upload_request("cart")}") == ["g error unknown", "u incident"]
+  })
+}
+
+test "an upload needs no attributes" {
+  with_server(() => {
+    csv = "period,successes,failures\nnormal,990,10\ntroubled,700,300\n"
+    expect ask("a", upload_request("x", csv)) == ["u incident"]
+    expect expect_search("x", ["worse"]).all_of_first() == "990/10 -> 700/300, 290 extra"
+    expect ask("a", "g guess x region=eu") == ["g error unknown"]
+  })
+}
+
+test "a column that records the outcome hides an outage, even from a copy without it" {
+  with_server(() => {
+    _ = upload("region,status", [
+      "eu,200 9900/0 -> 5000/0",
+      "eu,500 0/100 -> 0/5000",
+      "us,200 9900/0 -> 9900/0",
+      "us,500 0/100 -> 0/100",
+    ])
+    expect ask("a", "c copy x y without=status") == ["c incident"]
+    for name in ["x", "y"] {
+      _ = expect_search(name, [])
+      guess = reply_to("g guess {name} region=eu")
+      expect guess.gist() == "g guess mix region=eu"
+        and guess.figures("matched").extra_failures == 0
+    }
+
+    expect ask("a", "d drop x") == ["d ok"]
+    _ = upload("region", ["eu 9900/100 -> 5000/5000", "us 9900/100 -> 9900/100"])
+    expect expect_search("x", ["worse region=eu"]).credited()[0].extra_failures == 4_900
   })
 }
 
