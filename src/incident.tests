@@ -1,8 +1,8 @@
 import random
-import ./corners
-import ./mixes
+import ./drawn/corners
+import ./drawn/mixes
 import ./samples
-import ./surges
+import ./drawn/surges
 
 test "a group's tally has the cells with all of its labels" {
   sample = samples.from_rows("region,version", [
@@ -31,7 +31,8 @@ test "a surge's extra failures lean neither high nor low, in its group or outsid
   is_inside = each(true, false)
   var sum: F64 = 0, sum_variance: F64 = 0
   for seed in 0..60 {
-    surge = surges.draw(seed)
+    var rng = random.new(seed)
+    surge = surges.draw(edit rng)
     tally = tally_of(surge.about.cells.filter(cell => cell.has(surge.group) == is_inside), [])
     extra = F64(tally.extra()) / F64(evidence.one_failure)
     variance =

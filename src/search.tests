@@ -1,10 +1,10 @@
 import random
-import ./customers
-import ./deploys
-import ./mixes { Stream }
-import ./outages
+import ./drawn/customers
+import ./drawn/deploys
+import ./drawn/mixes { Stream }
+import ./drawn/outages
 import ./samples { Load, Traffic, draw_counts, failing, plain_counts, spelled }
-import ./surges
+import ./drawn/surges
 
 fn run(edit search: Search) -> List<Finding> {
   var findings = List<Finding>()
@@ -346,7 +346,8 @@ test "a surge of well-known traffic is blamed no more than one time in twenty" {
   set_time_limit(120s)
   var blamed = List<Int>()
   for seed in 0..60 {
-    surge = surges.draw(seed)
+    var rng = random.new(seed)
+    surge = surges.draw(edit rng)
     guess = surge.about.standard.judge(incident.tally_of(surge.about.cells, surge.group))
     if guess.blames() or not findings_in(surge.about, 4).is_empty() { blamed.push(seed) }
   }
@@ -356,7 +357,8 @@ test "a surge of well-known traffic is blamed no more than one time in twenty" {
 
 test "an outage in a surge of well-known traffic is one finding, with just its labels" {
   set_time_limit(120s)
-  surge = surges.draw(each(0..60), outage: 0.65)
+  var rng = random.new(each(0..60))
+  surge = surges.draw(edit rng, outage: 0.65)
   findings = findings_in(surge.about)
   expect findings.map(found => found.labels) == [surge.group]
 

@@ -1,6 +1,6 @@
 import random
-import ./customers
-import ./deploys
+import ./drawn/customers
+import ./drawn/deploys
 import ./ledger { Ledger }
 import ./scan { Scan }
 

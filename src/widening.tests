@@ -1,6 +1,6 @@
 // Checks a search's lists against a slow, plain reading of the rules.
 import random
-import ./deploys
+import ./drawn/deploys
 import ./group { severity }
 import ./incident { AttributeNumber, Cell }
 import ./ledger { Finding }

@@ -1,10 +1,9 @@
 // Drawn changes of mix. Each cell has one failure rate for both periods, and only the volumes of
-// some fragile groups change. Unlike in surges.tests, those can be several, can overlap, and can
-// shrink.
+// some fragile groups change. Those can be several, can overlap, and can shrink.
 import random
-import ./counts { Counts }
-import ./incident { Incident, Label }
-import ./upload
+import ../counts { Counts }
+import ../incident { Incident, Label }
+import ../upload
 
 // `marks` has the group's value for some of the attributes. `normal` and `troubled` are requests.
 pub data Stream { marks: Map<Int, Int>, rate: F64, normal: Int, troubled: Int }

@@ -1,8 +1,8 @@
 // Drawn incidents with a few bad deploys, which overlap. Each breaks every combination of some
 // values. Some cells are missing, small, or have just one period.
 import random
-import ./incident { Incident }
-import ./samples { failing }
+import ../incident { Incident }
+import ../samples { failing }
 
 const value_counts: List<Int> = [3, 5, 4]
 

@@ -1,8 +1,8 @@
 // Drawn outages with many causes. The attributes `a` and `b` decide which requests are hit, and `c`
 // only divides the traffic.
 import random
-import ./incident { Cell, Incident }
-import ./samples
+import ../incident { Cell, Incident }
+import ../samples
 
 pub type Pattern =
   | some_values   // Values of `a`, as with a rack of hosts.

@@ -1,7 +1,7 @@
 // Drawn outages of a few small customers.
 import random
-import ./incident { Cell, Incident }
-import ./samples { draw_counts }
+import ../incident { Cell, Incident }
+import ../samples { draw_counts }
 
 const customer_count = 800
 

@@ -1,8 +1,8 @@
 // Drawn uploads with one thin cell, whose peers all fail at one rate. The cells that share no label
 // with it fail at any rates, so what a label does elsewhere says nothing about this corner.
 import random
-import ./incident { Incident }
-import ./samples { draw_counts, failing }
+import ../incident { Incident }
+import ../samples { draw_counts, failing }
 
 const troubled = 20_000
 
