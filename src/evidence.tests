@@ -79,13 +79,13 @@ test "a group's own past excuses it from a hundred normal requests on" {
   expect judge_thin("0/100 -> 0/1000") == :no_evidence
 }
 
-test "it excuses a rise that could be luck, up to twice the odds" {
+test "a group's own past excuses a rise that could be luck, up to twice the odds" {
   expect judge_thin("100/10 -> 1000/200") == :no_evidence
   expect judge_thin("100/10 -> 999/201") == :new
   expect judge_thin("100/0 -> 999950/50") == :new
 }
 
-test "it doesn't excuse a smaller rise that's beyond luck" {
+test "a group's own past doesn't excuse a rise that's beyond luck, even under twice the odds" {
   expect judge_thin("99000/1000 -> 98900/1100") == :no_evidence
   expect judge_thin("99000/1000 -> 98500/1500") == :new
 }

@@ -46,7 +46,7 @@ test "a surge's extra failures lean neither high nor low, in its group or outsid
   expect sum.abs() <= 3 * sum_variance.sqrt()
 }
 
-test "nor do those of any other change of mix" {
+test "the extra failures of any change of mix lean neither high nor low" {
   set_time_limit(120s)
   changes = mixes.each_kind()
   var extras = List<F64>()
@@ -75,13 +75,13 @@ test "a thin cell is measured from its peers' rate, whatever other traffic faile
   expect error_in_corner(each(0..500), is_noisy: false).abs() <= 0.1
 }
 
-test "it still is if they differ by luck, and then it leans neither way" {
+test "a thin cell is measured from its peers' rate if they differ by luck, and leans neither way" {
   set_time_limit(120s)
   errors = List.filled_by(300, seed => error_in_corner(seed, is_noisy: true))
   expect errors.count(error => error.abs() > 0.25) <= 15 and is_level(errors)
 }
 
-test "nor do cells lean if their peers had so few failures that many agree by luck" {
+test "thin cells don't lean if their peers had so few failures that many agree by luck" {
   set_time_limit(120s)
   (phone_rate, kiosk_rate) = each((0.001, 0.001), (0.01, 0.01), (0.01, 0.015), (0.01, 0.03))
   extras = List.filled_by(100, seed => {

@@ -93,7 +93,7 @@ test "a small group that was lucky isn't passed over for a large one that failed
   expect not judge(sample, ["device=kiosk"]).0.blames()
 }
 
-test "but a small group that never failed is no excuse" {
+test "a small group that never failed is no excuse for its thin cells" {
   sample = samples.from_rows("device,version", [
     "phone,1 99900/100 -> 0/0",
     "tv,1 100/0 -> 0/0",

@@ -57,7 +57,7 @@ test "a shortlist's best group is as good as a new scan's, whatever was taken si
   expect answers >= 20
 }
 
-test "so it is among small customers" {
+test "a shortlist always has the best group among small customers" {
   set_time_limit(120s)
   var rng = random.new(0)
   about = customers.draw_scattered(edit rng, 20).about
