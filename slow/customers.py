@@ -11,7 +11,8 @@ import sys
 import time
 
 sys.path.append(str(pathlib.Path(__file__).parent.parent / "test"))
-from largest import MAX_CELLS, Client, make_csv, running_server, spell
+from cells import MAX_CELLS, make_csv, spell
+from server import Client, running_server
 
 VALUE_COUNTS = [4, 5, 3, 6, 10, 3, 20, 3, 50, 8, 200]
 REQUESTS = 80

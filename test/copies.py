@@ -4,9 +4,8 @@ sent."""
 import os
 import select
 
-from largest import CAUSES, NAMES
-from largest import Client, check_counts, check_finding, make_cells, make_csv
-from largest import running_server, spell, take
+from cells import CAUSES, NAMES, check_counts, check_finding, make_cells, make_csv, spell, take
+from server import Client, running_server
 
 
 def answers_guesses_while_it_copies():

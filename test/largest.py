@@ -1,91 +1,15 @@
 #!/usr/bin/env python3
 """Runs the largest upload through the built server, on real sockets, with searches that are long
 enough to interrupt. The counts are checked against the rows that were sent."""
-import contextlib
-import json
-import os
 import random
 import socket
-import subprocess
 import time
 
-PORT = int(os.environ["PORT"])
-MAX_CELLS = 250_000
+from cells import CAUSES, MAX_CELLS, NAMES
+from cells import check_counts, check_finding, has, make_cells, make_csv, spell, take
+from server import Client, running_server
+
 MAX_BYTES = 64 << 20
-VALUE_COUNTS = [4, 5, 3, 6, 10, 3, 20, 3, 50, 8, 2, 200]
-NAMES = "abcdefghijkl"
-
-# Each cause is some labels, and the percentage of those requests that it breaks.
-CAUSES = [({0: 1, 1: 2}, 30), ({2: 0, 5: 1, 7: 1}, 20), ({3: 3}, 5)]
-
-
-class Client:
-    def __init__(self):
-        self.socket = socket.create_connection(("127.0.0.1", PORT), timeout=120)
-        self.lines = self.socket.makefile()
-
-    def send(self, text):
-        self.socket.sendall(text.encode() + b"\n")
-
-    def next(self):
-        while (event := json.loads(self.lines.readline()))["event"] == "working":
-            pass
-        return event
-
-    def ask(self, text):
-        self.send(text)
-        return self.next()
-
-
-def spell(value):
-    return f"{value:08}"  # This padding brings the upload close to its limit.
-
-
-def has(values, labels):
-    return all(values[at] == value for at, value in labels.items())
-
-
-def make_cells():
-    """Maps each cell's values to its normal and troubled (successes, failures)."""
-    rng, cells = random.Random(1), {}
-    while len(cells) < MAX_CELLS:
-        values = tuple(rng.randrange(count) for count in VALUE_COUNTS)
-        usual = 1 + values[0]
-        broken = usual + sum(percent for labels, percent in CAUSES if has(values, labels))
-        before, during = rng.randint(1, 9), rng.randint(1, 9)
-        cells[values] = (
-            (before * (100 - usual), before * usual),
-            (during * (100 - broken), during * broken),
-        )
-    return cells
-
-
-def make_csv(cells):
-    names = NAMES[: len(next(iter(cells)))]
-    rows = [f"period,{','.join(names)},successes,failures"]
-    for values, periods in cells.items():
-        labels = ",".join(map(spell, values))
-        for name, (successes, failures) in zip(["normal", "troubled"], periods):
-            rows.append(f"{name},{labels},{successes},{failures}")
-    return "\n".join(rows)
-
-
-def check_counts(figures, cells):
-    for at, name in enumerate(["normal", "troubled"]):
-        successes = sum(periods[at][0] for periods in cells.values())
-        failures = sum(periods[at][1] for periods in cells.values())
-        assert figures[name] == {"successes": successes, "failures": failures}, figures
-
-
-def take(cells, labels):
-    return {values: cells.pop(values) for values in list(cells) if has(values, labels)}
-
-
-def check_finding(event, labels, cells, still_open):
-    assert event["event"] == "finding" and event["verdict"] == "worse", event
-    assert event["labels"] == {NAMES[at]: spell(value) for at, value in labels.items()}, event
-    check_counts(event["matched"], take(dict(cells), labels))
-    check_counts(event["credited"], take(still_open, labels))
 
 
 def finds_every_cause_for_a_client_that_has_stopped_sending(cells):
@@ -186,17 +110,6 @@ def stops_while_busy(server):
     assert server.wait(30) == 0
 
 
-@contextlib.contextmanager
-def running_server():
-    command = [os.environ["PROGRAM"], "--listen", f"127.0.0.1:{PORT}"]
-    server = subprocess.Popen(command, stdout=subprocess.PIPE)
-    try:
-        assert server.stdout.readline().startswith(b"listening")
-        yield server
-    finally:
-        server.kill()
-
-
 def main():
     cells = make_cells()
     csv = make_csv(cells)
@@ -212,5 +125,4 @@ def main():
         stops_while_busy(server)
 
 
-if __name__ == "__main__":
-    main()
+main()

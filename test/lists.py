@@ -3,8 +3,8 @@
 that were sent."""
 import time
 
-from largest import MAX_CELLS, NAMES, VALUE_COUNTS
-from largest import Client, check_counts, make_cells, make_csv, running_server, spell
+from cells import MAX_CELLS, NAMES, VALUE_COUNTS, check_counts, make_cells, make_csv, spell
+from server import Client, running_server
 
 BROKEN, FINE = ((990, 10), (700, 300)), ((990, 10), (990, 10))
 

@@ -6,7 +6,7 @@ import re
 import socket
 import subprocess
 
-from largest import PORT, Client, running_server
+from server import PORT, Client, running_server
 
 PROJECT = pathlib.Path(__file__).parent.parent
 
