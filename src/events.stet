@@ -77,7 +77,7 @@ pub spec fn matches_rows(shown: Figures, about: Incident, labels: Names, earlier
   }
 }
 
-// **No blame without harm.** Says that a verdict only blames figures that show extra failures.
+// **No blame without extra failures.** Says that a verdict only blames figures that show some.
 spec fn Figures.allow(self, verdict: Verdict) -> Bool {
   if verdict is :worse | :new { @extra_failures > 0 }
 }
@@ -86,10 +86,10 @@ fn figures(tally: Tally) -> Figures {
   claim shows(result, tally) and result.extra_failures == tally.extra_failures()
   claim -result.troubled.successes <= result.extra_failures <= result.troubled.failures
 
-  Estimate { new: new_extra, new_traffic, .. } = tally.estimate
+  Estimate { in_new_traffic, new_traffic, .. } = tally.estimate
   new = NewTraffic {
     requests: new_traffic.requests(),
-    extra_failures: whole_failures(new_extra, new_traffic),
+    extra_failures: whole_failures(in_new_traffic, new_traffic),
   }
 
   Figures {

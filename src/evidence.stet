@@ -9,6 +9,7 @@ part proofs/evidence
 import ./counts { Counts, Periods }
 
 // Evidence has fractions of a failure, which are kept in millionths so that they add up exactly.
+// Only what's called `extra_failures` is in whole ones, as they're shown.
 pub const one_failure = 1_000_000
 
 // The most often that chance alone may get any group of an incident blamed.
@@ -78,13 +79,13 @@ pub spec fn rate_rose(counts: Periods) -> Bool {
 }
 
 // Returns how many more requests failed than would have at the baseline's rate, in millionths.
-fn extra_failures(troubled: Counts, baseline: Counts) -> Int {
+fn extra_at_baseline(troubled: Counts, baseline: Counts) -> Int {
   require baseline.requests() > 0
 
-  troubled.failures * one_failure - expected_failures(troubled, baseline)
+  troubled.failures * one_failure - expected_at_baseline(troubled, baseline)
 }
 
-fn expected_failures(seen: Counts, baseline: Counts) -> Int {
+fn expected_at_baseline(seen: Counts, baseline: Counts) -> Int {
   scale(seen.requests() * one_failure, baseline.failures, baseline.requests())
 }
 
@@ -129,7 +130,7 @@ pub fn compare(counts: Periods) -> Evidence {
 
   // These are the cell's terms in the Cochran-Mantel-Haenszel test.
   both = normal.plus(troubled)
-  expected = expected_failures(troubled, both)
+  expected = expected_at_baseline(troubled, both)
   binomial = scale(expected, both.successes, both.requests())
   variance = scale(binomial, normal.requests(), both.requests() - 1)
   spec all = both.requests()
@@ -144,7 +145,7 @@ pub fn compare(counts: Periods) -> Evidence {
     all - 1,
   )
   Evidence {
-    extra: extra_failures(troubled, normal),
+    extra: extra_at_baseline(troubled, normal),
     surplus: troubled.failures * one_failure - expected,
     variance,
   }
@@ -176,9 +177,9 @@ pub spec fn allows_twice(allowed: Int, seen: Counts, successes: Int, failures: I
 pub fn compare_with_peers(counts: Periods, peers: Counts) -> Evidence {
   require peers.requests() > 0
   claim if result.extra > 0 { counts.normal == Counts {} or rate_rose(counts) }
-  claim result.surplus == 1_000_000 * counts.troubled.failures - result.variance
+  claim result.surplus == 1_000_000 * counts.troubled.failures - result.allowance()
   claim if not counts.normal.is_enough() and peers.is_enough() {
-    allows_twice(result.variance, counts.troubled, peers.successes, peers.failures + 2)
+    allows_twice(result.allowance(), counts.troubled, peers.successes, peers.failures + 2)
   }
 
   Periods { normal, troubled } = counts
@@ -186,22 +187,27 @@ pub fn compare_with_peers(counts: Periods, peers: Counts) -> Evidence {
 
   found = compare_with_rate(troubled, normal)
   prove if not normal.is_enough() and peers.is_enough() {
-    allows_twice(found.variance, troubled, peers.successes, peers.failures + 2)
+    allows_twice(found.allowance(), troubled, peers.successes, peers.failures + 2)
   } by {
-    lower_odds_are_allowed(found.variance, troubled, normal, peers.successes, peers.failures + 2)
+    lower_odds_are_allowed(found.allowance(), troubled, normal, peers.successes, peers.failures + 2)
   }
 
   found
 }
 
-// Compares some requests with a borrowed baseline.
+// The failures that a comparison with peers allowed for, in millionths. Its variance is that same
+// number, for the reason given below.
+pub spec fn Evidence.allowance(self) -> Int { @variance }
+
+// Compares some requests with a borrowed baseline. If they fail no more often than is allowed, the
+// variance of their failures is at most the number allowed, so the test of chance uses that.
 fn compare_with_rate(seen: Counts, baseline: Counts) -> Evidence {
   require baseline.requests() > 0
-  claim allows_twice(result.variance, seen, baseline.successes, baseline.failures + 2)
+  claim allows_twice(result.allowance(), seen, baseline.successes, baseline.failures + 2)
 
-  allowed = expected_failures(seen, generous(baseline))
+  allowed = expected_at_baseline(seen, generous(baseline))
   Evidence {
-    extra: extra_failures(seen, baseline),
+    extra: extra_at_baseline(seen, baseline),
     surplus: seen.failures * one_failure - allowed,
     variance: allowed,
   }
@@ -210,23 +216,23 @@ fn compare_with_rate(seen: Counts, baseline: Counts) -> Evidence {
 // The extra failures that are reported and ranked, in millionths. Those in a thin cell's Evidence
 // won't do, since they lean low on purpose.
 pub data Estimate {
-  known: Int = 0,
-  new: Int = 0,
-  new_traffic: Counts = Counts {},  // The troubled requests that `new` comes from.
+  in_known_traffic: Int = 0,
+  in_new_traffic: Int = 0,
+  new_traffic: Counts = Counts {},  // The troubled requests that are new.
 }
 
 fn Estimate.plus(self, other: Estimate) -> Estimate {
   Estimate {
-    known: @known + other.known,
-    new: @new + other.new,
+    in_known_traffic: @in_known_traffic + other.in_known_traffic,
+    in_new_traffic: @in_new_traffic + other.in_new_traffic,
     new_traffic: @new_traffic.plus(other.new_traffic),
   }
 }
 
 fn Estimate.minus(self, share: Estimate) -> Estimate {
   Estimate {
-    known: @known - share.known,
-    new: @new - share.new,
+    in_known_traffic: @in_known_traffic - share.in_known_traffic,
+    in_new_traffic: @in_new_traffic - share.in_new_traffic,
     new_traffic: @new_traffic.minus(share.new_traffic),
   }
 }
@@ -234,31 +240,31 @@ fn Estimate.minus(self, share: Estimate) -> Estimate {
 // All that's known about a cell, or a group of them.
 pub data Tally {
   counts: Periods = Periods {},
-  compared: Evidence = Evidence {},  // From known traffic, compared with its own normal period.
-  new: Evidence = Evidence {},       // From thin cells, compared with their peers.
+  against_past: Evidence = Evidence {},   // From every cell that isn't new traffic.
+  against_peers: Evidence = Evidence {},  // From every thin cell, whether it's new traffic or not.
   estimate: Estimate = Estimate {},
 }
 
 // A search spends much of its time here, and adding in place is faster than making a new Tally.
 pub fn Tally.add(edit self, other: Tally) {
   @counts = @counts.plus(other.counts)
-  @compared = @compared.plus(other.compared)
-  @new = @new.plus(other.new)
+  @against_past = @against_past.plus(other.against_past)
+  @against_peers = @against_peers.plus(other.against_peers)
   @estimate = @estimate.plus(other.estimate)
 }
 
 // Takes out a tally that was added.
 pub fn Tally.subtract(edit self, share: Tally) {
   @counts = @counts.minus(share.counts)
-  @compared = @compared.minus(share.compared)
-  @new = @new.minus(share.new)
+  @against_past = @against_past.minus(share.against_past)
+  @against_peers = @against_peers.minus(share.against_peers)
   @estimate = @estimate.minus(share.estimate)
 }
 
 // A group's size is its requests in the troubled period.
 pub fn Tally.size(self) -> Int { @counts.troubled.requests() }
 
-pub fn Tally.extra(self) -> Int { @estimate.known + @estimate.new }
+pub fn Tally.extra(self) -> Int { @estimate.in_known_traffic + @estimate.in_new_traffic }
 
 // The same in whole failures, as they're shown.
 pub fn Tally.extra_failures(self) -> Int { whole_failures(@extra(), @counts.troubled) }
@@ -270,7 +276,9 @@ pub fn whole_failures(millionths: Int, among: Counts) -> Int {
 }
 
 // Peers can miss what made traffic fragile, so a group's own past overrules them.
-fn Tally.is_new(self, bar: Bar) -> Bool { @new.is_clear(bar) and not fails_as_before(@counts, bar) }
+fn Tally.peers_show_a_rise(self, bar: Bar) -> Bool {
+  @against_peers.is_clear(bar) and not fails_as_before(@counts, bar)
+}
 
 // Whether enough normal requests already failed about as often: any rise could be luck, and is to
 // no more than twice the odds.
@@ -281,14 +289,16 @@ fn fails_as_before(counts: Periods, bar: Bar) -> Bool {
     and not compare(counts).is_clear(bar)
 }
 
-fn Tally.shows_a_rise(self, bar: Bar) -> Bool { @compared.is_clear(bar) or @is_new(bar) }
+fn Tally.shows_a_rise(self, bar: Bar) -> Bool {
+  @against_past.is_clear(bar) or @peers_show_a_rise(bar)
+}
 
 // Whether it would be blamed at this bar, if its size didn't matter. A rise in some of its cells
 // isn't enough, if the others make up for it.
-pub fn Tally.shows_harm(self, bar: Bar) -> Bool { @shows_a_rise(bar) and @extra_failures() > 0 }
+pub fn Tally.deserves_blame(self, bar: Bar) -> Bool { @shows_a_rise(bar) and @extra_failures() > 0 }
 
 // Whether it shows a rise even by the easiest test, for a group that's the only one tried.
-pub fn Tally.hints_at_harm(self) -> Bool { @shows_a_rise(single_test_bar) }
+pub fn Tally.hints_at_a_rise(self) -> Bool { @shows_a_rise(single_test_bar) }
 
 // What it takes to be blamed.
 pub data Standard { min_size: Size, bar: Bar }
@@ -307,14 +317,14 @@ pub fn Standard.judge(self, tally: Tally) -> Verdict {
 
   claim (result is :too_small) == (size < @min_size)
   claim if result.blames() { tally.extra_failures() > 0 }
-  claim if result is :worse { tally.compared.extra > 0 }
-  claim if result is :new { tally.new.extra > 0 }
+  claim if result is :worse { tally.against_past.extra > 0 }
+  claim if result is :new { tally.against_peers.extra > 0 }
   claim if result is :worse {
-    is_beyond_chance(tally.compared.surplus, tally.compared.variance, @bar)
+    is_beyond_chance(tally.against_past.surplus, tally.against_past.variance, @bar)
   }
 
   claim if result is :new {
-    is_beyond_chance(tally.new.surplus, tally.new.variance, @bar)
+    is_beyond_chance(tally.against_peers.surplus, tally.against_peers.variance, @bar)
   }
 
   // **Its own past.** A group that the normal period knew isn't new unless its own rate rose.
@@ -323,15 +333,15 @@ pub fn Standard.judge(self, tally: Tally) -> Verdict {
   // That past is no excuse if it's short, or if the odds more than doubled.
   spec before = tally.counts.normal
   spec now = tally.counts.troubled
-  claim if size >= @min_size and tally.new.is_clear(@bar) and not result.blames() {
+  claim if size >= @min_size and tally.against_peers.is_clear(@bar) and not result.blames() {
     tally.extra_failures() <= 0
       or (before.successes + before.failures >= 100
         and now.failures * before.successes <= 2 * before.failures * now.successes)
   }
 
   if tally.size() < @min_size { return :too_small }
-  if tally.shows_harm(@bar) {
-    return if tally.compared.is_clear(@bar) { :worse } else { :new }
+  if tally.deserves_blame(@bar) {
+    return if tally.against_past.is_clear(@bar) { :worse } else { :new }
   }
 
   apparent = compare(tally.counts)

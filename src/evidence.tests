@@ -3,8 +3,8 @@ import ./samples
 
 fn cell(periods: Str) -> Tally {
   counts = samples.parse_periods(periods)
-  compared = compare(counts)
-  Tally { counts, compared, estimate: Estimate { known: compared.extra } }
+  against_past = compare(counts)
+  Tally { counts, against_past, estimate: Estimate { in_known_traffic: against_past.extra } }
 }
 
 fn Tally.plus(self, other: Tally) -> Tally {
@@ -19,7 +19,7 @@ expect bar_for(1) == single_test_bar + 1 and bar_for(1_000) == 9_903_488
 
 // Of 30 requests, 6 failed. Chance would put 4 of those in the troubled 20, with a variance of
 // 32/29.
-expect cell("9/1 -> 15/5").compared
+expect cell("9/1 -> 15/5").against_past
   == Evidence { extra: 3_000_000, surplus: 1_000_000, variance: 1_103_449 }
 
 test "the largest counts don't overflow" {
@@ -28,8 +28,9 @@ test "the largest counts don't overflow" {
   expect standard.judge(cell("{half / 2}/{half / 2} -> {half / 2}/{half / 2}")) == :no_evidence
 
   counts = Periods { troubled: Counts { failures: 2 * half - 1 } }
-  new = compare_with_peers(counts, Counts { successes: 1 })
-  expect standard.judge(Tally { counts, new, estimate: Estimate { new: new.extra } }) == :new
+  against_peers = compare_with_peers(counts, Counts { successes: 1 })
+  estimate = Estimate { in_new_traffic: against_peers.extra }
+  expect standard.judge(Tally { counts, against_peers, estimate }) == :new
 }
 
 expect cell("990/10 -> 1930/70").extra() == 50 * one_failure
@@ -60,17 +61,17 @@ test "a rise that its peers show is new, unless the group's own past is proof en
   own = cell("{each(98, 99)}/1 -> 9000/1000")
   expect standard.judge(own) == :no_evidence
 
-  new = compare_with_peers(own.counts, Counts { successes: 9_900, failures: 100 })
-  expect standard.judge(Tally { ..own, new }) == :new
-  expect standard.judge(Tally { ..cell("198/2 -> 9000/1000"), new }) == :worse
+  against_peers = compare_with_peers(own.counts, Counts { successes: 9_900, failures: 100 })
+  expect standard.judge(Tally { ..own, against_peers }) == :new
+  expect standard.judge(Tally { ..cell("198/2 -> 9000/1000"), against_peers }) == :worse
 }
 
 // Judges a group with these counts, whose thin cells fail far more than their peers did.
 fn judge_thin(periods: Str) -> Verdict {
   thin = Periods { troubled: Counts { failures: 50 } }
-  new = compare_with_peers(thin, Counts { successes: 9_900, failures: 100 })
-  estimate = Estimate { new: new.extra }
-  standard.judge(Tally { counts: samples.parse_periods(periods), new, estimate })
+  against_peers = compare_with_peers(thin, Counts { successes: 9_900, failures: 100 })
+  estimate = Estimate { in_new_traffic: against_peers.extra }
+  standard.judge(Tally { counts: samples.parse_periods(periods), against_peers, estimate })
 }
 
 test "a group's own past excuses it from a hundred normal requests on" {
@@ -93,5 +94,6 @@ test "a group's own past doesn't excuse a rise that's beyond luck, even under tw
 test "a group is blamed only if its extra failures round to at least one" {
   (extra, verdict) = each((500_000, Verdict.worse), (499_999, :mix), (-one_failure, :mix))
   broken = cell("990/10 -> 500/500")
-  expect standard.judge(Tally { ..broken, estimate: Estimate { known: extra } }) == verdict
+  expect standard.judge(Tally { ..broken, estimate: Estimate { in_known_traffic: extra } })
+    == verdict
 }

@@ -1,5 +1,5 @@
 // A group of open cells, as a search sees it.
-import ./evidence { Tally }
+import ./evidence { Estimate, Tally }
 import ./incident { AttributeNumber, Cell, Label }
 import ./ledger { Ledger }
 
@@ -8,7 +8,7 @@ const label_discount = 0.99
 
 pub type Group {
   pub readonly labels: List<Label>,
-  pub readonly members: List<u32> = [],  // Positions among the incident's cells, in order.
+  pub readonly positions: List<u32> = [],  // Those of its cells in the incident, in order.
   pub readonly tally: Tally = Tally {},
   cell_scores: F64 = 0,
 }
@@ -26,7 +26,7 @@ pub fn Group.new(book: Ledger, labels: [Label] = []) -> Group {
 // The group's cells that don't have these labels.
 pub fn Group.without(self, cells: [Cell], labels: [Label]) -> Group {
   var rest = Group { labels: @labels }
-  for at in @members {
+  for at in @positions {
     if not cells[Int(at)].has(labels) { rest.add(at, cells[Int(at)]) }
   }
 
@@ -34,30 +34,30 @@ pub fn Group.without(self, cells: [Cell], labels: [Label]) -> Group {
 }
 
 fn Group.add(edit self, at: u32, cell: Cell) {
-  @members.push(at)
+  @positions.push(at)
   @tally.add(cell.tally)
   @cell_scores += fit(cell.tally)
 }
 
 // Divides the group into a slice for each value of an attribute.
 pub fn Group.split(self, cells: [Cell], attribute: AttributeNumber) -> List<Group> {
-  var slices = List<Group>(), positions = Map<u32, Size>()
-  for at in @members {
+  var slices = List<Group>(), slice_for = Map<u32, Size>()
+  for at in @positions {
     cell = cells[Int(at)]
     value = cell.values[attribute]
-    position = positions.get_or_insert(value, slices.size)
-    if position == slices.size {
+    slice = slice_for.get_or_insert(value, slices.size)
+    if slice == slices.size {
       slices.push(Group { labels: @labels + [Label { attribute, value }] })
     }
 
-    slices[position].add(at, cell)
+    slices[slice].add(at, cell)
   }
 
   slices
 }
 
 // The time that a split takes, in visits to a cell. Even the smallest has to allocate its slices.
-pub fn Group.split_cost(self) -> Size { @members.size + 20 }
+pub fn Group.split_cost(self) -> Size { @positions.size + 20 }
 
 // The value that a slice has for the attribute that it was split by.
 pub fn Group.last_value(self) -> u32 { @labels.last()?.value else panic("a slice has a label") }
@@ -65,7 +65,7 @@ pub fn Group.last_value(self) -> u32 { @labels.last()?.value else panic("a slice
 // The value that all of the group's troubled requests have for an attribute, if there is one.
 pub fn Group.only_value(self, cells: [Cell], attribute: AttributeNumber) -> u32? {
   var only: u32? = none
-  for at in @members {
+  for at in @positions {
     cell = cells[Int(at)]
     if cell.tally.size() == 0 { continue }
     if only is some(value) and value != cell.values[attribute] { return none }
@@ -77,7 +77,8 @@ pub fn Group.only_value(self, cells: [Cell], attribute: AttributeNumber) -> u32?
 
 // The extra failures, without letting new traffic and the rest cancel each other out.
 pub fn harm(tally: Tally) -> F64 {
-  F64(max(tally.estimate.known, 0) + max(tally.estimate.new, 0)) / F64(evidence.one_failure)
+  Estimate { in_known_traffic, in_new_traffic, .. } = tally.estimate
+  F64(max(in_known_traffic, 0) + max(in_new_traffic, 0)) / F64(evidence.one_failure)
 }
 
 // The extra failures for each request.
@@ -109,7 +110,7 @@ pub fn Group.potential(self) -> F64 { @cell_scores * label_discount.powi(@labels
 pub fn Group.is_evenly_hit(self, slices: [Group]) -> Bool {
   by_slices = slices.sum(slice => fit(slice.tally))
   (between, within) = (by_slices - fit(@tally), @cell_scores - by_slices)
-  (freedom, spare_cells) = (F64(slices.size - 1), F64(@members.size - slices.size))
+  (freedom, spare_cells) = (F64(slices.size - 1), F64(@positions.size - slices.size))
   spare_cells >= 100
     and between <= within / spare_cells * (freedom + 2 * (10 * freedom).sqrt() + 20)
 }

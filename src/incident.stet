@@ -27,16 +27,16 @@ pub type Cell { pub readonly values: Values, pub readonly tally: Tally }
 // Says that this is the tally of one uploaded cell. Every cell but a thin one is compared with its
 // own past, and with nothing else.
 spec fn is_for_one_cell(tally: Tally) -> Bool {
-  Tally { counts, compared, new, .. } = tally
+  Tally { counts, against_past, against_peers, .. } = tally
 
-  (if compared.extra > 0 { rate_rose(counts) })
-    and (if new.extra > 0 { counts.normal == Counts {} or rate_rose(counts) })
-    and (evidence.is_from_own_past(compared, counts)
-      or (has_thin_past(counts) and compared == Evidence {}))
+  (if against_past.extra > 0 { rate_rose(counts) })
+    and (if against_peers.extra > 0 { counts.normal == Counts {} or rate_rose(counts) })
+    and (evidence.is_from_own_past(against_past, counts)
+      or (has_thin_past(counts) and against_past == Evidence {}))
     and if has_thin_past(counts) {
-      new.surplus == 1_000_000 * counts.troubled.failures - new.variance
+      against_peers.surplus == 1_000_000 * counts.troubled.failures - against_peers.allowance()
     } else {
-      new == Evidence {}
+      against_peers == Evidence {}
     }
 }
 
@@ -45,16 +45,20 @@ fn Cell.new(values: Values, counts: Periods, baseline: Baseline?) -> Cell {
   claim result.values == values and result.tally.counts == counts and is_for_one_cell(result.tally)
   claim if baseline is some(thin) { result.is_judged_by(thin.most_fragile) }
 
-  compared = evidence.compare(counts)
+  against_past = evidence.compare(counts)
   tally = match baseline {
-    none => Tally { counts, compared, estimate: Estimate { known: compared.extra } }
+    none => {
+      Tally { counts, against_past, estimate: Estimate { in_known_traffic: against_past.extra } }
+    }
     some(thin) => {
-      new = evidence.compare_with_peers(counts, thin.most_fragile)
+      against_peers = evidence.compare_with_peers(counts, thin.most_fragile)
       extra = evidence.extra_at_rate(counts.troubled, thin.usual_rate)
-      if thin.is_new {
-        Tally { counts, new, estimate: Estimate { new: extra, new_traffic: counts.troubled } }
+      if thin.is_new_traffic {
+        estimate = Estimate { in_new_traffic: extra, new_traffic: counts.troubled }
+        Tally { counts, against_peers, estimate }
       } else {
-        Tally { counts, compared, new, estimate: Estimate { known: extra } }
+        estimate = Estimate { in_known_traffic: extra }
+        Tally { counts, against_past, against_peers, estimate }
       }
     }
   }
@@ -137,7 +141,7 @@ pub type Incident {
   // **Not the mix, even in a copy.** All evidence comes from the cells that were uploaded.
   claim @origin.is_judged_fairly() and @origin.is_divided_into(@cells)
   claim every cell in @cells {
-    if cell.tally.compared.extra > 0 { @origin.has_a_rise_in(cell) }
+    if cell.tally.against_past.extra > 0 { @origin.has_a_rise_in(cell) }
   }
 
 // The cells as they were uploaded. `copies` has the attributes that each copy since then kept.
@@ -190,8 +194,9 @@ pub spec fn around(cells: [Cell], cell: Cell, common: [Int]) -> [Cell] {
 spec fn is_allowed_for(cell: Cell, group: [Cell]) -> Bool {
   successes = count_in(group, :normal_successes)
   failures = count_in(group, :normal_failures)
+  allowed = cell.tally.against_peers.allowance()
   successes + failures < 100
-    or allows_twice(cell.tally.new.variance, cell.tally.counts.troubled, successes, failures)
+    or allows_twice(allowed, cell.tally.counts.troubled, successes, failures)
 }
 
 // Says that each row is in just one cell, and that each cell has the total of its rows.
@@ -461,25 +466,25 @@ pub spec fn count_in(cells: [Cell], measure: Measure) -> Int {
 // Says that `tally` has exactly the totals of these cells.
 pub spec fn adds_up(tally: Tally, cells: [Cell]) -> Bool {
   (every measure: Measure { tally.counts.count(measure) == count_in(cells, measure) })
-    and tally.compared.extra == cells.sum(cell => cell.tally.compared.extra)
-    and tally.compared.surplus == cells.sum(cell => cell.tally.compared.surplus)
-    and tally.compared.variance == cells.sum(cell => cell.tally.compared.variance)
-    and tally.new.extra == cells.sum(cell => cell.tally.new.extra)
-    and tally.new.surplus == cells.sum(cell => cell.tally.new.surplus)
-    and tally.new.variance == cells.sum(cell => cell.tally.new.variance)
+    and tally.against_past.extra == cells.sum(cell => cell.tally.against_past.extra)
+    and tally.against_past.surplus == cells.sum(cell => cell.tally.against_past.surplus)
+    and tally.against_past.variance == cells.sum(cell => cell.tally.against_past.variance)
+    and tally.against_peers.extra == cells.sum(cell => cell.tally.against_peers.extra)
+    and tally.against_peers.surplus == cells.sum(cell => cell.tally.against_peers.surplus)
+    and tally.against_peers.variance == cells.sum(cell => cell.tally.against_peers.variance)
 }
 
 // **Not the mix.** Says that these cells, taken together, give the evidence that a verdict needs.
 pub spec fn bear_out(cells: [Cell], verdict: Verdict, bar: Int) -> Bool {
   match verdict {
     :worse => is_beyond_chance(
-      cells.sum(cell => cell.tally.compared.surplus),
-      cells.sum(cell => cell.tally.compared.variance),
+      cells.sum(cell => cell.tally.against_past.surplus),
+      cells.sum(cell => cell.tally.against_past.variance),
       bar,
     )
     :new => is_beyond_chance(
-      cells.sum(cell => cell.tally.new.surplus),
-      cells.sum(cell => cell.tally.new.variance),
+      cells.sum(cell => cell.tally.against_peers.surplus),
+      cells.sum(cell => cell.tally.against_peers.variance),
       bar,
     ) and not held_steady(cells)
     :too_small | :mix | :no_evidence => true
@@ -514,7 +519,7 @@ pub proof fn well_known_traffic_is_never_new(about: Incident, group: [Cell]) {
 
   claim not bear_out(group, :new, about.standard.bar)
 
-  prove every cell in group { cell.tally.new.surplus <= 0 } by {
+  prove every cell in group { cell.tally.against_peers.surplus <= 0 } by {
     known_cells_have_no_surplus(origin, origin.sources_of(cell))
   }
 }
@@ -528,8 +533,8 @@ spec fn Origin.knows(self, cell: Cell) -> Bool {
 // Adds up the cells that have these labels.
 pub fn tally_of(cells: [Cell], labels: [Label]) -> Tally {
   claim adds_up(result, cells.filter(cell => cell.has(labels)))
-  claim if result.compared.extra > 0 {
-    any cell in cells { cell.has(labels) and cell.tally.compared.extra > 0 }
+  claim if result.against_past.extra > 0 {
+    any cell in cells { cell.has(labels) and cell.tally.against_past.extra > 0 }
   }
 
   filter = Filter(labels)

@@ -104,7 +104,7 @@ pub fn Ledger.new(take about: Frozen<Incident>) -> Ledger {
 // Adds up the open cells that have these labels.
 pub fn Ledger.open_tally(self, labels: [Label]) -> Tally {
   claim adds_up(result, share(@about.cells, @entries, labels))
-  claim if result.compared.extra > 0 {
+  claim if result.against_past.extra > 0 {
     any cell in @about.cells {
       cell.has(labels) and not is_taken(cell, @entries) and @about.origin.has_a_rise_in(cell)
     }

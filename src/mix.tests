@@ -49,7 +49,7 @@ test "a change of mix is never called worse, with failures drawn at random" {
   // A fragile cell that the normal period barely saw can't be told from broken new traffic.
   about = samples.from_rows("a,b,c", rows)
   for found in findings_in(about) {
-    expect found.verdict == :new and found.credited.new.extra > 0
+    expect found.verdict == :new and found.credited.against_peers.extra > 0
   }
 }
 

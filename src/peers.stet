@@ -33,7 +33,7 @@ pub data Baseline {
 
   // It had no normal requests, or it far outgrew all its peers, as a new version does after a
   // trial. Otherwise it's thin only because the traffic around it got busier.
-  is_new: Bool,
+  is_new_traffic: Bool,
 }
 
 // The extremes among a cell's peers so far.
@@ -111,8 +111,9 @@ pub fn for_thin_cells(data: Upload) -> List<Baseline?> {
     most_fragile = peers[at].most_fragile else data.total.normal
     like_peers = peers[at].rates.overrule(rates[at])
     usual_rate = if stands_out(own, most_fragile, bar) { own.failure_rate() } else { like_peers }
-    is_new = F64(troubled.requests()) > F64(max_growth * own.requests()) * peers[at].most_growth
-    Baseline { most_fragile, usual_rate, is_new }
+    is_new_traffic =
+      F64(troubled.requests()) > F64(max_growth * own.requests()) * peers[at].most_growth
+    Baseline { most_fragile, usual_rate, is_new_traffic }
   })
 }
 

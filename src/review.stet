@@ -95,7 +95,7 @@ fn Review.look_at(edit self, about: Incident, slices: [Group]) {
 fn Review.differ_by_luck(self, about: Incident, slices: [Group]) -> Bool {
   if @culprits is not none or not @best.is_evenly_hit(slices) { return false }
   var small = Tally {}, count = 0
-  for at in @best.members {
+  for at in @best.positions {
     cell = about.cells[Int(at)].tally
     if not only_size_excuses(about, cell) { continue }
     small.add(cell)
@@ -106,7 +106,7 @@ fn Review.differ_by_luck(self, about: Incident, slices: [Group]) -> Bool {
 }
 
 fn only_size_excuses(about: Incident, tally: Tally) -> Bool {
-  tally.size() < about.standard.min_size and tally.shows_harm(about.standard.bar)
+  tally.size() < about.standard.min_size and tally.deserves_blame(about.standard.bar)
 }
 
 fn Review.look_at_pair(
@@ -142,7 +142,7 @@ fn Review.offer(edit self, about: Incident, slices: [Group]) {
 fn Review.narrower_by_one_label(self, about: Incident) -> Group? {
   // It's best to narrow by an attribute that sets the outage apart.
   if @outage is some(slice) { return slice }
-  cells = @best.members.map(at => about.cells[Int(at)].tally)
+  cells = @best.positions.map(at => about.cells[Int(at)].tally)
   is_uneven = not @harder_hit.is_empty() and spares_many(cells, @best.tally)
   choices = if is_uneven { @harder_hit } else { @newcomers }
   try choices.max_by(slice => slice.score())
@@ -208,7 +208,7 @@ fn sets_outage_apart(about: Incident, slices: [Group], whole: Tally) -> Bool {
     // Slices that are each too quiet to show that they were spared can show it together.
     or spares_many([blameless], whole)
     // A surge turns luck in its normal period into many extra failures, which are no evidence.
-    or (harm(blameless) >= harm(whole) / 2 and not blameless.hints_at_harm())
+    or (harm(blameless) >= harm(whole) / 2 and not blameless.hints_at_a_rise())
 }
 
 fn spares_many(parts: [Tally], whole: Tally) -> Bool {

@@ -42,7 +42,7 @@ pub fn Scan.advance(edit self, about: Incident, budget: Size) {
     visited += 1
     if not @is_worth_splitting(group) { continue }
 
-    visited += group.members.size
+    visited += group.positions.size
     slices = group.split(about.cells, attribute)
 
     // A lone slice only restates the group, with one more label.
@@ -66,8 +66,9 @@ fn Scan.consider(edit self, about: Incident, take group: Group, next_attribute: 
 
   @shortlist.offer(group)
 
-  can_split =
-    group.labels.size < @depth and next_attribute < about.attributes.size and group.members.size > 1
+  can_split = group.labels.size < @depth
+    and next_attribute < about.attributes.size
+    and group.positions.size > 1
   if can_split and @is_worth_splitting(group) { @branches.push(Branch { group, next_attribute }) }
 }
 

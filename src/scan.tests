@@ -23,7 +23,7 @@ test "the best group is as wide as the outage, and no wider" {
 }
 
 fn plain_score(tally: Tally, label_count: Int) -> F64 {
-  extra = F64(max(tally.estimate.known, 0) + max(tally.estimate.new, 0)) / 1e6
+  extra = F64(max(tally.estimate.in_known_traffic, 0) + max(tally.estimate.in_new_traffic, 0)) / 1e6
   extra * extra / F64(tally.size()) * (0.99).powi(label_count)
 }
 

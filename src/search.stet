@@ -62,7 +62,7 @@ pub fn Search.step(edit self, budget: Size) -> Progress {
       :narrow_to(slice) => @stage = :reviewing(Review(@book.about, slice, @depth))
       :set_aside(slices) => {
         @book.set_aside(slices)
-        taken = look.best.members.filter(at => not @book.is_open[Int(at)])
+        taken = look.best.positions.filter(at => not @book.is_open[Int(at)])
         @go_on_without(taken.map(at => @book.about.cells[Int(at)]))
       }
       :blame if @max_values == 1 => return :found(@blame(look.best.labels))

@@ -27,7 +27,7 @@ pub fn Shortlist.is_unused(self) -> Bool { @room == 0 }
 // A shortlist makes a scan prune less, so it's only worth having if the best group is a sliver.
 // Twenty times the minimum size allows for a few small customers that share some labels by luck.
 pub fn is_sliver(group: Group, about: Incident) -> Bool {
-  are_few(group.members.size, about) and harm(group.tally) <= 20 * F64(about.standard.min_size)
+  are_few(group.positions.size, about) and harm(group.tally) <= 20 * F64(about.standard.min_size)
 }
 
 // Whether taking this many cells out of a shortlist is much quicker than another scan.

@@ -36,7 +36,7 @@ fn check_against_scans(
     any_cell =
       List.filled_by(about.attributes.size, at => Label { attribute: at, value: values[at] })
     labels = if rng.chance(0.5) and expected is some(best) { best.labels } else { any_cell }
-    var taken = Group(book, labels).members.map(at => about.cells[Int(at)])
+    var taken = Group(book, labels).positions.map(at => about.cells[Int(at)])
     _ = book.exclude(labels)
     while not taken.is_empty() { list.take_out(about, edit taken, 10) }
   }

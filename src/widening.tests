@@ -66,7 +66,7 @@ fn Model.may_add(self, labels: [Label]) -> Bool {
 
 fn Model.is_piece(self, member: Group) -> Bool {
   about = @book.about
-  cells = member.members.map(at => about.cells[Int(at)]).filter(cell => cell.tally.size() > 0)
+  cells = member.positions.map(at => about.cells[Int(at)]).filter(cell => cell.tally.size() > 0)
   var choices: List<List<Label>> = [[]]
   for attribute in 0..about.attributes.size {
     label = Label { attribute, value: cells[0].values[attribute] }

@@ -83,7 +83,7 @@ proof fn extra_failures_need_a_rise(origin: Origin, cells: [Cell]) {
   require origin.is_judged_fairly(), origin.is_divided_into(cells)
 
   claim every cell in cells {
-    if cell.tally.compared.extra > 0 { origin.has_a_rise_in(cell) }
+    if cell.tally.against_past.extra > 0 { origin.has_a_rise_in(cell) }
   }
 }
 
@@ -129,12 +129,12 @@ proof fn a_tally_is_its_sources(
     sums_agree(origin, cells, is_chosen, cell => cell.tally.counts.count(measure))
   }
 
-  sums_agree(origin, cells, is_chosen, cell => cell.tally.compared.extra)
-  sums_agree(origin, cells, is_chosen, cell => cell.tally.compared.surplus)
-  sums_agree(origin, cells, is_chosen, cell => cell.tally.compared.variance)
-  sums_agree(origin, cells, is_chosen, cell => cell.tally.new.extra)
-  sums_agree(origin, cells, is_chosen, cell => cell.tally.new.surplus)
-  sums_agree(origin, cells, is_chosen, cell => cell.tally.new.variance)
+  sums_agree(origin, cells, is_chosen, cell => cell.tally.against_past.extra)
+  sums_agree(origin, cells, is_chosen, cell => cell.tally.against_past.surplus)
+  sums_agree(origin, cells, is_chosen, cell => cell.tally.against_past.variance)
+  sums_agree(origin, cells, is_chosen, cell => cell.tally.against_peers.extra)
+  sums_agree(origin, cells, is_chosen, cell => cell.tally.against_peers.surplus)
+  sums_agree(origin, cells, is_chosen, cell => cell.tally.against_peers.variance)
 }
 
 proof fn sums_agree(

@@ -3,8 +3,9 @@
 part of incident
 
 spec fn Cell.is_judged_by(self, peers: Counts) -> Bool {
+  allowed = @tally.against_peers.allowance()
   if peers.successes + peers.failures >= 100 {
-    allows_twice(@tally.new.variance, @tally.counts.troubled, peers.successes, peers.failures + 2)
+    allows_twice(allowed, @tally.counts.troubled, peers.successes, peers.failures + 2)
   }
 }
 
@@ -138,21 +139,21 @@ proof fn has_no_surplus(cell: Cell, group: [Cell]) {
   require is_for_one_cell(cell.tally), has_thin_past(cell.tally.counts)
   require is_allowed_for(cell, group), fails_like(cell, group)
 
-  claim cell.tally.new.surplus <= 0
+  claim cell.tally.against_peers.surplus <= 0
 }
 
 proof fn known_cells_have_no_surplus(origin: Origin, group: [Cell]) {
   require origin.is_judged_fairly()
   require every cell in group { origin.cells.has(cell) and origin.knows(cell) }
 
-  claim group.sum(cell => cell.tally.new.surplus) <= 0
+  claim group.sum(cell => cell.tally.against_peers.surplus) <= 0
 
   prove every cell in group {
     every common: List<Int> {
       if has_thin_past(cell.tally.counts)
           and is_one_or_two(common, origin.attribute_count)
           and fails_like(cell, around(origin.cells, cell, common)) {
-        cell.tally.new.surplus <= 0
+        cell.tally.against_peers.surplus <= 0
       }
     }
   } by {
@@ -163,8 +164,8 @@ proof fn known_cells_have_no_surplus(origin: Origin, group: [Cell]) {
 proof fn one_more_adds_up(before: Tally, after: Tally, cells: [Cell], cell: Cell) {
   require adds_up(before, cells)
   require after.counts == before.counts.plus(cell.tally.counts)
-  require after.compared == before.compared.plus(cell.tally.compared)
-  require after.new == before.new.plus(cell.tally.new)
+  require after.against_past == before.against_past.plus(cell.tally.against_past)
+  require after.against_peers == before.against_peers.plus(cell.tally.against_peers)
 
   claim adds_up(after, cells + [cell])
 }
