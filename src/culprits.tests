@@ -2,9 +2,9 @@
 import random
 import ./drawn/customers
 import ./drawn/seeds { expect_seldom }
-import ./incident
 import ./samples { spelled }
 import ./search { Search, explain, run }
+import ./tallies { tally_of }
 
 test "a spike in a group that's too small is pinned on nobody" {
   about = samples.from_rows("region,device", [
@@ -61,7 +61,7 @@ test "among noisy customers, a group is blamed only if luck gave it a fifth of i
     var search = Search(outage.about, 3), open = copy outage.about.cells
     findings = run(edit search)
     for entry in search.book.entries {
-      hit = incident.tally_of(open.filter(cell => outage.hits(cell)), entry.labels)
+      hit = tally_of(open.filter(cell => outage.hits(cell)), entry.labels)
       open.retain(cell => not cell.has(entry.labels))
       if entry.reason is :too_small {
         expect entry.tally == hit

@@ -3,14 +3,17 @@ part proofs/events
 
 import format { Flat }
 import json { Json }
+import ./cell { Cell }
 import ./choice { Names, has_list }
 import ./counts { Counts, Measure }
 import ./evidence { Estimate, Standard, Tally, Verdict, whole_failures }
-import ./incident { AttributeNumber, Cell, Filter, Incident, Label, count_in, has_labels }
+import ./incident { Incident }
+import ./labels { AttributeNumber, Filter, Label, has_labels }
 import ./ledger {
   Entry, Finding, Ledger, a_share_is_its_rows, count_rows, records, share, taken_as,
 }
 import ./refusal { Refusal }
+import ./tallies { adds_up, count_in, tallies_by, tally_of }
 import ./upload { Attribute, max_attributes }
 
 pub type Event =
@@ -202,7 +205,7 @@ fn parts_of_list(
   }
 
   attribute = about.attributes[at]
-  tallies = incident.tallies_by(cells, cell => cell.values[at])
+  tallies = tallies_by(cells, cell => cell.values[at])
   var parts = List<Part>()
   for done, value in values {
     invariant are_parts_of(parts, cells, about)
@@ -218,7 +221,7 @@ fn parts_of_list(
     }
 
     tally = tallies.get(attribute.numbers[value]) else Tally {}
-    prove incident.adds_up(tally, having(cells, attribute, at, value))
+    prove adds_up(tally, having(cells, attribute, at, value))
     parts.push(part_for(attribute.name, value, tally, about.standard))
   }
 
@@ -228,7 +231,7 @@ fn parts_of_list(
 fn part_for(attribute: Str, value: Str, tally: Tally, standard: Standard) -> Part {
   claim result.attribute == attribute and result.value == value
   claim every own: List<Cell> {
-    if incident.adds_up(tally, own) { result.is_true_to(own, standard) }
+    if adds_up(tally, own) { result.is_true_to(own, standard) }
   }
 
   Part { attribute, value, figures: figures(tally), verdict: standard.judge(tally) }
@@ -240,7 +243,7 @@ pub fn summary(name: Str, about: Incident) -> Event {
   }
 
   proof incident.cells_hold_every_row(about)
-  total = figures(incident.tally_of(about.cells, []))
+  total = figures(tally_of(about.cells, []))
   :incident(Summary { name, min_size: about.standard.min_size, total })
 }
 
@@ -263,13 +266,18 @@ pub spec fn answers(shown: Guess, about: Incident, labels: [Label]) -> Bool {
 pub fn guess(about: Incident, labels: [Label]) -> Event {
   claim result is :guess(shown) and answers(shown, about, labels)
 
-  tally = incident.tally_of(about.cells, labels)
+  tally = tally_of(about.cells, labels)
   verdict = about.standard.judge(tally)
   names = about.spell(labels)
   proof a_share_is_its_rows(about, names, [], labels)
   filter = Filter(labels)
   parts = if has_list(names) {
-    parts_of(about, names, about.cells.filter(cell => filter.accepts(cell)), proof_only(labels))
+    parts_of(
+      about,
+      names,
+      about.cells.filter(cell => filter.accepts(cell.values)),
+      proof_only(labels),
+    )
   } else {
     none
   }
@@ -280,7 +288,7 @@ pub fn guess(about: Incident, labels: [Label]) -> Event {
   }
 
   prove identical(
-    about.cells.filter(cell => filter.accepts(cell)),
+    about.cells.filter(cell => filter.accepts(cell.values)),
     about.cells.filter(cell => cell.has(labels)),
   )
   prove every measure: Measure {

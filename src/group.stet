@@ -1,6 +1,7 @@
 // A group of open cells, as a search sees it.
+import ./cell { Cell }
 import ./evidence { Estimate, Tally }
-import ./incident { AttributeNumber, Cell, Label }
+import ./labels { AttributeNumber, Label }
 import ./ledger { Ledger }
 
 // Each label costs a group 1% of its score, so that a detail has to earn its place.

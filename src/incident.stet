@@ -1,131 +1,22 @@
 // An upload that's ready for questions.
 part proofs/incident, proofs/copies
 
+import ./cell { Cell, is_for_one_cell }
 import ./choice { Choice, Names }
 import ./counts { Counts, Measure, Periods }
 import ./division { agree }
 import ./evidence {
   Estimate, Evidence, Standard, Tally, Verdict, allows_twice, is_beyond_chance, rate_rose,
 }
+import ./labels { AttributeNumber, Label, has_labels }
 import ./peers { Baseline, has_thin_past, is_one_or_two }
 import ./refusal { refuse }
 import ./rows { Row, count_for }
+import ./tallies { adds_up, count_in, tallies_by }
 import ./upload { Attribute, Upload, Values, max_attributes }
 
 // The most attributes that a search may combine.
 pub const max_depth = 4
-
-// An attribute and one of its values, by their numbers. A list of labels stands for the group of
-// requests that have one of its values for each attribute that it names. So an empty one stands for
-// every request.
-pub data Label { attribute: AttributeNumber, value: u32 }
-pub type AttributeNumber = Int where 0 <= it < max_attributes
-
-// In a copy, a cell can be the sum of several uploaded ones.
-pub type Cell { pub readonly values: Values, pub readonly tally: Tally }
-
-// Says that this is the tally of one uploaded cell. Every cell but a thin one is compared with its
-// own past, and with nothing else.
-spec fn is_for_one_cell(tally: Tally) -> Bool {
-  Tally { counts, against_past, against_peers, .. } = tally
-
-  (if against_past.extra > 0 { rate_rose(counts) })
-    and (if against_peers.extra > 0 { counts.normal == Counts {} or rate_rose(counts) })
-    and (evidence.is_from_own_past(against_past, counts)
-      or (has_thin_past(counts) and against_past == Evidence {}))
-    and if has_thin_past(counts) {
-      against_peers.surplus == 1_000_000 * counts.troubled.failures - against_peers.allowance()
-    } else {
-      against_peers == Evidence {}
-    }
-}
-
-fn Cell.new(values: Values, counts: Periods, baseline: Baseline?) -> Cell {
-  proved require (baseline is not none) == has_thin_past(counts)
-  claim result.values == values and result.tally.counts == counts and is_for_one_cell(result.tally)
-  claim if baseline is some(thin) { result.is_judged_by(thin.most_fragile) }
-
-  against_past = evidence.compare(counts)
-  tally = match baseline {
-    none => {
-      Tally { counts, against_past, estimate: Estimate { in_known_traffic: against_past.extra } }
-    }
-    some(thin) => {
-      against_peers = evidence.compare_with_peers(counts, thin.most_fragile)
-      extra = evidence.extra_at_rate(counts.troubled, thin.usual_rate)
-      if thin.is_new_traffic {
-        estimate = Estimate { in_new_traffic: extra, new_traffic: counts.troubled }
-        Tally { counts, against_peers, estimate }
-      } else {
-        estimate = Estimate { in_known_traffic: extra }
-        Tally { counts, against_past, against_peers, estimate }
-      }
-    }
-  }
-
-  Cell { values, tally }
-}
-
-pub spec fn has_labels(values: Values, labels: [Label]) -> Bool {
-  every label in labels {
-    labels.has(Label { ..label, value: values[label.attribute] })
-  }
-}
-
-// This is for a few labels. A Filter takes any number.
-pub fn Cell.has(self, labels: [Label]) -> Bool {
-  claim result == has_labels(@values, labels)
-
-  labels.all(label => labels.has(Label { ..label, value: @values[label.attribute] }))
-}
-
-// Tests cells for some labels, in a time that doesn't depend on how many values those list.
-pub type Filter {
-  pub readonly attributes: List<AttributeNumber>,
-  is_listed: [List<Bool>; max_attributes],
-}
-
-pub fn Filter.new(labels: [Label]) -> Filter {
-  claim every attribute: AttributeNumber {
-    result.attributes.has(attribute) == any label in labels { label.attribute == attribute }
-  }
-
-  claim every cell: Cell { result.accepts(cell) == has_labels(cell.values, labels) }
-
-  var filter = Filter { attributes: [], is_listed: [List<Bool>(); max_attributes] }
-  for at, label in labels {
-    invariant every other: Label {
-      filter.lists(other.attribute, other.value) == labels[..at].has(other)
-    }
-
-    filter.add(label)
-  }
-
-  filter
-}
-
-fn Filter.add(edit self, label: Label) {
-  claim every other: Label {
-    @lists(other.attribute, other.value)
-      == (other == label or (old self).lists(other.attribute, other.value))
-  }
-
-  claim every attribute: AttributeNumber {
-    @attributes.has(attribute) == (attribute == label.attribute or (old @attributes).has(attribute))
-  }
-
-  @attributes.push_unique(label.attribute)
-  @is_listed[label.attribute].grow_to(Int(label.value) + 1, false)
-  @is_listed[label.attribute][Int(label.value)] = true
-}
-
-fn Filter.lists(self, attribute: AttributeNumber, value: u32) -> Bool {
-  @is_listed[attribute].get(Int(value)) == true
-}
-
-pub fn Filter.accepts(self, cell: Cell) -> Bool {
-  @attributes.all(attribute => @lists(attribute, cell.values[attribute]))
-}
 
 pub type Incident {
   pub readonly attributes: List<Attribute>,
@@ -459,21 +350,6 @@ fn Incident.choice_for(self, at: AttributeNumber, labels: [Label]) -> Choice? {
   Choice.of(own.map(label => @attributes[at].values[Int(label.value)]))
 }
 
-pub spec fn count_in(cells: [Cell], measure: Measure) -> Int {
-  cells.sum(cell => cell.tally.counts.count(measure))
-}
-
-// Says that `tally` has exactly the totals of these cells.
-pub spec fn adds_up(tally: Tally, cells: [Cell]) -> Bool {
-  (every measure: Measure { tally.counts.count(measure) == count_in(cells, measure) })
-    and tally.against_past.extra == cells.sum(cell => cell.tally.against_past.extra)
-    and tally.against_past.surplus == cells.sum(cell => cell.tally.against_past.surplus)
-    and tally.against_past.variance == cells.sum(cell => cell.tally.against_past.variance)
-    and tally.against_peers.extra == cells.sum(cell => cell.tally.against_peers.extra)
-    and tally.against_peers.surplus == cells.sum(cell => cell.tally.against_peers.surplus)
-    and tally.against_peers.variance == cells.sum(cell => cell.tally.against_peers.variance)
-}
-
 // **Not the mix.** Says that these cells, taken together, give the evidence that a verdict needs.
 pub spec fn bear_out(cells: [Cell], verdict: Verdict, bar: Int) -> Bool {
   match verdict {
@@ -528,65 +404,4 @@ spec fn Origin.knows(self, cell: Cell) -> Bool {
   not has_thin_past(cell.tally.counts) or any common: List<Int> {
     is_one_or_two(common, @attribute_count) and fails_like(cell, around(@cells, cell, common))
   }
-}
-
-// Adds up the cells that have these labels.
-pub fn tally_of(cells: [Cell], labels: [Label]) -> Tally {
-  claim adds_up(result, cells.filter(cell => cell.has(labels)))
-  claim if result.against_past.extra > 0 {
-    any cell in cells { cell.has(labels) and cell.tally.against_past.extra > 0 }
-  }
-
-  filter = Filter(labels)
-  var tally = Tally {}
-  for at, cell in cells {
-    invariant adds_up(tally, cells[..at].filter(it => it.has(labels)))
-
-    spec before = tally
-    if filter.accepts(cell) { tally.add(cell.tally) }
-    prove adds_up(tally, cells[..at + 1].filter(it => it.has(labels))) by {
-      done = cells[..at].filter(it => it.has(labels))
-      if cell.has(labels) {
-        prove identical(cells[..at + 1].filter(it => it.has(labels)), done + [cell])
-        one_more_adds_up(before, tally, done, cell)
-      }
-    }
-  }
-
-  tally
-}
-
-// Adds up the cells that have each key. A key that none has is left out.
-pub fn tallies_by<K: Key + Copy>(cells: [Cell], key: fn(Cell) -> K) -> Map<K, Tally> {
-  claim every wanted: K {
-    adds_up(result.get(wanted) else Tally {}, cells.filter(cell => key(cell) == wanted))
-  }
-
-  claim every cell in cells { result.has(key(cell)) }
-
-  var tallies = Map<K, Tally>()
-  for at, cell in cells {
-    invariant every done in cells[..at] { tallies.has(key(done)) }
-    invariant every wanted: K {
-      adds_up(tallies.get(wanted) else Tally {}, cells[..at].filter(it => key(it) == wanted))
-    }
-
-    spec before = tallies
-    tallies.get_or_insert(key(cell), Tally {}).add(cell.tally)
-    prove every wanted: K {
-      adds_up(tallies.get(wanted) else Tally {}, cells[..at + 1].filter(it => key(it) == wanted))
-    } by {
-      done = cells[..at].filter(it => key(it) == wanted)
-      prove adds_up(before.get(wanted) else Tally {}, done)
-      if key(cell) == wanted {
-        prove identical(cells[..at + 1].filter(it => key(it) == wanted), done + [cell])
-        one_more_adds_up(before.get(wanted) else Tally {}, tallies[wanted], done, cell)
-      } else {
-        prove identical(cells[..at + 1].filter(it => key(it) == wanted), done)
-        prove tallies.get(wanted) == before.get(wanted)
-      }
-    }
-  }
-
-  tallies
 }

@@ -3,6 +3,7 @@ import ./drawn/corners
 import ./drawn/mixes
 import ./samples
 import ./drawn/surges
+import ./tallies { tally_of }
 
 test "a group's tally has the cells with all of its labels" {
   sample = samples.from_rows("region,version", [

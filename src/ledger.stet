@@ -2,12 +2,13 @@
 // only this module can make a Finding of it, and it counts the cells for itself.
 part proofs/ledger
 
+import ./cell { Cell }
 import ./choice { Names }
 import ./counts { Measure }
 import ./evidence { Standard, Tally, Verdict }
-import ./incident {
-  AttributeNumber, Cell, Filter, Incident, Label, adds_up, bear_out, count_in, has_labels,
-}
+import ./incident { Incident, bear_out }
+import ./labels { AttributeNumber, Filter, Label, has_labels }
+import ./tallies { adds_up, count_in, tallies_by, tally_of }
 
 pub type Finding {
   pub readonly labels: List<Label>,
@@ -121,7 +122,7 @@ pub fn Ledger.open_tally(self, labels: [Label]) -> Tally {
       share(@about.cells[..at + 1], @entries, labels),
       if @is_open[at] and cell.has(labels) { done + [cell] } else { done },
     )
-    if @is_open[at] and filter.accepts(cell) { tally.add(cell.tally) }
+    if @is_open[at] and filter.accepts(cell.values) { tally.add(cell.tally) }
   }
 
   tally
@@ -133,7 +134,7 @@ fn Ledger.open_cells(self, labels: [Label]) -> List<Cell> {
   filter = Filter(labels)
   var cells = List<Cell>()
   for at, cell in @about.cells {
-    if @is_open[at] and filter.accepts(cell) { cells.push(cell) }
+    if @is_open[at] and filter.accepts(cell.values) { cells.push(cell) }
   }
 
   cells
@@ -155,7 +156,7 @@ fn Ledger.enter(edit self, reason: Reason, labels: [Label]) -> Tally {
 
   filter = Filter(labels)
   for at, cell in @about.cells {
-    if filter.accepts(cell) { @is_open[at] = false }
+    if filter.accepts(cell.values) { @is_open[at] = false }
   }
 
   @entries.push(Entry { reason, labels, tally })
@@ -224,7 +225,7 @@ pub fn Ledger.blame(edit self, labels: [Label]) -> Finding? {
     panic("a finding only lists values that were hit")
   }
 
-  matched = incident.tally_of(@about.cells, labels)
+  matched = tally_of(@about.cells, labels)
   Finding { labels, verdict, matched, credited: @enter(:finding, labels), cells }
 }
 
@@ -233,7 +234,7 @@ fn blames_each_member(standard: Standard, cells: [Cell], labels: [Label]) -> Boo
   claim if result { every_member_was_hit(cells, labels, standard) }
 
   attributes = Filter(labels).attributes
-  members = incident.tallies_by(cells, cell => values_for(cell, attributes))
+  members = tallies_by(cells, cell => values_for(cell, attributes))
   prove every cell in cells {
     member = members.get(values_for(cell, attributes)) else Tally {}
     adds_up(member, cells.filter(other => is_same_member(other, cell, labels)))

@@ -3,7 +3,7 @@
 // them.
 import ./evidence { Standard, Tally }
 import ./group { Group }
-import ./incident { Label }
+import ./labels { Label }
 import ./members { Member }
 import ./upload { max_attributes }
 

@@ -4,12 +4,14 @@ import ./drawn/mixes { Stream }
 import ./drawn/seeds { expect_seldom }
 import ./drawn/surges
 import ./evidence { Verdict }
-import ./incident { Incident, Label }
+import ./incident { Incident }
+import ./labels { Label }
 import ./samples { Load, Traffic, draw_counts, spelled }
 import ./search { findings_in }
+import ./tallies { tally_of }
 
 fn guess(about: Incident, labels: [Label]) -> Verdict {
-  about.standard.judge(incident.tally_of(about.cells, labels))
+  about.standard.judge(tally_of(about.cells, labels))
 }
 
 test "no change of mix gives a finding, even in a copy" (traffic: List<Traffic>) {
@@ -70,9 +72,7 @@ test "an outage in a surge of well-known traffic is one finding, with just its l
 
   // It takes some of the same cells in both periods to show that it got worse.
   matched = surge.about.cells.filter(cell => cell.has(surge.group) and cell.tally.size() > 0)
-  if incident.tally_of(matched, []).counts.normal.requests() >= 130 {
-    expect findings[0].verdict == :worse
-  }
+  if tally_of(matched, []).counts.normal.requests() >= 130 { expect findings[0].verdict == :worse }
 }
 
 test "any change of mix among well-known traffic is blamed no more than one time in twenty" {
@@ -112,7 +112,7 @@ test "an outage is one finding, whatever the mix does" {
   // A finding may leave out a label, if the outage missed under a tenth of the wider group.
   findings = findings_in(about)
   expect findings.size == 1 and findings[0].labels.all(label => labels.has(label))
-  expect 10 * incident.tally_of(about.cells, labels).size() > 9 * findings[0].credited.size()
+  expect 10 * tally_of(about.cells, labels).size() > 9 * findings[0].credited.size()
 }
 
 test "traffic that took three labels to be fragile isn't blamed, if only its volume changed" {

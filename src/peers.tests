@@ -1,9 +1,10 @@
 import ./evidence { Verdict, one_failure }
 import ./incident { Incident }
 import ./samples
+import ./tallies { tally_of }
 
 fn judge(sample: Incident, words: [Text]) -> (Verdict, Int) {
-  tally = incident.tally_of(sample.cells, sample.parse_labels(words))
+  tally = tally_of(sample.cells, sample.parse_labels(words))
   (sample.standard.judge(tally), tally.extra() / one_failure)
 }
 

@@ -5,7 +5,8 @@
 import ./counts { Periods }
 import ./evidence { Tally }
 import ./group { Group, harm, severity }
-import ./incident { AttributeNumber, Incident }
+import ./incident { Incident }
+import ./labels { AttributeNumber }
 import ./ledger { Slices }
 
 // A share of a group's traffic or harm that's worth a finding's notice.

@@ -6,7 +6,8 @@
 import random
 import ./choice { Choice, Names }
 import ./counts { Counts, Periods }
-import ./incident { Incident, Label }
+import ./incident { Incident }
+import ./labels { Label }
 import ./upload
 
 // Reads counts such as "990/10".

@@ -1,6 +1,7 @@
 import ./evidence { Tally }
 import ./ledger { Ledger }
 import ./samples { Traffic, all_combinations }
+import ./tallies { tally_of }
 
 fn best_group(about: Frozen<Incident>, depth: Size, budget: Size = 1) -> Group? {
   var scan = Scan(about, Group(Ledger(about)), depth)
@@ -33,7 +34,7 @@ test "pruning never loses the best group" (traffic: List<Traffic>, depth: Depth,
   about = samples.from_traffic(traffic, Int(min_size) * 10)
   var best: F64 = 0
   for labels in all_combinations(about) {
-    tally = incident.tally_of(about.cells, labels)
+    tally = tally_of(about.cells, labels)
     if labels.size <= depth and about.standard.judge(tally).blames() {
       best = max(best, plain_score(tally, labels.size))
     }

@@ -1,13 +1,16 @@
 // One search. It scans for the best group, reviews it, adds values to it, credits it with its
 // failures, and scans what's left, until nothing there can be blamed. Where the groups are slivers,
 // a shortlist stands in for most of those scans.
+import ./cell { Cell }
 import ./evidence { Tally }
 import ./group { Group }
-import ./incident { Cell, Incident, Label, adds_up }
+import ./incident { Incident }
+import ./labels { Label }
 import ./ledger { Entry, Finding, Ledger, records, share }
 import ./review { Review }
 import ./scan { Scan }
 import ./shortlist { Shortlist, are_few }
+import ./tallies { adds_up }
 import ./widening { Widening }
 
 type Stage =

@@ -1,9 +1,11 @@
 // Saves a search from scanning again for each sliver of traffic that it takes, as when a hundred
 // small customers broke. A scan lists every group that could ever score above a floor, whatever is
 // taken from it later. So while the best of those is above the floor, a new scan would pick it too.
+import ./cell { Cell }
 import ./evidence { Standard, Tally }
 import ./group { Group, harm, score_of }
-import ./incident { Cell, Incident, Label }
+import ./incident { Incident }
+import ./labels { Label }
 
 // A full list takes about 50 MB.
 const max_groups = 250_000

@@ -1,7 +1,8 @@
 // Keeps members out of a list if they're just pieces of a wider outage. Where a whole region broke,
 // listing it for one version would suggest a pattern that isn't there, and take from its finding.
 import ./group { Group, severity }
-import ./incident { AttributeNumber, Incident }
+import ./incident { Incident }
+import ./labels { AttributeNumber }
 import ./members { Member }
 import ./review { Review }
 

@@ -1,7 +1,8 @@
 // Adds further values to the group that a search has picked, before it's reported. Like a scan, it
 // works a little at a time.
 import ./group { Group }
-import ./incident { Incident, Label }
+import ./incident { Incident }
+import ./labels { Label }
 import ./ledger { Ledger }
 import ./lists { Lists }
 import ./members { Census }

@@ -2,7 +2,7 @@
 import random
 import ./drawn/deploys
 import ./group { severity }
-import ./incident { AttributeNumber, Cell }
+import ./labels { AttributeNumber }
 import ./ledger { Finding }
 import ./review { Review }
 import ./search { Search }

@@ -1,6 +1,7 @@
 // Drawn outages of a few small customers.
 import random
-import ../incident { Cell, Incident }
+import ../cell { Cell }
+import ../incident { Incident }
 import ../samples { draw_counts }
 
 const customer_count = 800

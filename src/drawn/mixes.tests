@@ -2,7 +2,8 @@
 // some fragile groups change. Those can be several, can overlap, and can shrink.
 import random
 import ../counts { Counts }
-import ../incident { Incident, Label }
+import ../incident { Incident }
+import ../labels { Label }
 import ../upload
 
 // `marks` has the group's value for some of the attributes. `normal` and `troubled` are requests.

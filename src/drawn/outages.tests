@@ -1,7 +1,8 @@
 // Drawn outages with many causes. The attributes `a` and `b` decide which requests are hit, and `c`
 // only divides the traffic.
 import random
-import ../incident { Cell, Incident }
+import ../cell { Cell }
+import ../incident { Incident }
 import ../samples
 
 pub type Pattern =

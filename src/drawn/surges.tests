@@ -2,8 +2,9 @@
 // labels and at least 100 normal requests, so the normal period knew it well, but it's spread over
 // anything from a few cells to thousands.
 import random
-import ../incident { Incident, Label }
+import ../incident { Incident }
 import ./mixes { Mix, Stream }
+import ../labels { Label }
 
 pub data Surge {
   about: Frozen<Incident>,

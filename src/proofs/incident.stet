@@ -2,13 +2,6 @@
 // are allowed for their groups.
 part of incident
 
-spec fn Cell.is_judged_by(self, peers: Counts) -> Bool {
-  allowed = @tally.against_peers.allowance()
-  if peers.successes + peers.failures >= 100 {
-    allows_twice(allowed, @tally.counts.troubled, peers.successes, peers.failures + 2)
-  }
-}
-
 spec fn are_made_from(cells: [Cell], entries: [MapEntry<Values, Periods>]) -> Bool {
   cells.size == entries.size and every at, cell in cells {
     cell.values == entries[at].key and cell.tally.counts == entries[at].value
@@ -159,13 +152,4 @@ proof fn known_cells_have_no_surplus(origin: Origin, group: [Cell]) {
   } by {
     has_no_surplus(cell, around(origin.cells, cell, common))
   }
-}
-
-proof fn one_more_adds_up(before: Tally, after: Tally, cells: [Cell], cell: Cell) {
-  require adds_up(before, cells)
-  require after.counts == before.counts.plus(cell.tally.counts)
-  require after.against_past == before.against_past.plus(cell.tally.against_past)
-  require after.against_peers == before.against_peers.plus(cell.tally.against_peers)
-
-  claim adds_up(after, cells + [cell])
 }
