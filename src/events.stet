@@ -3,6 +3,7 @@ part proofs/events
 
 import format { Flat }
 import json { Json }
+import ./blame { bear_out }
 import ./cell { Cell }
 import ./choice { Names, has_list }
 import ./counts { Counts, Measure }
@@ -115,7 +116,7 @@ spec fn Part.is_true_to(self, own: [Cell], standard: Standard) -> Bool {
   (every measure: Measure { @figures.count(measure) == count_in(own, measure) })
     and (@verdict is not :worse | :new or size >= standard.min_size)
     and @figures.allow(@verdict)
-    and incident.bear_out(own, @verdict, standard.bar)
+    and bear_out(own, @verdict, standard.bar)
 }
 
 spec fn are_parts_of(parts: [Part], cells: [Cell], about: Incident) -> Bool {
@@ -256,7 +257,7 @@ pub spec fn answers(shown: Guess, about: Incident, labels: [Label]) -> Bool {
     and matches_rows(shown.matched, about, shown.labels, [])
     and (shown.verdict is not :worse | :new or size >= about.standard.min_size)
     and shown.matched.allow(shown.verdict)
-    and incident.bear_out(matched, shown.verdict, about.standard.bar)
+    and bear_out(matched, shown.verdict, about.standard.bar)
     and divides(shown.parts, shown.matched, about, shown.labels, matched)
     and if shown.verdict is :worse {
       any cell in about.cells { cell.has(labels) and about.origin.has_a_rise_in(cell) }
@@ -272,12 +273,8 @@ pub fn guess(about: Incident, labels: [Label]) -> Event {
   proof a_share_is_its_rows(about, names, [], labels)
   filter = Filter(labels)
   parts = if has_list(names) {
-    parts_of(
-      about,
-      names,
-      about.cells.filter(cell => filter.accepts(cell.values)),
-      proof_only(labels),
-    )
+    matched = about.cells.filter(cell => filter.accepts(cell.values))
+    parts_of(about, names, matched, proof_only(labels))
   } else {
     none
   }

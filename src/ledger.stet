@@ -2,11 +2,12 @@
 // only this module can make a Finding of it, and it counts the cells for itself.
 part proofs/ledger
 
+import ./blame { bear_out }
 import ./cell { Cell }
 import ./choice { Names }
 import ./counts { Measure }
 import ./evidence { Standard, Tally, Verdict }
-import ./incident { Incident, bear_out }
+import ./incident { Incident }
 import ./labels { AttributeNumber, Filter, Label, has_labels }
 import ./tallies { adds_up, count_in, tallies_by, tally_of }
 

@@ -1,20 +1,6 @@
 // Shows that merging cells loses none of the rows, and none of the uploaded cells' evidence.
 part of incident
 
-// The values that are left in a copy that kept these attributes.
-spec fn only(values: Values, kept: [AttributeNumber]) -> Values {
-  claim every at in 0..max_attributes {
-    result[at] == if at < kept.size { values[kept[at]] } else { 0 }
-  }
-
-  var left: Values = [0; max_attributes]
-  for at in 0..max_attributes {
-    if at < kept.size { left[at] = values[kept[at]] }
-  }
-
-  left
-}
-
 spec fn is_merged(merged: [Cell], cells: [Cell], kept: [AttributeNumber]) -> Bool {
   merged.all_distinct(cell => cell.values)
     and (every cell in cells {
