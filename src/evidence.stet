@@ -13,16 +13,29 @@ import ./counts { Counts, Periods }
 pub const one_failure = 1_000_000
 
 // The most often that chance alone may get any group of an incident blamed.
-pub const false_alarm_rate = 0.05
+const false_alarm_rate = 0.05
 
-// How clear evidence has to be, in millionths. The least is ln 20, for a test that's made just
-// once.
+// How unlikely something is. Chance gives a surprise of s with a probability of e^-s.
+pub type Surprise = F64
+
+// The more groups there are to try, the more a group has to stand out.
+pub fn surprise_needed(groups: F64) -> Surprise { (groups / false_alarm_rate).ln() }
+
+// The surprise that blame needs, rounded up to whole millionths so that claims can be about it. The
+// least is ln 20, for a test that's made just once.
 pub type Bar = Int where it >= single_test_bar
 const single_test_bar = 2_995_732
 
-// The more groups there are to try, the more a group has to stand out.
 pub fn bar_for(groups: F64) -> Bar {
-  (1e6 * (groups / false_alarm_rate).ln()).ceil().to_int() else panic("a bar is a number")
+  (1e6 * surprise_needed(groups)).ceil().to_int() else panic("a bar is a number")
+}
+
+// Whether some requests failed too often to be like these peers, by Chernoff's bound. The peers get
+// one more failure, in case they had none.
+pub fn stands_out(own: Counts, peers: Counts, needed: Surprise) -> Bool {
+  failures = F64(own.failures)
+  expected = F64(own.requests()) * F64(peers.failures + 1) / F64(peers.requests())
+  failures > expected and failures * (failures / expected).ln() - failures + expected >= needed
 }
 
 pub data Evidence {

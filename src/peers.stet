@@ -6,7 +6,8 @@ part proofs/peers
 
 import ./counts { Counts, Measure, Periods }
 import ./division { Division, count_around }
-import ./evidence { covers }
+import ./evidence { covers, stands_out, surprise_needed }
+import ./regression
 import ./upload { Upload, Values }
 import ./usual { PeerRates }
 
@@ -82,7 +83,7 @@ pub fn for_thin_cells(data: Upload) -> List<Baseline?> {
   if thin_count == 0 { return List.filled(cells.size, none) }
 
   var peers = List.filled(cells.size, Peers {})
-  var rates = List.filled(cells.size, data.total.normal.failure_rate())
+  var fitted = List.filled(cells.size, data.total.normal.failure_rate())
   levels = attribute_choices(data.attributes.size)
   for done, level in levels {
     divisions = level.map(attributes => Division(data, attributes))
@@ -96,34 +97,24 @@ pub fn for_thin_cells(data: Upload) -> List<Baseline?> {
       offer(edit peers, cells, groups, proof_only(entries), proof_only(level[at]))
     }
 
-    usual.fit(edit rates, cells, divisions)
+    regression.fit(edit fitted, cells, divisions)
   }
 
   triples = triples_of(data.attributes.size)
   for attributes in triples {
-    offer_if_fragile(edit peers, edit rates, cells, Division(data, attributes), triples.size)
+    offer_if_fragile(edit peers, cells, Division(data, attributes), triples.size)
   }
 
-  bar = (F64(thin_count) / evidence.false_alarm_rate).ln()
+  needed = surprise_needed(F64(thin_count))
   List.filled_by(cells.size, at => {
     if not is_thin(cells[at]) { return none }
     Periods { normal: own, troubled } = cells[at]
     most_fragile = peers[at].most_fragile else data.total.normal
-    like_peers = peers[at].rates.overrule(rates[at])
-    usual_rate = if stands_out(own, most_fragile, bar) { own.failure_rate() } else { like_peers }
+    usual_rate = usual.rate_for(own, most_fragile, peers[at].rates, fitted[at], needed)
     is_new_traffic =
       F64(troubled.requests()) > F64(max_growth * own.requests()) * peers[at].most_growth
     Baseline { most_fragile, usual_rate, is_new_traffic }
   })
-}
-
-// Whether some requests failed too often to be like these peers. By Chernoff's bound, chance
-// passes this test with a probability under e^-bar. The peers get one more failure, in case they
-// had none.
-fn stands_out(own: Counts, peers: Counts, bar: F64) -> Bool {
-  failures = F64(own.failures)
-  expected = F64(own.requests()) * F64(peers.failures + 1) / F64(peers.requests())
-  failures > expected and failures * (failures / expected).ln() - failures + expected >= bar
 }
 
 pub spec fn is_one_or_two(attributes: [Int], count: Int) -> Bool {
@@ -224,25 +215,19 @@ fn triples_of(count: Size) -> List<List<Int>> {
 // Gives each thin cell its group in this division, if that clearly failed more than its other
 // peers. A cell is in `tries` such groups, and the unluckiest of so many would excuse a real
 // outage.
-fn offer_if_fragile(
-  edit peers: [Peers],
-  edit rates: [F64],
-  cells: [Periods],
-  groups: Division,
-  tries: Size,
-) {
+fn offer_if_fragile(edit peers: [Peers], cells: [Periods], groups: Division, tries: Size) {
   claim all_improve(peers, old peers)
 
-  bar = (F64(tries) / evidence.false_alarm_rate).ln()
+  needed = surprise_needed(F64(tries))
   totals = groups.totals(cells)
   for at, counts in cells {
     group = totals[Int(groups.group_of[at])]
     if not is_thin(counts) or not group.normal.is_enough() { continue }
 
     others = peers[at].most_fragile else panic("the wider groups around it are well known too")
-    if stands_out(group.normal, others, bar) {
+    if stands_out(group.normal, others, needed) {
       peers[at].add(group)
-      rates[at] = group.normal.failure_rate()
+      peers[at].rates.mark_fragile_triple(group.normal)
     }
   }
 }

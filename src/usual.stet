@@ -1,42 +1,37 @@
-// Estimates each cell's usual failure rate from the groups around it, by least squares. A rate is
-// the overall one, plus a correction for each well-known group that the cell is in.
-//
-// Only counts of requests decide which groups take part, so luck in the failures can't make the
-// estimates lean. For the same reason, a rate may stray a little below 0 or above 1.
-//
-// But corrections needn't add up. Three labels that each failed 10%, where other traffic failed 1%,
-// would give 28%. So peers that agree overrule the fit.
-import ./counts { Counts, Periods }
-import ./division { Division }
+// Decides a thin cell's usual failure rate, which its extra failures are measured from.
+import ./counts { Counts }
+import ./evidence { Surprise, stands_out }
 
-// Groups overlap, so correcting one disturbs the others, by less in each round.
-const rounds = 8
+// Peers agree if their rates differ by no more than this share of the highest, or by luck.
+const agreeing_share = 0.25
 
-// Corrects `rates`, until they give each well-known group about the normal failures that it had.
-pub fn fit(edit rates: [F64], cells: [Periods], take divisions: List<Division>) {
-  // If two attributes explain a difference equally well, it goes to the first. That should be the
-  // one that can carry it over to the most troubled traffic, as a device can to a new host.
-  divisions.sort_by_int(groups => -well_known_traffic(groups.totals(cells)))
-  for _ in 0..rounds {
-    for groups in divisions { correct(edit rates, cells, groups) }
-  }
-}
+// Luck may move a rate by this many standard deviations.
+const lucky_deviations = 3
 
-fn well_known_traffic(groups: [Periods]) -> Int {
-  groups.sum(group => if group.normal.is_enough() { group.troubled.requests() } else { 0 })
-}
+// But it seldom leaves the peers this many times nearer to each other than to an estimate.
+const max_gaps = 10
 
-fn correct(edit rates: [F64], cells: [Periods], groups: Division) {
-  totals = groups.totals(cells)
-  var gaps = totals.map(total => F64(total.normal.failures))
-  for at, counts in cells {
-    gaps[Int(groups.group_of[at])] -= rates[at] * F64(counts.normal.requests())
-  }
+// Peers that have just the same rate could still have been this many failures apart.
+const spare_failures = 2
 
-  for at, number in groups.group_of {
-    group = totals[Int(number)].normal
-    if group.is_enough() { rates[at] += gaps[Int(number)] / F64(group.requests()) }
-  }
+// `fitted` is the cell's rate from regression.stet. The first of these that applies is the answer:
+// 1. Its own rate, if that stands out even from its most fragile peers'.
+// 2. Its peers' rate, if they agree on one and the estimate below is far from it. The corrections
+//    in a fit needn't add up: three labels that each failed 10%, where other traffic failed 1%,
+//    would give 28%.
+// 3. The rate of a group of three labels that clearly failed more, which the fit doesn't see.
+// 4. The fitted rate.
+pub fn rate_for(
+  own: Counts,
+  most_fragile: Counts,
+  peers: PeerRates,
+  fitted: F64,
+  needed: Surprise,
+) -> F64 {
+  if stands_out(own, most_fragile, needed) { return own.failure_rate() }
+
+  estimate = peers.fragile_triple else fitted
+  if peers.rule_out(estimate) { peers.pooled.failure_rate() } else { estimate }
 }
 
 // The normal failure rates of one cell's peers.
@@ -44,8 +39,9 @@ pub type PeerRates {
   lowest: F64 = 1,
   highest: F64 = 0,
   pooled: Counts = Counts {},
-  variance: F64 = 0,  // The sum of theirs, since the luck of each goes into the fit.
-  coarsest: F64 = 0,  // The most that one failure adds to any of them.
+  variance: F64 = 0,            // The sum of theirs, since the luck of each goes into the fit.
+  coarsest: F64 = 0,            // The most that one failure adds to any of them.
+  fragile_triple: F64? = none,  // That of the last one that was marked.
 }
 
 pub fn PeerRates.new() -> PeerRates { PeerRates {} }
@@ -59,16 +55,19 @@ pub fn PeerRates.add(edit self, peer: Counts) {
   @coarsest = max(@coarsest, 1 / requests)
 }
 
-// Returns the peers' rate if they agree on one and the fit is far from it, and otherwise the fit.
-pub fn PeerRates.overrule(self, fitted: F64) -> F64 {
-  if @pooled.requests() == 0 { return fitted }
+// Marks a peer that was added as one that shares three labels, and clearly failed more.
+pub fn PeerRates.mark_fragile_triple(edit self, peer: Counts) {
+  @fragile_triple = peer.failure_rate()
+}
 
-  // A fit that's off by luck has to stay, as luck in other cells makes up for it. Replacing it
-  // would make their sum lean. But luck seldom leaves peers ten times nearer to each other than to
-  // the fit.
+// Whether the peers agree on a rate, and an estimate is far from it. One that's only off by luck
+// has to stay, as luck in other cells makes up for it. Replacing it would make their sum lean.
+fn PeerRates.rule_out(self, estimate: F64) -> Bool {
+  if @pooled.requests() == 0 { return false }
+
   gap = @highest - @lowest
-  luck = min(3 * @variance.sqrt(), 10 * gap + 2 * @coarsest)
-  they_agree = gap <= max(@highest / 4, luck)
-  is_near = @lowest - gap - luck <= fitted <= @highest + gap + luck
-  if they_agree and not is_near { @pooled.failure_rate() } else { fitted }
+  luck = min(lucky_deviations * @variance.sqrt(), max_gaps * gap + spare_failures * @coarsest)
+  they_agree = gap <= max(agreeing_share * @highest, luck)
+  is_near = @lowest - gap - luck <= estimate <= @highest + gap + luck
+  they_agree and not is_near
 }
