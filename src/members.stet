@@ -27,7 +27,7 @@ pub fn Census.advance(edit self, about: Incident, budget: Size) -> List<Member>?
   while visited < budget {
     if edit @review is some(look) {
       visited += look.best.split_cost()
-      advice = look.advance(about, @depth) else continue
+      advice = look.advance(about) else continue
       @members.push(Member { group: look.best, can_join: advice is :blame })
       @review = none
     } else {

@@ -61,7 +61,7 @@ pub fn Search.step(edit self, budget: Size) -> Progress {
         @stage = :reviewing(Review(@book.about, scan.best else return :finished, @depth))
       }
     }
-    :reviewing(look) => match (look.advance(@book.about, @depth) else return :working) {
+    :reviewing(look) => match (look.advance(@book.about) else return :working) {
       :narrow_to(slice) => @stage = :reviewing(Review(@book.about, slice, @depth))
       :set_aside(slices) => {
         @book.set_aside(slices)

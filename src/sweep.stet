@@ -101,7 +101,7 @@ fn Sweep.split(edit self, about: Incident, take wider: Wider, attribute: Attribu
 
 // A group is only an outage if it could be a finding as it stands.
 fn Sweep.review(edit self, about: Incident, take look: Review, take pieces: List<Size>) {
-  advice = look.advance(about, @depth) else return @tasks.push(:review(look, pieces))
+  advice = look.advance(about) else return @tasks.push(:review(look, pieces))
   if advice is :blame {
     for at in pieces { @members[at].can_join = false }
   }

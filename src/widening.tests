@@ -31,7 +31,7 @@ fn narrowed(about: Incident, take whole: Group, labels: [Label]) -> Group? {
 fn stands(about: Incident, group: Group, depth: Size) -> Bool {
   var look = Review(about, group, depth)
   loop {
-    if look.advance(about, depth) is some(advice) {
+    if look.advance(about) is some(advice) {
       return advice is :blame and about.standard.judge(group.tally).blames()
     }
   }
