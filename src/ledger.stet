@@ -284,8 +284,8 @@ spec fn Slices.are_counted_in(self, added: [Entry], cells: [Cell], entries: [Ent
 }
 
 // Keeps small groups' failures from being credited to a larger one. There can be a slice for each
-// cell, so they're all taken at once.
-pub fn Ledger.set_aside(edit self, slices: Slices) {
+// cell, so they're all taken at once. Returns the cells that it took.
+pub fn Ledger.set_aside(edit self, slices: Slices) -> List<Cell> {
   claim only_sets_aside(self, old self)
   claim slices.are_counted_in(@entries[(old @entries).size..], @about.cells, old @entries)
 
@@ -304,11 +304,16 @@ pub fn Ledger.set_aside(edit self, slices: Slices) {
     a_cell_is_in_its_slice(slices, added, cell)
   }
 
+  var taken = List<Cell>()
   for at, cell in @about.cells {
-    if slices.position_of(cell) is not none { @is_open[at] = false }
+    if @is_open[at] and slices.position_of(cell) is not none {
+      @is_open[at] = false
+      taken.push(cell)
+    }
   }
 
   @entries.append(added)
+  taken
 }
 
 fn Ledger.entries_for(self, slices: Slices) -> List<Entry> {

@@ -40,7 +40,7 @@ test "a small group that's set aside isn't credited to the larger one around it"
   var ledger =
     Ledger(samples.from_rows("region,version", ["eu,1 990/10 -> 700/300", "eu,2 98/1 -> 9/90"]))
 
-  ledger.set_aside(Slices { within: [], attribute: 1, values: Set.of([second.value]) })
+  _ = ledger.set_aside(Slices { within: [], attribute: 1, values: Set.of([second.value]) })
   expect ledger.total(:too_small).counts.troubled.failures == 90
   expect ledger.blame([eu])?.credited.counts.troubled.failures == 300
 }
@@ -55,7 +55,8 @@ test "slices that are set aside together each take only their own open cells" {
   ]))
 
   _ = ledger.exclude(ledger.about.parse_labels(["device=tv"]))
-  ledger.set_aside(Slices { within: [eu], attribute: 1, values: Set.of([u32(1), 0]) })
+  taken = ledger.set_aside(Slices { within: [eu], attribute: 1, values: Set.of([u32(1), 0]) })
+  expect taken.map(cell => cell.tally.size()) == [70, 80]
   expect ledger.entries.map(entry => entry.tally.size()) == [60, 80, 70]
   expect ledger.open_tally([]).size() == 510
 }

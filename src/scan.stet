@@ -2,6 +2,7 @@
 // time, so that its connection can answer other calls in between.
 import ./group { Group }
 import ./incident { Incident }
+import ./ledger { Ledger }
 import ./shortlist { Shortlist }
 
 // A group that has yet to be split by the attributes from `next_attribute` on. Labels are added in
@@ -12,26 +13,26 @@ pub type Scan {
   depth: Size,
   branches: List<Branch> = [],
   pub readonly best: Group? = none,
-  pub shortlist: Shortlist,
+  shortlist: Shortlist?,
 }
 
-// `depth` is the most labels that a group may have. The scan fills `shortlist` as it goes.
-pub fn Scan.new(
-  about: Incident,
-  take everything: Group,
-  depth: Size,
-  take shortlist: Shortlist = Shortlist.unused(),
-) -> Scan {
+// Scans the ledger's open cells. `depth` is the most labels that a group may have. If the scan is
+// given a shortlist, it fills that as it goes.
+pub fn Scan.new(book: Ledger, depth: Size, take shortlist: Shortlist? = none) -> Scan {
   var scan = Scan { depth, shortlist }
-  scan.consider(about, everything, 0)
+  scan.consider(book.about, Group(book), 0)
   scan
 }
 
 pub fn Scan.is_finished(self) -> Bool { @branches.is_empty() }
 
-// Whether to begin again with a shortlist, since the best group so far is a sliver.
-pub fn Scan.needs_shortlist(self, about: Incident) -> Bool {
-  @shortlist.is_unused() and @best is some(best) and shortlist.is_sliver(best, about)
+pub fn Scan.is_listing(self) -> Bool { @shortlist is not none }
+
+// Hands over the shortlist, which is only complete once the scan is.
+pub fn Scan.take_shortlist(edit self) -> Shortlist? {
+  require @is_finished()
+
+  @shortlist.take()
 }
 
 // Goes on until it has visited about `budget` cells.
@@ -59,12 +60,12 @@ pub fn Scan.advance(edit self, about: Incident, budget: Size) {
 
 fn Scan.consider(edit self, about: Incident, take group: Group, next_attribute: Size) {
   if group.tally.size() < about.standard.min_size { return }
-  if @is_beaten_by(group.score()) and about.standard.judge(group.tally).blames() {
-    @best = group
-    @shortlist.raise_floor_for(group)
+  is_best = @is_beaten_by(group.score()) and about.standard.judge(group.tally).blames()
+  if is_best { @best = group }
+  if edit @shortlist is some(list) {
+    if is_best { list.raise_floor_for(group) }
+    list.offer(group)
   }
-
-  @shortlist.offer(group)
 
   can_split = group.labels.size < @depth
     and next_attribute < about.attributes.size
@@ -73,7 +74,7 @@ fn Scan.consider(edit self, about: Incident, take group: Group, next_attribute: 
 }
 
 fn Scan.is_worth_splitting(self, group: Group) -> Bool {
-  @is_beaten_by(group.ceiling()) or group.ceiling() > @shortlist.floor
+  @is_beaten_by(group.ceiling()) or (@shortlist is some(list) and list.may_want_slices_of(group))
 }
 
 fn Scan.is_beaten_by(self, score: F64) -> Bool { score > (@best?.score() else 0) }

@@ -1,10 +1,9 @@
 import ./evidence { Tally }
-import ./ledger { Ledger }
 import ./samples { Traffic, all_combinations }
 import ./tallies { tally_of }
 
 fn best_group(about: Frozen<Incident>, depth: Size, budget: Size = 1) -> Group? {
-  var scan = Scan(about, Group(Ledger(about)), depth)
+  var scan = Scan(Ledger(about), depth)
   while not scan.is_finished() { scan.advance(about, budget) }
   scan.best
 }

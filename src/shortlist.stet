@@ -3,7 +3,7 @@
 // taken from it later. So while the best of those is above the floor, a new scan would pick it too.
 import ./cell { Cell }
 import ./evidence { Standard, Tally }
-import ./group { Group, harm, score_of }
+import ./group { Group, score_of }
 import ./incident { Incident }
 import ./labels { Label }
 
@@ -17,23 +17,12 @@ const reach = 64
 data Listed { tally: Tally, potential: F64 }
 
 // The groups are in the order that the scan met them, which decides a tie.
-pub type Shortlist { pub readonly floor: F64, room: Size, groups: Map<List<Label>, Listed> = Map() }
+pub type Shortlist { floor: F64, room: Size, groups: Map<List<Label>, Listed> = Map() }
 
 pub fn Shortlist.new(room: Size = max_groups) -> Shortlist { Shortlist { floor: 0, room } }
 
-// One that lists nothing, and so costs a scan nothing.
-pub fn Shortlist.unused() -> Shortlist { Shortlist { floor: F64.infinity(), room: 0 } }
-
-pub fn Shortlist.is_unused(self) -> Bool { @room == 0 }
-
-// A shortlist makes a scan prune less, so it's only worth having if the best group is a sliver.
-// Twenty times the minimum size allows for a few small customers that share some labels by luck.
-pub fn is_sliver(group: Group, about: Incident) -> Bool {
-  are_few(group.positions.size, about) and harm(group.tally) <= 20 * F64(about.standard.min_size)
-}
-
-// Whether taking this many cells out of a shortlist is much quicker than another scan.
-pub fn are_few(cell_count: Size, about: Incident) -> Bool { 100 * cell_count <= about.cells.size }
+// Whether any slice of this group could belong on the list.
+pub fn Shortlist.may_want_slices_of(self, group: Group) -> Bool { group.ceiling() > @floor }
 
 pub fn Shortlist.offer(edit self, group: Group) {
   if group.potential() <= @floor { return }

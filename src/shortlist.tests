@@ -4,8 +4,8 @@ import ./drawn/deploys
 import ./ledger { Ledger }
 import ./scan { Scan }
 
-fn scanned(book: Ledger, depth: Size, take shortlist: Shortlist) -> Scan {
-  var scan = Scan(book.about, Group(book), depth, shortlist)
+fn scanned(book: Ledger, depth: Size, take shortlist: Shortlist? = none) -> Scan {
+  var scan = Scan(book, depth, shortlist)
   while not scan.is_finished() { scan.advance(book.about, 1_000) }
   scan
 }
@@ -19,10 +19,11 @@ fn check_against_scans(
   room: Size,
 ) -> Int {
   var book = Ledger(about), answers = 0
-  var list = scanned(book, depth, Shortlist(room)).shortlist
+  var first = scanned(book, depth, Shortlist(room))
+  var list = first.take_shortlist() else panic("it was given one")
   expect list.groups.size <= room
   for _ in 0..12 {
-    expected = scanned(book, depth, Shortlist.unused()).best
+    expected = scanned(book, depth).best
     expect scanned(book, depth, Shortlist(room)).best == expected
     if list.best(about.standard) is some(labels) {
       found = Group(book, labels)
