@@ -38,8 +38,20 @@ README.md explains the terms.
   Those stay `unexplained`.
 - It isn't narrowed by labels whose slices differ only as luck would have them, if four fifths of its
   extra failures are in a thousand or more cells that would each be blamed but for their size.
+- Small slices are set aside only if they're of one attribute, have four fifths of the group's extra
+  failures, and leave a rest that can't be blamed. So the wide finding stays if luck gives the rest over a
+  fifth. One slice is set aside if the rest was clearly spared. Several are if each would be blamed but
+  for its size, and together they have under a tenth of the group's troubled requests.
 - Before several small slices are set aside, any narrower group that can be blamed, and was hit at
   least half as hard as they were, is named. So racks that are made of small hosts are still findings.
+- A search adds values to the attributes of the group that it picked until no more can be added. Going by
+  the requests that it hasn't yet credited, excluded or set aside, each added member:
+  - would be blamed by itself, with the same verdict as that group,
+  - has from half to twice that group's extra failures for each troubled request,
+  - wouldn't be narrowed, or have some of it set aside,
+  - and isn't just a piece of a wider outage that fewer attributes would name.
+- A member with no troubled requests left is no obstacle, but each value needs a member that has some. No
+  value is added that would leave the whole unblamed.
 - A member can add a value to several lists at once. So broken hosts that each serve one region can
   be one finding across regions.
 - A member is a piece of a wider outage if a search would name that before it, unless it was hit over
@@ -54,7 +66,8 @@ README.md explains the terms.
   its peers. Only the other cells can show that a group got `worse`.
 - A group that its peers show to be failing is `new`, even if none of it is `new_traffic`, unless its
   own past is proof enough alone, which makes it `worse`, or failed about as often, which clears it.
-- A thin cell with no peers is compared with all normal traffic.
+- A thin cell with no peers is compared with all normal traffic. Any thin cell's extra failures are
+  measured from its own rate only if that was clearly above the rate of the peers that failed most.
 - Peers failed at about the same rate if the lowest is within a quarter of the highest, or within luck.
   The rate that's used can be outside their range by as much as they differ, and by luck. So it's rough
   where a peer had only a few failures, since forcing it there would break rule 3.

@@ -1,24 +1,42 @@
 #!/usr/bin/env python3
-"""Uploads to the built server as README.md shows, and from clients that stop sending partway."""
+"""Runs README.md's examples on the built server, and uploads from clients that stop sending partway."""
 import json
 import pathlib
 import re
+import shutil
 import socket
 import subprocess
 
 from server import PORT, Client, running_server
 
 PROJECT = pathlib.Path(__file__).parent.parent
+BLOCKS = re.findall(r"\n\n((?:    .*\n)+)", (PROJECT / "README.md").read_text())
+COMMANDS = [block for block in BLOCKS if "<&3" in block]
+SHOWN = [json.loads(block) for block in BLOCKS if block.startswith('    {"event"')]
+
+
+def run(commands):
+    command = ["bash", "-c", "".join(commands).replace("7000", str(PORT))]
+    output = subprocess.run(command, stdout=subprocess.PIPE, timeout=20, check=True).stdout
+    for name in Client().ask("l list")["names"]:
+        assert Client().ask(f"d drop {name}")["event"] == "ok"
+    return [json.loads(line) for line in output.splitlines()]
+
+
+def the_examples_give_what_is_shown():
+    shutil.copytree(PROJECT / "example", "example")
+    events = run(COMMANDS)
+    assert events[1]["verdict"] == "mix", events
+    _, second, listed, *wide = [event for event in events if event["event"] == "finding"]
+    del listed["matched"], listed["parts"][1:]
+    assert [second, listed] == SHOWN, events
+    assert [it["labels"] for it in wide] == [{"region": "ap"}, {"region": "eu"}], wide
+    assert [it["credited"]["extra_failures"] for it in wide] == [580, 580], wide
 
 
 def run_first_example(csv):
-    pathlib.Path("example").mkdir(exist_ok=True)
     pathlib.Path("example/checkout.csv").write_bytes(csv)
-    commands = re.search(r"    exec 3.*?\n\n", (PROJECT / "README.md").read_text(), re.DOTALL)[0]
-    command = ["bash", "-c", commands.replace("7000", str(PORT))]
-    output = subprocess.run(command, stdout=subprocess.PIPE, timeout=20, check=True).stdout
-    assert Client().ask("d drop checkout")["event"] == "ok"
-    return [json.loads(line) for line in output.splitlines()]
+    return run(COMMANDS[:1])
 
 
 def the_first_example_needs_no_last_line_break():
@@ -41,6 +59,7 @@ def refuses_a_cut_off_upload(csv):
 
 
 with running_server():
+    the_examples_give_what_is_shown()
     the_first_example_needs_no_last_line_break()
     rows = "region,period,successes,failures\neu,normal,990,10\neu,troubled,700,300"
     refuses_a_cut_off_upload(f"{rows}.\n")
