@@ -14,8 +14,10 @@ const two_in_eu: List<Text> = ["eu,h1", "eu,h2"]
 test "a copy reports an outage by the attributes that remain, and the original is as it was" {
   with_server(() => {
     upload_hosts(two_in_eu)
-    expect reply_to("c copy x wide without=host").line
-      == `{"event":"incident","call":"c","name":"wide","min_size":100,"total":{"normal":{"successes":11880,"failures":120},"troubled":{"successes":11300,"failures":700},"extra_failures":580}}`
+    reply = reply_to("c copy x wide without=host")
+    start = `{"event":"incident","call":"c","name":"wide","min_size":100,"total":`
+    expect reply.line == "{start}{reply.field("total")}}"
+    expect reply.figures("total").text() == "11880/120 -> 11300/700, 580 extra"
     expect_listed(`["wide","x"]`)
     expect expect_search("wide", ["worse region=eu"]).all_of_first()
       == "3960/40 -> 3380/620, 580 extra"
